@@ -1,0 +1,233 @@
+// Works out which pipes have water, given the position of each valve.
+
+import ./pipe_map { Junction, PipeMap, Position }
+
+spec fn links(from: Int, to: Int, a: Int, b: Int) -> Bool {
+  (from == a and to == b) or (from == b and to == a)
+}
+
+// Whether a pipe or an open valve leads straight from one junction to the other.
+spec fn is_joined(map: PipeMap, positions: [Position], a: Int, b: Int) -> Bool {
+  (any pipe in map.pipes { links(pipe.from, pipe.to, a, b) }) or any v, valve in map.valves {
+    positions.get(v) == :open and links(valve.from, valve.to, a, b)
+  }
+}
+
+// Whether an open path of at most `hops` pipes and valves leads to a junction from a source.
+spec fn has_path(map: PipeMap, positions: [Position], junction: Int, hops: Int) -> Bool {
+  decreases max(hops, 0)
+
+  if not 0 <= junction < map.junctions.size or hops < 0 { return false }
+  map.junctions[junction] != :plain
+    or (hops > 0 and any previous in 0..map.junctions.size {
+      is_joined(map, positions, previous, junction) and has_path(map, positions, previous, hops - 1)
+    })
+}
+
+spec data Hops { count: Int }
+
+// Whether any open path, however long, leads to a junction from an inlet or a boundary.
+pub spec fn is_fed(map: PipeMap, positions: [Position], junction: Int) -> Bool {
+  any hops: Hops { has_path(map, positions, junction, hops.count) }
+}
+
+// Says for each pipe whether it has water. One that hasn't is isolated.
+pub fn fed_pipes(map: PipeMap, positions: [Position]) -> List<Bool> {
+  proved require map.is_well_formed() and positions.size == map.valves.size
+  claim result.size == map.pipes.size
+  claim every p, pipe in map.pipes { result[p] == is_fed(map, positions, pipe.from) }
+
+  is_reached = reached(map, positions, map.junctions.map(junction => junction != :plain))
+  prove every hops: Hops {
+    every j in 0..is_reached.size {
+      if has_path(map, positions, j, hops.count) { is_reached[j] }
+    }
+  } by {
+    stays_inside(map, positions, is_reached, hops.count)
+  }
+
+  map.pipes.map(pipe => is_reached[pipe.from])
+}
+
+// Whether water can get in or out past a boundary, so that the meter doesn't see all of the flow.
+pub fn bypasses_meter(map: PipeMap, positions: [Position]) -> Bool {
+  proved require map.is_well_formed() and positions.size == map.valves.size
+
+  is_reached = reached(map, positions, map.junctions.map(junction => junction == :boundary))
+  map.pipes.any(pipe => is_reached[pipe.from])
+    or any j, junction in map.junctions { junction == :inlet and is_reached[j] }
+}
+
+// Says for each junction whether an open path leads to it from one of the starts.
+fn reached(map: PipeMap, positions: [Position], is_start: [Bool]) -> List<Bool> {
+  proved require map.is_well_formed() and positions.size == map.valves.size
+  proved require is_start.size == map.junctions.size
+  proved require every j, starts in is_start {
+    if starts { map.junctions[j] != :plain }
+  }
+
+  claim result.size == map.junctions.size
+  claim every j in 0..result.size {
+    if is_start[j] { result[j] }
+  }
+
+  claim every j in 0..result.size {
+    if result[j] { is_fed(map, positions, j) }
+  }
+
+  claim has_no_exit(map, positions, result)
+
+  prove every j in 0..is_start.size {
+    if is_start[j] { is_fed(map, positions, j) }
+  } by {
+    source_is_fed(map, positions, j)
+  }
+
+  neighbors = neighbors_of(map, positions)
+  var is_reached = copy is_start, pending = List<Int>()
+  for junction, starts in is_start {
+    invariant every j in pending { 0 <= j < junction and is_start[j] }
+    invariant every j in 0..junction {
+      if is_start[j] { pending.has(j) }
+    }
+
+    if starts { pending.push(junction) }
+  }
+
+  while pending.pop() is some(junction) {
+    invariant is_reached.size == is_start.size
+    invariant every j in pending { 0 <= j < is_reached.size and is_reached[j] }
+    invariant every j in 0..is_reached.size {
+      if is_start[j] { is_reached[j] }
+    }
+
+    invariant every j in 0..is_reached.size {
+      if is_reached[j] { is_fed(map, positions, j) }
+    }
+
+    invariant every j in 0..is_reached.size {
+      if is_reached[j] and not pending.has(j) {
+        every next in neighbors[j] { is_reached[next] }
+      }
+    }
+
+    for at, next in neighbors[junction] {
+      invariant is_reached.size == is_start.size and is_reached[junction]
+      invariant every j in pending { 0 <= j < is_reached.size and is_reached[j] }
+      invariant every j in 0..is_reached.size {
+        if is_start[j] { is_reached[j] }
+      }
+
+      invariant every j in 0..is_reached.size {
+        if is_reached[j] { is_fed(map, positions, j) }
+      }
+
+      invariant every i in 0..at { is_reached[neighbors[junction][i]] }
+      invariant every j in 0..is_reached.size {
+        if is_reached[j] and j != junction and not pending.has(j) {
+          every other in neighbors[j] { is_reached[other] }
+        }
+      }
+
+      if not is_reached[next] {
+        proof feeds_onward(map, positions, junction, next)
+        is_reached[next] = true
+        pending.push(next)
+      }
+    }
+  }
+
+  is_reached
+}
+
+fn neighbors_of(map: PipeMap, positions: [Position]) -> List<List<Int>> {
+  proved require map.is_well_formed() and positions.size == map.valves.size
+  claim result.size == map.junctions.size
+  claim every a in 0..result.size {
+    every b: Int { result[a].has(b) == is_joined(map, positions, a, b) }
+  }
+
+  var neighbors = List.filled(map.junctions.size, List<Int>())
+  for at, pipe in map.pipes {
+    invariant neighbors.size == map.junctions.size
+    invariant every a in 0..neighbors.size {
+      every b: Int {
+        neighbors[a].has(b) == any p in 0..at { links(map.pipes[p].from, map.pipes[p].to, a, b) }
+      }
+    }
+
+    join(edit neighbors, pipe.from, pipe.to)
+  }
+
+  spec by_pipe = neighbors
+  for at, valve in map.valves {
+    invariant neighbors.size == map.junctions.size
+    invariant every a in 0..neighbors.size {
+      every b: Int {
+        neighbors[a].has(b)
+          == (by_pipe[a].has(b) or any v in 0..at {
+            positions[v] == :open and links(map.valves[v].from, map.valves[v].to, a, b)
+          })
+      }
+    }
+
+    if positions[at] == :open { join(edit neighbors, valve.from, valve.to) }
+  }
+
+  neighbors
+}
+
+fn join(edit neighbors: [List<Int>], from: Int, to: Int) {
+  proved require 0 <= from < neighbors.size and 0 <= to < neighbors.size
+  claim every a in 0..neighbors.size {
+    every b: Int {
+      neighbors[a].has(b) == ((old neighbors)[a].has(b) or links(from, to, a, b))
+    }
+  }
+
+  neighbors[from].push(to)
+  neighbors[to].push(from)
+}
+
+// Whether no pipe or open valve leads out of a set of junctions.
+spec fn has_no_exit(map: PipeMap, positions: [Position], is_inside: [Bool]) -> Bool {
+  every a in 0..is_inside.size {
+    every b in 0..is_inside.size {
+      if is_inside[a] and is_joined(map, positions, a, b) { is_inside[b] }
+    }
+  }
+}
+
+proof fn source_is_fed(map: PipeMap, positions: [Position], junction: Int) {
+  require 0 <= junction < map.junctions.size and map.junctions[junction] != :plain
+  claim is_fed(map, positions, junction)
+
+  prove has_path(map, positions, junction, Hops { count: 0 }.count)
+}
+
+proof fn feeds_onward(map: PipeMap, positions: [Position], a: Int, b: Int) {
+  require is_fed(map, positions, a)
+    and is_joined(map, positions, a, b)
+    and 0 <= b < map.junctions.size
+  claim is_fed(map, positions, b)
+
+  prove every hops: Hops {
+    if has_path(map, positions, a, hops.count) { is_fed(map, positions, b) }
+  } by {
+    prove has_path(map, positions, b, Hops { count: hops.count + 1 }.count)
+  }
+}
+
+// No path leaves a set that has every source and no exit.
+proof fn stays_inside(map: PipeMap, positions: [Position], is_inside: [Bool], hops: Int) {
+  require is_inside.size == map.junctions.size and has_no_exit(map, positions, is_inside)
+  require every j, junction in map.junctions {
+    if junction != :plain { is_inside[j] }
+  }
+
+  claim every j in 0..is_inside.size {
+    if has_path(map, positions, j, hops) { is_inside[j] }
+  }
+
+  if hops > 0 { stays_inside(map, positions, is_inside, hops - 1) }
+}
