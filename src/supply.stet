@@ -31,6 +31,10 @@ pub spec fn is_fed(map: PipeMap, positions: [Position], junction: Int) -> Bool {
   any hops: Hops { has_path(map, positions, junction, hops.count) }
 }
 
+pub spec fn feeds_all(map: PipeMap, positions: [Position]) -> Bool {
+  every pipe in map.pipes { is_fed(map, positions, pipe.from) }
+}
+
 // Says for each pipe whether it has water. One that hasn't is isolated.
 pub fn fed_pipes(map: PipeMap, positions: [Position]) -> List<Bool> {
   proved require map.is_well_formed() and positions.size == map.valves.size
