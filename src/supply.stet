@@ -35,6 +35,13 @@ pub spec fn feeds_all(map: PipeMap, positions: [Position]) -> Bool {
   every pipe in map.pipes { is_fed(map, positions, pipe.from) }
 }
 
+// Whether each pipe that has water before a change still has it afterward.
+pub spec fn keeps_supply(map: PipeMap, before: [Position], after: [Position]) -> Bool {
+  every pipe in map.pipes {
+    if is_fed(map, before, pipe.from) { is_fed(map, after, pipe.from) }
+  }
+}
+
 // Says for each pipe whether it has water. One that hasn't is isolated.
 pub fn fed_pipes(map: PipeMap, positions: [Position]) -> List<Bool> {
   proved require map.is_well_formed() and positions.size == map.valves.size
@@ -51,6 +58,25 @@ pub fn fed_pipes(map: PipeMap, positions: [Position]) -> List<Bool> {
   }
 
   map.pipes.map(pipe => is_reached[pipe.from])
+}
+
+// Whether shutting one more valve would take the water from a pipe.
+pub fn cuts_off_a_pipe(map: PipeMap, positions: [Position], valve: Int) -> Bool {
+  proved require map.is_well_formed() and 0 <= valve < positions.size == map.valves.size
+  claim result == not keeps_supply(map, positions, positions.with_item_at(valve, :shut))
+
+  before = fed_pipes(map, positions)
+  after = fed_pipes(map, with_shut(positions, valve))
+  any p in 0..before.size { before[p] and not after[p] }
+}
+
+pub fn with_shut(positions: [Position], valve: Int) -> List<Position> {
+  proved require 0 <= valve < positions.size
+  claim result == positions.with_item_at(valve, :shut)
+
+  var changed = copy positions
+  changed[valve] = :shut
+  changed
 }
 
 // Whether water can get in or out past a boundary, so that the meter doesn't see all of the flow.
@@ -234,4 +260,35 @@ proof fn stays_inside(map: PipeMap, positions: [Position], is_inside: [Bool], ho
   }
 
   if hops > 0 { stays_inside(map, positions, is_inside, hops - 1) }
+}
+
+// Opening valves takes the water from nobody.
+pub proof fn opening_keeps_supply(map: PipeMap, before: [Position], after: [Position]) {
+  require before.size == after.size
+  require every v in 0..before.size {
+    if before[v] == :open { after[v] == :open }
+  }
+
+  claim keeps_supply(map, before, after)
+
+  prove every hops: Hops {
+    every j: Int {
+      if has_path(map, before, j, hops.count) { has_path(map, after, j, hops.count) }
+    }
+  } by {
+    opening_keeps_paths(map, before, after, hops.count)
+  }
+}
+
+proof fn opening_keeps_paths(map: PipeMap, before: [Position], after: [Position], hops: Int) {
+  require before.size == after.size
+  require every v in 0..before.size {
+    if before[v] == :open { after[v] == :open }
+  }
+
+  claim every j: Int {
+    if has_path(map, before, j, hops) { has_path(map, after, j, hops) }
+  }
+
+  if hops > 0 { opening_keeps_paths(map, before, after, hops - 1) }
 }

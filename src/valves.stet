@@ -1,0 +1,209 @@
+// Where each valve stands, by the crew's reports, and the plan that puts them all back.
+
+import ./district { District }
+import ./pipe_map { PipeMap, Position }
+import ./supply
+
+// A valve, and the position to turn it to.
+pub data Turn { valve: Int, position: Position }
+
+pub type Valves {
+  pub readonly positions: List<Position>,
+  pub readonly is_stuck: List<Bool>,
+  // For each valve, the number of the latest report that moved it, or 0.
+  last_moved: List<Int>,
+  move_count: Size = 0,
+}
+  claim @is_stuck.size == @positions.size and @last_moved.size == @positions.size
+
+pub fn Valves.new(map: PipeMap) -> Valves {
+  claim result.positions == map.valves.map(valve => valve.original)
+  claim not result.is_stuck.has(true)
+
+  Valves {
+    positions: map.original_positions(),
+    is_stuck: List.filled(map.valves.size, false),
+    last_moved: List.filled(map.valves.size, 0),
+  }
+}
+
+pub fn Valves.record(edit self, valve: Int, position: Position, is_stuck: Bool) {
+  proved require 0 <= valve < @positions.size
+  claim @positions == (old @positions).with_item_at(valve, position)
+  claim @is_stuck == (old @is_stuck).with_item_at(valve, is_stuck)
+
+  if @positions[valve] != position {
+    @move_count += 1
+    @last_moved[valve] = @move_count
+  }
+
+  @positions[valve] = position
+  @is_stuck[valve] = is_stuck
+}
+
+// Whether a valve works, and has to be turned to `position` to be as it was before the test.
+pub fn Valves.awaits(self, map: PipeMap, valve: Int, position: Position) -> Bool {
+  proved require 0 <= valve < @positions.size and @positions.size == map.valves.size
+
+  not @is_stuck[valve] and map.valves[valve].original == position and @positions[valve] != position
+}
+
+// The working valves that are shut and shouldn't stay so. The latest comes first, since that's
+// the one that cut the water off, and the crew is standing at it.
+pub fn Valves.to_reopen(self, map: PipeMap) -> List<Int> {
+  proved require @positions.size == map.valves.size
+  claim every v: Int {
+    result.has(v) == (0 <= v < @positions.size and @awaits(map, v, :open))
+  }
+
+  claim result.size == range_list(0, @positions.size).count(v => @awaits(map, v, :open))
+
+  var shut = List.filled_by(@positions.size, v => Int(v)).filter(v => @awaits(map, v, :open))
+  shut.sort_by_int(v => @last_moved[v])
+  shut.reversed()
+}
+
+// Where the valves stand after some turns.
+pub spec fn after(positions: [Position], turns: [Turn]) -> [Position] {
+  claim result.size == positions.size
+
+  last = turns.last() else return positions
+  before = after(positions, turns[..turns.size - 1])
+  if 0 <= last.valve < before.size {
+    before.with_item_at(last.valve, last.position)
+  } else {
+    before
+  }
+}
+
+// Whether a turn puts a working valve back, without taking the water from a pipe that has it.
+pub spec fn Valves.may_restore(self, map: PipeMap, positions: [Position], turn: Turn) -> Bool {
+  0 <= turn.valve < positions.size
+    and positions.size == @positions.size == map.valves.size
+    and not @is_stuck[turn.valve]
+    and turn.position == map.valves[turn.valve].original
+    and supply.keeps_supply(map, positions, positions.with_item_at(turn.valve, turn.position))
+}
+
+// Whether that's so for each turn of a plan, when its time comes.
+spec fn Valves.is_harmless(self, map: PipeMap, plan: [Turn]) -> Bool {
+  last = plan.last() else return true
+  earlier = plan[..plan.size - 1]
+  @is_harmless(map, earlier) and @may_restore(map, after(@positions, earlier), last)
+}
+
+// Whether a pipe would lose its water if this valve were shut.
+spec fn is_last_feed(map: PipeMap, positions: [Position], valve: Int) -> Bool {
+  0 <= valve < positions.size
+    and not supply.keeps_supply(map, positions, positions.with_item_at(valve, :shut))
+}
+
+// Whether each valve is in its original position, or is stuck, or is the last feed of some pipe.
+pub spec fn Valves.is_restored(self, map: PipeMap, positions: [Position]) -> Bool {
+  positions.size == @positions.size == map.valves.size and every v, valve in map.valves {
+    positions[v] == valve.original or @is_stuck[v] or is_last_feed(map, positions, v)
+  }
+}
+
+// The turns that put the valves back, with the openings first.
+pub fn Valves.closing_plan(self, district: District) -> List<Turn> {
+  proved require @positions.size == district.map.valves.size
+  claim @is_harmless(district.map, result)
+  claim @is_restored(district.map, after(@positions, result))
+  claim if result.first() is some(turn) { @may_restore(district.map, @positions, turn) }
+  claim if @to_reopen(district.map).size > 0 { result.size > 0 and result[0].position == :open }
+
+  map = district.map
+  to_reopen = @to_reopen(map)
+  var plan = List<Turn>(), positions = copy @positions
+  for at, valve in to_reopen {
+    invariant positions == after(@positions, plan) and @is_harmless(map, plan)
+    invariant plan.size == at
+      and if at > 0 {
+        plan[0].position == :open and @may_restore(map, @positions, plan[0])
+      }
+
+    invariant every v in 0..positions.size {
+      positions[v] == if to_reopen[..at].has(v) { :open } else { @positions[v] }
+    }
+
+    proof supply.opening_keeps_supply(map, positions, positions.with_item_at(valve, :open))
+    spec earlier = plan
+    positions[valve] = :open
+    plan.push(Turn { valve, position: :open })
+    prove plan[..plan.size - 1] == earlier
+  }
+
+  for valve in 0..@positions.size {
+    invariant positions == after(@positions, plan) and @is_harmless(map, plan)
+    invariant if plan.size > 0 { @may_restore(map, @positions, plan[0]) }
+    invariant if to_reopen.size > 0 { plan.size > 0 and plan[0].position == :open }
+    invariant every v in 0..positions.size {
+      positions[v] == map.valves[v].original
+        or @is_stuck[v]
+        or (@awaits(map, v, :shut) and (v >= valve or is_last_feed(map, positions, v)))
+    }
+
+    // The crew may have opened this one to feed a street whose own valve is stuck shut.
+    if @awaits(map, valve, :shut) and not supply.cuts_off_a_pipe(map, positions, valve) {
+      prove every v in 0..valve {
+        if is_last_feed(map, positions, v) {
+          is_last_feed(map, positions.with_item_at(valve, :shut), v)
+        }
+      } by {
+        stays_last_feed(map, positions, valve, v)
+      }
+
+      spec earlier = plan
+      positions[valve] = :shut
+      plan.push(Turn { valve, position: :shut })
+      prove plan[..plan.size - 1] == earlier
+    }
+  }
+
+  plan
+}
+
+proof fn stays_last_feed(map: PipeMap, positions: [Position], shut: Int, feed: Int) {
+  require 0 <= shut < positions.size and is_last_feed(map, positions, feed)
+  require supply.keeps_supply(map, positions, positions.with_item_at(shut, :shut))
+  claim is_last_feed(map, positions.with_item_at(shut, :shut), feed)
+
+  supply.opening_keeps_supply(
+    map,
+    positions.with_item_at(shut, :shut).with_item_at(feed, :shut),
+    positions.with_item_at(feed, :shut),
+  )
+}
+
+// The exception for a last feed only arises if a normally open valve is stuck shut.
+pub proof fn restores_every_working_valve(
+  district: District,
+  valves: Valves,
+  positions: [Position],
+) {
+  spec map = district.map
+
+  require valves.is_restored(map, positions)
+  require every v, valve in map.valves {
+    if valves.is_stuck[v] and valve.original == :open { positions[v] == :open }
+  }
+
+  claim every v, valve in map.valves { valves.is_stuck[v] or positions[v] == valve.original }
+
+  prove every v, valve in map.valves {
+    if valve.original == :open { positions[v] == :open }
+  } by {
+    prove if positions[v] == :shut { positions.with_item_at(v, :shut) == positions }
+  }
+
+  prove every v, valve in map.valves {
+    if valve.original == :shut { not is_last_feed(map, positions, v) }
+  } by {
+    supply.opening_keeps_supply(
+      map,
+      map.valves.map(each => each.original),
+      positions.with_item_at(v, :shut),
+    )
+  }
+}
