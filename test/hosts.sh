@@ -1,0 +1,12 @@
+#!/bin/sh
+# Builds the library, and runs the C programs against it. It runs in the package's folder.
+set -eu
+
+stet build --lib c steptest.stet -o dist/c
+
+compile() {
+  cc -O2 -Wall -Wextra -Werror -iquote dist/c "hosts/c/$1.c" dist/c/libsteptest.a -pthread -o "dist/$1"
+}
+
+compile api_test
+dist/api_test
