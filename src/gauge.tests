@@ -1,0 +1,56 @@
+import ./settings { usual_settings }
+
+// Gives timed readings to a gauge whose valve moved at time 0, and returns each settled one.
+fn settled(readings: [(Int, Int)]) -> List<(Int, Int)> {
+  var gauge = Gauge.new(), levels = List<(Int, Int)>()
+  gauge.disturb(0)
+  for (now, flow) in readings {
+    if gauge.add(now, flow, usual_settings()) is some(level) { levels.push((now, level)) }
+  }
+
+  levels
+}
+
+test "three readings that agree for a minute have settled" {
+  expect settled([(60, 1000), (90, 1060), (120, 1010)]) == [(120, 1030)]
+  expect settled([(60, 1000), (90, 1061), (120, 1010)]) == []
+  expect settled([(60, 1000), (90, 1000), (119, 1000)]) == []
+  expect settled([(60, 1000), (120, 1000)]) == []
+}
+
+test "readings in the surge don't count, however steady they look" {
+  expect settled([(0, 500), (30, 500), (59, 500), (90, 500), (120, 500)]) == []
+}
+
+test "a flow that's still falling hasn't settled" {
+  expect settled(List.filled_by(100, i => (10 * i, 5000 - 11 * i))) == []
+}
+
+test "the wait starts again after a spike or a silence" {
+  expect settled([(60, 900), (90, 2000), (120, 900), (150, 900), (180, 900)]) == [(180, 900)]
+  expect settled([(60, 900), (90, 900), (151, 900), (181, 900), (211, 900)]) == [(211, 900)]
+}
+
+test "readings from before a valve moved are forgotten" {
+  var gauge = Gauge.new()
+  settings = Settings { ..usual_settings(), settle_time: 0 }
+  expect gauge.add(0, 900, settings) is none and gauge.add(30, 900, settings) is none
+  gauge.disturb(40)
+  expect gauge.add(60, 900, settings) is none
+}
+
+type Gap = Int where 0 <= it <= 70
+type Wobble = Int where 0 <= it <= 80
+
+test "a settled flow is borne out by the last minute's readings" (changes: List<(Gap, Wobble)>) {
+  var readings = List<(Int, Int)>(), clock = 0
+  for (gap, wobble) in changes {
+    clock += gap
+    readings.push((clock, 1000 + wobble))
+    if settled(readings).size == settled(readings[..readings.size - 1]).size { continue }
+
+    (_, level) = settled(readings).last() else panic("this reading settled")
+    expect clock >= 120 and readings.count(((at, _)) => at >= 60) >= 3
+    expect readings.all(((at, flow)) => at <= clock - 60 or (flow - level).abs() <= 30)
+  }
+}
