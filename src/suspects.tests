@@ -1,0 +1,40 @@
+import ./samples
+
+// Isolates the last two of four pipes, which have 1000 l/h of leaks and use 50 l/h each.
+fn after_drop(drop: Int) -> List<Area>? {
+  map = samples.line(4)
+  divide(map, [whole_district(map, 1000)], [true, true, false, false], drop, telling_drop: 200)
+}
+
+test "a drop of the whole leak puts it among the isolated pipes" {
+  expect after_drop(1100) == [Area { pipes: [2, 3], leak: 1000, was_isolated: true }]
+}
+
+test "a drop that's only night use rules them out" {
+  expect after_drop(100) == [Area { pipes: [0, 1], leak: 1000, was_isolated: false }]
+  expect after_drop(299) == [Area { pipes: [0, 1], leak: 801, was_isolated: false }]
+}
+
+test "a drop of part of the leak means that both sides leak" {
+  expect after_drop(300) == [
+    Area { pipes: [0, 1], leak: 800, was_isolated: false },
+    Area { pipes: [2, 3], leak: 200, was_isolated: true },
+  ]
+}
+
+test "a rise, or a drop of more than there is to lose, shows nothing" {
+  expect after_drop(each(-100, 1300)) is none
+  expect after_drop(each(-99, 1299)) is not none
+}
+
+test "another area's leak is allowed for when it's isolated too" {
+  near = Area { pipes: [0, 1], leak: 900, was_isolated: false }
+  far = Area { pipes: [2, 3], leak: 500, was_isolated: true }
+  expect divide(samples.line(4), [near, far], [true, false, false, false], 650, telling_drop: 200)
+    == [Area { ..near, pipes: [0] }, far]
+}
+
+test "seepage that's spread too thinly to find is dropped" {
+  map = samples.line(2)
+  expect divide(map, [whole_district(map, 300)], [true, false], 200, telling_drop: 200) == []
+}
