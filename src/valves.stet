@@ -48,6 +48,11 @@ pub fn Valves.awaits(self, map: PipeMap, valve: Int, position: Position) -> Bool
   not @is_stuck[valve] and map.valves[valve].original == position and @positions[valve] != position
 }
 
+// Whether a step may shut this valve, and count on reopening it.
+pub fn Valves.can_step(self, map: PipeMap, valve: Int) -> Bool {
+  @positions[valve] == :open and map.valves[valve].original == :open and not @is_stuck[valve]
+}
+
 // The working valves that are shut and shouldn't stay so. The latest comes first, since that's
 // the one that cut the water off, and the crew is standing at it.
 pub fn Valves.to_reopen(self, map: PipeMap) -> List<Int> {
