@@ -1,0 +1,116 @@
+// The course of the test: a reading with the valves at rest, one with a step's valves shut, and
+// then one at rest again. A step counts only if the flow comes back to where it was, since
+// otherwise its drop may have been a change in use.
+
+import ./pipe_map { PipeMap }
+import ./settings { Settings }
+import ./suspects { Area }
+
+// The test gives up after this many steps in a row that show nothing, and stops cutting people off.
+const max_misses = 3
+
+// Why the test is over.
+pub type Outcome =
+  // There are suspects, and no safe step was found that would divide them further.
+  | narrowed
+  // No part of the district loses as much as `telling_drop`.
+  | no_leak
+  // Three steps in a row showed nothing, as the flow didn't settle or add up, or time ran out.
+  | inconclusive
+  // The meter shows less than the expected night use, so one of them is wrong.
+  | flow_too_low
+  | stopped
+  // A valve is stuck shut, and a street has no water. Somebody has to see to that now.
+  | supply_lost
+  // A boundary can't be shut, so the meter doesn't see all of the flow.
+  | boundary_open
+
+// What a step isolated, and the flow that it settled at.
+pub data Trial { is_fed: List<Bool>, flow: Int }
+
+pub type Phase =
+  // Putting the valves back, and then waiting for a reading. It may confirm a trial.
+  | resting(Trial?)
+  | planning
+  // Shutting these valves, and then waiting for a reading.
+  | stepping(List<Int>)
+  | over(Outcome)
+
+pub type Search {
+  pub readonly phase: Phase = :resting(none),
+  pub readonly areas: List<Area>,
+  // The flow when the valves were last at rest.
+  baseline: Int? = none,
+  misses: Int = 0,
+}
+
+pub fn Search.new(map: PipeMap) -> Search { Search { areas: [suspects.whole_district(map, 0)] } }
+
+// Begins the step that the planner chose, or ends the test if it found none.
+pub fn Search.begin_step(edit self, take valves: List<Int>?) {
+  @phase = if take valves is some(chosen) { :stepping(chosen) } else { :over(:narrowed) }
+}
+
+// Takes the settled flow with a step's valves shut.
+pub fn Search.end_step(edit self, take trial: Trial) { @phase = :resting(trial) }
+
+// Gives up on a step that has run out of time.
+pub fn Search.miss_step(edit self) {
+  @misses += 1
+  @phase = if @misses >= max_misses { :over(:inconclusive) } else { :resting(none) }
+}
+
+// Drops any step that's under way, since the valves aren't as it was planned for.
+pub fn Search.interrupt(edit self) {
+  if @phase is :planning | :stepping(_) { @phase = :resting(none) }
+}
+
+pub fn Search.stop(edit self) {
+  if @phase is not :over(_) { @phase = :over(:stopped) }
+}
+
+// Takes a settled flow with the valves at rest. If that isn't what it was, this waits for it to
+// come back until `has_waited`. Then it starts again, since the leaks' sizes no longer add up.
+pub fn Search.rest_at(edit self, map: PipeMap, flow: Int, has_waited: Bool, settings: Settings) {
+  :resting(pending) = @phase else return
+  before = @baseline else return @start(map, flow, settings)
+  if (flow - before).abs() >= settings.telling_drop {
+    if has_waited {
+      @misses += 1
+      @start(map, flow, settings)
+    }
+
+    return
+  }
+
+  if pending is some(trial) {
+    drop = (before + flow) / 2 - trial.flow
+    divided = suspects.divide(map, @areas, trial.is_fed, drop, settings.telling_drop)
+    if take divided is some(areas) { (@areas, @misses) = (areas, 0) } else { @misses += 1 }
+  }
+
+  @carry_on(flow)
+}
+
+fn Search.start(edit self, map: PipeMap, flow: Int, settings: Settings) {
+  leak = flow - map.pipes.sum(pipe => pipe.night_use)
+  if leak <= -settings.telling_drop {
+    @areas = [suspects.whole_district(map, 0)]
+    @phase = :over(:flow_too_low)
+    return
+  }
+
+  @areas = if leak >= settings.telling_drop { [suspects.whole_district(map, leak)] } else { [] }
+  @carry_on(flow)
+}
+
+fn Search.carry_on(edit self, baseline: Int) {
+  @baseline = baseline
+  @phase = if @areas.is_empty() {
+    :over(:no_leak)
+  } else if @misses >= max_misses {
+    :over(:inconclusive)
+  } else {
+    :planning
+  }
+}

@@ -1,0 +1,69 @@
+import ./samples
+import ./settings { usual_settings }
+
+// The district has four pipes, which use 200 l/h in all.
+fn Search.rest(edit self, flow: Int, has_waited: Bool = false) {
+  @rest_at(samples.line(4), flow, has_waited, usual_settings())
+}
+
+fn started_at(flow: Int) -> Search {
+  var search = Search.new(samples.line(4))
+  search.rest(flow)
+  search
+}
+
+fn Search.isolate_far_half(edit self, flow: Int) {
+  @begin_step([1])
+  @end_step(Trial { is_fed: [true, true, false, false], flow })
+}
+
+test "the first reading, less night use, says whether there's anything to find" {
+  expect started_at(400).phase == :planning and started_at(400).areas[0].leak == 200
+  expect started_at(each(1, 399)).phase == :over(:no_leak)
+  expect started_at(0).phase == :over(:flow_too_low) and started_at(0).areas[0].pipes.size == 4
+}
+
+test "a step counts only once the flow has come back" {
+  var search = started_at(1200)
+  search.isolate_far_half(100)
+  search.rest(each(1000, 1400))
+  expect search.phase is :resting(_) and search.areas[0].pipes.size == 4
+  search.rest(1220)
+  expect search.phase == :planning
+  expect search.areas == [Area { pipes: [2, 3], leak: 1010, was_isolated: true }]
+}
+
+test "if it doesn't come back, the search starts again from the new flow" {
+  var search = started_at(1200)
+  search.isolate_far_half(100)
+  search.rest(1200)
+  search.interrupt()
+  search.rest(1900, has_waited: true)
+  expect search.areas == [Area { pipes: [0, 1, 2, 3], leak: 1700, was_isolated: false }]
+}
+
+test "three steps in a row that show nothing end the test" {
+  var search = started_at(1200)
+  for _ in 0..3 {
+    expect search.phase == :planning
+    if each(true, false) { search.miss_step() } else { search.isolate_far_half(1500) }
+    search.rest(1200)
+  }
+
+  expect search.phase == :over(:inconclusive) and search.areas[0].pipes.size == 4
+}
+
+test "a good step wipes out the misses before it" {
+  var search = started_at(1200)
+  for _ in 0..2 { search.miss_step() }
+  search.isolate_far_half(100)
+  search.rest(1200)
+  search.miss_step()
+  expect search.phase == :resting(none)
+}
+
+test "stopping keeps an earlier outcome" {
+  var search = started_at(200)
+  search.stop()
+  expect search.phase == :over(:no_leak)
+}
