@@ -115,7 +115,10 @@ pub fn Valves.closing_plan(self, district: District) -> List<Turn> {
   proved require @positions.size == district.map.valves.size
   claim @is_harmless(district.map, result)
   claim @is_restored(district.map, after(@positions, result))
-  claim if result.first() is some(turn) { @may_restore(district.map, @positions, turn) }
+  claim if result.first() is some(turn) {
+    @may_restore(district.map, @positions, turn) and @positions[turn.valve] != turn.position
+  }
+
   claim if @to_reopen(district.map).size > 0 { result.size > 0 and result[0].position == :open }
 
   map = district.map
@@ -141,7 +144,10 @@ pub fn Valves.closing_plan(self, district: District) -> List<Turn> {
 
   for valve in 0..@positions.size {
     invariant positions == after(@positions, plan) and @is_harmless(map, plan)
-    invariant if plan.size > 0 { @may_restore(map, @positions, plan[0]) }
+    invariant if plan.size > 0 {
+      @may_restore(map, @positions, plan[0]) and @positions[plan[0].valve] != plan[0].position
+    }
+
     invariant if to_reopen.size > 0 { plan.size > 0 and plan[0].position == :open }
     invariant every v in 0..positions.size {
       positions[v] == map.valves[v].original
