@@ -1,48 +1,197 @@
 // Tells a night crew which water valve to close next to narrow down a leak. The calling program
 // keeps the meter link and the clock, and passes on what the crew reports.
+//
+// Each `now` is in seconds, from 0 to `max_seconds`, on a clock that never goes back.
 
 import ./src/district { BadMap, District }
-import ./src/pipe_map { PipeMap, Position }
-import ./src/valves { Turn, Valves }
+import ./src/gauge { Gauge }
+import ./src/pipe_map { PipeMap, Position, max_flow, max_seconds }
+import ./src/planner
+import ./src/search { Outcome, Search, Trial }
+import ./src/settings { Settings }
+import ./src/site { Order, Site }
+import ./src/supply
+import ./src/suspects { Area }
+import ./src/valves { Turn }
+
+pub type BadStart = bad_settings | bad_map(BadMap)
 
 // Why a call was refused. It has then changed nothing.
-pub type BadCall = unknown_valve
+pub type BadCall = unknown_valve | flow_out_of_range | time_out_of_range | clock_went_back
+
+// Each instruction replaces the one before.
+pub type Instruction =
+  // Have the crew turn this valve, and report it turned or stuck.
+  | turn(Order)
+  // Leave the valves alone and keep reporting the flow. Ask again by this time.
+  | wait(Int)
+  // The test is over, and the closing plan has been carried out.
+  | done(Outcome)
 
 // One night's test of one district.
-pub type Session { district: District, valves: Valves }
-  claim @valves.positions.size == @district.map.valves.size
+pub type Session { site: Site, gauge: Gauge, search: Search }
 
 // Begins a test, with every valve in its original position. The map is copied.
-export fn Session.new(map: PipeMap) -> Session fails BadMap {
-  Session { district: District.new(map), valves: Valves.new(map) }
+export fn Session.new(map: PipeMap, settings: Settings) -> Session fails BadStart {
+  if not settings.are_valid() { fail :bad_settings }
+  district = District.new(map) catch problem { fail :bad_map(problem) }
+  Session { site: Site.new(district, settings), gauge: Gauge.new(), search: Search.new(map) }
+}
+
+// Says what to do now. Call it straight after each report, and otherwise by the time that the last
+// instruction gave. The outage limits depend on that.
+export fn Session.next(edit self, now: Int) -> Instruction fails BadCall {
+  claim succeeds == ((old @site).outages.now <= now <= max_seconds)
+  claim if succeeds { @site.outages.now == now and @is_safe(result) }
+  claim identical(@site.valves, (old @site).valves)
+
+  @advance(now)
+  if @search.phase is :planning { @search.begin_step(@choose_step()) }
+
+  instruction = @continue_step() else @rest()
+  @site.give(if instruction is :turn(order) { order } else { none })
+  instruction
+}
+
+spec fn Session.is_safe(self, instruction: Instruction) -> Bool {
+  match instruction {
+    :turn(order) => @site.is_safe_order(order)
+    :wait(time) => @site.is_safe_wait(time)
+    :done(_) => @site.valves.is_restored(@site.district.map, @site.valves.positions)
+  }
+}
+
+// Records a reading of the flow into the district, in liters per hour, over all of its inlets.
+export fn Session.report_flow(edit self, now: Int, flow: Int) fails BadCall {
+  if not -max_flow <= flow <= max_flow { fail :flow_out_of_range }
+  @advance(now)
+
+  level = @gauge.add(now, flow, @site.settings) else return
+  match @search.phase {
+    :stepping(valves) => if @first_open(valves) is none {
+      @search.end_step(Trial { is_fed: @site.fed_pipes(), flow: level })
+    }
+    :resting(_) => if @site.order_to_restore() is none and @trouble() is none {
+      has_waited = now >= @give_up_time()
+      @search.rest_at(@site.district.map, level, has_waited, @site.settings)
+    }
+    :planning | :over(_) => {}
+  }
 }
 
 // Records that the crew has turned a valve, whether or not it was told to. If the valve was stuck,
 // it now counts as working.
-export fn Session.report_turned(edit self, valve: Int, position: Position) fails BadCall {
-  @report_valve(valve, position, is_stuck: false)
+export fn Session.report_turned(edit self, now: Int, valve: Int, position: Position) fails BadCall {
+  @report_valve(now, valve, position, is_stuck: false)
 }
 
 // Records that a valve won't move. If it jammed part way, or lets water by, it's stuck `open`.
-export fn Session.report_stuck(edit self, valve: Int, position: Position) fails BadCall {
-  @report_valve(valve, position, is_stuck: true)
+export fn Session.report_stuck(edit self, now: Int, valve: Int, position: Position) fails BadCall {
+  @report_valve(now, valve, position, is_stuck: true)
 }
 
+// Ends the test early. Keep calling `next`, which gives the closing plan one order at a time.
+export fn Session.stop(edit self) { @search.stop() }
+
+// The areas that may hold a leak, largest leak first.
+export fn Session.suspects(self) -> List<Area> { @search.areas }
+
 // The turns that would put the valves back if the test ended now, in order.
-export fn Session.closing_plan(self) -> List<Turn> { @valves.closing_plan(@district) }
+export fn Session.closing_plan(self) -> List<Turn> { @site.valves.closing_plan(@site.district) }
 
 // The valves that aren't in their original positions. Once the test is over, these are the ones
 // for the day shift: each is stuck, or was left open as the last feed of some pipe.
 export fn Session.valves_out_of_place(self) -> List<Int> {
   var moved = List<Int>()
-  for v, valve in @district.map.valves {
-    if @valves.positions[v] != valve.original { moved.push(v) }
+  for v, valve in @site.district.map.valves {
+    if @site.valves.positions[v] != valve.original { moved.push(v) }
   }
 
   moved
 }
 
-fn Session.report_valve(edit self, valve: Int, position: Position, is_stuck: Bool) fails BadCall {
-  if not 0 <= valve < @valves.positions.size { fail :unknown_valve }
-  @valves.record(valve, position, is_stuck)
+// The pipes that have no water, by the valves that have been reported.
+export fn Session.isolated_pipes(self) -> List<Int> {
+  spec map = @site.district.map
+  claim every p, pipe in map.pipes {
+    result.has(p) == not supply.is_fed(map, @site.valves.positions, pipe.from)
+  }
+
+  var isolated = List<Int>()
+  for p, is_fed in @site.fed_pipes() {
+    if not is_fed { isolated.push(p) }
+  }
+
+  isolated
 }
+
+// For each street, the seconds that have been counted against its outage limit.
+export fn Session.seconds_off(self) -> List<Int> { @site.outages.seconds_off }
+
+fn Session.advance(edit self, now: Int) fails BadCall {
+  if not 0 <= now <= max_seconds { fail :time_out_of_range }
+  if now < @site.outages.now { fail :clock_went_back }
+  @site.advance(now)
+}
+
+fn Session.report_valve(edit self, now: Int, valve: Int, position: Position, is_stuck: Bool)
+    fails BadCall {
+  if not 0 <= valve < @site.valves.positions.size { fail :unknown_valve }
+  @advance(now)
+
+  has_moved = @site.valves.positions[valve] != position
+  is_news = has_moved or @site.valves.is_stuck[valve] != is_stuck
+  is_planned =
+    @search.phase is :stepping(valves) and valves.has(valve) and position == :shut and not is_stuck
+  if has_moved { @gauge.disturb(now) }
+  if is_news and not is_planned { @search.interrupt() }
+  @site.record(valve, position, is_stuck)
+}
+
+fn Session.choose_step(self) -> List<Int>? {
+  planner.choose_step(
+    @site.district.map, @site.valves, @site.outages, @search.areas, @site.settings,
+  )
+}
+
+// The next instruction of the step that's under way. If there's no safe one, the step is given up.
+fn Session.continue_step(edit self) -> Instruction? {
+  :stepping(valves) = @search.phase else return none
+  if @first_open(valves) is some(valve) {
+    if @site.order_to_shut(valve) is some(order) { return :turn(order) }
+  } else if @site.wait_until(@give_up_time()) is some(time) {
+    return :wait(time)
+  }
+
+  @search.miss_step()
+  none
+}
+
+// The next instruction between steps, or after the last.
+fn Session.rest(edit self) -> Instruction {
+  if @site.order_to_restore() is some(order) { return :turn(order) }
+  if @trouble() is some(outcome) {
+    @search.stop()
+    return :done(outcome)
+  }
+
+  if @search.phase is :over(outcome) { return :done(outcome) }
+  :wait(@site.outages.now + @site.settings.steady_time)
+}
+
+// What rules out any more testing, once the valves are as far back as they'll go.
+fn Session.trouble(self) -> Outcome? {
+  if @site.fed_pipes().has(false) { return :supply_lost }
+  if supply.bypasses_meter(@site.district.map, @site.valves.positions) {
+    :boundary_open
+  } else {
+    none
+  }
+}
+
+fn Session.first_open(self, valves: [Int]) -> Int? {
+  valves.first_where(valve => @site.valves.positions[valve] == :open)
+}
+
+// When to stop waiting for the reading that should follow the last valve's turn.
+fn Session.give_up_time(self) -> Int { (@gauge.disturbed_at else 0) + @site.settings.longest_wait }

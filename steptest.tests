@@ -1,14 +1,140 @@
+import ./src/pipe_map { Valve }
 import ./src/samples
+import ./src/settings { usual_settings }
+
+fn begin(map: PipeMap) -> Session { Session.new(map, usual_settings()) }
+
+// Reports a steady flow for the two minutes after `from`, and asks what to do then.
+fn Session.after_steady(edit self, from: Int, flow: Int) -> Instruction {
+  for now in from + 30..=from + 120 by 30 { @report_flow(now, flow) }
+  @next(from + 120)
+}
+
+fn shut(valve: Int, due: Int) -> Instruction { :turn(Order { valve, position: :shut, due }) }
+fn open(valve: Int, due: Int) -> Instruction { :turn(Order { valve, position: :open, due }) }
+
+// A test of a district with a leak of 1000 l/h, whose first valve was shut at time 200.
+fn with_first_shut(map: PipeMap) -> Session {
+  var session = begin(map)
+  :turn(order) = session.after_steady(0, 1000 + 50 * map.pipes.size) else panic("no step")
+  session.report_turned(200, order.valve, :shut)
+  session
+}
+
+test "one step tells two streets apart" {
+  var session = begin(samples.line(2))
+  expect session.next(0) == :wait(60)
+  expect session.after_steady(0, 1100) == shut(0, due: 300)
+  session.report_turned(200, 0, :shut)
+  expect session.next(200) == :wait(800) and session.isolated_pipes() == [1]
+  expect session.after_steady(200, 50) == open(0, due: 500)
+  session.report_turned(400, 0, :open)
+  expect session.after_steady(400, 1100) == :done(:narrowed)
+  expect session.suspects() == [Area { pipes: [1], leak: 1000, was_isolated: true }]
+  expect session.seconds_off() == [0, 280]
+}
+
+test "a reading with only one of a ring's two valves shut isn't used" {
+  var session = with_first_shut(samples.ring(2))
+  expect session.after_steady(200, 1100) == shut(1, due: 500)
+  expect session.isolated_pipes() == []
+}
+
+test "with a silent meter, reopening is ordered by the outage limit or the longest wait" {
+  var map = samples.line(2)
+  (limit, time) = each((600, 540), (7200, 800))
+  map.streets[1].outage_limit = limit
+  var session = with_first_shut(map)
+  expect session.next(time - 1) == :wait(time)
+  expect session.next(time) == open(0, due: time + 180)
+}
+
+test "a step is given up if the crew is too late to finish it safely" {
+  var map = samples.ring(2)
+  map.streets[1].outage_limit = 900
+  var session = with_first_shut(map)
+  expect session.next(200) == shut(1, due: 380)
+  expect session.next(560) == shut(1, due: 740)
+  expect session.next(741) == open(0, due: 921)
+}
+
+test "if a step's valve is stuck open, the others are reopened and nothing is ruled out" {
+  var session = with_first_shut(samples.ring(2))
+  session.report_stuck(300, 1, :open)
+  expect session.next(300) == open(0, due: 480)
+  session.report_turned(400, 0, :open)
+  expect session.after_steady(400, 1100) == :done(:narrowed)
+  expect session.suspects()[0].pipes == [0, 1]
+}
+
+test "a wrong valve that cuts off a protected customer is reopened first" {
+  var map = samples.streets(3, [(0, 1), (0, 2)])
+  map.pipes[2].is_protected = true
+  var session = with_first_shut(map)
+  session.report_turned(250, 1, :shut)
+  expect session.next(250) == open(1, due: 430)
+}
+
+test "stopping gives the closing plan before it's done" {
+  var session = with_first_shut(samples.line(2))
+  session.stop()
+  expect session.closing_plan() == [Turn { valve: 0, position: :open }]
+  expect session.next(210) == open(0, due: 390)
+  session.report_turned(300, 0, :open)
+  expect session.next(300) == :done(:stopped) and session.valves_out_of_place() == []
+}
+
+test "a street that's left dry by a stuck valve is reported, even after a stop" {
+  var session = with_first_shut(samples.line(2))
+  if each(true, false) { session.stop() }
+  session.report_stuck(300, 0, :shut)
+  expect session.next(300) == :done(:supply_lost)
+  expect session.isolated_pipes() == [1] and session.valves_out_of_place() == [0]
+
+  // The crew frees it.
+  session.report_turned(900, 0, :open)
+  expect session.next(900) == :done(:stopped)
+}
 
 test "a valve that's stuck shut is left out of the closing plan, and listed as out of place" {
-  var session = Session.new(samples.ring(3))
-  session.report_turned(0, :shut)
-  session.report_stuck(1, :shut)
+  var session = begin(samples.ring(3))
+  session.report_turned(0, 0, :shut)
+  session.report_stuck(0, 1, :shut)
   expect session.closing_plan() == [Turn { valve: 0, position: :open }]
   expect session.valves_out_of_place() == [0, 1]
 }
 
-test "a valve that isn't on the map is refused" {
-  var session = Session.new(samples.ring(3))
-  expect session.report_turned(each(-1, 3), :shut) fails :unknown_valve
+test "an open boundary is shut again, or else ends the test" {
+  var map = samples.line(2)
+  map.junctions.push(:boundary)
+  map.valves.push(Valve { from: 3, to: 4, original: :shut })
+  var session = begin(map)
+  session.report_turned(0, 1, :open)
+  expect session.after_steady(0, 100) == shut(1, due: 300)
+  session.report_stuck(200, 1, :open)
+  expect session.after_steady(200, 100) == :done(:boundary_open)
+  expect session.suspects()[0].pipes == [0, 1]
+}
+
+test "a report that's repeated changes nothing" {
+  var session = with_first_shut(samples.line(2))
+  session.report_turned(220, 0, :shut)
+  expect session.next(220) == :wait(800)
+}
+
+test "a bad call is refused, and changes nothing" {
+  var session = with_first_shut(samples.line(2))
+  before = copy session
+  expect session.report_turned(300, each(-1, 1), :shut) fails :unknown_valve
+  expect session.report_flow(300, each(Int.min_value(), max_flow + 1)) fails :flow_out_of_range
+  expect session.next(each(-1, max_seconds + 1)) fails :time_out_of_range
+  expect session.report_stuck(199, 0, :open) fails :clock_went_back
+  expect session == before
+}
+
+test "bad settings and bad maps are refused" {
+  var map = samples.line(2)
+  expect Session.new(map, Settings { ..usual_settings(), valve_time: 0 }) fails :bad_settings
+  map.pipes[1].to = 9
+  expect begin(map) fails :bad_map(:bad_pipe(1))
 }

@@ -28,35 +28,76 @@ static const steptest_PipeMap map = {
     .streets = {streets, COUNT(streets), 0},
 };
 
-static steptest_Session begin(void) {
-  steptest_SessionOrBadMap made = steptest_Session_new(&map);
-  CHECK(made.kind == steptest_SessionOrBadMap_ok);
-  return made.ok;
+static steptest_SessionOrBadStart begin(void) {
+  steptest_Settings settings = steptest_usual_settings();
+  return steptest_Session_new(&map, &settings);
+}
+
+// Reports a steady flow for the two minutes after `from`, and asks what to do then.
+static steptest_Instruction after_steady(steptest_Session *session, int64_t from, int64_t flow) {
+  for (int64_t now = from + 30; now <= from + 120; now += 30) {
+    CHECK(steptest_Session_report_flow(session, now, flow).kind == steptest_NothingOrBadCall_ok);
+  }
+
+  steptest_InstructionOrBadCall next = steptest_Session_next(session, from + 120);
+  CHECK(next.kind == steptest_InstructionOrBadCall_ok);
+  return next.ok;
+}
+
+static void obey(steptest_Session *session, int64_t now, steptest_Order order) {
+  CHECK(steptest_Session_report_turned(session, now, order.valve, order.position).kind ==
+        steptest_NothingOrBadCall_ok);
 }
 
 static void a_bad_map_is_refused(void) {
   pipes[1].to = 4;
-  steptest_SessionOrBadMap made = steptest_Session_new(&map);
-  CHECK(made.kind == steptest_SessionOrBadMap_failed);
-  CHECK(made.failed.kind == steptest_BadMap_bad_pipe && made.failed.bad_pipe == 1);
+  steptest_SessionOrBadStart made = begin();
+  CHECK(made.kind == steptest_SessionOrBadStart_failed);
+  CHECK(made.failed.kind == steptest_BadStart_bad_map);
+  CHECK(made.failed.bad_map.kind == steptest_BadMap_bad_pipe && made.failed.bad_map.bad_pipe == 1);
   pipes[1].to = 3;
 }
 
 static void the_closing_plan_reopens_a_valve(void) {
-  steptest_Session session = begin();
-  steptest_NothingOrBadCall reply = steptest_Session_report_turned(&session, 1, steptest_Position_shut);
-  CHECK(reply.kind == steptest_NothingOrBadCall_failed && reply.failed == steptest_BadCall_unknown_valve);
-  reply = steptest_Session_report_turned(&session, 0, steptest_Position_shut);
-  CHECK(reply.kind == steptest_NothingOrBadCall_ok);
+  steptest_SessionOrBadStart made = begin();
+  CHECK(made.kind == steptest_SessionOrBadStart_ok);
+  steptest_Session *session = &made.ok;
 
-  steptest_TurnList plan = steptest_Session_closing_plan(&session);
+  steptest_NothingOrBadCall reply = steptest_Session_report_turned(session, 0, 1, steptest_Position_shut);
+  CHECK(reply.kind == steptest_NothingOrBadCall_failed);
+  CHECK(reply.failed == steptest_BadCall_unknown_valve);
+  obey(session, 0, (steptest_Order){.valve = 0, .position = steptest_Position_shut});
+
+  steptest_TurnList plan = steptest_Session_closing_plan(session);
   CHECK(plan.size == 1 && plan.data[0].valve == 0 && plan.data[0].position == steptest_Position_open);
   steptest_drop_TurnList(&plan);
-  steptest_drop_Session(&session);
+  steptest_drop_Session(session);
+}
+
+static void one_step_finds_the_leak(void) {
+  steptest_SessionOrBadStart made = begin();
+  CHECK(made.kind == steptest_SessionOrBadStart_ok);
+  steptest_Session *session = &made.ok;
+
+  steptest_Instruction next = after_steady(session, 0, 1100);
+  CHECK(next.kind == steptest_Instruction_turn && next.turn.position == steptest_Position_shut);
+  obey(session, 200, next.turn);
+  next = after_steady(session, 200, 50);
+  CHECK(next.kind == steptest_Instruction_turn && next.turn.position == steptest_Position_open);
+  obey(session, 400, next.turn);
+  next = after_steady(session, 400, 1100);
+  CHECK(next.kind == steptest_Instruction_done && next.done == steptest_Outcome_narrowed);
+
+  steptest_AreaList areas = steptest_Session_suspects(session);
+  CHECK(areas.size == 1 && areas.data[0].leak == 1000);
+  CHECK(areas.data[0].pipes.size == 1 && areas.data[0].pipes.data[0] == 1);
+  steptest_drop_AreaList(&areas);
+  steptest_drop_Session(session);
 }
 
 int main(void) {
   a_bad_map_is_refused();
   the_closing_plan_reopens_a_valve();
+  one_step_finds_the_leak();
   return 0;
 }
