@@ -1,0 +1,190 @@
+// Whole nights on random districts. The simulated ground keeps its own record of valves, water and
+// outages, and checks the rules against that, whatever the library believes.
+
+import random
+import /src/pipe_map { PipeMap, Position }
+import /src/samples
+import /src/search { Outcome }
+import /src/settings { usual_settings }
+import /src/site { Order }
+import /steptest { Session }
+
+const reading_interval = 30
+const leak_size = 1500
+
+// How a valve behaves when the crew gets to it.
+type Fault = works | sticks_open | sticks_shut
+
+type Night {
+  map: PipeMap,
+  session: Session,
+  rng: random.Rng,
+  leaking_pipes: List<Int>,
+  faults: List<Fault>,
+  positions: List<Position>,
+  is_wet: List<Bool>,
+  seconds_dry: List<Int>,
+  now: Int = 0,
+  moved_at: Int = -1000,
+  // The meter says nothing between these times.
+  silence: (Int, Int) = (0, 0),
+  stop_at: Int? = none,
+}
+
+fn Night.new(map: PipeMap, take rng: random.Rng, leaking_pipes: [Int]) -> Night {
+  Night {
+    map,
+    session: Session.new(map, usual_settings()),
+    rng,
+    leaking_pipes,
+    faults: List.filled(map.valves.size, Fault.works),
+    positions: map.valves.map(valve => valve.original),
+    is_wet: List.filled(map.pipes.size, true),
+    seconds_dry: List.filled(map.streets.size, 0),
+  }
+}
+
+// The flow has some noise, and for a while after a valve moves it's steady at a wrong level.
+fn Night.meter(edit self) -> Int {
+  var flow = @rng.below(21) - 10 + if @now - @moved_at < 60 { 700 } else { 0 }
+  for p, pipe in @map.pipes {
+    if @is_wet[p] { flow += pipe.night_use }
+  }
+
+  flow + leak_size * @leaking_pipes.count(p => @is_wet[p])
+}
+
+// Lets time pass, up to the next reading at most.
+fn Night.tick(edit self, limit: Int) {
+  time = min(limit, (@now + 1).round_up(reading_interval))
+  for street in 0..@map.streets.size {
+    if any p, pipe in @map.pipes { pipe.street == street and not @is_wet[p] } {
+      @seconds_dry[street] += time - @now
+    }
+  }
+
+  @now = time
+  if time % reading_interval == 0 and not @silence.0 <= time < @silence.1 {
+    flow = @meter()
+    @session.report_flow(time, flow)
+  }
+}
+
+// The crew turns the valve at any time before it reports, and often reports at the last moment.
+fn Night.carry_out(edit self, order: Order) {
+  report_at = if @rng.below(2) == 0 { order.due } else { @now + @rng.below(order.due - @now) }
+  turn_at = @now + @rng.below(report_at - @now + 1)
+  while @now < turn_at { @tick(turn_at) }
+
+  is_stuck = @faults[order.valve]
+    == if order.position == :shut { :sticks_open } else { :sticks_shut }
+  if not is_stuck {
+    @positions[order.valve] = order.position
+    @moved_at = @now
+    @is_wet = samples.wet_pipes(@map, @positions)
+  }
+
+  for p, pipe in @map.pipes { expect @is_wet[p] or not pipe.is_protected }
+  while @now < report_at { @tick(report_at) }
+
+  if is_stuck {
+    @session.report_stuck(@now, order.valve, @positions[order.valve])
+  } else {
+    @session.report_turned(@now, order.valve, order.position)
+  }
+
+  for p, is_wet in @is_wet { expect @session.isolated_pipes().has(p) == not is_wet }
+}
+
+// Runs the test to its end, and checks what has to hold however it went.
+fn Night.run(edit self) -> Outcome {
+  outcome = @follow_instructions()
+  for v, valve in @map.valves {
+    expect @positions[v] == valve.original or @faults[v] == :sticks_shut
+  }
+
+  expect (outcome == :supply_lost) == @is_wet.has(false)
+
+  // A street that a stuck valve has left dry is beyond the library's help.
+  for s, street in @map.streets {
+    is_stranded = any p, pipe in @map.pipes { pipe.street == s and not @is_wet[p] }
+    expect @seconds_dry[s] <= street.outage_limit or is_stranded
+    expect @seconds_dry[s] <= @session.seconds_off()[s]
+  }
+
+  for p in @leaking_pipes { expect @session.suspects().any(area => area.pipes.has(p)) }
+  outcome
+}
+
+fn Night.follow_instructions(edit self) -> Outcome {
+  loop {
+    expect @now < 100_000
+    if @stop_at is some(time) and @now >= time { @session.stop() }
+    match @session.next(@now) {
+      :turn(order) => @carry_out(order)
+      :wait(time) => @tick(time)
+      :done(outcome) => return outcome
+    }
+  }
+}
+
+// The pipes that no set of valves can tell from this one without cutting off a protected customer.
+fn inseparable_from(map: PipeMap, pipe: Int) -> List<Int> {
+  var pipes = List.filled_by(map.pipes.size, p => Int(p))
+  for bits in 0..1 << map.valves.size {
+    positions = List.filled_by(map.valves.size, v => {
+      if ((bits >> v) & 1) == 1 { Position.shut } else { map.valves[v].original }
+    })
+
+    is_wet = samples.wet_pipes(map, positions)
+    if any p, other in map.pipes { other.is_protected and not is_wet[p] } { continue }
+    pipes.retain(p => is_wet[p] == is_wet[pipe])
+  }
+
+  pipes
+}
+
+test "given time, a leak is narrowed as far as any valves could narrow it" (seed: u32) {
+  var rng = random.new(seed)
+  map = samples.random_map(edit rng)
+  leaking = rng.below(map.pipes.size)
+  var night = Night.new(map, rng, [leaking])
+  expect night.run() == :narrowed
+  expect night.session.suspects().map(area => area.pipes) == [inseparable_from(map, leaking)]
+  expect (night.session.suspects()[0].leak - leak_size).abs() < 100
+}
+
+test "the rules hold with short limits, stuck valves, a silent meter and several leaks" (
+  seed: u32,
+) {
+  var rng = random.new(seed)
+  var map = samples.random_map(edit rng)
+  for edit street in map.streets { street.outage_limit = 400 + rng.below(2000) }
+  leaking = List.filled_by(1 + rng.below(3), _ => Int(rng.below(map.pipes.size)))
+
+  var night = Night.new(map, rng, leaking)
+  for v in 0..map.valves.size {
+    night.faults[v] = match night.rng.below(8) {
+      0 => :sticks_open
+      1 => :sticks_shut
+      else => :works
+    }
+  }
+
+  silent_from = night.rng.below(2000)
+  night.silence = (silent_from, silent_from + night.rng.below(2) * night.rng.below(3000))
+  if night.rng.below(4) == 0 { night.stop_at = night.rng.below(3000) }
+  _ = night.run()
+}
+
+test "two leaks in a line are both found" {
+  (first, second) = (each(0..4), each(4..8))
+  var night = Night.new(samples.line(8), random.new(1), [first, second])
+  expect night.run() == :narrowed
+  expect night.session.suspects().map(area => area.pipes).sorted() == [[first], [second]]
+}
+
+test "a sound district is left alone" {
+  var night = Night.new(samples.ring(6), random.new(1), [])
+  expect night.run() == :no_leak and night.now == 90
+}
