@@ -13,7 +13,7 @@ const max_misses = 3
 pub type Outcome =
   // There are suspects, and no safe step was found that would divide them further.
   | narrowed
-  // No part of the district loses as much as `telling_drop`.
+  // The district loses less than `telling_drop`.
   | no_leak
   // Three steps in a row showed nothing, as the flow didn't settle or add up, or time ran out.
   | inconclusive

@@ -19,8 +19,8 @@ pub data Settings {
   // settle_time + 2 * steady_time.
   longest_wait: Int,
   // The least flow, beyond expected night use, that counts as a leak. At least 1. Set it above the
-  // meter's noise plus the error in the whole district's night use, and under half of the smallest
-  // leak that has to be found.
+  // meter's noise plus the whole district's seepage and error in night use, and under half of the
+  // smallest leak that has to be found.
   telling_drop: Int,
 }
 

@@ -38,20 +38,19 @@ pub fn divide(
   }
 
   [area] = divided else panic("a step divides exactly one area")
-  isolated = Area {
-    pipes: area.pipes.filter(p => not is_fed[p]),
-    leak: isolated_leak,
-    was_isolated: true,
-  }
+  if not -telling_drop < isolated_leak < area.leak + telling_drop { return none }
 
+  // A drop that's too small to tell is taken as no drop. Taking it off the rest's leak would add up
+  // the errors of many steps, until a real leak was lost.
+  found = if isolated_leak >= telling_drop { isolated_leak } else { 0 }
+  isolated = Area { pipes: area.pipes.filter(p => not is_fed[p]), leak: found, was_isolated: true }
   rest = Area {
     pipes: area.pipes.filter(p => is_fed[p]),
-    leak: area.leak - isolated_leak,
+    leak: area.leak - found,
     was_isolated: false,
   }
 
   for side in [isolated, rest] {
-    if side.leak <= -telling_drop { return none }
     if side.leak >= telling_drop { kept.push(side) }
   }
 

@@ -11,8 +11,7 @@ test "a drop of the whole leak puts it among the isolated pipes" {
 }
 
 test "a drop that's only night use rules them out" {
-  expect after_drop(100) == [Area { pipes: [0, 1], leak: 1000, was_isolated: false }]
-  expect after_drop(299) == [Area { pipes: [0, 1], leak: 801, was_isolated: false }]
+  expect after_drop(each(100, 299)) == [Area { pipes: [0, 1], leak: 1000, was_isolated: false }]
 }
 
 test "a drop of part of the leak means that both sides leak" {
@@ -34,7 +33,21 @@ test "another area's leak is allowed for when it's isolated too" {
     == [Area { ..near, pipes: [0] }, far]
 }
 
-test "seepage that's spread too thinly to find is dropped" {
+test "a small error in each of many steps doesn't wear a leak away" {
+  map = samples.line(40)
+  var areas: List<Area> = [whole_district(map, 1000)]
+  for fed in reverse 1..40 {
+    drop = 50 * (40 - fed) + 30
+    areas = divide(map, areas, List.filled_by(40, p => p < fed), drop, telling_drop: 200)
+      else panic("a miss")
+    expect areas.size == 1
+  }
+
+  expect areas == [Area { pipes: [0], leak: 1000, was_isolated: false }]
+}
+
+test "a loss that has been seen stays suspect, even if neither side has enough of it to tell" {
   map = samples.line(2)
-  expect divide(map, [whole_district(map, 300)], [true, false], 200, telling_drop: 200) == []
+  expect divide(map, [whole_district(map, 300)], [true, false], 200, telling_drop: 200)
+    == [Area { pipes: [0], leak: 300, was_isolated: false }]
 }
