@@ -15,3 +15,6 @@ compile demo
 dist/demo | diff - hosts/c/demo.txt
 dist/demo 1 | tail -n 1 | grep -q ': Mill Lane, Church Road$'  # The valve between them is stuck.
 dist/demo 7 | tail -n 1 | grep -q ': High Street, Park Avenue, Clinic Drive$'  # These feed the clinic.
+
+compile large_test
+dist/large_test 50
