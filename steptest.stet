@@ -21,7 +21,8 @@ pub type BadCall = unknown_valve | flow_out_of_range | time_out_of_range | clock
 
 // Each instruction replaces the one before.
 pub type Instruction =
-  // Have the crew turn this valve, and report it turned or stuck.
+  // Have the crew turn this valve, and report it turned or stuck. If it's already in that position,
+  // report it as turned.
   | turn(Order)
   // Leave the valves alone and keep reporting the flow. Ask again by this time.
   | wait(Int)
@@ -30,6 +31,8 @@ pub type Instruction =
 
 // One night's test of one district.
 pub type Session { site: Site, gauge: Gauge, search: Search }
+  // No time passes uncounted, and the map and the settings never change.
+  claim every pub method { @site.has_counted(old @site) }
 
 // Begins a test, with every valve in its original position. The map is copied.
 export fn Session.new(map: PipeMap, settings: Settings) -> Session fails BadStart {
@@ -44,6 +47,13 @@ export fn Session.next(edit self, now: Int) -> Instruction fails BadCall {
   claim succeeds == ((old @site).outages.now <= now <= max_seconds)
   claim if succeeds { @site.outages.now == now and @is_safe(result) }
   claim identical(@site.valves, (old @site).valves)
+  claim if succeeds
+      and result is :turn(order)
+      and order.position != @site.district.map.valves[order.valve].original {
+    @site.unanswered == order.valve
+  }
+
+  claim (old @site).unanswered is none or @site.unanswered == (old @site).unanswered
 
   @advance(now)
   if @search.phase is :planning { @search.begin_step(@choose_step()) }
@@ -57,7 +67,7 @@ spec fn Session.is_safe(self, instruction: Instruction) -> Bool {
   match instruction {
     :turn(order) => @site.is_safe_order(order)
     :wait(time) => @site.is_safe_wait(time)
-    :done(_) => @site.valves.is_restored(@site.district.map, @site.valves.positions)
+    :done(_) => @site.is_restored()
   }
 }
 
@@ -97,7 +107,7 @@ export fn Session.stop(edit self) { @search.stop() }
 export fn Session.suspects(self) -> List<Area> { @search.areas }
 
 // The turns that would put the valves back if the test ended now, in order.
-export fn Session.closing_plan(self) -> List<Turn> { @site.valves.closing_plan(@site.district) }
+export fn Session.closing_plan(self) -> List<Turn> { @site.closing_plan() }
 
 // The valves that aren't in their original positions. Once the test is over, these are the ones
 // for the day shift: each is stuck, or was left open as the last feed of some pipe.
@@ -143,7 +153,7 @@ fn Session.report_valve(edit self, now: Int, valve: Int, position: Position, is_
   is_news = has_moved or @site.valves.is_stuck[valve] != is_stuck
   is_planned =
     @search.phase is :stepping(valves) and valves.has(valve) and position == :shut and not is_stuck
-  if has_moved { @gauge.disturb(now) }
+  if has_moved or @site.unanswered == valve { @gauge.disturb(now) }
   if is_news and not is_planned { @search.interrupt() }
   @site.record(valve, position, is_stuck)
 }

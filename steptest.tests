@@ -55,7 +55,9 @@ test "a step is given up if the crew is too late to finish it safely" {
   var session = with_first_shut(map)
   expect session.next(200) == shut(1, due: 380)
   expect session.next(560) == shut(1, due: 740)
-  expect session.next(741) == open(0, due: 921)
+  expect session.next(741) == open(1, due: 921)
+  session.report_turned(800, 1, :open)
+  expect session.next(800) == open(0, due: 980)
 }
 
 test "if a step's valve is stuck open, the others are reopened and nothing is ruled out" {
@@ -82,6 +84,26 @@ test "stopping gives the closing plan before it's done" {
   expect session.next(210) == open(0, due: 390)
   session.report_turned(300, 0, :open)
   expect session.next(300) == :done(:stopped) and session.valves_out_of_place() == []
+}
+
+test "a valve that was ordered shut and never reported is ordered open in time" {
+  var map = samples.line(2)
+  map.streets[1].outage_limit = 600
+  var session = begin(map)
+  expect session.after_steady(0, 1100) == shut(0, due: 300)
+  expect session.next(300) == shut(0, due: 480)
+  expect session.next(480) == open(0, due: 660)
+  expect session.isolated_pipes() == [] and session.seconds_off() == [0, 360]
+}
+
+test "stopping while the crew is at a valve isn't done until that's known to be open" {
+  var session = begin(samples.line(2))
+  expect session.after_steady(0, 1100) == shut(0, due: 300)
+  session.stop()
+  expect session.closing_plan() == [Turn { valve: 0, position: :open }]
+  expect session.next(150) == open(0, due: 330)
+  session.report_turned(200, 0, :open)
+  expect session.next(200) == :done(:stopped)
 }
 
 test "a street that's left dry by a stuck valve is reported, even after a stop" {

@@ -14,16 +14,23 @@ pub data Order { valve: Int, position: Position, due: Int }
 pub type Site {
   pub readonly district: District,
   pub readonly settings: Settings,
+  // The valves as the crew has reported them.
   pub readonly valves: Valves,
   pub readonly outages: Outages,
+  // A valve that was ordered shut for a step, and hasn't been reported on since.
+  pub readonly unanswered: Int? = none,
   // The order that the crew is working on.
-  pub readonly standing: Order? = none,
+  standing: Order? = none,
 }
   claim @settings.are_valid()
   claim @valves.positions.size == @district.map.valves.size
   claim @outages.seconds_off.size == @district.map.streets.size
-  claim if @standing is some(order) {
-    0 <= order.valve < @valves.positions.size and order.due <= @outages.now + @settings.valve_time
+  claim if @standing is some(order) { order.due <= @outages.now + @settings.valve_time }
+  claim if @unanswered is some(valve) {
+    0 <= valve < @valves.positions.size
+      and @valves.positions[valve] == :open
+      and @district.map.valves[valve].original == :open
+      and not @valves.is_stuck[valve]
   }
 
 pub fn Site.new(take district: District, settings: Settings) -> Site {
@@ -34,75 +41,111 @@ pub fn Site.new(take district: District, settings: Settings) -> Site {
   Site { district, settings, valves, outages }
 }
 
+// The valves as they may be. One counts as shut from when that's ordered, since the crew may turn
+// it long before it reports, or lose its radio. So if the step is dropped, it's ordered open again.
+pub fn Site.worst_case(self) -> Valves {
+  claim result.is_stuck == @valves.is_stuck
+  claim result.positions == match @unanswered {
+    some(valve) => @valves.positions.with_item_at(valve, :shut)
+    none => @valves.positions
+  }
+
+  var valves = copy @valves
+  if @unanswered is some(valve) { valves.record(valve, :shut, is_stuck: false) }
+  valves
+}
+
 // Whether the streets can bear `positions` until `time`, and then while `count` valves are
 // reopened.
 spec fn Site.leaves_time(self, positions: [Position], time: Int, count: Int) -> Bool {
   @outages.can_last(@district.map, positions, time + count * @settings.valve_time)
 }
 
+// How many of the valves that were reported shut have to be reopened.
 spec fn Site.shut_count(self) -> Int {
   range_list(0, @valves.positions.size).count(v => @valves.awaits(@district.map, v, :open))
 }
 
 // Whether it's safe to leave the valves as they are until `time`.
 pub spec fn Site.is_safe_wait(self, time: Int) -> Bool {
-  time > @outages.now and @leaves_time(@valves.positions, time, @shut_count())
+  @unanswered is none
+    and time > @outages.now
+    and @leaves_time(@valves.positions, time, @shut_count())
 }
 
-// Whether an order turns a working valve promptly, and either puts it back once nothing more urgent
-// is waiting, or shuts it with every protected customer fed and time to reopen everything.
+// Whether an order turns a working valve promptly, and is safe for its purpose. Opening a normally
+// shut valve never is.
 pub spec fn Site.is_safe_order(self, order: Order) -> Bool {
-  map = @district.map
-  if not 0 <= order.valve < map.valves.size or @valves.is_stuck[order.valve] { return false }
-  if @valves.positions[order.valve] == order.position { return false }
+  if not 0 <= order.valve < @valves.positions.size or @valves.is_stuck[order.valve] { return false }
   if not @outages.now < order.due <= @outages.now + @settings.valve_time { return false }
 
+  map = @district.map
+  is_shut = @valves.positions[order.valve] == :shut
   after = @valves.positions.with_item_at(order.valve, order.position)
-  if order.position == map.valves[order.valve].original {
-    supply.keeps_supply(map, @valves.positions, after)
-      and (order.position == :open or @shut_count() == 0)
-  } else {
-    order.position == :shut
+  match (map.valves[order.valve].original, order.position) {
+    (:open, :shut) => not is_shut
+      and (@unanswered is none or @unanswered == order.valve)
       and (every pipe in map.pipes {
         if pipe.is_protected { supply.is_fed(map, after, pipe.from) }
       })
       and @leaves_time(after, order.due, @shut_count() + 1)
+    (:open, :open) => is_shut or @unanswered == order.valve
+    (:shut, :shut) => not is_shut
+      and @unanswered is none
+      and @shut_count() == 0
+      and supply.keeps_supply(map, @valves.positions, after)
+    (:shut, :open) => false
   }
 }
 
-// Moves the clock on. A valve counts as shut from when that's ordered, since the crew may turn it
-// long before it reports.
-pub fn Site.advance(edit self, now: Int) {
-  proved require @outages.now <= now <= max_seconds
-  claim @outages.now == now
-  claim identical(self, Site { ..old self, outages: @outages })
-  claim every street in 0..@district.map.streets.size {
-    if outages.is_off(@district.map, @valves.positions, street) {
-      @outages.seconds_off[street] == (old @outages).seconds_off[street] + now - (old @outages).now
-    } else {
-      @outages.seconds_off[street] >= (old @outages).seconds_off[street]
-    }
+pub spec fn Site.is_restored(self) -> Bool {
+  @unanswered is none and @valves.is_restored(@district.map, @valves.positions)
+}
+
+// Whether every street that was off at an earlier state has been charged for all of the time since.
+pub spec fn Site.has_counted(self, earlier: Site) -> Bool {
+  map = earlier.district.map
+  positions = match earlier.unanswered {
+    some(valve) => earlier.valves.positions.with_item_at(valve, :shut)
+    none => earlier.valves.positions
   }
 
-  var positions = copy @valves.positions
-  if @standing is some(order) and order.position == :shut { positions[order.valve] = :shut }
-  proof supply.opening_keeps_supply(@district.map, positions, @valves.positions)
-  @outages.advance(@district.map, positions, now)
+  @district == earlier.district
+    and @settings == earlier.settings
+    and every street in 0..map.streets.size {
+      @outages.seconds_off[street] - earlier.outages.seconds_off[street]
+        == if outages.is_off(map, positions, street) {
+          @outages.now - earlier.outages.now
+        } else {
+          0
+        }
+    }
+}
+
+// Moves the clock on.
+pub fn Site.advance(edit self, now: Int) {
+  proved require @outages.now <= now <= max_seconds
+  claim @outages.now == now and @has_counted(old self)
+  claim identical(self, Site { ..old self, outages: @outages })
+
+  @outages.advance(@district.map, @worst_case().positions, now)
 }
 
 pub fn Site.record(edit self, valve: Int, position: Position, is_stuck: Bool) {
   proved require 0 <= valve < @valves.positions.size
 
   @valves.record(valve, position, is_stuck)
+  if @unanswered == valve { @unanswered = none }
   if @standing?.valve == valve { @standing = none }
 }
 
 // Notes what the crew has just been told to do, if anything.
 pub fn Site.give(edit self, order: Order?) {
   proved require if order is some(given) { @is_safe_order(given) }
-  claim identical(self, Site { ..old self, standing: order })
 
   @standing = order
+  given = order else return
+  if given.position != @district.map.valves[given.valve].original { @unanswered = given.valve }
 }
 
 // The order to shut a valve for a step, or none if that isn't safe now.
@@ -111,7 +154,7 @@ pub fn Site.order_to_shut(self, valve: Int) -> Order? {
   claim if result is some(order) { @is_safe_order(order) }
 
   map = @district.map
-  if not @valves.can_step(map, valve) { return none }
+  if not @valves.can_step(map, valve) or (@unanswered else valve) != valve { return none }
 
   after = supply.with_shut(@valves.positions, valve)
   is_fed = supply.fed_pipes(map, after)
@@ -127,6 +170,8 @@ pub fn Site.order_to_shut(self, valve: Int) -> Order? {
 pub fn Site.wait_until(self, wanted: Int) -> Int? {
   claim if result is some(time) { @is_safe_wait(time) }
 
+  if @unanswered is not none { return none }
+
   time = match @outages.deadline(@district.map, @valves.positions) {
     some(deadline) => min(wanted, deadline - @reopening_time())
     none => wanted
@@ -135,14 +180,16 @@ pub fn Site.wait_until(self, wanted: Int) -> Int? {
   if time > @outages.now { time } else { none }
 }
 
+pub fn Site.closing_plan(self) -> List<Turn> { @worst_case().closing_plan(@district) }
+
 // The next order of the closing plan, or none if that has been carried out.
 pub fn Site.order_to_restore(self) -> Order? {
   claim match result {
     some(order) => @is_safe_order(order)
-    none => @valves.is_restored(@district.map, @valves.positions)
+    none => @is_restored()
   }
 
-  @order_for(try @valves.closing_plan(@district).first())
+  @order_for(try @closing_plan().first())
 }
 
 pub fn Site.fed_pipes(self) -> List<Bool> { supply.fed_pipes(@district.map, @valves.positions) }

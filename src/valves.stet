@@ -119,7 +119,9 @@ pub fn Valves.closing_plan(self, district: District) -> List<Turn> {
     @may_restore(district.map, @positions, turn) and @positions[turn.valve] != turn.position
   }
 
-  claim if @to_reopen(district.map).size > 0 { result.size > 0 and result[0].position == :open }
+  claim every v in 0..@positions.size {
+    if @awaits(district.map, v, :open) { result.size > 0 and result[0].position == :open }
+  }
 
   map = district.map
   to_reopen = @to_reopen(map)
