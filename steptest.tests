@@ -160,3 +160,25 @@ test "bad settings and bad maps are refused" {
   map.pipes[1].to = 9
   expect begin(map) fails :bad_map(:bad_pipe(1))
 }
+
+test "the largest numbers that are accepted don't overflow" {
+  var map = samples.line(2)
+  for edit pipe in map.pipes { (pipe.length, pipe.night_use) = (1_000_000_000, 0) }
+  for edit street in map.streets { street.outage_limit = max_seconds }
+  settings = Settings {
+    valve_time: 86_400,
+    settle_time: 0,
+    steady_time: 60,
+    steady_band: max_flow,
+    longest_wait: 86_400,
+    telling_drop: max_flow,
+  }
+
+  var session = Session.new(map, settings)
+  start = max_seconds - 1000
+  expect session.after_steady(start, max_flow) == shut(0, due: start + 120 + 86_400)
+  session.report_turned(start + 200, 0, :shut)
+  expect session.after_steady(start + 200, -max_flow) is :turn(Order { position: :open, .. })
+  session.report_turned(start + 400, 0, :open)
+  expect session.after_steady(max_seconds - 120, max_flow) is :turn(Order { position: :shut, .. })
+}

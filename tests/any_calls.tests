@@ -1,0 +1,71 @@
+// Calls in any order, as from a crew that ignores its instructions and a meter that says anything.
+
+import random
+import /src/pipe_map { Position }
+import /src/samples
+import /src/settings { usual_settings }
+import /steptest { Session }
+
+type Seconds = Int where 0 <= it <= 400
+type Excess = Int where -2000 <= it <= 4000
+
+type Call =
+  | obey
+  | ignore
+  | sleep(Seconds)
+  | steady(Excess)
+  | turned(u8, Position)
+  | stuck(u8, Position)
+
+test "whatever is reported, the orders are safe and a stop leads to the end" (
+  seed: u32,
+  calls: List<Call>,
+) {
+  var rng = random.new(seed)
+  map = samples.random_map(edit rng)
+  var session = Session.new(map, usual_settings()), now = 0
+  var positions = map.valves.map(valve => valve.original)
+  var is_stuck = List.filled(map.valves.size, false)
+
+  // The first reading starts a search, and the last calls are enough to put every valve back.
+  script = [Call.steady(1500)] + calls + List.filled(map.valves.size, Call.obey)
+  for at, call in script {
+    if at > calls.size { session.stop() }
+    instruction = session.next(now)
+    was_wet = samples.wet_pipes(map, positions)
+    match call {
+      :obey => if instruction is :turn(order) {
+        expect not is_stuck[order.valve]
+        positions[order.valve] = order.position
+        session.report_turned(now, order.valve, order.position)
+        for p, is_wet in samples.wet_pipes(map, positions) {
+          expect is_wet or not was_wet[p] or not map.pipes[p].is_protected
+        }
+      }
+      :ignore => {}
+      :sleep(seconds) => now += seconds
+      :steady(excess) => for _ in 0..4 {
+        var flow = Int(excess)
+        for p, pipe in map.pipes {
+          if was_wet[p] { flow += pipe.night_use }
+        }
+
+        now += 30
+        session.report_flow(now, flow)
+      }
+      :turned(n, position) | :stuck(n, position) => if not map.valves.is_empty() {
+        valve = Int(n) % map.valves.size
+        (positions[valve], is_stuck[valve]) = (position, call is :stuck(_, _))
+        if is_stuck[valve] {
+          session.report_stuck(now, valve, position)
+        } else {
+          session.report_turned(now, valve, position)
+        }
+      }
+    }
+  }
+
+  session.stop()
+  expect session.next(now) is :done(_) and session.closing_plan() == []
+  if not is_stuck.has(true) { expect positions == map.valves.map(valve => valve.original) }
+}
