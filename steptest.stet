@@ -33,9 +33,22 @@ pub type Instruction =
 pub type Session { site: Site, gauge: Gauge, search: Search }
   // No time passes uncounted, and the map and the settings never change.
   claim every pub method { @site.has_counted(old @site) }
+  // Only the crew's reports change where a valve is taken to be.
+  claim every pub method except [report_turned, report_stuck] {
+    identical(@site.valves, (old @site).valves)
+      and ((old @site).unanswered is none or @site.unanswered == (old @site).unanswered)
+  }
 
 // Begins a test, with every valve in its original position. The map is copied.
 export fn Session.new(map: PipeMap, settings: Settings) -> Session fails BadStart {
+  claim if succeeds {
+    result.site.district.map == map
+      and result.site.settings == settings
+      and result.site.valves.positions == map.valves.map(valve => valve.original)
+      and not result.site.valves.is_stuck.has(true)
+      and result.site.outages.seconds_off.all(seconds => seconds == 0)
+  }
+
   if not settings.are_valid() { fail :bad_settings }
   district = District.new(map) catch problem { fail :bad_map(problem) }
   Session { site: Site.new(district, settings), gauge: Gauge.new(), search: Search.new(map) }
@@ -46,14 +59,11 @@ export fn Session.new(map: PipeMap, settings: Settings) -> Session fails BadStar
 export fn Session.next(edit self, now: Int) -> Instruction fails BadCall {
   claim succeeds == ((old @site).outages.now <= now <= max_seconds)
   claim if succeeds { @site.outages.now == now and @is_safe(result) }
-  claim identical(@site.valves, (old @site).valves)
   claim if succeeds
       and result is :turn(order)
       and order.position != @site.district.map.valves[order.valve].original {
     @site.unanswered == order.valve
   }
-
-  claim (old @site).unanswered is none or @site.unanswered == (old @site).unanswered
 
   @advance(now)
   if @search.phase is :planning { @search.begin_step(@choose_step()) }
@@ -92,12 +102,45 @@ export fn Session.report_flow(edit self, now: Int, flow: Int) fails BadCall {
 // Records that the crew has turned a valve, whether or not it was told to. If the valve was stuck,
 // it now counts as working.
 export fn Session.report_turned(edit self, now: Int, valve: Int, position: Position) fails BadCall {
+  claim succeeds == (old self).accepts_report(now, valve)
+  claim if succeeds {
+    @site.outages.now == now and @has_recorded(old self, valve, position, is_stuck: false)
+  } else {
+    identical(self, old self)
+  }
+
   @report_valve(now, valve, position, is_stuck: false)
 }
 
 // Records that a valve won't move. If it jammed part way, or lets water by, it's stuck `open`.
 export fn Session.report_stuck(edit self, now: Int, valve: Int, position: Position) fails BadCall {
+  claim succeeds == (old self).accepts_report(now, valve)
+  claim if succeeds {
+    @site.outages.now == now and @has_recorded(old self, valve, position, is_stuck: true)
+  } else {
+    identical(self, old self)
+  }
+
   @report_valve(now, valve, position, is_stuck: true)
+}
+
+spec fn Session.accepts_report(self, now: Int, valve: Int) -> Bool {
+  @site.outages.now <= now <= max_seconds and 0 <= valve < @site.district.map.valves.size
+}
+
+// Whether this one valve has changed as reported, and no other.
+spec fn Session.has_recorded(
+  self,
+  earlier: Session,
+  valve: Int,
+  position: Position,
+  is_stuck: Bool,
+) -> Bool {
+  was = earlier.site
+  0 <= valve < was.valves.positions.size
+    and @site.valves.positions == was.valves.positions.with_item_at(valve, position)
+    and @site.valves.is_stuck == was.valves.is_stuck.with_item_at(valve, is_stuck)
+    and @site.unanswered == if was.unanswered == valve { none } else { was.unanswered }
 }
 
 // Ends the test early. Keep calling `next`, which gives the closing plan one order at a time.
