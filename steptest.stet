@@ -194,11 +194,20 @@ fn Session.report_valve(edit self, now: Int, valve: Int, position: Position, is_
 
   has_moved = @site.valves.positions[valve] != position
   is_news = has_moved or @site.valves.is_stuck[valve] != is_stuck
-  is_planned =
-    @search.phase is :stepping(valves) and valves.has(valve) and position == :shut and not is_stuck
   if has_moved or @site.unanswered == valve { @gauge.disturb(now) }
-  if is_news and not is_planned { @search.interrupt() }
+  if is_news and (is_stuck or not @expects_turn(valve, position)) { @search.interrupt() }
   @site.record(valve, position, is_stuck)
+}
+
+// Whether a turn is part of the step that's under way, or of reopening after it.
+fn Session.expects_turn(self, valve: Int, position: Position) -> Bool {
+  proved require 0 <= valve < @site.valves.positions.size
+
+  match @search.phase {
+    :stepping(valves) => position == :shut and valves.has(valve)
+    :resting(_) => position == :open and @site.valves.awaits(@site.district.map, valve, :open)
+    :planning | :over(_) => false
+  }
 }
 
 fn Session.choose_step(self) -> List<Int>? {

@@ -69,6 +69,14 @@ test "if a step's valve is stuck open, the others are reopened and nothing is ru
   expect session.suspects()[0].pipes == [0, 1]
 }
 
+test "a step's reading is thrown away if its valve turns out never to have shut" {
+  var session = with_first_shut(samples.line(2))
+  expect session.after_steady(200, 1050) == open(0, due: 500)
+  session.report_stuck(400, 0, :open)
+  expect session.after_steady(400, 1100) == :done(:narrowed)
+  expect session.suspects()[0].pipes == [0, 1]
+}
+
 test "a wrong valve that cuts off a protected customer is reopened first" {
   var map = samples.streets(3, [(0, 1), (0, 2)])
   map.pipes[2].is_protected = true

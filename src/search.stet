@@ -60,9 +60,10 @@ pub fn Search.miss_step(edit self) {
   @phase = if @misses >= max_misses { :over(:inconclusive) } else { :resting(none) }
 }
 
-// Drops any step that's under way, since the valves aren't as it was planned for.
+// Drops any step that's under way or awaits confirmation, since the valves may not have been as it
+// supposed.
 pub fn Search.interrupt(edit self) {
-  if @phase is :planning | :stepping(_) { @phase = :resting(none) }
+  if @phase is not :over(_) { @phase = :resting(none) }
 }
 
 pub fn Search.stop(edit self) {
