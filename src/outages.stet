@@ -83,11 +83,6 @@ fn streets_off(map: PipeMap, positions: [Position]) -> List<Bool> {
   is_fed = supply.fed_pipes(map, positions)
   var has_no_water = List.filled(map.streets.size, false)
   for at, pipe in map.pipes {
-    invariant has_no_water.size == map.streets.size
-    invariant every street in 0..has_no_water.size {
-      has_no_water[street] == any p in 0..at { map.pipes[p].street == street and not is_fed[p] }
-    }
-
     if not is_fed[at] { has_no_water[pipe.street] = true }
   }
 

@@ -109,8 +109,6 @@ fn reached(map: PipeMap, positions: [Position], is_start: [Bool]) -> List<Bool> 
 
   prove every j in 0..is_start.size {
     if is_start[j] { is_fed(map, positions, j) }
-  } by {
-    source_is_fed(map, positions, j)
   }
 
   neighbors = neighbors_of(map, positions)
@@ -125,16 +123,9 @@ fn reached(map: PipeMap, positions: [Position], is_start: [Bool]) -> List<Bool> 
   }
 
   while pending.pop() is some(junction) {
-    invariant is_reached.size == is_start.size
     invariant every j in pending { 0 <= j < is_reached.size and is_reached[j] }
-    invariant every j in 0..is_reached.size {
-      if is_start[j] { is_reached[j] }
-    }
 
-    invariant every j in 0..is_reached.size {
-      if is_reached[j] { is_fed(map, positions, j) }
-    }
-
+    // Only a pending junction can have a neighbor that isn't reached, so at the end none has.
     invariant every j in 0..is_reached.size {
       if is_reached[j] and not pending.has(j) {
         every next in neighbors[j] { is_reached[next] }
@@ -143,10 +134,6 @@ fn reached(map: PipeMap, positions: [Position], is_start: [Bool]) -> List<Bool> 
 
     for at, next in neighbors[junction] {
       invariant is_reached.size == is_start.size and is_reached[junction]
-      invariant every j in pending { 0 <= j < is_reached.size and is_reached[j] }
-      invariant every j in 0..is_reached.size {
-        if is_start[j] { is_reached[j] }
-      }
 
       invariant every j in 0..is_reached.size {
         if is_reached[j] { is_fed(map, positions, j) }
@@ -179,7 +166,6 @@ fn neighbors_of(map: PipeMap, positions: [Position]) -> List<List<Int>> {
 
   var neighbors = List.filled(map.junctions.size, List<Int>())
   for at, pipe in map.pipes {
-    invariant neighbors.size == map.junctions.size
     invariant every a in 0..neighbors.size {
       every b: Int {
         neighbors[a].has(b) == any p in 0..at { links(map.pipes[p].from, map.pipes[p].to, a, b) }
@@ -191,7 +177,6 @@ fn neighbors_of(map: PipeMap, positions: [Position]) -> List<List<Int>> {
 
   spec by_pipe = neighbors
   for at, valve in map.valves {
-    invariant neighbors.size == map.junctions.size
     invariant every a in 0..neighbors.size {
       every b: Int {
         neighbors[a].has(b)
@@ -226,13 +211,6 @@ spec fn has_no_exit(map: PipeMap, positions: [Position], is_inside: [Bool]) -> B
       if is_inside[a] and is_joined(map, positions, a, b) { is_inside[b] }
     }
   }
-}
-
-proof fn source_is_fed(map: PipeMap, positions: [Position], junction: Int) {
-  require 0 <= junction < map.junctions.size and map.junctions[junction] != :plain
-  claim is_fed(map, positions, junction)
-
-  prove has_path(map, positions, junction, Hops { count: 0 }.count)
 }
 
 proof fn feeds_onward(map: PipeMap, positions: [Position], a: Int, b: Int) {

@@ -127,7 +127,6 @@ pub fn Valves.closing_plan(self, district: District) -> List<Turn> {
   to_reopen = @to_reopen(map)
   var plan = List<Turn>(), positions = copy @positions
   for at, valve in to_reopen {
-    invariant positions == after(@positions, plan) and @is_harmless(map, plan)
     invariant plan.size == at
       and if at > 0 {
         plan[0].position == :open and @may_restore(map, @positions, plan[0])
@@ -138,19 +137,13 @@ pub fn Valves.closing_plan(self, district: District) -> List<Turn> {
     }
 
     proof supply.opening_keeps_supply(map, positions, positions.with_item_at(valve, :open))
-    spec earlier = plan
     positions[valve] = :open
     plan.push(Turn { valve, position: :open })
-    prove plan[..plan.size - 1] == earlier
   }
 
   for valve in 0..@positions.size {
     invariant positions == after(@positions, plan) and @is_harmless(map, plan)
-    invariant if plan.size > 0 {
-      @may_restore(map, @positions, plan[0]) and @positions[plan[0].valve] != plan[0].position
-    }
 
-    invariant if to_reopen.size > 0 { plan.size > 0 and plan[0].position == :open }
     invariant every v in 0..positions.size {
       positions[v] == map.valves[v].original
         or @is_stuck[v]
@@ -167,10 +160,8 @@ pub fn Valves.closing_plan(self, district: District) -> List<Turn> {
         stays_last_feed(map, positions, valve, v)
       }
 
-      spec earlier = plan
       positions[valve] = :shut
       plan.push(Turn { valve, position: :shut })
-      prove plan[..plan.size - 1] == earlier
     }
   }
 
@@ -203,12 +194,6 @@ pub proof fn restores_every_working_valve(
   }
 
   claim every v, valve in map.valves { valves.is_stuck[v] or positions[v] == valve.original }
-
-  prove every v, valve in map.valves {
-    if valve.original == :open { positions[v] == :open }
-  } by {
-    prove if positions[v] == :shut { positions.with_item_at(v, :shut) == positions }
-  }
 
   prove every v, valve in map.valves {
     if valve.original == :shut { not is_last_feed(map, positions, v) }
