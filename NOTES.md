@@ -15,3 +15,22 @@
 4. The closing plan returns every working valve to its original position, unless that would cut off
    a pipe (see above), and the test isn't over until the plan has been carried out.
 5. No pipe is ruled out on a reading that hasn't settled, or on a drop that's only night use.
+
+## Other rules
+- A step never opens a normally shut valve, even where feeding from behind would narrow the leak
+  further, since such a valve may divide pressure zones.
+- A street is off while any of its pipes is dry.
+- A valve that jams part way counts as open, both for isolation and for supply.
+- If an order to shut a valve is dropped before the crew has answered it, the valve is ordered open.
+- Valves are reopened latest first, and before any valve that the crew opened is shut again.
+- A turn that wasn't part of the step, or a stuck valve, drops the step that's under way or not yet
+  confirmed. Steps that were already confirmed stand.
+- No search begins until a reading has settled with the valves at rest.
+- If the flow at rest changes by `telling_drop` or more between steps, and hasn't come back after
+  `longest_wait`, every pipe is suspect again, and that counts as a step that showed nothing.
+- While the valves are at rest, the library waits for the flow to settle for as long as it takes.
+- Several leaks are followed separately, largest first. A step divides one suspect area at a time.
+- A street that's left dry by a stuck valve ends the test, as does a boundary that's stuck open.
+- A map is refused if any pipe has no water at the start, or a boundary is open.
+- Outages are counted for one session. A second one on the same night needs the first's
+  `seconds_off` taken off its limits.
