@@ -40,6 +40,41 @@ test "a reading with only one of a ring's two valves shut isn't used" {
   expect session.isolated_pipes() == []
 }
 
+test "a step isn't confirmed while one of its valves is shut, though the water is back" {
+  var session = with_first_shut(samples.ring(2))
+  session.report_turned(300, 1, :shut)
+  expect session.after_steady(300, 50) == open(1, due: 600)
+  session.report_turned(500, 1, :open)
+  expect session.after_steady(500, 1100) == open(0, due: 800)
+  expect session.suspects()[0].pipes == [0, 1]
+  session.report_turned(700, 0, :open)
+  expect session.after_steady(700, 1100) == :done(:narrowed) and session.suspects()[0].pipes == [1]
+}
+
+test "after a step, the flow has until the longest wait to come back" {
+  var session = with_first_shut(samples.line(2))
+  expect session.after_steady(200, 50) == open(0, due: 500)
+  session.report_turned(400, 0, :open)
+
+  // The main is refilling, or somebody has left a tap on.
+  expect session.after_steady(400, 1800) == :wait(580)
+  time = each(999, 1000)
+  for now in time - 60..=time by 30 { session.report_flow(now, 1800) }
+  expect session.next(time) == if time < 1000 { :wait(time + 60) } else { shut(0, due: 1180) }
+  expect session.suspects()
+    == [Area { pipes: [0, 1], leak: if time < 1000 { 1000 } else { 1700 }, was_isolated: false }]
+}
+
+test "readings from when the crew was at a valve don't count, even if it never moved" {
+  var session = begin(samples.line(2))
+  expect session.after_steady(0, 1100) == shut(0, due: 300)
+  session.report_stuck(200, 0, :open)
+  for now in 210..=300 by 30 { session.report_flow(now, 1100) }
+  expect session.next(300) == :wait(360)
+  session.report_flow(330, 1100)
+  expect session.next(330) == :done(:narrowed)
+}
+
 test "with a silent meter, reopening is ordered by the outage limit or the longest wait" {
   var map = samples.line(2)
   (limit, time) = each((600, 540), (7200, 800))

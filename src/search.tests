@@ -42,6 +42,19 @@ test "if it doesn't come back, the search starts again from the new flow" {
   expect search.areas == [Area { pipes: [0, 1, 2, 3], leak: 1700, was_isolated: false }]
 }
 
+test "a slow drift in the flow at rest is followed, however far it goes" {
+  var search = started_at(1200)
+  for flow in [1350, 1500, 1650] {
+    search.interrupt()
+    search.rest(flow)
+    expect search.phase == :planning
+  }
+
+  search.isolate_far_half(550)
+  search.rest(1650)
+  expect search.areas == [Area { pipes: [2, 3], leak: 1000, was_isolated: true }]
+}
+
 test "three steps in a row that show nothing end the test" {
   var search = started_at(1200)
   for _ in 0..3 {

@@ -26,6 +26,20 @@ test "the meter is bypassed only while a path to a boundary is open" {
   expect bypasses_meter(map, [:open, :open])
 }
 
+test "a boundary that's open to an inlet bypasses the meter, though it reaches no pipe" {
+  var map = samples.line(2)
+  map.junctions += [Junction.inlet, :boundary]
+  map.valves.push(pipe_map.Valve { from: 4, to: 5, original: :shut })
+  expect not bypasses_meter(map, [:open, :shut])
+  expect bypasses_meter(map, [:open, :open])
+}
+
+test "a boundary that's open to a pipe bypasses the meter, though it reaches no inlet" {
+  var map = samples.line(2)
+  map.junctions[3] = :boundary
+  expect bypasses_meter(map, [:shut])
+}
+
 test "agrees with the slow model" (seed: u32) {
   var rng = random.new(seed)
   map = samples.random_map(edit rng)
