@@ -30,7 +30,8 @@ pub fn ring(count: Size) -> PipeMap {
 }
 
 // A small, connected district, which may have loops, several inlets, valves that are normally
-// shut, valves side by side, valves from a junction to itself and streets of several pipes.
+// shut, valves side by side, valves from a junction to itself, streets of several pipes and
+// boundaries.
 pub fn random_map(edit rng: random.Rng) -> PipeMap {
   size = 2 + rng.below(13)
   street_count = 1 + rng.below(8)
@@ -61,12 +62,39 @@ pub fn random_map(edit rng: random.Rng) -> PipeMap {
     }
   }
 
+  for _ in 0..rng.below(3) {
+    // A boundary is behind a shut valve, and sometimes an open one as well.
+    map.valves.push(Valve { from: rng.below(size), to: map.junctions.size, original: :shut })
+    if rng.below(3) == 0 {
+      map.junctions.push(:plain)
+      map.valves.push(Valve {
+        from: map.junctions.size,
+        to: map.junctions.size - 1,
+        original: :open,
+      })
+    }
+
+    map.junctions.push(:boundary)
+  }
+
   map
 }
 
-// Lets the water spread along every pipe and open valve, once for each junction.
 pub fn wet_pipes(map: PipeMap, positions: [Position]) -> List<Bool> {
-  var is_wet = map.junctions.map(junction => junction is :inlet | :boundary)
+  is_wet = spread(map, positions, [:inlet, :boundary])
+  map.pipes.map(pipe => is_wet[pipe.to])
+}
+
+// Whether a neighboring district's water gets to a pipe or an inlet.
+pub fn mixes_with_neighbor(map: PipeMap, positions: [Position]) -> Bool {
+  is_wet = spread(map, positions, [:boundary])
+  map.pipes.any(pipe => is_wet[pipe.to])
+    or any j, junction in map.junctions { junction is :inlet and is_wet[j] }
+}
+
+// Lets the water spread along every pipe and open valve, once for each junction.
+fn spread(map: PipeMap, positions: [Position], sources: [Junction]) -> List<Bool> {
+  var is_wet = map.junctions.map(junction => sources.has(junction))
   var ways = map.pipes.map(pipe => (pipe.from, pipe.to))
   for v, valve in map.valves {
     if positions[v] is :open { ways.push((valve.from, valve.to)) }
@@ -78,5 +106,5 @@ pub fn wet_pipes(map: PipeMap, positions: [Position]) -> List<Bool> {
     }
   }
 
-  map.pipes.map(pipe => is_wet[pipe.to])
+  is_wet
 }

@@ -45,4 +45,5 @@ test "agrees with the slow model" (seed: u32) {
   map = samples.random_map(edit rng)
   positions = map.valves.map(_ => if rng.below(3) == 0 { Position.shut } else { :open })
   expect fed_pipes(map, positions) == samples.wet_pipes(map, positions)
+  expect bypasses_meter(map, positions) == samples.mixes_with_neighbor(map, positions)
 }

@@ -66,6 +66,10 @@ test "whatever is reported, the orders are safe and a stop leads to the end" (
   }
 
   session.stop()
-  expect session.next(now) is :done(_) and session.closing_plan() == []
+  :done(outcome) = session.next(now) else panic("the test isn't over")
+  is_supplied = not samples.wet_pipes(map, positions).has(false)
+  expect (outcome == :supply_lost) == not is_supplied and session.closing_plan() == []
+  expect (outcome == :boundary_open)
+    == (is_supplied and samples.mixes_with_neighbor(map, positions))
   if not is_stuck.has(true) { expect positions == map.valves.map(valve => valve.original) }
 }

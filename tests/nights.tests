@@ -20,12 +20,19 @@ type Night {
   session: Session,
   rng: random.Rng,
   leaking_pipes: List<Int>,
+  // For each pipe, how far its customers' draw is from the expected night use, and how much that
+  // changes in an hour.
+  use_errors: List<Int>,
+  use_drifts: List<Int>,
+  // How much the meter's own error changes in an hour.
+  meter_drift: Int = 0,
   faults: List<Fault>,
   positions: List<Position>,
   is_wet: List<Bool>,
   seconds_dry: List<Int>,
   now: Int = 0,
   moved_at: Int = -1000,
+  order_count: Int = 0,
   // The meter says nothing between these times.
   silence: (Int, Int) = (0, 0),
   stop_at: Int? = none,
@@ -37,6 +44,8 @@ fn Night.new(map: PipeMap, take rng: random.Rng, leaking_pipes: [Int]) -> Night 
     session: Session.new(map, usual_settings()),
     rng,
     leaking_pipes,
+    use_errors: List.filled(map.pipes.size, 0),
+    use_drifts: List.filled(map.pipes.size, 0),
     faults: List.filled(map.valves.size, Fault.works),
     positions: map.valves.map(valve => valve.original),
     is_wet: List.filled(map.pipes.size, true),
@@ -44,13 +53,23 @@ fn Night.new(map: PipeMap, take rng: random.Rng, leaking_pipes: [Int]) -> Night 
   }
 }
 
+// Has the district's use be out by up to 150 l/h in all, which `telling_drop` has to allow for.
+fn Night.misjudge_use(edit self) {
+  for _ in 0..3 {
+    @use_errors[@rng.below(@map.pipes.size)] += @rng.below(101) - 50
+  }
+}
+
 // The flow has some noise, and for a while after a valve moves it's steady at a wrong level.
 fn Night.meter(edit self) -> Int {
   var flow = @rng.below(21) - 10 + if @now - @moved_at < 60 { 700 } else { 0 }
   for p, pipe in @map.pipes {
-    if @is_wet[p] { flow += pipe.night_use }
+    if @is_wet[p] {
+      flow += pipe.night_use + @use_errors[p] + @use_drifts[p] * @now / 3600
+    }
   }
 
+  flow += @meter_drift * @now / 3600
   flow + leak_size * @leaking_pipes.count(p => @is_wet[p])
 }
 
@@ -72,6 +91,7 @@ fn Night.tick(edit self, limit: Int) {
 
 // The crew turns the valve at any time before it reports, and often reports at the last moment.
 fn Night.carry_out(edit self, order: Order) {
+  @order_count += 1
   report_at = if @rng.below(2) == 0 { order.due } else { @now + @rng.below(order.due - @now) }
   turn_at = @now + @rng.below(report_at - @now + 1)
   while @now < turn_at { @tick(turn_at) }
@@ -154,6 +174,35 @@ test "given time, a leak is narrowed as far as any valves could narrow it" (seed
   expect (night.session.suspects()[0].leak - leak_size).abs() < 100
 }
 
+test "it's narrowed as far if night use is misjudged, and the meter drifts all night" (seed: u32) {
+  var rng = random.new(seed)
+  map = samples.random_map(edit rng)
+  leaking = rng.below(map.pipes.size)
+  var night = Night.new(map, rng, [leaking])
+  night.misjudge_use()
+  night.meter_drift = night.rng.below(401) - 200
+  expect night.run() == :narrowed
+  expect night.session.suspects().map(area => area.pipes) == [inseparable_from(map, leaking)]
+}
+
+test "a drift of several times the telling drop doesn't start the search again" {
+  var night = Night.new(samples.line(32), random.new(1), [each(0, 13, 31)])
+  night.meter_drift = each(-600, 600)
+  expect night.run() == :narrowed and night.now >= 2400
+  expect night.session.suspects().map(area => area.pipes) == [night.leaking_pipes]
+  expect night.order_count == 10  // That's five steps, each of which halves the suspects.
+}
+
+test "no leak is lost if night use is misjudged, and one street's use drifts" (seed: u32) {
+  var rng = random.new(seed)
+  map = samples.random_map(edit rng)
+  leaking = List.filled_by(1 + rng.below(3), _ => Int(rng.below(map.pipes.size)))
+  var night = Night.new(map, rng, leaking)
+  night.misjudge_use()
+  night.use_drifts[night.rng.below(map.pipes.size)] = night.rng.below(401) - 200
+  _ = night.run()
+}
+
 test "the rules hold with short limits, stuck valves, a silent meter and several leaks" (
   seed: u32,
 ) {
@@ -184,7 +233,8 @@ test "two leaks in a line are both found" {
   expect night.session.suspects().map(area => area.pipes).sorted() == [[first], [second]]
 }
 
-test "a sound district is left alone" {
-  var night = Night.new(samples.ring(6), random.new(1), [])
+test "a sound district is left alone" (seed: u32) {
+  var night = Night.new(samples.ring(6), random.new(seed), [])
+  night.misjudge_use()
   expect night.run() == :no_leak and night.now == 90
 }
