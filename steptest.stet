@@ -30,14 +30,14 @@ pub type Instruction =
   | done(Outcome)
 
 // One night's test of one district.
+//
+// The two `every pub method` claims are proved, although the C header marks that form "not proved".
+// So each call states them again, and a release's header gives their verdicts there.
 pub type Session { site: Site, gauge: Gauge, search: Search }
   // No time passes uncounted, and the map and the settings never change.
   claim every pub method { @site.has_counted(old @site) }
   // Only the crew's reports change where a valve is taken to be.
-  claim every pub method except [report_turned, report_stuck] {
-    identical(@site.valves, (old @site).valves)
-      and ((old @site).unanswered is none or @site.unanswered == (old @site).unanswered)
-  }
+  claim every pub method except [report_turned, report_stuck] { @site.has_same_valves(old @site) }
 
 // Begins a test, with every valve in its original position. The map is copied.
 export fn Session.new(map: PipeMap, settings: Settings) -> Session fails BadStart {
@@ -57,8 +57,14 @@ export fn Session.new(map: PipeMap, settings: Settings) -> Session fails BadStar
 // Says what to do now. Call it straight after each report, and otherwise by the time that the last
 // instruction gave. The outage limits depend on that.
 export fn Session.next(edit self, now: Int) -> Instruction fails BadCall {
-  claim succeeds == ((old @site).outages.now <= now <= max_seconds)
-  claim if succeeds { @site.outages.now == now and @is_safe(result) }
+  claim succeeds == (old self).accepts_time(now)
+  claim if succeeds {
+    @site.outages.now == now and @is_safe(result)
+  } else {
+    identical(self, old self)
+  }
+
+  claim @site.has_counted(old @site) and @site.has_same_valves(old @site)
   claim if succeeds
       and result is :turn(order)
       and order.position != @site.district.map.valves[order.valve].original {
@@ -83,6 +89,10 @@ spec fn Session.is_safe(self, instruction: Instruction) -> Bool {
 
 // Records a reading of the flow into the district, in liters per hour, over all of its inlets.
 export fn Session.report_flow(edit self, now: Int, flow: Int) fails BadCall {
+  claim succeeds == ((old self).accepts_time(now) and -max_flow <= flow <= max_flow)
+  claim if succeeds { @site.outages.now == now } else { identical(self, old self) }
+  claim @site.has_counted(old @site) and @site.has_same_valves(old @site)
+
   if not -max_flow <= flow <= max_flow { fail :flow_out_of_range }
   @advance(now)
 
@@ -109,6 +119,8 @@ export fn Session.report_turned(edit self, now: Int, valve: Int, position: Posit
     identical(self, old self)
   }
 
+  claim @site.has_counted(old @site)
+
   @report_valve(now, valve, position, is_stuck: false)
 }
 
@@ -121,11 +133,15 @@ export fn Session.report_stuck(edit self, now: Int, valve: Int, position: Positi
     identical(self, old self)
   }
 
+  claim @site.has_counted(old @site)
+
   @report_valve(now, valve, position, is_stuck: true)
 }
 
+spec fn Session.accepts_time(self, now: Int) -> Bool { @site.outages.now <= now <= max_seconds }
+
 spec fn Session.accepts_report(self, now: Int, valve: Int) -> Bool {
-  @site.outages.now <= now <= max_seconds and 0 <= valve < @site.district.map.valves.size
+  @accepts_time(now) and 0 <= valve < @site.district.map.valves.size
 }
 
 // Whether this one valve has changed as reported, and no other.
@@ -144,17 +160,34 @@ spec fn Session.has_recorded(
 }
 
 // Ends the test early. Keep calling `next`, which gives the closing plan one order at a time.
-export fn Session.stop(edit self) { @search.stop() }
+export fn Session.stop(edit self) {
+  claim identical(@site, old @site) and @search.phase is :over(_)
+
+  @search.stop()
+}
 
 // The areas that may hold a leak, largest leak first.
-export fn Session.suspects(self) -> List<Area> { @search.areas }
+export fn Session.suspects(self) -> List<Area> {
+  claim result == @search.areas
+
+  @search.areas
+}
 
 // The turns that would put the valves back if the test ended now, in order.
-export fn Session.closing_plan(self) -> List<Turn> { @site.closing_plan() }
+export fn Session.closing_plan(self) -> List<Turn> {
+  claim @site.is_closing_plan(result)
+
+  @site.closing_plan()
+}
 
 // The valves that aren't in their original positions. Once the test is over, these are the ones
 // for the day shift: each is stuck, or was left open as the last feed of some pipe.
 export fn Session.valves_out_of_place(self) -> List<Int> {
+  spec valves = @site.district.map.valves
+  claim every v: Int {
+    result.has(v) == (0 <= v < valves.size and @site.valves.positions[v] != valves[v].original)
+  }
+
   var moved = List<Int>()
   for v, valve in @site.district.map.valves {
     if @site.valves.positions[v] != valve.original { moved.push(v) }
@@ -166,6 +199,7 @@ export fn Session.valves_out_of_place(self) -> List<Int> {
 // The pipes that have no water, by the valves that have been reported.
 export fn Session.isolated_pipes(self) -> List<Int> {
   spec map = @site.district.map
+  claim every p in result { 0 <= p < map.pipes.size }
   claim every p, pipe in map.pipes {
     result.has(p) == not supply.is_fed(map, @site.valves.positions, pipe.from)
   }
@@ -179,7 +213,11 @@ export fn Session.isolated_pipes(self) -> List<Int> {
 }
 
 // For each street, the seconds that have been counted against its outage limit.
-export fn Session.seconds_off(self) -> List<Int> { @site.outages.seconds_off }
+export fn Session.seconds_off(self) -> List<Int> {
+  claim result == @site.outages.seconds_off and result.size == @site.district.map.streets.size
+
+  @site.outages.seconds_off
+}
 
 fn Session.advance(edit self, now: Int) fails BadCall {
   if not 0 <= now <= max_seconds { fail :time_out_of_range }

@@ -194,6 +194,8 @@ test "a bad call is refused, and changes nothing" {
   expect session.report_flow(300, each(Int.min_value(), max_flow + 1)) fails :flow_out_of_range
   expect session.next(each(-1, max_seconds + 1)) fails :time_out_of_range
   expect session.report_stuck(199, 0, :open) fails :clock_went_back
+  expect session.next(199) fails :clock_went_back
+  expect session.report_flow(199, 50) fails :clock_went_back
   expect session == before
 }
 

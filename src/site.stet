@@ -43,12 +43,15 @@ pub fn Site.new(take district: District, settings: Settings) -> Site {
 
 // The valves as they may be. One counts as shut from when that's ordered, since the crew may turn
 // it long before it reports, or lose its radio. So if the step is dropped, it's ordered open again.
-pub fn Site.worst_case(self) -> Valves {
-  claim result.is_stuck == @valves.is_stuck
-  claim result.positions == match @unanswered {
+pub spec fn Site.worst_positions(self) -> [Position] {
+  match @unanswered {
     some(valve) => @valves.positions.with_item_at(valve, :shut)
     none => @valves.positions
   }
+}
+
+pub fn Site.worst_case(self) -> Valves {
+  claim result.is_stuck == @valves.is_stuck and result.positions == @worst_positions()
 
   var valves = copy @valves
   if @unanswered is some(valve) { valves.record(valve, :shut, is_stuck: false) }
@@ -102,14 +105,16 @@ pub spec fn Site.is_restored(self) -> Bool {
   @unanswered is none and @valves.is_restored(@district.map, @valves.positions)
 }
 
+// Whether these turns would put the valves back, and none would take the water from a pipe.
+pub spec fn Site.is_closing_plan(self, plan: [Turn]) -> Bool {
+  valves.is_harmless(@district.map, @valves.is_stuck, @worst_positions(), plan)
+    and @valves.is_restored(@district.map, valves.after(@worst_positions(), plan))
+}
+
 // Whether every street that was off at an earlier state has been charged for all of the time since.
 pub spec fn Site.has_counted(self, earlier: Site) -> Bool {
   map = earlier.district.map
-  positions = match earlier.unanswered {
-    some(valve) => earlier.valves.positions.with_item_at(valve, :shut)
-    none => earlier.valves.positions
-  }
-
+  positions = earlier.worst_positions()
   @district == earlier.district
     and @settings == earlier.settings
     and every street in 0..map.streets.size {
@@ -120,6 +125,12 @@ pub spec fn Site.has_counted(self, earlier: Site) -> Bool {
           0
         }
     }
+}
+
+// Whether no valve has been taken to have moved since an earlier state, nor an order forgotten.
+pub spec fn Site.has_same_valves(self, earlier: Site) -> Bool {
+  identical(@valves, earlier.valves)
+    and (earlier.unanswered is none or @unanswered == earlier.unanswered)
 }
 
 // Moves the clock on.
@@ -180,7 +191,11 @@ pub fn Site.wait_until(self, wanted: Int) -> Int? {
   if time > @outages.now { time } else { none }
 }
 
-pub fn Site.closing_plan(self) -> List<Turn> { @worst_case().closing_plan(@district) }
+pub fn Site.closing_plan(self) -> List<Turn> {
+  claim @is_closing_plan(result)
+
+  @worst_case().closing_plan(@district)
+}
 
 // The next order of the closing plan, or none if that has been carried out.
 pub fn Site.order_to_restore(self) -> Order? {

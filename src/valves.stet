@@ -82,19 +82,25 @@ pub spec fn after(positions: [Position], turns: [Turn]) -> [Position] {
 }
 
 // Whether a turn puts a working valve back, without taking the water from a pipe that has it.
-pub spec fn Valves.may_restore(self, map: PipeMap, positions: [Position], turn: Turn) -> Bool {
+pub spec fn may_restore(map: PipeMap, is_stuck: [Bool], positions: [Position], turn: Turn) -> Bool {
   0 <= turn.valve < positions.size
-    and positions.size == @positions.size == map.valves.size
-    and not @is_stuck[turn.valve]
+    and positions.size == is_stuck.size == map.valves.size
+    and not is_stuck[turn.valve]
     and turn.position == map.valves[turn.valve].original
     and supply.keeps_supply(map, positions, positions.with_item_at(turn.valve, turn.position))
 }
 
 // Whether that's so for each turn of a plan, when its time comes.
-spec fn Valves.is_harmless(self, map: PipeMap, plan: [Turn]) -> Bool {
+pub spec fn is_harmless(
+  map: PipeMap,
+  is_stuck: [Bool],
+  positions: [Position],
+  plan: [Turn],
+) -> Bool {
   last = plan.last() else return true
   earlier = plan[..plan.size - 1]
-  @is_harmless(map, earlier) and @may_restore(map, after(@positions, earlier), last)
+  is_harmless(map, is_stuck, positions, earlier)
+    and may_restore(map, is_stuck, after(positions, earlier), last)
 }
 
 // Whether a pipe would lose its water if this valve were shut.
@@ -113,10 +119,11 @@ pub spec fn Valves.is_restored(self, map: PipeMap, positions: [Position]) -> Boo
 // The turns that put the valves back, with the openings first.
 pub fn Valves.closing_plan(self, district: District) -> List<Turn> {
   proved require @positions.size == district.map.valves.size
-  claim @is_harmless(district.map, result)
+  claim is_harmless(district.map, @is_stuck, @positions, result)
   claim @is_restored(district.map, after(@positions, result))
   claim if result.first() is some(turn) {
-    @may_restore(district.map, @positions, turn) and @positions[turn.valve] != turn.position
+    may_restore(district.map, @is_stuck, @positions, turn)
+      and @positions[turn.valve] != turn.position
   }
 
   claim every v in 0..@positions.size {
@@ -129,7 +136,7 @@ pub fn Valves.closing_plan(self, district: District) -> List<Turn> {
   for at, valve in to_reopen {
     invariant plan.size == at
       and if at > 0 {
-        plan[0].position == :open and @may_restore(map, @positions, plan[0])
+        plan[0].position == :open and may_restore(map, @is_stuck, @positions, plan[0])
       }
 
     invariant every v in 0..positions.size {
@@ -142,7 +149,7 @@ pub fn Valves.closing_plan(self, district: District) -> List<Turn> {
   }
 
   for valve in 0..@positions.size {
-    invariant positions == after(@positions, plan) and @is_harmless(map, plan)
+    invariant positions == after(@positions, plan) and is_harmless(map, @is_stuck, @positions, plan)
 
     invariant every v in 0..positions.size {
       positions[v] == map.valves[v].original
