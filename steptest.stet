@@ -83,8 +83,15 @@ spec fn Session.is_safe(self, instruction: Instruction) -> Bool {
   match instruction {
     :turn(order) => @site.is_safe_order(order)
     :wait(time) => @site.is_safe_wait(time)
-    :done(_) => @site.is_restored()
+    :done(outcome) => @site.is_restored() and @explains(outcome)
   }
+}
+
+// Whether an outcome tells the crew of a dry pipe, or else of an open boundary, if there's one.
+spec fn Session.explains(self, outcome: Outcome) -> Bool {
+  (map, positions) = (@site.district.map, @site.valves.positions)
+  if not supply.feeds_all(map, positions) { return outcome == :supply_lost }
+  not supply.is_bypassed(map, positions) or outcome == :boundary_open
 }
 
 // Records a reading of the flow into the district, in liters per hour, over all of its inlets.

@@ -19,6 +19,7 @@ pub type BadMap =
 pub type District { pub readonly map: PipeMap }
   claim @map.is_well_formed()
   claim supply.feeds_all(@map, @map.valves.map(valve => valve.original))
+  claim not supply.is_bypassed(@map, @map.valves.map(valve => valve.original))
 
 pub fn District.new(map: PipeMap) -> District fails BadMap {
   claim if succeeds { result.map == map }

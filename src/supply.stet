@@ -2,6 +2,13 @@
 
 import ./pipe_map { Junction, PipeMap, Position }
 
+// Where to follow the water from: every inlet and boundary, or just the boundaries.
+type Sources = all_water | boundaries
+
+spec fn is_source(junction: Junction, sources: Sources) -> Bool {
+  junction == :boundary or (junction == :inlet and sources == :all_water)
+}
+
 spec fn links(from: Int, to: Int, a: Int, b: Int) -> Bool {
   (from == a and to == b) or (from == b and to == a)
 }
@@ -14,21 +21,40 @@ spec fn is_joined(map: PipeMap, positions: [Position], a: Int, b: Int) -> Bool {
 }
 
 // Whether an open path of at most `hops` pipes and valves leads to a junction from a source.
-spec fn has_path(map: PipeMap, positions: [Position], junction: Int, hops: Int) -> Bool {
+spec fn has_path(
+  map: PipeMap,
+  positions: [Position],
+  sources: Sources,
+  junction: Int,
+  hops: Int,
+) -> Bool {
   decreases max(hops, 0)
 
   if not 0 <= junction < map.junctions.size or hops < 0 { return false }
-  map.junctions[junction] != :plain
+  is_source(map.junctions[junction], sources)
     or (hops > 0 and any previous in 0..map.junctions.size {
-      is_joined(map, positions, previous, junction) and has_path(map, positions, previous, hops - 1)
+      is_joined(map, positions, previous, junction)
+        and has_path(map, positions, sources, previous, hops - 1)
     })
 }
 
 spec data Hops { count: Int }
 
-// Whether any open path, however long, leads to a junction from an inlet or a boundary.
+// Whether any open path, however long, leads to a junction from a source.
+spec fn reaches(map: PipeMap, positions: [Position], sources: Sources, junction: Int) -> Bool {
+  any hops: Hops { has_path(map, positions, sources, junction, hops.count) }
+}
+
 pub spec fn is_fed(map: PipeMap, positions: [Position], junction: Int) -> Bool {
-  any hops: Hops { has_path(map, positions, junction, hops.count) }
+  reaches(map, positions, :all_water, junction)
+}
+
+// Whether water can get in or out past a boundary, so that the meter doesn't see all of the flow.
+pub spec fn is_bypassed(map: PipeMap, positions: [Position]) -> Bool {
+  (any pipe in map.pipes { reaches(map, positions, :boundaries, pipe.from) })
+    or any j, junction in map.junctions {
+      junction == :inlet and reaches(map, positions, :boundaries, j)
+    }
 }
 
 pub spec fn feeds_all(map: PipeMap, positions: [Position]) -> Bool {
@@ -48,15 +74,7 @@ pub fn fed_pipes(map: PipeMap, positions: [Position]) -> List<Bool> {
   claim result.size == map.pipes.size
   claim every p, pipe in map.pipes { result[p] == is_fed(map, positions, pipe.from) }
 
-  is_reached = reached(map, positions, map.junctions.map(junction => junction != :plain))
-  prove every hops: Hops {
-    every j in 0..is_reached.size {
-      if has_path(map, positions, j, hops.count) { is_reached[j] }
-    }
-  } by {
-    stays_inside(map, positions, is_reached, hops.count)
-  }
-
+  is_reached = reached(map, positions, :all_water)
   map.pipes.map(pipe => is_reached[pipe.from])
 }
 
@@ -79,36 +97,28 @@ pub fn with_shut(positions: [Position], valve: Int) -> List<Position> {
   changed
 }
 
-// Whether water can get in or out past a boundary, so that the meter doesn't see all of the flow.
 pub fn bypasses_meter(map: PipeMap, positions: [Position]) -> Bool {
   proved require map.is_well_formed() and positions.size == map.valves.size
+  claim result == is_bypassed(map, positions)
 
-  is_reached = reached(map, positions, map.junctions.map(junction => junction == :boundary))
+  is_reached = reached(map, positions, :boundaries)
   map.pipes.any(pipe => is_reached[pipe.from])
     or any j, junction in map.junctions { junction == :inlet and is_reached[j] }
 }
 
-// Says for each junction whether an open path leads to it from one of the starts.
-fn reached(map: PipeMap, positions: [Position], is_start: [Bool]) -> List<Bool> {
+// Says for each junction whether an open path leads to it from a source.
+fn reached(map: PipeMap, positions: [Position], sources: Sources) -> List<Bool> {
   proved require map.is_well_formed() and positions.size == map.valves.size
-  proved require is_start.size == map.junctions.size
-  proved require every j, starts in is_start {
-    if starts { map.junctions[j] != :plain }
-  }
-
   claim result.size == map.junctions.size
-  claim every j in 0..result.size {
-    if is_start[j] { result[j] }
-  }
+  claim every j in 0..result.size { result[j] == reaches(map, positions, sources, j) }
 
-  claim every j in 0..result.size {
-    if result[j] { is_fed(map, positions, j) }
-  }
-
-  claim has_no_exit(map, positions, result)
+  is_start = map.junctions.map(junction => match sources {
+    :all_water => junction != :plain
+    :boundaries => junction == :boundary
+  })
 
   prove every j in 0..is_start.size {
-    if is_start[j] { is_fed(map, positions, j) }
+    if is_start[j] { reaches(map, positions, sources, j) }
   }
 
   neighbors = neighbors_of(map, positions)
@@ -136,7 +146,7 @@ fn reached(map: PipeMap, positions: [Position], is_start: [Bool]) -> List<Bool> 
       invariant is_reached.size == is_start.size and is_reached[junction]
 
       invariant every j in 0..is_reached.size {
-        if is_reached[j] { is_fed(map, positions, j) }
+        if is_reached[j] { reaches(map, positions, sources, j) }
       }
 
       invariant every i in 0..at { is_reached[neighbors[junction][i]] }
@@ -147,11 +157,19 @@ fn reached(map: PipeMap, positions: [Position], is_start: [Bool]) -> List<Bool> 
       }
 
       if not is_reached[next] {
-        proof feeds_onward(map, positions, junction, next)
+        proof reaches_onward(map, positions, sources, junction, next)
         is_reached[next] = true
         pending.push(next)
       }
     }
+  }
+
+  prove every hops: Hops {
+    every j in 0..is_reached.size {
+      if has_path(map, positions, sources, j, hops.count) { is_reached[j] }
+    }
+  } by {
+    stays_inside(map, positions, sources, is_reached, hops.count)
   }
 
   is_reached
@@ -213,31 +231,37 @@ spec fn has_no_exit(map: PipeMap, positions: [Position], is_inside: [Bool]) -> B
   }
 }
 
-proof fn feeds_onward(map: PipeMap, positions: [Position], a: Int, b: Int) {
-  require is_fed(map, positions, a)
+proof fn reaches_onward(map: PipeMap, positions: [Position], sources: Sources, a: Int, b: Int) {
+  require reaches(map, positions, sources, a)
     and is_joined(map, positions, a, b)
     and 0 <= b < map.junctions.size
-  claim is_fed(map, positions, b)
+  claim reaches(map, positions, sources, b)
 
   prove every hops: Hops {
-    if has_path(map, positions, a, hops.count) { is_fed(map, positions, b) }
+    if has_path(map, positions, sources, a, hops.count) { reaches(map, positions, sources, b) }
   } by {
-    prove has_path(map, positions, b, Hops { count: hops.count + 1 }.count)
+    prove has_path(map, positions, sources, b, Hops { count: hops.count + 1 }.count)
   }
 }
 
 // No path leaves a set that has every source and no exit.
-proof fn stays_inside(map: PipeMap, positions: [Position], is_inside: [Bool], hops: Int) {
+proof fn stays_inside(
+  map: PipeMap,
+  positions: [Position],
+  sources: Sources,
+  is_inside: [Bool],
+  hops: Int,
+) {
   require is_inside.size == map.junctions.size and has_no_exit(map, positions, is_inside)
   require every j, junction in map.junctions {
-    if junction != :plain { is_inside[j] }
+    if is_source(junction, sources) { is_inside[j] }
   }
 
   claim every j in 0..is_inside.size {
-    if has_path(map, positions, j, hops) { is_inside[j] }
+    if has_path(map, positions, sources, j, hops) { is_inside[j] }
   }
 
-  if hops > 0 { stays_inside(map, positions, is_inside, hops - 1) }
+  if hops > 0 { stays_inside(map, positions, sources, is_inside, hops - 1) }
 }
 
 // Opening valves takes the water from nobody.
@@ -251,7 +275,9 @@ pub proof fn opening_keeps_supply(map: PipeMap, before: [Position], after: [Posi
 
   prove every hops: Hops {
     every j: Int {
-      if has_path(map, before, j, hops.count) { has_path(map, after, j, hops.count) }
+      if has_path(map, before, :all_water, j, hops.count) {
+        has_path(map, after, :all_water, j, hops.count)
+      }
     }
   } by {
     opening_keeps_paths(map, before, after, hops.count)
@@ -265,7 +291,7 @@ proof fn opening_keeps_paths(map: PipeMap, before: [Position], after: [Position]
   }
 
   claim every j: Int {
-    if has_path(map, before, j, hops) { has_path(map, after, j, hops) }
+    if has_path(map, before, :all_water, j, hops) { has_path(map, after, :all_water, j, hops) }
   }
 
   if hops > 0 { opening_keeps_paths(map, before, after, hops - 1) }
