@@ -34,6 +34,7 @@ pub type Instruction =
 // The two `every pub method` claims are proved, although the C header marks that form "not proved".
 // So each call states them again, and a release's header gives their verdicts there.
 pub type Session { site: Site, gauge: Gauge, search: Search }
+  claim @gauge.settings == @site.settings
   // No time passes uncounted, and the map and the settings never change.
   claim every pub method { @site.has_counted(old @site) }
   // Only the crew's reports change where a valve is taken to be.
@@ -51,7 +52,11 @@ export fn Session.new(map: PipeMap, settings: Settings) -> Session fails BadStar
 
   if not settings.are_valid() { fail :bad_settings }
   district = District.new(map) catch problem { fail :bad_map(problem) }
-  Session { site: Site.new(district, settings), gauge: Gauge.new(), search: Search.new(map) }
+  Session {
+    site: Site.new(district, settings),
+    gauge: Gauge.new(settings),
+    search: Search.new(map),
+  }
 }
 
 // Says what to do now. Call it straight after each report, and otherwise by the time that the last
@@ -103,7 +108,7 @@ export fn Session.report_flow(edit self, now: Int, flow: Int) fails BadCall {
   if not -max_flow <= flow <= max_flow { fail :flow_out_of_range }
   @advance(now)
 
-  level = @gauge.add(now, flow, @site.settings) else return
+  level = @gauge.add(now, flow) else return
   match @search.phase {
     :stepping(valves) => if @first_open(valves) is none {
       @search.end_step(Trial { is_fed: @site.fed_pipes(), flow: level })

@@ -189,6 +189,7 @@ test "a report that's repeated changes nothing" {
 
 test "a bad call is refused, and changes nothing" {
   var session = with_first_shut(samples.line(2))
+  for now in [260, 290] { session.report_flow(now, 50) }
   before = copy session
   expect session.report_turned(300, each(-1, 1), :shut) fails :unknown_valve
   expect session.report_flow(300, each(Int.min_value(), max_flow + 1)) fails :flow_out_of_range
@@ -196,7 +197,12 @@ test "a bad call is refused, and changes nothing" {
   expect session.report_stuck(199, 0, :open) fails :clock_went_back
   expect session.next(199) fails :clock_went_back
   expect session.report_flow(199, 50) fails :clock_went_back
-  expect session == before
+  expect session.site == before.site and session.search == before.search
+  expect session.gauge.disturbed_at == 200
+
+  // The two readings so far still count.
+  session.report_flow(320, 50)
+  expect session.next(320) == open(0, due: 500)
 }
 
 test "bad settings and bad maps are refused" {

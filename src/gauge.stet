@@ -1,33 +1,112 @@
 // Waits for the meter's readings to settle.
 
+import ./pipe_map { max_flow, max_seconds }
 import ./settings { Settings }
 
 // Two readings can agree by chance, on either side of a swing.
 const min_readings = 3
 
+pub data Reading { at: Int, flow: Int }
+
 // Readings in a row that agree with each other.
 data Run { first_at: Int, last_at: Int, lowest: Int, highest: Int, count: Int = 1 }
 
 pub type Gauge {
+  pub readonly settings: Settings,
   // When a valve last moved, if one has.
   pub readonly disturbed_at: Int? = none,
+  // Every reading since then, or since the flow last settled.
+  pub readonly readings: ProofOnly<List<Reading>> = proof_only([]),
   run: Run? = none,
 }
+  claim @settings.are_valid()
+  claim if @disturbed_at is some(time) { 0 <= time <= max_seconds }
+  claim if @run is some(run) {
+    run.sums_up(@readings) and @is_calm(@readings, @readings.size - run.count)
+  }
 
-pub fn Gauge.new() -> Gauge { Gauge {} }
+// Whether the readings from `first` on came after the surge, with no silence between them.
+spec fn Gauge.is_calm(self, readings: [Reading], first: Int) -> Bool {
+  0 <= first and every i in first..readings.size {
+    (if @disturbed_at is some(time) { readings[i].at >= time + @settings.settle_time })
+      and (i == first or readings[i].at - readings[i - 1].at <= @settings.steady_time)
+  }
+}
+
+// Whether the readings from `first` on show a flow that's steady at `level`.
+spec fn Gauge.is_steady(self, readings: [Reading], first: Int, level: Int) -> Bool {
+  @is_calm(readings, first)
+    and readings.size - first >= 3
+    and readings[readings.size - 1].at - readings[first].at >= @settings.steady_time
+    and (any i in first..readings.size { readings[i].flow <= level })
+    and (any i in first..readings.size { readings[i].flow >= level })
+    and every i in first..readings.size {
+      every j in first..readings.size {
+        readings[i].flow - readings[j].flow <= @settings.steady_band
+      }
+    }
+}
+
+// Whether, with one more reading, the flow has settled at `level`.
+pub spec fn Gauge.settles_at(self, now: Int, flow: Int, level: Int) -> Bool {
+  any first in 0..@readings.size {
+    @is_steady(@readings + [Reading { at: now, flow }], first, level)
+  }
+}
+
+pub fn Gauge.new(settings: Settings) -> Gauge {
+  proved require settings.are_valid()
+  claim result.settings == settings and result.readings == []
+
+  Gauge { settings }
+}
 
 // Forgets the readings so far, since a valve has moved.
-pub fn Gauge.disturb(edit self, now: Int) { self = Gauge { disturbed_at: now } }
+pub fn Gauge.disturb(edit self, now: Int) {
+  proved require 0 <= now <= max_seconds
+  claim @settings == old @settings and @disturbed_at == now and @readings == []
+
+  self = Gauge { settings: @settings, disturbed_at: now }
+}
 
 // Takes a reading, and returns the flow if it has now settled. No reading is used twice.
-pub fn Gauge.add(edit self, now: Int, flow: Int, settings: Settings) -> Int? {
-  if @disturbed_at is some(time) and now < time + settings.settle_time { return none }
+pub fn Gauge.add(edit self, now: Int, flow: Int) -> Int? {
+  proved require 0 <= now <= max_seconds and -max_flow <= flow <= max_flow
+  claim @settings == old @settings and @disturbed_at == old @disturbed_at
+  claim match result {
+    some(level) =>
+      (old self).settles_at(now, flow, level) and -max_flow <= level <= max_flow and @readings == []
+    none => @readings == old @readings + [Reading { at: now, flow }]
+  }
 
-  run = @run?.extended(now, flow, settings)
+  run = @run?.extended(now, flow, @settings)
     else Run { first_at: now, last_at: now, lowest: flow, highest: flow }
-  has_settled = run.count >= min_readings and now - run.first_at >= settings.steady_time
-  @run = if has_settled { none } else { run }
-  if has_settled { (run.lowest + run.highest) / 2 } else { none }
+  is_surging = @disturbed_at is some(time) and now < time + @settings.settle_time
+  if is_surging or run.count < min_readings or now - run.first_at < @settings.steady_time {
+    @run = if is_surging { none } else { run }
+    @readings = proof_only(@readings + [Reading { at: now, flow }])
+    return none
+  }
+
+  level = (run.lowest + run.highest) / 2
+  prove @is_steady(@readings + [Reading { at: now, flow }], @readings.size + 1 - run.count, level)
+  @run = none
+  @readings = proof_only([])
+  level
+}
+
+// Whether a run has the times and the extremes of the last `count` readings.
+spec fn Run.sums_up(self, readings: [Reading]) -> Bool {
+  first = readings.size - @count
+  0 <= first < readings.size
+    and @first_at == readings[first].at
+    and 0 <= @first_at <= max_seconds
+    and @last_at == readings[readings.size - 1].at
+    and 0 <= @last_at <= max_seconds
+    and -max_flow <= @lowest <= @highest <= max_flow
+    and (every i in first..readings.size { @lowest <= readings[i].flow <= @highest })
+    and (any i in first..readings.size { readings[i].flow == @lowest })
+    and (any i in first..readings.size { readings[i].flow == @highest })
 }
 
 // Returns none if the reading disagrees, or follows a silence in which anything could have

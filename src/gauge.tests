@@ -2,10 +2,10 @@ import ./settings { usual_settings }
 
 // Gives timed readings to a gauge whose valve moved at time 0, and returns each settled one.
 fn settled(readings: [(Int, Int)]) -> List<(Int, Int)> {
-  var gauge = Gauge.new(), levels = List<(Int, Int)>()
+  var gauge = Gauge.new(usual_settings()), levels = List<(Int, Int)>()
   gauge.disturb(0)
   for (now, flow) in readings {
-    if gauge.add(now, flow, usual_settings()) is some(level) { levels.push((now, level)) }
+    if gauge.add(now, flow) is some(level) { levels.push((now, level)) }
   }
 
   levels
@@ -32,11 +32,10 @@ test "the wait starts again after a spike or a silence" {
 }
 
 test "readings from before a valve moved are forgotten" {
-  var gauge = Gauge.new()
-  settings = Settings { ..usual_settings(), settle_time: 0 }
-  expect gauge.add(0, 900, settings) is none and gauge.add(30, 900, settings) is none
+  var gauge = Gauge.new(Settings { ..usual_settings(), settle_time: 0 })
+  expect gauge.add(0, 900) is none and gauge.add(30, 900) is none
   gauge.disturb(40)
-  expect gauge.add(60, 900, settings) is none
+  expect gauge.add(60, 900) is none
 }
 
 type Gap = Int where 0 <= it <= 70
