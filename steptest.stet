@@ -35,6 +35,7 @@ pub type Instruction =
 // So each call states them again, and a release's header gives their verdicts there.
 pub type Session { site: Site, gauge: Gauge, search: Search }
   claim @gauge.settings == @site.settings
+  claim @search.fits(@site.district.map, @site.settings)
   // No time passes uncounted, and the map and the settings never change.
   claim every pub method { @site.has_counted(old @site) }
   // Only the crew's reports change where a valve is taken to be.

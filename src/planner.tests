@@ -85,3 +85,39 @@ test "given time, a step is found exactly when some set of valves would do" (see
     }
   }
 }
+
+test "whichever valves are stuck, a step divides exactly one area, with time for it" (seed: u32) {
+  var rng = random.new(seed)
+  var map = samples.random_map(edit rng)
+  for edit street in map.streets { street.outage_limit = 400 + rng.below(2000) }
+
+  // The planner only runs while every pipe has water, and all of it has come through the meter.
+  var valves = Valves.new(map)
+  for v in 0..map.valves.size {
+    var changed = copy valves
+    changed.record(v, if rng.below(2) == 0 { :open } else { :shut }, is_stuck: true)
+    is_testable = not samples.wet_pipes(map, changed.positions).has(false)
+      and not samples.mixes_with_neighbor(map, changed.positions)
+    if is_testable and rng.below(4) == 0 { valves = changed }
+  }
+
+  var areas = List.filled(3, Area { pipes: [], leak: 1000, was_isolated: false })
+  for p in 0..map.pipes.size {
+    if rng.below(4) > 0 { areas[rng.below(3)].pipes.push(p) }
+  }
+
+  shut = choose_step(map, valves, Outages.new(map), areas, usual_settings()) else return
+  var positions = copy valves.positions
+  for valve in shut {
+    expect not valves.is_stuck[valve] and positions[valve] == :open
+    positions[valve] = :shut
+  }
+
+  is_wet = samples.wet_pipes(map, positions)
+  expect areas.count(area => area.pipes.any(p => is_wet[p]) and area.pipes.any(p => not is_wet[p]))
+    == 1
+  for p, pipe in map.pipes {
+    limit = map.streets[pipe.street].outage_limit
+    expect is_wet[p] or (not pipe.is_protected and limit >= 360 * shut.size + 180)
+  }
+}

@@ -40,8 +40,16 @@ pub type Search {
   pub readonly phase: Phase = :resting(none),
   pub readonly areas: List<Area>,
   // The flow when the valves were last at rest.
-  baseline: Int? = none,
+  pub readonly baseline: Int? = none,
   misses: Int = 0,
+}
+
+// Whether the suspects and any trial are of this map. Once the search has begun, and until it's
+// over, each area loses enough to tell.
+pub spec fn Search.fits(self, map: PipeMap, settings: Settings) -> Bool {
+  is_under_way = @baseline is not none and @phase is not :over(_)
+  suspects.are_sound(map, @areas, if is_under_way { settings.telling_drop } else { 0 })
+    and if @phase is :resting(some(trial)) { trial.is_fed.size == map.pipes.size }
 }
 
 pub fn Search.new(map: PipeMap) -> Search { Search { areas: [suspects.whole_district(map, 0)] } }
@@ -73,6 +81,9 @@ pub fn Search.stop(edit self) {
 // Takes a settled flow with the valves at rest. If that isn't what it was, this waits for it to
 // come back until `has_waited`. Then it starts again, since the leaks' sizes no longer add up.
 pub fn Search.rest_at(edit self, map: PipeMap, flow: Int, has_waited: Bool, settings: Settings) {
+  proved require map.is_well_formed() and settings.are_valid() and @fits(map, settings)
+  claim @fits(map, settings)
+
   :resting(pending) = @phase else return
   before = @baseline else return @start(map, flow, settings)
   if (flow - before).abs() >= settings.telling_drop {

@@ -51,3 +51,10 @@ test "a loss that has been seen stays suspect, even if neither side has enough o
   expect divide(map, [whole_district(map, 300)], [true, false], 200, telling_drop: 200)
     == [Area { pipes: [0], leak: 300, was_isolated: false }]
 }
+
+test "a step that divides no area, or two, shows nothing" {
+  near = Area { pipes: [0, 1], leak: 900, was_isolated: false }
+  far = Area { pipes: [2, 3], leak: 500, was_isolated: true }
+  is_fed = each([true, true, true, true], [true, true, false, false], [true, false, true, false])
+  expect divide(samples.line(4), [near, far], is_fed, each(0, 600), telling_drop: 200) is none
+}
