@@ -36,6 +36,8 @@ pub type Instruction =
 pub type Session { site: Site, gauge: Gauge, search: Search }
   claim @gauge.settings == @site.settings
   claim @search.fits(@site.district.map, @site.settings)
+  // Planning can be slow, so it never happens while a street is off.
+  claim if @search.phase is :planning { @site.is_at_rest() }
   // No time passes uncounted, and the map and the settings never change.
   claim every pub method { @site.has_counted(old @site) }
   // Only the crew's reports change where a valve is taken to be.
@@ -49,6 +51,10 @@ export fn Session.new(map: PipeMap, settings: Settings) -> Session fails BadStar
       and result.site.valves.positions == map.valves.map(valve => valve.original)
       and not result.site.valves.is_stuck.has(true)
       and result.site.outages.seconds_off.all(seconds => seconds == 0)
+      and result.gauge.readings == []
+      and result.search.phase == :resting(none)
+      and result.search.baseline is none
+      and every p in 0..map.pipes.size { suspects.is_suspect(result.search.areas, p) }
   }
 
   if not settings.are_valid() { fail :bad_settings }
@@ -75,6 +81,17 @@ export fn Session.next(edit self, now: Int) -> Instruction fails BadCall {
       and result is :turn(order)
       and order.position != @site.district.map.valves[order.valve].original {
     @site.unanswered == order.valve
+  }
+
+  claim @search.has_same_findings(old @search) and identical(@gauge, old @gauge)
+
+  // Once the test is over, the only orders are to put valves back.
+  claim if succeeds and (old @search).phase is :over(_) {
+    @search.phase is :over(_) and match result {
+      :turn(order) => order.position == @site.district.map.valves[order.valve].original
+      :wait(_) => false
+      :done(_) => true
+    }
   }
 
   @advance(now)
@@ -105,6 +122,12 @@ export fn Session.report_flow(edit self, now: Int, flow: Int) fails BadCall {
   claim succeeds == ((old self).accepts_time(now) and -max_flow <= flow <= max_flow)
   claim if succeeds { @site.outages.now == now } else { identical(self, old self) }
   claim @site.has_counted(old @site) and @site.has_same_valves(old @site)
+  claim if succeeds { @gauge.has_taken(old @gauge, now, flow) }
+
+  // Nothing is concluded from a flow that hasn't settled.
+  claim identical(@search, old @search) or any level: Int {
+    (old @gauge).settles_at(now, flow, level) and @has_used(old @search, level)
+  }
 
   if not -max_flow <= flow <= max_flow { fail :flow_out_of_range }
   @advance(now)
@@ -122,6 +145,27 @@ export fn Session.report_flow(edit self, now: Int, flow: Int) fails BadCall {
   }
 }
 
+// Whether a settled flow was used for what it can show. It's a step's reading only if all of the
+// step's valves are shut, and it's the flow at rest only if they're all back.
+spec fn Session.has_used(self, earlier: Search, level: Int) -> Bool {
+  (map, positions) = (@site.district.map, @site.valves.positions)
+  match earlier.phase {
+    :stepping(valves) => (every valve in valves { positions.get(valve) == :shut })
+      and @search.areas == earlier.areas
+      and @search.baseline == earlier.baseline
+      and @search.phase is :resting(some(trial))
+      and trial.flow == level
+      and every p, pipe in map.pipes {
+        trial.is_fed.get(p) == supply.is_fed(map, positions, pipe.from)
+      }
+    :resting(_) => {
+      has_waited = @site.outages.now - (@gauge.disturbed_at else 0) >= @site.settings.longest_wait
+      @site.is_at_rest() and @search.has_rested_at(earlier, map, level, has_waited, @site.settings)
+    }
+    :planning | :over(_) => false
+  }
+}
+
 // Records that the crew has turned a valve, whether or not it was told to. If the valve was stuck,
 // it now counts as working.
 export fn Session.report_turned(edit self, now: Int, valve: Int, position: Position) fails BadCall {
@@ -132,7 +176,8 @@ export fn Session.report_turned(edit self, now: Int, valve: Int, position: Posit
     identical(self, old self)
   }
 
-  claim @site.has_counted(old @site)
+  claim @site.has_counted(old @site) and @search.has_same_findings(old @search)
+  claim if succeeds { @has_allowed_for(old self, valve) }
 
   @report_valve(now, valve, position, is_stuck: false)
 }
@@ -146,7 +191,8 @@ export fn Session.report_stuck(edit self, now: Int, valve: Int, position: Positi
     identical(self, old self)
   }
 
-  claim @site.has_counted(old @site)
+  claim @site.has_counted(old @site) and @search.has_same_findings(old @search)
+  claim if succeeds { @has_allowed_for(old self, valve) }
 
   @report_valve(now, valve, position, is_stuck: true)
 }
@@ -172,9 +218,33 @@ spec fn Session.has_recorded(
     and @site.unanswered == if was.unanswered == valve { none } else { was.unanswered }
 }
 
+// Whether the readings that a valve's report puts in doubt have been dropped.
+spec fn Session.has_allowed_for(self, earlier: Session, valve: Int) -> Bool {
+  (was, is_now) = (earlier.site.valves, @site.valves)
+  has_moved = is_now.positions.get(valve) != was.positions.get(valve)
+  is_found_stuck = is_now.is_stuck.get(valve) == true and was.is_stuck.get(valve) == false
+  was_expected = match earlier.search.phase {
+    :stepping(valves) => valves.has(valve) and is_now.positions.get(valve) == :shut
+    :resting(_) => is_now.positions.get(valve) == :open
+      and @site.district.map.valves.get(valve)?.original == :open
+    :planning | :over(_) => false
+  }
+
+  (if has_moved or earlier.site.unanswered == valve {
+    @gauge.disturbed_at == @site.outages.now and @gauge.readings == []
+  } else {
+    identical(@gauge, earlier.gauge)
+  })
+    and (@search.phase is :over(_)) == (earlier.search.phase is :over(_))
+    and if is_found_stuck or (has_moved and not was_expected) {
+      @search.phase is :resting(none) | :over(_)
+    }
+}
+
 // Ends the test early. Keep calling `next`, which gives the closing plan one order at a time.
 export fn Session.stop(edit self) {
-  claim identical(@site, old @site) and @search.phase is :over(_)
+  claim identical(@site, old @site) and identical(@gauge, old @gauge)
+  claim @search.phase is :over(_) and @search.has_same_findings(old @search)
 
   @search.stop()
 }
@@ -262,6 +332,8 @@ fn Session.expects_turn(self, valve: Int, position: Position) -> Bool {
 }
 
 fn Session.choose_step(self) -> List<Int>? {
+  proved require @site.is_at_rest()
+
   planner.choose_step(
     @site.district.map, @site.valves, @site.outages, @search.areas, @site.settings,
   )

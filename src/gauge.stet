@@ -54,6 +54,12 @@ pub spec fn Gauge.settles_at(self, now: Int, flow: Int, level: Int) -> Bool {
   }
 }
 
+// Whether the only change is one more reading, or a fresh start after it.
+pub spec fn Gauge.has_taken(self, earlier: Gauge, now: Int, flow: Int) -> Bool {
+  @disturbed_at == earlier.disturbed_at
+    and (@readings == [] or @readings == earlier.readings + [Reading { at: now, flow }])
+}
+
 pub fn Gauge.new(settings: Settings) -> Gauge {
   proved require settings.are_valid()
   claim result.settings == settings and result.readings == []

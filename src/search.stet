@@ -52,6 +52,53 @@ pub spec fn Search.fits(self, map: PipeMap, settings: Settings) -> Bool {
     and if @phase is :resting(some(trial)) { trial.is_fed.size == map.pipes.size }
 }
 
+// Whether nothing has been ruled out since an earlier state, and no step's reading has been taken.
+pub spec fn Search.has_same_findings(self, earlier: Search) -> Bool {
+  @areas == earlier.areas
+    and @baseline == earlier.baseline
+    and (@phase is not :resting(some(_)) or @phase == earlier.phase)
+}
+
+// Whether this is what a settled flow at rest allows. Pipes are ruled out only by a step after
+// which the flow came back, or because the whole district loses too little to tell.
+pub spec fn Search.has_rested_at(
+  self,
+  earlier: Search,
+  map: PipeMap,
+  flow: Int,
+  has_waited: Bool,
+  settings: Settings,
+) -> Bool {
+  before = earlier.baseline else return @has_started_at(map, flow, settings)
+  if (flow - before).abs() >= settings.telling_drop {
+    return if has_waited { @has_started_at(map, flow, settings) } else { identical(self, earlier) }
+  }
+
+  is_borne_out = earlier.phase is :resting(some(trial))
+    and suspects.follows_from(
+      map,
+      earlier.areas,
+      @areas,
+      trial.is_fed,
+      (before + flow) / 2 - trial.flow,
+      settings.telling_drop,
+    )
+
+  @baseline == flow and @phase is :planning | :over(_) and (@areas == earlier.areas or is_borne_out)
+}
+
+spec fn Search.has_started_at(self, map: PipeMap, flow: Int, settings: Settings) -> Bool {
+  loss = flow - map.pipes.sum(pipe => pipe.night_use)
+  if loss.abs() < settings.telling_drop { return @areas == [] and @phase == :over(:no_leak) }
+
+  (every p in 0..map.pipes.size { suspects.is_suspect(@areas, p) })
+    and if loss < 0 {
+      @phase == :over(:flow_too_low)
+    } else {
+      @baseline == flow and @phase is :planning | :over(:inconclusive)
+    }
+}
+
 pub fn Search.new(map: PipeMap) -> Search { Search { areas: [suspects.whole_district(map, 0)] } }
 
 // Begins the step that the planner chose, or ends the test if it found none.
@@ -82,7 +129,8 @@ pub fn Search.stop(edit self) {
 // come back until `has_waited`. Then it starts again, since the leaks' sizes no longer add up.
 pub fn Search.rest_at(edit self, map: PipeMap, flow: Int, has_waited: Bool, settings: Settings) {
   proved require map.is_well_formed() and settings.are_valid() and @fits(map, settings)
-  claim @fits(map, settings)
+  proved require @phase is :resting(_)
+  claim @fits(map, settings) and @has_rested_at(old self, map, flow, has_waited, settings)
 
   :resting(pending) = @phase else return
   before = @baseline else return @start(map, flow, settings)

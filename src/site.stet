@@ -105,6 +105,13 @@ pub spec fn Site.is_restored(self) -> Bool {
   @unanswered is none and @valves.is_restored(@district.map, @valves.positions)
 }
 
+// Whether the meter now sees what the whole district draws, and nothing else.
+pub spec fn Site.is_at_rest(self) -> Bool {
+  @is_restored()
+    and supply.feeds_all(@district.map, @valves.positions)
+    and not supply.is_bypassed(@district.map, @valves.positions)
+}
+
 // Whether these turns would put the valves back, and none would take the water from a pipe.
 pub spec fn Site.is_closing_plan(self, plan: [Turn]) -> Bool {
   valves.is_harmless(@district.map, @valves.is_stuck, @worst_positions(), plan)
