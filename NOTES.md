@@ -22,7 +22,10 @@
 - A street is off while any of its pipes is dry.
 - A valve that jams part way counts as open, both for isolation and for supply.
 - If an order to shut a valve is dropped before the crew has answered it, the valve is ordered open.
-- Valves are reopened latest first, and before any valve that the crew opened is shut again.
+- Valves are reopened before any valve that the crew opened is shut again. The latest comes first,
+  unless a protected customer is dry, or a street can't wait for them all. Then the first is one that
+  the protected customer needs, or else the street with the least time left.
+- An order to reopen stands until it's answered, or another valve is reported shut.
 - A turn that wasn't part of the step, or a stuck valve, drops the step that's under way or not yet
   confirmed. Steps that were already confirmed stand.
 - No search begins until a reading has settled with the valves at rest.

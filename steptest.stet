@@ -256,7 +256,8 @@ export fn Session.suspects(self) -> List<Area> {
   @search.areas
 }
 
-// The turns that would put the valves back if the test ended now, in order.
+// The turns that would put the valves back if the test ended now, in order. If time is short, as
+// after a wrong valve was shut, the order of those after the first may change as they're made.
 export fn Session.closing_plan(self) -> List<Turn> {
   claim @site.is_closing_plan(result)
 

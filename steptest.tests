@@ -120,6 +120,43 @@ test "a wrong valve that cuts off a protected customer is reopened first" {
   expect session.next(250) == open(1, due: 430)
 }
 
+test "it's reopened first even if the crew shut it in mistake for the one that was ordered" {
+  var map = samples.streets(3, [(0, 1), (0, 2)])
+  map.pipes[2].is_protected = true
+  var session = begin(map)
+  expect session.after_steady(0, 1150) == shut(0, due: 300)
+  session.report_turned(250, 1, :shut)
+  expect session.next(250) == open(1, due: 430)
+}
+
+test "a wrong valve waits its turn if a street that's already off can't wait for it" {
+  var map = samples.streets(3, [(0, 1), (0, 2)])
+  map.pipes[1].length = 200
+  map.streets[1].outage_limit = 600
+  var session = with_first_shut(map)
+  expect session.next(200) == :wait(540)
+
+  // Street 1 has to have water by 720.
+  (now, first) = each((360, 1), (361, 0))
+  session.report_turned(now, 1, :shut)
+  expect session.next(now) == open(first, due: now + 180)
+  expect session.closing_plan().map(turn => turn.valve) == [first, 1 - first]
+
+  // The crew isn't sent to the other valve when it's half way to this one.
+  expect session.next(now + 179) == open(first, due: now + 180)
+  session.report_turned(now + 180, first, :open)
+  expect session.next(now + 180) == open(1 - first, due: now + 360)
+}
+
+test "an order to reopen gives way to a wrong valve that cuts off a protected customer" {
+  var map = samples.streets(3, [(0, 1), (0, 2)])
+  map.pipes[2].is_protected = true
+  var session = with_first_shut(map)
+  expect session.after_steady(200, 100) == open(0, due: 500)
+  session.report_turned(400, 1, :shut)
+  expect session.next(400) == open(1, due: 580)
+}
+
 test "stopping gives the closing plan before it's done" {
   var session = with_first_shut(samples.line(2))
   session.stop()

@@ -6,6 +6,7 @@ import ./outages { Outages }
 import ./pipe_map { Position, max_seconds }
 import ./settings { Settings }
 import ./supply
+import ./urgency
 import ./valves { Turn, Valves }
 
 // A turn for the crew to make and report by the time `due`.
@@ -152,6 +153,10 @@ pub fn Site.advance(edit self, now: Int) {
 pub fn Site.record(edit self, valve: Int, position: Position, is_stuck: Bool) {
   proved require 0 <= valve < @valves.positions.size
 
+  // Once another valve has been shut, that one may have to be reopened first.
+  is_newly_shut = position == :shut and @valves.positions[valve] == :open
+  if is_newly_shut and @standing?.position == :open { @standing = none }
+
   @valves.record(valve, position, is_stuck)
   if @unanswered == valve { @unanswered = none }
   if @standing?.valve == valve { @standing = none }
@@ -201,7 +206,16 @@ pub fn Site.wait_until(self, wanted: Int) -> Int? {
 pub fn Site.closing_plan(self) -> List<Turn> {
   claim @is_closing_plan(result)
 
-  @worst_case().closing_plan(@district)
+  valves = @worst_case()
+
+  // A crew that's on its way to reopen a valve isn't sent to another just because time has passed.
+  first = if @standing is some(order) and order.position == :open {
+    order.valve
+  } else {
+    urgency.most_urgent_valve(@district.map, valves, @outages, @settings.valve_time)
+  }
+
+  valves.closing_plan(@district, first)
 }
 
 // The next order of the closing plan, or none if that has been carried out.

@@ -116,8 +116,9 @@ pub spec fn Valves.is_restored(self, map: PipeMap, positions: [Position]) -> Boo
   }
 }
 
-// The turns that put the valves back, with the openings first.
-pub fn Valves.closing_plan(self, district: District) -> List<Turn> {
+// The turns that put the valves back, with the openings first. If the valve `first` is one of
+// those, the plan begins with it.
+pub fn Valves.closing_plan(self, district: District, first: Int? = none) -> List<Turn> {
   proved require @positions.size == district.map.valves.size
   claim is_harmless(district.map, @is_stuck, @positions, result)
   claim @is_restored(district.map, after(@positions, result))
@@ -130,13 +131,18 @@ pub fn Valves.closing_plan(self, district: District) -> List<Turn> {
     if @awaits(district.map, v, :open) { result.size > 0 and result[0].position == :open }
   }
 
+  claim if first is some(v) and 0 <= v < @positions.size and @awaits(district.map, v, :open) {
+    result[0].valve == v
+  }
+
   map = district.map
-  to_reopen = @to_reopen(map)
+  to_reopen = starting_with(@to_reopen(map), first)
   var plan = List<Turn>(), positions = copy @positions
   for at, valve in to_reopen {
     invariant plan.size == at
       and if at > 0 {
-        plan[0].position == :open and may_restore(map, @is_stuck, @positions, plan[0])
+        plan[0] == Turn { valve: to_reopen[0], position: :open }
+          and may_restore(map, @is_stuck, @positions, plan[0])
       }
 
     invariant every v in 0..positions.size {
@@ -173,6 +179,18 @@ pub fn Valves.closing_plan(self, district: District) -> List<Turn> {
   }
 
   plan
+}
+
+fn starting_with(take valves: List<Int>, first: Int?) -> List<Int> {
+  claim every v: Int { result.has(v) == (old valves).has(v) }
+  claim if first is some(v) and (old valves).has(v) { result[0] == v }
+
+  if first is some(valve) and valves.find(valve) is some(at) {
+    valves.remove(at)
+    valves.insert(0, valve)
+  }
+
+  valves
 }
 
 proof fn stays_last_feed(map: PipeMap, positions: [Position], shut: Int, feed: Int) {
