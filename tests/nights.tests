@@ -36,6 +36,11 @@ type Night {
   // The meter says nothing between these times.
   silence: (Int, Int) = (0, 0),
   stop_at: Int? = none,
+  // Whether the crew sometimes misses an order's time, and how many wrong valves it may yet turn.
+  is_tardy: Bool = false,
+  mistakes_left: Int = 0,
+  // How far past its limit the crew's own lateness and mistakes could have taken a street.
+  excused: Int = 0,
 }
 
 fn Night.new(map: PipeMap, take rng: random.Rng, leaking_pipes: [Int]) -> Night {
@@ -69,6 +74,7 @@ fn Night.meter(edit self) -> Int {
     }
   }
 
+  if samples.mixes_with_neighbor(@map, @positions) { return 0 }
   flow += @meter_drift * @now / 3600
   flow + leak_size * @leaking_pipes.count(p => @is_wet[p])
 }
@@ -89,23 +95,58 @@ fn Night.tick(edit self, limit: Int) {
   }
 }
 
+// The program asks after each reading, and when an order is due, but the crew is out of earshot.
+fn Night.work_until(edit self, time: Int) {
+  while @now < time {
+    :turn(order) = @session.next(@now) else panic("an order was forgotten")
+    @tick(min(time, order.due))
+  }
+}
+
+fn Night.turn(edit self, valve: Int, position: Position) {
+  @positions[valve] = position
+  @moved_at = @now
+  @is_wet = samples.wet_pipes(@map, @positions)
+}
+
+// Now and then, turns any valve at all in place of following an instruction, and reports it.
+fn Night.blunders(edit self) -> Bool {
+  if @mistakes_left == 0 or @map.valves.is_empty() or @rng.below(8) > 0 { return false }
+  @mistakes_left -= 1
+  valve = @rng.below(@map.valves.size)
+  @turn(valve, if @positions[valve] == :open { :shut } else { :open })
+  @session.report_turned(@now, valve, @positions[valve])
+
+  // The water may have to stay off while each valve is reopened.
+  if @positions[valve] == :shut {
+    reopenings = @session.closing_plan().count(turn => turn.position == :open)
+    expect reopenings <= 1 + @positions.count(position => position == :shut)
+    @excused += reopenings * usual_settings().valve_time
+  }
+
+  true
+}
+
 // The crew turns the valve at any time before it reports, and often reports at the last moment.
 fn Night.carry_out(edit self, order: Order) {
   @order_count += 1
-  report_at = if @rng.below(2) == 0 { order.due } else { @now + @rng.below(order.due - @now) }
+  delay = if @is_tardy and @rng.below(3) == 0 { 1 + @rng.below(500) } else { 0 }
+  @excused += delay
+  report_at = if delay > 0 or @rng.below(2) == 0 {
+    order.due + delay
+  } else {
+    @now + @rng.below(order.due - @now)
+  }
+
   turn_at = @now + @rng.below(report_at - @now + 1)
-  while @now < turn_at { @tick(turn_at) }
+  @work_until(turn_at)
 
   is_stuck = @faults[order.valve]
     == if order.position == :shut { :sticks_open } else { :sticks_shut }
-  if not is_stuck {
-    @positions[order.valve] = order.position
-    @moved_at = @now
-    @is_wet = samples.wet_pipes(@map, @positions)
-  }
-
-  for p, pipe in @map.pipes { expect @is_wet[p] or not pipe.is_protected }
-  while @now < report_at { @tick(report_at) }
+  was_wet = copy @is_wet
+  if not is_stuck { @turn(order.valve, order.position) }
+  for p, pipe in @map.pipes { expect @is_wet[p] or not was_wet[p] or not pipe.is_protected }
+  @work_until(report_at)
 
   if is_stuck {
     @session.report_stuck(@now, order.valve, @positions[order.valve])
@@ -128,7 +169,7 @@ fn Night.run(edit self) -> Outcome {
   // A street that a stuck valve has left dry is beyond the library's help.
   for s, street in @map.streets {
     is_stranded = any p, pipe in @map.pipes { pipe.street == s and not @is_wet[p] }
-    expect @seconds_dry[s] <= street.outage_limit or is_stranded
+    expect @seconds_dry[s] <= street.outage_limit + @excused or is_stranded
     expect @seconds_dry[s] <= @session.seconds_off()[s]
   }
 
@@ -141,8 +182,8 @@ fn Night.follow_instructions(edit self) -> Outcome {
     expect @now < 100_000
     if @stop_at is some(time) and @now >= time { @session.stop() }
     match @session.next(@now) {
-      :turn(order) => @carry_out(order)
-      :wait(time) => @tick(time)
+      :turn(order) => if not @blunders() { @carry_out(order) }
+      :wait(time) => if not @blunders() { @tick(time) }
       :done(outcome) => return outcome
     }
   }
@@ -203,27 +244,62 @@ test "no leak is lost if night use is misjudged, and one street's use drifts" (s
   _ = night.run()
 }
 
-test "the rules hold with short limits, stuck valves, a silent meter and several leaks" (
-  seed: u32,
-) {
+// A night with short limits, several leaks, and perhaps a silent meter or an early stop.
+fn hard_night(seed: u32) -> Night {
   var rng = random.new(seed)
   var map = samples.random_map(edit rng)
   for edit street in map.streets { street.outage_limit = 400 + rng.below(2000) }
   leaking = List.filled_by(1 + rng.below(3), _ => Int(rng.below(map.pipes.size)))
 
   var night = Night.new(map, rng, leaking)
-  for v in 0..map.valves.size {
-    night.faults[v] = match night.rng.below(8) {
+  silent_from = night.rng.below(2000)
+  night.silence = (silent_from, silent_from + night.rng.below(2) * night.rng.below(3000))
+  if night.rng.below(4) == 0 { night.stop_at = night.rng.below(3000) }
+  night
+}
+
+fn Night.seize_valves(edit self) {
+  for v in 0..@map.valves.size {
+    @faults[v] = match @rng.below(8) {
       0 => :sticks_open
       1 => :sticks_shut
       else => :works
     }
   }
+}
 
-  silent_from = night.rng.below(2000)
-  night.silence = (silent_from, silent_from + night.rng.below(2) * night.rng.below(3000))
-  if night.rng.below(4) == 0 { night.stop_at = night.rng.below(3000) }
+test "the rules hold with short limits, stuck valves, a silent meter and several leaks" (
+  seed: u32,
+) {
+  var night = hard_night(seed)
+  night.seize_valves()
   _ = night.run()
+  expect night.excused == 0
+}
+
+test "a late crew takes a street past its limit by no more than its own lateness" (seed: u32) {
+  var night = hard_night(seed)
+  night.seize_valves()
+  night.is_tardy = true
+  _ = night.run()
+}
+
+test "after a wrong valve, a street is past its limit only for as long as reopening takes" (
+  seed: u32,
+) {
+  var night = hard_night(seed)
+  (night.is_tardy, night.mistakes_left) = (night.rng.below(2) == 0, 3)
+  _ = night.run()
+}
+
+test "given time, a late and careless crew narrows a leak as far as any other" (seed: u32) {
+  var rng = random.new(seed)
+  map = samples.random_map(edit rng)
+  leaking = rng.below(map.pipes.size)
+  var night = Night.new(map, rng, [leaking])
+  (night.is_tardy, night.mistakes_left) = (true, 5)
+  expect night.run() == :narrowed
+  expect night.session.suspects().map(area => area.pipes) == [inseparable_from(map, leaking)]
 }
 
 test "two leaks in a line are both found" {
