@@ -3,8 +3,11 @@
 //
 // Each `now` is in seconds, from 0 to `max_seconds`, on a clock that never goes back.
 
+part whole_night
+
 import ./src/district { BadMap, District }
 import ./src/gauge { Gauge }
+import ./src/outages
 import ./src/pipe_map { PipeMap, Position, max_flow, max_seconds }
 import ./src/planner
 import ./src/search { Outcome, Search, Trial }
@@ -51,6 +54,8 @@ export fn Session.new(map: PipeMap, settings: Settings) -> Session fails BadStar
       and result.site.valves.positions == map.valves.map(valve => valve.original)
       and not result.site.valves.is_stuck.has(true)
       and result.site.outages.seconds_off.all(seconds => seconds == 0)
+      and result.site.outages.now == 0
+      and result.site.unanswered is none
       and result.gauge.readings == []
       and result.search.phase == :resting(none)
       and result.search.baseline is none
@@ -77,11 +82,7 @@ export fn Session.next(edit self, now: Int) -> Instruction fails BadCall {
   }
 
   claim @site.has_counted(old @site) and @site.has_same_valves(old @site)
-  claim if succeeds
-      and result is :turn(order)
-      and order.position != @site.district.map.valves[order.valve].original {
-    @site.unanswered == order.valve
-  }
+  claim if succeeds { @has_given(old @site, result) }
 
   claim @search.has_same_findings(old @search) and identical(@gauge, old @gauge)
 
@@ -110,6 +111,17 @@ spec fn Session.is_safe(self, instruction: Instruction) -> Bool {
   }
 }
 
+// Whether an order is remembered until it's answered. One to reopen a valve isn't changed for
+// another.
+spec fn Session.has_given(self, earlier: Site, instruction: Instruction) -> Bool {
+  :turn(order) = instruction else return @site.unanswered == earlier.unanswered
+  is_step = order.position != @site.district.map.valves[order.valve].original
+  @site.unanswered == (if is_step { order.valve } else { earlier.unanswered })
+    and if order.position == :open {
+      @site.reopening() == order.valve and (earlier.reopening() else order.valve) == order.valve
+    }
+}
+
 // Whether an outcome tells the crew of a dry pipe, or else of an open boundary, if there's one.
 spec fn Session.explains(self, outcome: Outcome) -> Bool {
   (map, positions) = (@site.district.map, @site.valves.positions)
@@ -122,6 +134,7 @@ export fn Session.report_flow(edit self, now: Int, flow: Int) fails BadCall {
   claim succeeds == ((old self).accepts_time(now) and -max_flow <= flow <= max_flow)
   claim if succeeds { @site.outages.now == now } else { identical(self, old self) }
   claim @site.has_counted(old @site) and @site.has_same_valves(old @site)
+  claim @site.unanswered == (old @site).unanswered and @site.reopening() == (old @site).reopening()
   claim if succeeds { @gauge.has_taken(old @gauge, now, flow) }
 
   // Nothing is concluded from a flow that hasn't settled.

@@ -270,3 +270,19 @@ test "the largest numbers that are accepted don't overflow" {
   session.report_turned(start + 400, 0, :open)
   expect session.after_steady(max_seconds - 120, max_flow) is :turn(Order { position: :shut, .. })
 }
+
+// A Night's claims would hold of one that excused everything, so this shows what it counts as late.
+test "a street can use all of its limit, and passes it by just as long as the crew is late" {
+  var map = samples.line(2)
+  map.streets[1].outage_limit = 600
+  var night = Night.new(map, usual_settings())
+  for now in 30..=90 by 30 { night = night.after(now, :reading(1100)) }
+  expect night.instruction == shut(0, due: 270)
+  night = night.after(270, :turned).after(510, :nothing)
+  expect night.instruction == open(0, due: 690)
+
+  late = each(0, 1, 400)
+  night = night.after(690, :nothing).after(690 + late, :turned)
+  expect night.seconds_late == late and night.session.seconds_off() == [0, 600 + late]
+  expect night.after(2000, :stop).instruction == :done(:stopped)
+}

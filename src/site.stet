@@ -34,12 +34,22 @@ pub type Site {
       and not @valves.is_stuck[valve]
   }
 
+  claim if @standing is some(order) and order.position == :open {
+    0 <= order.valve < @valves.positions.size
+      and (@valves.awaits(@district.map, order.valve, :open) or @unanswered == order.valve)
+  }
+
 pub fn Site.new(take district: District, settings: Settings) -> Site {
   proved require settings.are_valid()
 
   valves = Valves.new(district.map)
   outages = Outages.new(district.map)
   Site { district, settings, valves, outages }
+}
+
+// The valve that the crew has been told to reopen, if it hasn't answered.
+pub fn Site.reopening(self) -> Int? {
+  if @standing is some(order) and order.position == :open { order.valve } else { none }
 }
 
 // The valves as they may be. One counts as shut from when that's ordered, since the crew may turn
@@ -66,7 +76,7 @@ spec fn Site.leaves_time(self, positions: [Position], time: Int, count: Int) -> 
 }
 
 // How many of the valves that were reported shut have to be reopened.
-spec fn Site.shut_count(self) -> Int {
+pub spec fn Site.shut_count(self) -> Int {
   range_list(0, @valves.positions.size).count(v => @valves.awaits(@district.map, v, :open))
 }
 
@@ -155,7 +165,7 @@ pub fn Site.record(edit self, valve: Int, position: Position, is_stuck: Bool) {
 
   // Once another valve has been shut, that one may have to be reopened first.
   is_newly_shut = position == :shut and @valves.positions[valve] == :open
-  if is_newly_shut and @standing?.position == :open { @standing = none }
+  if is_newly_shut and @reopening() is not none { @standing = none }
 
   @valves.record(valve, position, is_stuck)
   if @unanswered == valve { @unanswered = none }
@@ -205,16 +215,13 @@ pub fn Site.wait_until(self, wanted: Int) -> Int? {
 
 pub fn Site.closing_plan(self) -> List<Turn> {
   claim @is_closing_plan(result)
+  claim if @reopening() is some(valve) { result.first() == Turn { valve, position: :open } }
 
   valves = @worst_case()
 
   // A crew that's on its way to reopen a valve isn't sent to another just because time has passed.
-  first = if @standing is some(order) and order.position == :open {
-    order.valve
-  } else {
-    urgency.most_urgent_valve(@district.map, valves, @outages, @settings.valve_time)
-  }
-
+  first = @reopening()
+    else urgency.most_urgent_valve(@district.map, valves, @outages, @settings.valve_time)
   valves.closing_plan(@district, first)
 }
 
