@@ -5,6 +5,7 @@
 
 part whole_night
 
+import ./src/counter
 import ./src/district { BadMap, District }
 import ./src/gauge { Gauge }
 import ./src/outages
@@ -48,6 +49,7 @@ pub type Session { site: Site, gauge: Gauge, search: Search }
 
 // Begins a test, with every valve in its original position. The map is copied.
 export fn Session.new(map: PipeMap, settings: Settings) -> Session fails BadStart {
+  claim never panics
   claim if succeeds {
     result.site.district.map == map
       and result.site.settings == settings
@@ -97,6 +99,12 @@ export fn Session.next(edit self, now: Int) -> Instruction fails BadCall {
 
   @advance(now)
   if @search.phase is :planning { @search.begin_step(@choose_step()) }
+  @instruct()
+}
+
+// All that `next` does after planning.
+fn Session.instruct(edit self) -> Instruction {
+  claim never panics except [counter.one_more]
 
   instruction = @continue_step() else @rest()
   @site.give(if instruction is :turn(order) { order } else { none })
@@ -131,6 +139,7 @@ spec fn Session.explains(self, outcome: Outcome) -> Bool {
 
 // Records a reading of the flow into the district, in liters per hour, over all of its inlets.
 export fn Session.report_flow(edit self, now: Int, flow: Int) fails BadCall {
+  claim never panics except [counter.one_more]
   claim succeeds == ((old self).accepts_time(now) and -max_flow <= flow <= max_flow)
   claim if succeeds { @site.outages.now == now } else { identical(self, old self) }
   claim @site.has_counted(old @site) and @site.has_same_valves(old @site)
@@ -182,6 +191,7 @@ spec fn Session.has_used(self, earlier: Search, level: Int) -> Bool {
 // Records that the crew has turned a valve, whether or not it was told to. If the valve was stuck,
 // it now counts as working.
 export fn Session.report_turned(edit self, now: Int, valve: Int, position: Position) fails BadCall {
+  claim never panics except [counter.one_more]
   claim succeeds == (old self).accepts_report(now, valve)
   claim if succeeds {
     @site.outages.now == now and @has_recorded(old self, valve, position, is_stuck: false)
@@ -197,6 +207,7 @@ export fn Session.report_turned(edit self, now: Int, valve: Int, position: Posit
 
 // Records that a valve won't move. If it jammed part way, or lets water by, it's stuck `open`.
 export fn Session.report_stuck(edit self, now: Int, valve: Int, position: Position) fails BadCall {
+  claim never panics except [counter.one_more]
   claim succeeds == (old self).accepts_report(now, valve)
   claim if succeeds {
     @site.outages.now == now and @has_recorded(old self, valve, position, is_stuck: true)
@@ -256,6 +267,7 @@ spec fn Session.has_allowed_for(self, earlier: Session, valve: Int) -> Bool {
 
 // Ends the test early. Keep calling `next`, which gives the closing plan one order at a time.
 export fn Session.stop(edit self) {
+  claim never panics
   claim identical(@site, old @site) and identical(@gauge, old @gauge)
   claim @search.phase is :over(_) and @search.has_same_findings(old @search)
 
@@ -264,6 +276,7 @@ export fn Session.stop(edit self) {
 
 // The areas that may hold a leak, largest leak first.
 export fn Session.suspects(self) -> List<Area> {
+  claim never panics
   claim result == @search.areas
 
   @search.areas
@@ -272,6 +285,7 @@ export fn Session.suspects(self) -> List<Area> {
 // The turns that would put the valves back if the test ended now, in order. If time is short, as
 // after a wrong valve was shut, the order of those after the first may change as they're made.
 export fn Session.closing_plan(self) -> List<Turn> {
+  claim never panics except [counter.one_more]
   claim @site.is_closing_plan(result)
 
   @site.closing_plan()
@@ -280,6 +294,7 @@ export fn Session.closing_plan(self) -> List<Turn> {
 // The valves that aren't in their original positions. Once the test is over, these are the ones
 // for the day shift: each is stuck, or was left open as the last feed of some pipe.
 export fn Session.valves_out_of_place(self) -> List<Int> {
+  claim never panics
   spec valves = @site.district.map.valves
   claim every v: Int {
     result.has(v) == (0 <= v < valves.size and @site.valves.positions[v] != valves[v].original)
@@ -295,6 +310,7 @@ export fn Session.valves_out_of_place(self) -> List<Int> {
 
 // The pipes that have no water, by the valves that have been reported.
 export fn Session.isolated_pipes(self) -> List<Int> {
+  claim never panics
   spec map = @site.district.map
   claim every p in result { 0 <= p < map.pipes.size }
   claim every p, pipe in map.pipes {
@@ -311,12 +327,15 @@ export fn Session.isolated_pipes(self) -> List<Int> {
 
 // For each street, the seconds that have been counted against its outage limit.
 export fn Session.seconds_off(self) -> List<Int> {
+  claim never panics
   claim result == @site.outages.seconds_off and result.size == @site.district.map.streets.size
 
   @site.outages.seconds_off
 }
 
 fn Session.advance(edit self, now: Int) fails BadCall {
+  claim never panics except [counter.one_more]
+
   if not 0 <= now <= max_seconds { fail :time_out_of_range }
   if now < @site.outages.now { fail :clock_went_back }
   @site.advance(now)

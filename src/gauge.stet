@@ -1,5 +1,6 @@
 // Waits for the meter's readings to settle.
 
+import ./counter
 import ./pipe_map { max_flow, max_seconds }
 import ./settings { Settings }
 
@@ -124,5 +125,5 @@ fn Run.extended(self, now: Int, flow: Int, settings: Settings) -> Run? {
     return none
   }
 
-  Run { first_at: @first_at, last_at: now, lowest, highest, count: @count + 1 }
+  Run { first_at: @first_at, last_at: now, lowest, highest, count: counter.one_more(@count) }
 }

@@ -9,7 +9,7 @@
 
 import ./outages { Outages }
 import ./pipe_map { PipeMap }
-import ./sections { Section, sections_of }
+import ./sections { Section, have_valves_of, sections_of }
 import ./settings { Settings }
 import ./suspects { Area }
 import ./valves { Valves }
@@ -39,6 +39,11 @@ pub fn choose_step(
   areas: [Area],
   settings: Settings,
 ) -> List<Int>? {
+  proved require valves.positions.size == map.valves.size
+  claim if result is some(step) {
+    every valve in step { 0 <= valve < map.valves.size }
+  }
+
   sections = sections_of(map, valves)
   allowances = sections.map(section => allowance(map, outages, section))
   var area_of = List<Int?>.filled(map.pipes.size, none)
@@ -197,6 +202,10 @@ fn Planner.distances_from(self, seed: Int) -> List<Int> {
 }
 
 fn Planner.valves_round(self, region: [Int]) -> List<Int> {
+  claim if have_valves_of(@map, @sections) {
+    every valve in result { 0 <= valve < @map.valves.size }
+  }
+
   inside = Set.of(region)
   gates = region.flat_map(section => @sections[section].gates)
   gates.filter(gate => not inside.has(gate.neighbor)).map(gate => gate.valve).sorted()

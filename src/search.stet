@@ -2,7 +2,7 @@
 // then one at rest again. A step counts only if the flow comes back to where it was, since
 // otherwise its drop may have been a change in use.
 
-import ./pipe_map { PipeMap }
+import ./pipe_map { PipeMap, max_flow }
 import ./settings { Settings }
 import ./suspects { Area }
 
@@ -44,12 +44,18 @@ pub type Search {
   misses: Int = 0,
 }
 
-// Whether the suspects and any trial are of this map. Once the search has begun, and until it's
-// over, each area loses enough to tell.
+// Whether the suspects and any step are of this map, and the numbers are in range. Once the search
+// has begun, and until it's over, each area loses enough to tell.
 pub spec fn Search.fits(self, map: PipeMap, settings: Settings) -> Bool {
   is_under_way = @baseline is not none and @phase is not :over(_)
   suspects.are_sound(map, @areas, if is_under_way { settings.telling_drop } else { 0 })
-    and if @phase is :resting(some(trial)) { trial.is_fed.size == map.pipes.size }
+    and (@baseline else 0).abs() <= max_flow
+    and (0 <= @misses < max_misses or @phase is :over(_))
+    and match @phase {
+      :resting(some(trial)) => trial.is_fed.size == map.pipes.size and trial.flow.abs() <= max_flow
+      :stepping(valves) => every valve in valves { 0 <= valve < map.valves.size }
+      :resting(none) | :planning | :over(_) => true
+    }
 }
 
 // Whether nothing has been ruled out since an earlier state, and no step's reading has been taken.
@@ -129,7 +135,7 @@ pub fn Search.stop(edit self) {
 // come back until `has_waited`. Then it starts again, since the leaks' sizes no longer add up.
 pub fn Search.rest_at(edit self, map: PipeMap, flow: Int, has_waited: Bool, settings: Settings) {
   proved require map.is_well_formed() and settings.are_valid() and @fits(map, settings)
-  proved require @phase is :resting(_)
+  proved require @phase is :resting(_) and -max_flow <= flow <= max_flow
   claim @fits(map, settings) and @has_rested_at(old self, map, flow, has_waited, settings)
 
   :resting(pending) = @phase else return
@@ -153,14 +159,19 @@ pub fn Search.rest_at(edit self, map: PipeMap, flow: Int, has_waited: Bool, sett
 }
 
 fn Search.start(edit self, map: PipeMap, flow: Int, settings: Settings) {
-  leak = flow - map.pipes.sum(pipe => pipe.night_use)
+  leak = flow - map.pipes.sum(pipe => i128(pipe.night_use))
   if leak <= -settings.telling_drop {
     @areas = [suspects.whole_district(map, 0)]
     @phase = :over(:flow_too_low)
     return
   }
 
-  @areas = if leak >= settings.telling_drop { [suspects.whole_district(map, leak)] } else { [] }
+  @areas = if leak >= settings.telling_drop {
+    [suspects.whole_district(map, Int(leak))]
+  } else {
+    []
+  }
+
   @carry_on(flow)
 }
 

@@ -9,8 +9,17 @@ pub data Gate { valve: Int, neighbor: Int }
 
 pub data Section { pipes: List<Int> = [], gates: List<Gate> = [], has_inlet: Bool = false }
 
+pub spec fn have_valves_of(map: PipeMap, sections: [Section]) -> Bool {
+  every section in sections {
+    every gate in section.gates { 0 <= gate.valve < map.valves.size }
+  }
+}
+
 // The two sides of a valve that's stuck open are one section.
 pub fn sections_of(map: PipeMap, valves: Valves) -> List<Section> {
+  proved require valves.positions.size == map.valves.size
+  claim have_valves_of(map, result)
+
   var joined = graph.UnionFind.new()
   for pipe in map.pipes { _ = joined.union(pipe.from, pipe.to) }
   for v, valve in map.valves {

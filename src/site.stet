@@ -205,12 +205,12 @@ pub fn Site.wait_until(self, wanted: Int) -> Int? {
 
   if @unanswered is not none { return none }
 
-  time = match @outages.deadline(@district.map, @valves.positions) {
-    some(deadline) => min(wanted, deadline - @reopening_time())
+  time: i128 = match @outages.deadline(@district.map, @valves.positions) {
+    some(deadline) => min(i128(wanted), deadline - @reopening_time())
     none => wanted
   }
 
-  if time > @outages.now { time } else { none }
+  if time > @outages.now { Int(time) } else { none }
 }
 
 pub fn Site.closing_plan(self) -> List<Turn> {
@@ -250,4 +250,6 @@ fn Site.order_for(self, turn: Turn) -> Order {
   if is_same and order.due > @outages.now { order } else { fresh }
 }
 
-fn Site.reopening_time(self) -> Int { @valves.to_reopen(@district.map).size * @settings.valve_time }
+fn Site.reopening_time(self) -> i128 {
+  i128(@valves.to_reopen(@district.map).size) * @settings.valve_time
+}

@@ -99,11 +99,11 @@ pub fn divide(
 
   area = areas[at]
   isolated_leak = leak_stopped(map, areas, is_fed, drop)
-  if not -telling_drop < isolated_leak < area.leak + telling_drop { return none }
+  if not -telling_drop < isolated_leak < i128(area.leak) + telling_drop { return none }
 
   // A drop that's too small to tell is taken as no drop. Taking it off the rest's leak would add up
   // the errors of many steps, until a real leak was lost.
-  found = if isolated_leak >= telling_drop { isolated_leak } else { 0 }
+  found = if isolated_leak >= telling_drop { Int(isolated_leak) } else { 0 }
   isolated = Area { pipes: area.pipes.filter(p => not is_fed[p]), leak: found, was_isolated: true }
   rest = Area {
     pipes: area.pipes.filter(p => is_fed[p]),
@@ -164,12 +164,12 @@ fn is_divided(area: Area, is_fed: [Bool]) -> Bool {
   area.pipes.any(p => is_fed[p]) and area.pipes.any(p => not is_fed[p])
 }
 
-fn leak_stopped(map: PipeMap, areas: [Area], is_fed: [Bool], drop: Int) -> Int {
+fn leak_stopped(map: PipeMap, areas: [Area], is_fed: [Bool], drop: Int) -> i128 {
   proved require map.is_well_formed() and is_fed.size == map.pipes.size and are_sound(map, areas, 0)
   claim result == excess(map, areas, is_fed, drop)
   claim result <= drop - night_use_cut_off(map, is_fed) <= drop
 
-  var left = drop
+  var left = i128(drop)
   for p, pipe in map.pipes {
     if not is_fed[p] { left -= pipe.night_use }
   }

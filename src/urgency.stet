@@ -26,7 +26,7 @@ pub fn most_urgent_valve(map: PipeMap, valves: Valves, outages: Outages, valve_t
   })
 
   pipe = map.pipes[urgent]
-  can_wait = outages.seconds_left(map, pipe.street) >= shut.size * valve_time
+  can_wait = outages.seconds_left(map, pipe.street) >= i128(shut.size) * valve_time
   if can_wait and not pipe.is_protected { return none }
 
   // Leave shut each valve that the pipe can do without. Trying the earliest first means that the

@@ -1,5 +1,6 @@
 // Where each valve stands, by the crew's reports, and the plan that puts them all back.
 
+import ./counter
 import ./district { District }
 import ./pipe_map { PipeMap, Position }
 import ./supply
@@ -12,7 +13,7 @@ pub type Valves {
   pub readonly is_stuck: List<Bool>,
   // For each valve, the number of the latest report that moved it, or 0.
   last_moved: List<Int>,
-  move_count: Size = 0,
+  move_count: Int = 0,
 }
   claim @is_stuck.size == @positions.size and @last_moved.size == @positions.size
 
@@ -33,7 +34,7 @@ pub fn Valves.record(edit self, valve: Int, position: Position, is_stuck: Bool) 
   claim @is_stuck == (old @is_stuck).with_item_at(valve, is_stuck)
 
   if @positions[valve] != position {
-    @move_count += 1
+    @move_count = counter.one_more(@move_count)
     @last_moved[valve] = @move_count
   }
 
@@ -50,6 +51,8 @@ pub fn Valves.awaits(self, map: PipeMap, valve: Int, position: Position) -> Bool
 
 // Whether a step may shut this valve, and count on reopening it.
 pub fn Valves.can_step(self, map: PipeMap, valve: Int) -> Bool {
+  proved require 0 <= valve < @positions.size and @positions.size == map.valves.size
+
   @positions[valve] == :open and map.valves[valve].original == :open and not @is_stuck[valve]
 }
 
