@@ -157,6 +157,52 @@ test "an order to reopen gives way to a wrong valve that cuts off a protected cu
   expect session.next(400) == open(1, due: 580)
 }
 
+test "a street that a stuck valve has cut off doesn't hold up one that can be helped" {
+  var map = samples.streets(4, [(0, 1), (0, 2), (0, 3)])
+  (map.streets[1].outage_limit, map.streets[2].outage_limit) = (0, 200)
+  var session = begin(map)
+  session.report_stuck(0, 0, :shut)
+  for valve in [1, 2] { session.report_turned(0, valve, :shut) }
+  expect session.next(0) == open(1, due: 180)
+}
+
+test "news of another valve doesn't give the crew longer to reopen one" {
+  var session = with_first_shut(samples.line(3))
+  :turn(order) = session.after_steady(200, 100) else panic("no order to reopen")
+  session.report_stuck(400, 1 - order.valve, :open)
+  expect session.next(400) == open(order.valve, due: 500)
+}
+
+test "a valve that's shut just after the flow has settled is reopened before any step" {
+  var session = begin(samples.line(3))
+  for now in 30..=90 by 30 { session.report_flow(now, 1150) }
+  session.report_turned(90, 1, :shut)
+  expect session.next(90) == open(1, due: 270)
+}
+
+test "a stuck valve drops a step if it's freed, but not if it's reported stuck again" {
+  var session = begin(samples.line(3))
+  session.report_stuck(0, 1, :open)
+  expect session.after_steady(0, 1150) == shut(0, due: 300)
+  session.report_turned(200, 0, :shut)
+  session.report_stuck(210, 1, :open)
+  expect session.next(210) == :wait(800)
+  session.report_turned(220, 1, :open)
+  expect session.next(220) == open(0, due: 400)
+}
+
+test "a street isn't shut off a fourth time for a meter that never settles" {
+  var session = begin(samples.line(2))
+  for start in [0, 1000, 2000] {
+    expect session.after_steady(start, 1100) == shut(0, due: start + 300)
+    session.report_turned(start + 200, 0, :shut)
+    expect session.next(start + 800) == open(0, due: start + 980)
+    session.report_turned(start + 900, 0, :open)
+  }
+
+  expect session.after_steady(3000, 1100) == :done(:inconclusive)
+}
+
 test "stopping gives the closing plan before it's done" {
   var session = with_first_shut(samples.line(2))
   session.stop()

@@ -44,6 +44,16 @@ test "a street needs time for every valve to be shut and reopened, and for the r
   expect first_step(line) is none and first_step(ring) is none
 }
 
+test "the time that a street has already been off counts against it" {
+  map = samples.line(2)
+  seconds = each(6660, 6661)
+  var outages = Outages.new(map)
+  outages.advance(map, [:shut], seconds)
+  areas = [suspects.whole_district(map, 1000)]
+  step = choose_step(map, Valves.new(map), outages, areas, usual_settings())
+  expect (step is none) == (7200 - seconds < 540)
+}
+
 test "a step divides one area only, and a later area if the first can't be divided" {
   expect step_for(samples.line(4), [[0, 2], [1, 3]]) == [0]
   expect step_for(samples.line(4), [[1, 2], [0, 3]]) == [2]

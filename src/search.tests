@@ -66,6 +66,17 @@ test "three steps in a row that show nothing end the test" {
   expect search.phase == :over(:inconclusive) and search.areas[0].pipes.size == 4
 }
 
+test "so does a flow at rest that changes three times, and doesn't come back" {
+  var search = started_at(1200)
+  for flow in [1900, 1200, 1900] {
+    expect search.phase == :planning
+    search.isolate_far_half(100)
+    search.rest(flow, has_waited: true)
+  }
+
+  expect search.phase == :over(:inconclusive)
+}
+
 test "a good step wipes out the misses before it" {
   var search = started_at(1200)
   for _ in 0..2 { search.miss_step() }
