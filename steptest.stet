@@ -50,6 +50,7 @@ pub type Session { site: Site, gauge: Gauge, search: Search }
 // Begins a test, with every valve in its original position. The map is copied.
 export fn Session.new(map: PipeMap, settings: Settings) -> Session fails BadStart {
   claim never panics
+  claim succeeds == (settings.are_valid() and district.can_be_tested(map))
   claim if succeeds {
     result.site.district.map == map
       and result.site.settings == settings
@@ -65,12 +66,8 @@ export fn Session.new(map: PipeMap, settings: Settings) -> Session fails BadStar
   }
 
   if not settings.are_valid() { fail :bad_settings }
-  district = District.new(map) catch problem { fail :bad_map(problem) }
-  Session {
-    site: Site.new(district, settings),
-    gauge: Gauge.new(settings),
-    search: Search.new(map),
-  }
+  checked = District.new(map) catch problem { fail :bad_map(problem) }
+  Session { site: Site.new(checked, settings), gauge: Gauge.new(settings), search: Search.new(map) }
 }
 
 // Says what to do now. Call it straight after each report, and otherwise by the time that the last

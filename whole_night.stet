@@ -30,6 +30,7 @@ pub type Night {
   claim can_bear(@session.site, finish_time(@session.site, @instruction, @due), @seconds_late)
 
 pub fn Night.new(map: PipeMap, settings: Settings) -> Night {
+  claim succeeds == (settings.are_valid() and district.can_be_tested(map))
   claim if succeeds {
     result.seconds_late == 0 and result.session.site.district.map == map
   }
@@ -43,6 +44,7 @@ pub fn Night.new(map: PipeMap, settings: Settings) -> Night {
 // Passes on an event, and asks for the next instruction.
 pub fn Night.after(self, now: Int, event: Event) -> Night {
   require @session.site.outages.now <= now <= max_seconds
+  claim fails == (event is :reading(flow) and flow.abs() > max_flow)
   claim if succeeds { result.seconds_late == @seconds_late + max(now - @due, 0) }
 
   spec before = @session.site
@@ -95,6 +97,7 @@ fn ask(take session: Session, now: Int, reopening: Int?, due: Int, seconds_late:
     resumed_finish(session.site, now, reopening, due),
     seconds_late,
   )
+  claim succeeds == (now <= max_seconds)
   claim if succeeds {
     result.seconds_late == seconds_late
       and result.session.site.district == (old session).site.district

@@ -21,7 +21,16 @@ pub type District { pub readonly map: PipeMap }
   claim supply.feeds_all(@map, @map.valves.map(valve => valve.original))
   claim not supply.is_bypassed(@map, @map.valves.map(valve => valve.original))
 
+pub spec fn can_be_tested(map: PipeMap) -> Bool {
+  positions = map.valves.map(valve => valve.original)
+  map.junctions.has(:inlet)
+    and map.is_well_formed()
+    and supply.feeds_all(map, positions)
+    and not supply.is_bypassed(map, positions)
+}
+
 pub fn District.new(map: PipeMap) -> District fails BadMap {
+  claim succeeds == can_be_tested(map)
   claim if succeeds { result.map == map }
 
   if not map.junctions.has(:inlet) { fail :no_inlet }
