@@ -36,8 +36,6 @@ pub fn Night.new(map: PipeMap, settings: Settings) -> Night {
   }
 
   session = Session.new(map, settings)
-  prove session.site.shut_count() == 0
-  prove session.site.worst_positions() == map.valves.map(valve => valve.original)
   ask(session, now: 0, reopening: none, due: 0, seconds_late: 0)
 }
 
@@ -74,16 +72,7 @@ pub fn Night.after(self, now: Int, event: Event) -> Night {
   if event is :reading(flow) { session.report_flow(now, flow) }
   if event is :stop { session.stop() }
   reopening = valve_to_reopen(@instruction)
-  prove session.site.shut_count() == before.shut_count()
   proof reopening_takes_time(session.site)
-  proof still_bears(
-    before,
-    session.site,
-    finish,
-    @seconds_late,
-    resumed_finish(session.site, now, reopening, due),
-    seconds_late,
-  )
   ask(session, now, reopening, due, seconds_late)
 }
 
@@ -115,9 +104,7 @@ fn ask(take session: Session, now: Int, reopening: Int?, due: Int, seconds_late:
   spec site = session.site
   spec finish = resumed_finish(before, now, reopening, due)
   spec next_finish = finish_time(site, instruction, next_due)
-  prove site.shut_count() == before.shut_count()
   proof reopening_takes_time(before)
-  proof stays_within(before, site, finish, seconds_late)
   prove can_bear(site, next_finish, seconds_late) by {
     match instruction {
       :turn(order) => if order.position == :open {
@@ -226,17 +213,6 @@ proof fn still_bears(
   supply.opening_keeps_supply(site.district.map, final_positions(site), final_positions(earlier))
 }
 
-proof fn stays_within(earlier: Site, site: Site, finish: Int, excess: Int) {
-  require can_bear(earlier, finish, excess) and site.has_counted(earlier)
-  require earlier.outages.now <= site.outages.now <= finish
-    and identical(site.valves, earlier.valves)
-  claim every s, street in site.district.map.streets {
-    site.outages.seconds_off[s] <= street.outage_limit + excess or is_stranded(site, s)
-  }
-
-  prove final_positions(site) == final_positions(earlier)
-}
-
 // An answer to an order to reopen leaves one valve fewer to reopen, and any other leaves no more.
 proof fn answer_counts(earlier: Site, site: Site, order: Order) {
   spec (valve, was, is_now) = (order.valve, earlier.valves, site.valves)
@@ -262,10 +238,6 @@ proof fn answer_counts(earlier: Site, site: Site, order: Order) {
 proof fn reopening_takes_time(site: Site) {
   claim time_to_reopen(site) >= if site.reopening() is none { 0 } else { site.settings.valve_time }
 
-  count_range(
-    range_list(0, site.valves.positions.size),
-    v => site.valves.awaits(site.district.map, v, :open),
-  )
   prove if site.reopening() is some(valve) {
     range_list(0, site.valves.positions.size)[valve] == valve
   }
@@ -277,10 +249,5 @@ proof fn only_stranded_are_off(site: Site) {
     if outages.is_off(site.district.map, site.worst_positions(), s) { is_stranded(site, s) }
   }
 
-  spec positions = site.valves.positions
-  prove every v in 0..positions.size {
-    if positions[v] == :shut { positions.with_item_at(v, :shut) == positions }
-  }
-
-  supply.opening_keeps_supply(site.district.map, final_positions(site), positions)
+  supply.opening_keeps_supply(site.district.map, final_positions(site), site.valves.positions)
 }

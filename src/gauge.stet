@@ -96,6 +96,8 @@ pub fn Gauge.add(edit self, now: Int, flow: Int) -> Int? {
   }
 
   level = (run.lowest + run.highest) / 2
+
+  // The steady readings are the run's.
   prove @is_steady(@readings + [Reading { at: now, flow }], @readings.size + 1 - run.count, level)
   @run = none
   @readings = proof_only([])

@@ -125,9 +125,6 @@ fn reached(map: PipeMap, positions: [Position], sources: Sources) -> List<Bool> 
   var is_reached = copy is_start, pending = List<Int>()
   for junction, starts in is_start {
     invariant every j in pending { 0 <= j < junction and is_start[j] }
-    invariant every j in 0..junction {
-      if is_start[j] { pending.has(j) }
-    }
 
     if starts { pending.push(junction) }
   }

@@ -153,9 +153,6 @@ pub proof fn keeps_the_leak(
   claim if divide(map, [area], is_fed, drop, telling_drop) returns some(left) {
     is_suspect(left, leaking_pipe)
   }
-
-  prove area.pipes.all(p => is_fed.get(p) == false) or leaks_cut_off([area], is_fed) == 0
-  prove [area][0].pipes.has(leaking_pipe)
 }
 
 fn is_divided(area: Area, is_fed: [Bool]) -> Bool {
