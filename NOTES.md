@@ -14,7 +14,8 @@
 3. The crew is told to reopen early enough that no street is off for longer than its limit.
 4. The closing plan returns every working valve to its original position, unless that would cut off
    a pipe (see above), and the test isn't over until the plan has been carried out.
-5. No pipe is ruled out on a reading that hasn't settled, or on a drop that's only night use.
+5. No pipe is ruled out on a reading that hasn't settled. A drop that's only night use is never taken
+   for a leak, so it rules out no pipe that kept its water.
 
 ## Other rules
 - A step never opens a normally shut valve, even where feeding from behind would narrow the leak
@@ -30,9 +31,11 @@
   confirmed. Steps that were already confirmed stand.
 - No search begins until a reading has settled with the valves at rest.
 - If the flow at rest changes by `telling_drop` or more between steps, and hasn't come back after
-  `longest_wait`, every pipe is suspect again, and that counts as a step that showed nothing.
+  `longest_wait`, every pipe is suspect again, and that counts as a step that showed nothing. If the
+  new flow shows no loss, the test ends with `no_leak`. A slower drift is followed.
 - While the valves are at rest, the library waits for the flow to settle for as long as it takes.
-- Several leaks are followed separately, largest first. A step divides one suspect area at a time.
+- Several leaks are followed separately, largest first. A step divides one suspect area at a time, and
+  any other counts as showing nothing.
 - A street that's left dry by a stuck valve ends the test, as does a boundary that's stuck open.
 - A map is refused if any pipe has no water at the start, or a boundary is open.
 - Outages are counted for one session. A second one on the same night needs the first's

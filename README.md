@@ -46,28 +46,58 @@ These hold for every map and every sequence of calls, given that the map and the
 - **Isolation.** `isolated_pipes` lists a pipe exactly when no open path reaches it from an inlet or
   a neighboring district.
 - **Protected customers.** `next` never orders a valve shut if that would cut one off.
-- **Outage limits.** All of the time that a street is off is counted, from when its valve is ordered
-  shut. `next` says to wait, or to shut a valve for a step, only if there would still be time
-  afterward to reopen every working valve, one by one, within every dry street's limit.
-- **Closing.** `next` says `done` only when every working valve is back in its original position.
-  The exception is a valve that the crew opened and that is now a pipe's only feed, which can only
-  happen if another is stuck shut. No turn of the closing plan takes the water from any pipe.
+- **Outage limits.** All of the time that a street is off is counted in `seconds_off`, from when its
+  valve is ordered shut. `next` says to wait, or to shut a valve for a step, only if there would
+  still be time afterward to reopen every working valve, one by one, within every dry street's limit.
+- **Closing.** `closing_plan` puts every working valve back in its original position, and `next` says
+  `done` only once they are. The exception is a valve that the crew opened and that is now a pipe's
+  only feed, which can only happen if another is stuck shut. No turn of the plan takes the water from
+  any pipe. `done` reports a dry pipe, or else an open boundary, if there is one, and
+  `valves_out_of_place` lists exactly the valves that aren't back. After `stop`, no step is ordered.
+- **Settled readings.** Only `report_flow` changes the suspects, and only when three or more readings
+  in a row have agreed for `steady_time`, all of them `settle_time` or more after the last turn. A
+  step's reading needs all of its valves shut. One at rest needs them back, with every pipe fed and
+  no boundary open. A wrong turn, or a valve that's found stuck, drops an unconfirmed step.
+- **Ruling pipes out.** A step counts only if the flow comes back afterward. It rules out a pipe that
+  kept its water only if the flow fell by `telling_drop` more than night use, and by about its area's
+  whole loss. It rules out an isolated pipe only if night use and the leaks already located explain
+  the drop. Otherwise pipes are ruled out only when the district's whole loss is too small to tell.
+  So a lone leak of twice `telling_drop` survives any step whose drop is out by less than `telling_drop`.
+- **Refusals.** A call is refused exactly when its map, settings, time, valve or flow is bad, and it
+  has then changed nothing.
+- **Panics.** No call panics, except perhaps in the planner, or after 2^63 reports. The planner only
+  runs while every street has water. This assumes that memory doesn't run out.
 
-The planner itself isn't proved. Each order that it proposes is checked against the second and third
-rules on every call, and if one would break them the valves are reopened instead.
+**Over a whole night,** if the crew only touches the valves that it's told to, and `next` is called
+after each report: no protected customer loses water, and no street passes its limit by more than the
+total time by which the crew and the program were late. That's for any readings, stuck valves and
+stop, but not for a street that a valve stuck shut leaves dry. whole_night.stet has the proof.
+
+The planner's choice of step, and of the valve to reopen first, isn't proved. Each order to shut is
+checked against protected customers and outage limits on every call, and if it fails, the valves are
+reopened instead. The proofs rely on Stet's own libraries, and on C passing values that fit their types.
+
+The header lists each call's claims. One from `stet build` marks them all "not proved", since only
+`stet release` proves them. Even that marks the two `every pub method` claims of `Session` so, although
+`stet prove --list-claims` shows that they're proved. Go by the same claims under each call.
 
 ## What's only tested
-- Settling, subtracting night use, and that the leak is among the suspects.
-- That the search gets anywhere, and ends. On small random districts with one leak and time to spare,
-  it narrows as far as any set of valves could. With short limits or several leaks it may stop sooner.
-- That over a whole night no street passes its limit, unless a valve that's stuck shut leaves it dry.
-  That's tested on simulated nights with stuck valves and a silent meter.
-- That no call panics. A panic, or an enum value that's out of range, aborts the calling program.
+- That a steady flow does settle, that a good step does narrow the suspects, and that the sizes given
+  for leaks are about right.
+- That every leak is still among the suspects at the end of a night. That's tested with up to three
+  leaks, misjudged night use, a drifting or silent meter, stuck valves and a careless crew.
+- That the search gets anywhere, and that it and each call end. On small random districts with one
+  leak and time to spare, it narrows as far as any set of valves could. With short limits or several
+  leaks it may stop sooner.
+- What happens after a wrong valve, when a limit may be beyond saving. On a branched map, the order of
+  reopening is the best for protected customers, or if there are none, for the limits. On a looped
+  one, it's only known to do as well for the limits as taking the latest first.
+- That the planner doesn't panic. A panic, or an enum value that's out of range, aborts the calling
+  program.
 
 It hasn't been tried on a real network. It knows nothing of pressure, and can be misled by a shut
 valve that lets water by unnoticed, or by a large draw that starts and ends within one step. Trust an
 area more if its `was_isolated` is set.
 
 On grids of 10,000 streets, `next` took about 5 ms while a valve was shut, and up to 0.1 s to plan a
-step. Finding that no step is possible took 9 s there, and 0.5 s for 2,500 streets. Planning only
-happens while every street has water.
+step. Finding that no step is possible took 9 s there, and 0.5 s for 2,500 streets.
