@@ -109,6 +109,8 @@ pub fn Search.new(map: PipeMap) -> Search { Search { areas: [suspects.whole_dist
 
 // Begins the step that the planner chose, or ends the test if it found none.
 pub fn Search.begin_step(edit self, take valves: List<Int>?) {
+  claim never panics
+
   @phase = if take valves is some(chosen) { :stepping(chosen) } else { :over(:narrowed) }
 }
 
