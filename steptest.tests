@@ -65,6 +65,16 @@ test "after a step, the flow has until the longest wait to come back" {
     == [Area { pipes: [0, 1], leak: if time < 1000 { 1000 } else { 1700 }, was_isolated: false }]
 }
 
+test "a tap that hides a step's drop, and is still running afterward, doesn't clear the leak" {
+  // Street 1 leaks 1000 l/h. While it's off, somebody in street 0 starts to draw as much.
+  var session = with_first_shut(samples.line(2))
+  expect session.after_steady(200, 1050) == open(0, due: 500)
+  session.report_turned(400, 0, :open)
+  expect session.after_steady(400, 2100) == :wait(580)
+  expect session.after_steady(520, 1100) == shut(0, due: 820)
+  expect session.suspects()[0].pipes == [0, 1]
+}
+
 test "readings from when the crew was at a valve don't count, even if it never moved" {
   var session = begin(samples.line(2))
   expect session.after_steady(0, 1100) == shut(0, due: 300)
