@@ -15,6 +15,10 @@ const leak_size = 1500
 // How a valve behaves when the crew gets to it.
 type Fault = works | sticks_open | sticks_shut
 
+// A change in use that begins at any moment, and ends once the crew has waited for `rest_left`
+// seconds of it with every valve back. It's negative if a steady user pauses.
+data Draw { flow: Int = 0, from: Int = 0, rest_left: Int = 0 }
+
 type Night {
   map: PipeMap,
   session: Session,
@@ -26,6 +30,7 @@ type Night {
   use_drifts: List<Int>,
   // How much the meter's own error changes in an hour.
   meter_drift: Int = 0,
+  draw: Draw = Draw {},
   faults: List<Fault>,
   positions: List<Position>,
   is_wet: List<Bool>,
@@ -76,6 +81,7 @@ fn Night.meter(edit self) -> Int {
 
   if samples.mixes_with_neighbor(@map, @positions) { return 0 }
   flow += @meter_drift * @now / 3600
+  if @now >= @draw.from and @draw.rest_left > 0 { flow += @draw.flow }
   flow + leak_size * @leaking_pipes.count(p => @is_wet[p])
 }
 
@@ -92,6 +98,14 @@ fn Night.tick(edit self, limit: Int) {
   if time % reading_interval == 0 and not @silence.0 <= time < @silence.1 {
     flow = @meter()
     @session.report_flow(time, flow)
+  }
+}
+
+fn Night.wait(edit self, limit: Int) {
+  start = @now
+  @tick(limit)
+  if start >= @draw.from and @positions == @map.original_positions() {
+    @draw.rest_left -= @now - start
   }
 }
 
@@ -183,7 +197,7 @@ fn Night.follow_instructions(edit self) -> Outcome {
     if @stop_at is some(time) and @now >= time { @session.stop() }
     match @session.next(@now) {
       :turn(order) => if not @blunders() { @carry_out(order) }
-      :wait(time) => if not @blunders() { @tick(time) }
+      :wait(time) => if not @blunders() { @wait(time) }
       :done(outcome) => return outcome
     }
   }
@@ -242,6 +256,24 @@ test "no leak is lost if night use is misjudged, and one street's use drifts" (s
   night.misjudge_use()
   night.use_drifts[night.rng.below(map.pipes.size)] = night.rng.below(401) - 200
   _ = night.run()
+}
+
+test "a change in use that the meter shows between steps doesn't mislead the search" (seed: u32) {
+  var rng = random.new(seed)
+  map = if rng.below(2) == 0 { samples.random_map(edit rng) } else { samples.ring(8) }
+  leaking = rng.below(map.pipes.size)
+  var night = Night.new(map, rng, [leaking])
+  size = if night.rng.below(2) == 0 { leak_size } else { 300 + night.rng.below(3000) }
+
+  // It lasts long enough to settle at rest, and ends before the search would start again.
+  night.draw = Draw {
+    flow: if night.rng.below(2) == 0 { size } else { -size },
+    from: 91 + night.rng.below(2000),
+    rest_left: 180 + night.rng.below(180),
+  }
+
+  expect night.run() == :narrowed
+  expect night.session.suspects().map(area => area.pipes) == [inseparable_from(map, leaking)]
 }
 
 // A night with short limits, several leaks, and perhaps a silent meter or an early stop.
