@@ -26,7 +26,12 @@ pub type Outcome =
   | boundary_open
 
 // What a step isolated, and the flow that it settled at.
-pub data Trial { is_fed: List<Bool>, flow: Int }
+pub data Trial {
+  is_fed: List<Bool>,
+  flow: Int,
+  // Whether a change in use has been seen since, which may have begun before that reading.
+  is_in_doubt: Bool = false,
+}
 
 pub type Phase =
   // Putting the valves back, and then waiting for a reading. It may confirm a trial.
@@ -77,10 +82,12 @@ pub spec fn Search.has_rested_at(
 ) -> Bool {
   before = earlier.baseline else return @has_started_at(map, flow, settings)
   if (flow - before).abs() >= settings.telling_drop {
-    return if has_waited { @has_started_at(map, flow, settings) } else { identical(self, earlier) }
+    if has_waited { return @has_started_at(map, flow, settings) }
+    return @has_doubted(earlier, map, before, flow, settings)
   }
 
   is_borne_out = earlier.phase is :resting(some(trial))
+    and not trial.is_in_doubt
     and suspects.follows_from(
       map,
       earlier.areas,
@@ -91,6 +98,22 @@ pub spec fn Search.has_rested_at(
     )
 
   @baseline == flow and @phase is :planning | :over(_) and (@areas == earlier.areas or is_borne_out)
+}
+
+// Whether a flow at rest that isn't what it was has ruled nothing out, and has put any step in
+// doubt, unless the flow is higher and the step stopped a leak.
+spec fn Search.has_doubted(
+  self,
+  earlier: Search,
+  map: PipeMap,
+  before: Int,
+  flow: Int,
+  settings: Settings,
+) -> Bool {
+  :resting(some(trial)) = earlier.phase else return identical(self, earlier)
+  stopped = suspects.excess(map, earlier.areas, trial.is_fed, before - trial.flow)
+  identical(self, Search { ..earlier, phase: :resting(Trial { ..trial, is_in_doubt: true }) })
+    or (identical(self, earlier) and flow > before and stopped >= settings.telling_drop)
 }
 
 spec fn Search.has_started_at(self, map: PipeMap, flow: Int, settings: Settings) -> Bool {
@@ -146,6 +169,13 @@ pub fn Search.rest_at(edit self, map: PipeMap, flow: Int, has_waited: Bool, sett
     if has_waited {
       @misses += 1
       @start(map, flow, settings)
+    } else if pending is some(trial) {
+      // A higher flow can hide a drop but can't fake one, so a step that stopped the whole leak
+      // stands. The main that the leak drained is probably refilling.
+      drop = before - trial.flow
+      still_stands = flow > before
+        and suspects.stops_whole_leak(map, @areas, trial.is_fed, drop, settings.telling_drop)
+      if not still_stands { @phase = :resting(Trial { ..trial, is_in_doubt: true }) }
     }
 
     return
@@ -153,7 +183,12 @@ pub fn Search.rest_at(edit self, map: PipeMap, flow: Int, has_waited: Bool, sett
 
   if pending is some(trial) {
     drop = (before + flow) / 2 - trial.flow
-    divided = suspects.divide(map, @areas, trial.is_fed, drop, settings.telling_drop)
+    divided = if trial.is_in_doubt {
+      none
+    } else {
+      suspects.divide(map, @areas, trial.is_fed, drop, settings.telling_drop)
+    }
+
     if take divided is some(areas) { (@areas, @misses) = (areas, 0) } else { @misses += 1 }
   }
 

@@ -26,11 +26,27 @@ test "the first reading, less night use, says whether there's anything to find" 
 test "a step counts only once the flow has come back" {
   var search = started_at(1200)
   search.isolate_far_half(100)
-  search.rest(each(1000, 1400))
+  search.rest(1400)
   expect search.phase is :resting(_) and search.areas[0].pipes.size == 4
   search.rest(1220)
   expect search.phase == :planning
   expect search.areas == [Area { pipes: [2, 3], leak: 1010, was_isolated: true }]
+}
+
+test "a step shows nothing if a change in use that's seen afterward could account for its reading" {
+  // A pause in use could fake a drop, and a draw could hide all or part of one.
+  (while_shut, afterward) = each((100, 1000), (1100, 1400), (300, 1400))
+  var search = started_at(1200)
+  for _ in 0..3 {
+    expect search.phase == :planning
+    search.isolate_far_half(while_shut)
+    search.rest(afterward)
+    expect search.phase is :resting(_)
+    search.rest(1200)
+    expect search.areas == started_at(1200).areas
+  }
+
+  expect search.phase == :over(:inconclusive)
 }
 
 test "if it doesn't come back, the search starts again from the new flow" {

@@ -155,6 +155,21 @@ pub proof fn keeps_the_leak(
   }
 }
 
+// Whether a step's drop is all that the area which it divided has to lose.
+pub fn stops_whole_leak(
+  map: PipeMap,
+  areas: [Area],
+  is_fed: [Bool],
+  drop: Int,
+  telling_drop: Int,
+) -> Bool {
+  proved require map.is_well_formed() and is_fed.size == map.pipes.size and are_sound(map, areas, 0)
+
+  stopped = leak_stopped(map, areas, is_fed, drop)
+  stopped >= telling_drop
+    and areas.all(area => not is_divided(area, is_fed) or area.leak - stopped < telling_drop)
+}
+
 fn is_divided(area: Area, is_fed: [Bool]) -> Bool {
   proved require every p in area.pipes { 0 <= p < is_fed.size }
 
