@@ -248,6 +248,13 @@ test "a drift of several times the telling drop doesn't start the search again" 
   expect night.order_count == 10  // That's five steps, each of which halves the suspects.
 }
 
+test "a loss that fades away during the test isn't pinned on a street" {
+  // Nothing leaks. A tank in the first street is filling ever more slowly.
+  var night = Night.new(samples.line(32), random.new(1), [])
+  (night.use_errors[0], night.use_drifts[0]) = (500, -600)
+  expect night.run() == :inconclusive
+}
+
 test "no leak is lost if night use is misjudged, and one street's use drifts" (seed: u32) {
   var rng = random.new(seed)
   map = samples.random_map(edit rng)
