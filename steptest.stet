@@ -128,10 +128,12 @@ spec fn Session.has_given(self, earlier: Site, instruction: Instruction) -> Bool
 }
 
 // Whether an outcome tells the crew of a dry pipe, or else of an open boundary, if there's one.
+// Otherwise it says no more about leaks than the readings show.
 spec fn Session.explains(self, outcome: Outcome) -> Bool {
   (map, positions) = (@site.district.map, @site.valves.positions)
   if not supply.feeds_all(map, positions) { return outcome == :supply_lost }
-  not supply.is_bypassed(map, positions) or outcome == :boundary_open
+  if supply.is_bypassed(map, positions) { return outcome == :boundary_open }
+  @search.bears_out(outcome, map, @site.settings)
 }
 
 // Records a reading of the flow into the district, in liters per hour, over all of its inlets.

@@ -55,12 +55,38 @@ pub spec fn Search.fits(self, map: PipeMap, settings: Settings) -> Bool {
   is_under_way = @baseline is not none and @phase is not :over(_)
   suspects.are_sound(map, @areas, if is_under_way { settings.telling_drop } else { 0 })
     and (@baseline else 0).abs() <= max_flow
+    and not (is_under_way and @areas.is_empty())
     and (0 <= @misses < max_misses or @phase is :over(_))
     and match @phase {
       :resting(some(trial)) => trial.is_fed.size == map.pipes.size and trial.flow.abs() <= max_flow
       :stepping(valves) => every valve in valves { 0 <= valve < map.valves.size }
-      :resting(none) | :planning | :over(_) => true
+      :resting(none) => true
+      :planning => @has_a_loss_to_find(map, settings)
+      :over(outcome) => @bears_out(outcome, map, settings)
     }
+}
+
+// Whether the readings support what an outcome says about leaks.
+pub spec fn Search.bears_out(self, outcome: Outcome, map: PipeMap, settings: Settings) -> Bool {
+  match outcome {
+    :narrowed => @has_a_loss_to_find(map, settings)
+    :no_leak => @areas == [] and @loss(map) is some(loss) and loss.abs() < settings.telling_drop
+    :inconclusive | :flow_too_low | :stopped | :supply_lost | :boundary_open => true
+  }
+}
+
+// Whether there are suspects, and the meter still shows a loss that's large enough to tell, or at
+// least about as large as each of theirs.
+spec fn Search.has_a_loss_to_find(self, map: PipeMap, settings: Settings) -> Bool {
+  loss = @loss(map) else return false
+  not @areas.is_empty()
+    and (loss >= settings.telling_drop
+      or every area in @areas { area.leak - loss < settings.telling_drop })
+}
+
+// What the district was losing when the valves were last at rest.
+spec fn Search.loss(self, map: PipeMap) -> Int? {
+  (try @baseline) - map.pipes.sum(pipe => pipe.night_use)
 }
 
 // Whether nothing has been ruled out since an earlier state, and no step's reading has been taken.
