@@ -32,10 +32,12 @@
 - No search begins until a reading has settled with the valves at rest.
 - If the flow at rest changes by `telling_drop` or more between steps, and hasn't come back after
   `longest_wait`, every pipe is suspect again, and that counts as a step that showed nothing. If the
-  new flow shows no loss, the test ends with `no_leak`. A slower drift is followed.
+  new flow shows no loss, the test ends with `no_leak`.
 - If it does come back, the suspects are kept, but the step before it counts as showing nothing. The
   exception is a step that stopped its area's whole leak and was followed by a higher flow, as when the
   main refills.
+- A slower drift is followed, as a change in use. If it leaves the district's loss under `telling_drop`,
+  and that much under an area's, the test ends as `inconclusive`, and the suspects are kept.
 - While the valves are at rest, the library waits for the flow to settle for as long as it takes.
 - Several leaks are followed separately, largest first. A step divides one suspect area at a time, and
   any other counts as showing nothing.

@@ -15,7 +15,8 @@ pub type Outcome =
   | narrowed
   // The district loses less than `telling_drop`.
   | no_leak
-  // Three steps in a row showed nothing, as the flow didn't settle or add up, or time ran out.
+  // Three steps in a row showed nothing, as the flow didn't settle or add up, or time ran out. Or
+  // else the loss faded away during the test, so it may only have been use.
   | inconclusive
   // The meter shows less than the expected night use, so one of them is wrong.
   | flow_too_low
@@ -218,11 +219,13 @@ pub fn Search.rest_at(edit self, map: PipeMap, flow: Int, has_waited: Bool, sett
     if take divided is some(areas) { (@areas, @misses) = (areas, 0) } else { @misses += 1 }
   }
 
-  @carry_on(flow)
+  @carry_on(map, flow, settings)
 }
 
+fn loss_at(map: PipeMap, flow: Int) -> i128 { flow - map.pipes.sum(pipe => i128(pipe.night_use)) }
+
 fn Search.start(edit self, map: PipeMap, flow: Int, settings: Settings) {
-  leak = flow - map.pipes.sum(pipe => i128(pipe.night_use))
+  leak = loss_at(map, flow)
   if leak <= -settings.telling_drop {
     @areas = [suspects.whole_district(map, 0)]
     @phase = :over(:flow_too_low)
@@ -235,14 +238,20 @@ fn Search.start(edit self, map: PipeMap, flow: Int, settings: Settings) {
     []
   }
 
-  @carry_on(flow)
+  @carry_on(map, flow, settings)
 }
 
-fn Search.carry_on(edit self, baseline: Int) {
+fn Search.carry_on(edit self, map: PipeMap, baseline: Int, settings: Settings) {
+  // The loss can drift away by amounts that are each too small to tell. The suspects are kept then,
+  // since a fall in use could be hiding a real leak.
+  loss = loss_at(map, baseline)
+  has_faded =
+    loss < settings.telling_drop and @areas.any(area => area.leak - loss >= settings.telling_drop)
+
   @baseline = baseline
   @phase = if @areas.is_empty() {
     :over(:no_leak)
-  } else if @misses >= max_misses {
+  } else if has_faded or @misses >= max_misses {
     :over(:inconclusive)
   } else {
     :planning

@@ -71,6 +71,20 @@ test "a slow drift in the flow at rest is followed, however far it goes" {
   expect search.areas == [Area { pipes: [2, 3], leak: 1000, was_isolated: true }]
 }
 
+test "a drift ends the test once the loss is too small to tell, and well under the leak" {
+  (start, end, has_faded) =
+    each((700, 400, false), (700, 399, true), (450, 251, false), (450, 250, true))
+  var search = started_at(start)
+  for flow in [(start + end) / 2, end] {
+    expect search.phase == :planning
+    search.interrupt()
+    search.rest(flow)
+  }
+
+  expect search.phase == if has_faded { :over(:inconclusive) } else { :planning }
+  expect search.areas == started_at(start).areas
+}
+
 test "three steps in a row that show nothing end the test" {
   var search = started_at(1200)
   for _ in 0..3 {
