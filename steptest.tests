@@ -274,6 +274,17 @@ test "an open boundary is shut again, or else ends the test" {
   expect session.suspects()[0].pipes == [0, 1]
 }
 
+test "a boundary is shut again if a valve inside the district can feed the street instead" {
+  var map = samples.line(2)
+  map.junctions.push(:boundary)
+  map.valves.push(Valve { from: 0, to: 3, original: :shut })
+  map.valves.push(Valve { from: 3, to: 4, original: :shut })
+  var session = begin(map)
+  session.report_stuck(0, 0, :shut)
+  for valve in [1, 2] { session.report_turned(0, valve, :open) }
+  expect session.closing_plan() == [Turn { valve: 2, position: :shut }]
+}
+
 test "a report that's repeated changes nothing" {
   var session = with_first_shut(samples.line(2))
   session.report_turned(220, 0, :shut)
