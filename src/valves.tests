@@ -1,4 +1,5 @@
 import random
+import ./pipe_map { Valve }
 import ./samples
 
 test "valves that haven't moved need no plan" {
@@ -50,5 +51,39 @@ test "after any reports, the plan restores the working valves and cuts nobody of
     wet_now = samples.wet_pipes(map, positions).count(is_wet => is_wet)
     wet_if_restored = samples.wet_pipes(map, restored).count(is_wet => is_wet)
     expect valves.is_stuck[v] or positions[v] == valve.original or wet_if_restored < wet_now
+  }
+}
+
+test "the plan leaves a boundary open only if no other choice of feeds would do" (seed: u32) {
+  var rng = random.new(seed)
+  var map = samples.random_map(edit rng)
+  for _ in 0..4 {
+    (from, to) = (rng.below(map.junctions.size), rng.below(map.junctions.size))
+    map.valves.insert(rng.below(map.valves.size + 1), Valve { from, to, original: :shut })
+  }
+
+  // Some valves stick shut, and the crew opens others to feed the streets behind them.
+  var valves = Valves.new(map), opened = List<Int>()
+  for v, valve in map.valves {
+    if rng.below(3) == 0 {
+      valves.record(v, :shut, is_stuck: true)
+    } else if valve.original == :shut {
+      valves.record(v, :open, is_stuck: false)
+      opened.push(v)
+    }
+  }
+
+  var planned = copy valves.positions
+  for turn in valves.closing_plan(District.new(map)) { planned[turn.valve] = turn.position }
+  if not samples.mixes_with_neighbor(map, planned) { return }
+
+  for bits in 0..1 << opened.size {
+    var positions = copy valves.positions
+    for at, v in opened {
+      if ((bits >> at) & 1) == 1 { positions[v] = :shut }
+    }
+
+    expect samples.mixes_with_neighbor(map, positions)
+      or samples.wet_pipes(map, positions) != samples.wet_pipes(map, planned)
   }
 }
