@@ -23,6 +23,8 @@
 - A street is off while any of its pipes is dry.
 - A valve that jams part way counts as open, both for isolation and for supply.
 - If an order to shut a valve is dropped before the crew has answered it, the valve is ordered open.
+- Of the valves that the crew opened, those that let a neighboring district's water in are shut first.
+  So a boundary stays open as a feed only if no opened valve inside the district could do the job.
 - Valves are reopened before any valve that the crew opened is shut again. The latest comes first,
   unless a protected customer is dry, or a street can't wait for them all. Then the first is one that
   the protected customer needs, or else the street with the least time left.

@@ -106,6 +106,13 @@ pub fn bypasses_meter(map: PipeMap, positions: [Position]) -> Bool {
     or any j, junction in map.junctions { junction == :inlet and is_reached[j] }
 }
 
+// Says for each junction whether a neighboring district's water gets to it.
+pub fn reached_from_boundaries(map: PipeMap, positions: [Position]) -> List<Bool> {
+  proved require map.is_well_formed() and positions.size == map.valves.size
+
+  reached(map, positions, :boundaries)
+}
+
 // Says for each junction whether an open path leads to it from a source.
 fn reached(map: PipeMap, positions: [Position], sources: Sources) -> List<Bool> {
   proved require map.is_well_formed() and positions.size == map.valves.size

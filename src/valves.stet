@@ -71,6 +71,25 @@ pub fn Valves.to_reopen(self, map: PipeMap) -> List<Int> {
   shut.reversed()
 }
 
+// The working valves that are open and shouldn't stay so. Those that let a neighboring district's
+// water in come first, so that if one has to stay open as a feed, it's a metered one if possible.
+fn Valves.to_shut(self, map: PipeMap) -> List<Int> {
+  proved require map.is_well_formed() and @positions.size == map.valves.size
+  claim every v: Int {
+    result.has(v) == (0 <= v < @positions.size and @awaits(map, v, :shut))
+  }
+
+  opened = List.filled_by(@positions.size, v => Int(v)).filter(v => @awaits(map, v, :shut))
+  if opened.size < 2 { return opened }
+
+  restored = List.filled_by(@positions.size, v => {
+    if @is_stuck[v] { @positions[v] } else { map.valves[v].original }
+  })
+
+  is_outside = supply.reached_from_boundaries(map, restored)
+  opened.sorted_by(v => not (is_outside[map.valves[v].from] or is_outside[map.valves[v].to]))
+}
+
 // Where the valves stand after some turns.
 pub spec fn after(positions: [Position], turns: [Turn]) -> [Position] {
   claim result.size == positions.size
@@ -157,18 +176,19 @@ pub fn Valves.closing_plan(self, district: District, first: Int? = none) -> List
     plan.push(Turn { valve, position: :open })
   }
 
-  for valve in 0..@positions.size {
+  to_shut = @to_shut(map)
+  for at, valve in to_shut {
     invariant positions == after(@positions, plan) and is_harmless(map, @is_stuck, @positions, plan)
 
     invariant every v in 0..positions.size {
       positions[v] == map.valves[v].original
         or @is_stuck[v]
-        or (@awaits(map, v, :shut) and (v >= valve or is_last_feed(map, positions, v)))
+        or (@awaits(map, v, :shut) and (to_shut[at..].has(v) or is_last_feed(map, positions, v)))
     }
 
     // The crew may have opened this one to feed a street whose own valve is stuck shut.
-    if @awaits(map, valve, :shut) and not supply.cuts_off_a_pipe(map, positions, valve) {
-      prove every v in 0..valve {
+    if not supply.cuts_off_a_pipe(map, positions, valve) {
+      prove every v in 0..positions.size {
         if is_last_feed(map, positions, v) {
           is_last_feed(map, positions.with_item_at(valve, :shut), v)
         }
