@@ -41,6 +41,20 @@ test "readings from before a valve moved are forgotten" {
 type Gap = Int where 0 <= it <= 70
 type Wobble = Int where 0 <= it <= 80
 
+type ShortGap = Int where 1 <= it <= 30
+
+test "a steady flow that's read twice a minute settles in the time that a step allows for it" (
+  gaps: List<ShortGap>,
+) {
+  var readings = List<(Int, Int)>(), clock = 0
+  for gap in gaps + List.filled(6, 30) {
+    clock += gap
+    readings.push((clock, 1000))
+  }
+
+  expect settled(readings).first() is some((at, 1000)) and at < usual_settings().usual_wait()
+}
+
 test "a settled flow is borne out by the last minute's readings" (changes: List<(Gap, Wobble)>) {
   var readings = List<(Int, Int)>(), clock = 0
   for (gap, wobble) in changes {
