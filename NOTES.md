@@ -6,7 +6,13 @@
 - **What if returning a valve to its original position would cut somebody off?** That happens when
   a valve sticks shut and the crew opens a normally shut one to feed the street another way. The
   spec's promises then disagree, and supply wins: the closing plan leaves that valve open, and the
-  library lists it as out of place.
+  library lists it as out of place. It never orders a normally shut valve open, though. If that feed
+  is shut, by mistake or on an order from before the other valve stuck, the test ends with
+  `supply_lost`. Should it tell the crew to open that valve again?
+- **Should a valve that jams part way count as a feed?** It counts as open, both for isolation and for
+  supply, so a step may leave a protected customer with only that feed, and it isn't listed as out of
+  place. README.md has the caller stop the test instead. A third position, `part_way`, would let the
+  library see to it, but would change the C interface.
 
 ## Rules that must always hold
 1. The crew is never told to shut a valve that would cut off a protected customer.
@@ -21,7 +27,6 @@
 - A step never opens a normally shut valve, even where feeding from behind would narrow the leak
   further, since such a valve may divide pressure zones.
 - A street is off while any of its pipes is dry.
-- A valve that jams part way counts as open, both for isolation and for supply.
 - If an order to shut a valve is dropped before the crew has answered it, the valve is ordered open.
 - Of the valves that the crew opened, those that let a neighboring district's water in are shut first.
   So a boundary stays open as a feed only if no opened valve inside the district could do the job.

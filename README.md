@@ -41,6 +41,12 @@ in seconds on a clock that never goes back, such as `CLOCK_MONOTONIC`.
 limits depend on that, and on the crew reporting each turn within `valve_time`. Free each list and
 the session with its `steptest_drop_…` function, and use a session on one thread at a time.
 
+**A valve that's reported stuck open counts as a full feed,** even for a protected customer. So if one
+won't seal, have the crew open it fully again before it's reported. If it has jammed part way, `stop`
+the test as well, and tell the day shift, since `valves_out_of_place` won't list it.
+
+Report the flow at least twice in each `steady_time`, which is every 30 seconds with the usual settings.
+
 ## What's proved
 These hold for every map and every sequence of calls, given that the map and the reports are true.
 - **Isolation.** `isolated_pipes` lists a pipe exactly when no open path reaches it from an inlet or

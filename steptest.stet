@@ -205,6 +205,10 @@ export fn Session.report_turned(edit self, now: Int, valve: Int, position: Posit
 }
 
 // Records that a valve won't move. If it jammed part way, or lets water by, it's stuck `open`.
+//
+// The library counts on a valve that's stuck `open` as a full feed, even for a protected customer,
+// and gives no more orders about it. So have the crew open it fully before it's reported. If they
+// can't, call `stop` too, and tell the day shift, since `valves_out_of_place` won't.
 export fn Session.report_stuck(edit self, now: Int, valve: Int, position: Position) fails BadCall {
   claim never panics except [counter.one_more]
   claim succeeds == (old self).accepts_report(now, valve)
