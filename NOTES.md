@@ -13,6 +13,16 @@
   supply, so a step may leave a protected customer with only that feed, and it isn't listed as out of
   place. README.md has the caller stop the test instead. A third position, `part_way`, would let the
   library see to it, but would change the C interface.
+- **Should a step be repeated before it's believed?** It's taken once. So a draw as large as the leak,
+  which begins and ends between two readings at rest, clears the leaking street without warning.
+  Repeating each step would make that rare, and double the outages.
+- **Is a slow drift in the flow a change in use, or in the leak?** One meter can't tell, and it's taken
+  as use. So if pressure makes a leak grow by `telling_drop` between steps that isolate it, the test
+  ends as `inconclusive`. If it shrinks by as much, or extra use dies away, a sound street may be
+  listed beside it. Allowing for that could hide a small second leak.
+- **Should steps be planned closer to the outage limits?** A step is planned as if its streets were off
+  from the first valve to the last. With the usual settings, two valves need a limit of 15 minutes,
+  where 12 would be safe. The margin means that some tests end sooner than they need to.
 
 ## Rules that must always hold
 1. The crew is never told to shut a valve that would cut off a protected customer.
@@ -27,7 +37,7 @@
 - A step never opens a normally shut valve, even where feeding from behind would narrow the leak
   further, since such a valve may divide pressure zones.
 - A street is off while any of its pipes is dry.
-- If an order to shut a valve is dropped before the crew has answered it, the valve is ordered open.
+- If a step's order to shut a valve is dropped before it's answered, the valve is ordered open.
 - Of the valves that the crew opened, those that let a neighboring district's water in are shut first.
   So a boundary stays open as a feed only if no opened valve inside the district could do the job.
 - Valves are reopened before any valve that the crew opened is shut again. The latest comes first,

@@ -67,14 +67,17 @@ These hold for every map and every sequence of calls, given that the map and the
 - **Ruling pipes out.** A step counts only if the flow comes back afterward. It rules out a pipe that
   kept its water only if the flow fell by `telling_drop` more than night use, and by about its area's
   whole loss. It rules out an isolated pipe only if night use and the leaks already located explain
-  the drop. Otherwise pipes are ruled out only when the district's whole loss is too small to tell.
-  So a lone leak of twice `telling_drop` survives any step whose drop is out by less than `telling_drop`.
+  the drop. Otherwise pipes are ruled out only when the district's whole loss is too small to tell. So
+  while there's one suspect area, a lone leak of twice `telling_drop` survives any step whose drop is
+  out by less than `telling_drop`.
+- **Outcomes.** `done` says `no_leak` only if a settled flow at rest showed no loss. It says `narrowed`
+  only if there are suspects, and the last flow at rest that the search used still showed a loss.
 - **Refusals.** A call is refused exactly when its map, settings, time, valve or flow is bad, and it
   has then changed nothing.
 - **Panics.** No call panics, except perhaps in the planner, or after 2^63 reports. The planner only
   runs while every street has water. This assumes that memory doesn't run out.
 
-**Over a whole night,** if the crew only touches the valves that it's told to, and `next` is called
+**Over a whole night,** if each of the crew's reports answers the latest order, and `next` is called
 after each report: no protected customer loses water, and no street passes its limit by more than the
 total time by which the crew and the program were late. That's for any readings, stuck valves and
 stop, but not for a street that a valve stuck shut leaves dry. whole_night.stet has the proof.
@@ -91,19 +94,23 @@ The header lists each call's claims. One from `stet build` marks them all "not p
 - That a steady flow does settle, that a good step does narrow the suspects, and that the sizes given
   for leaks are about right.
 - That every leak is still among the suspects at the end of a night. That's tested with up to three
-  leaks, misjudged night use, a drifting or silent meter, stuck valves and a careless crew.
+  leaks, misjudged night use, a drifting or silent meter, stuck valves, a careless crew, and a
+  change in use that the meter shows between steps.
+- That the limits hold when the crew answers an order that has since been replaced.
+- That the closing plan leaves a boundary open only if no other valve that the crew opened would do.
 - That the search gets anywhere, and that it and each call end. On small random districts with one
   leak and time to spare, it narrows as far as any set of valves could. With short limits or several
   leaks it may stop sooner.
 - What happens after a wrong valve, when a limit may be beyond saving. On a branched map, the order of
   reopening is the best for protected customers, or if there are none, for the limits. On a looped
-  one, it's only known to do as well for the limits as taking the latest first.
+  one, it's only known to do as well for the limits as taking the latest first, and it can take a
+  street past a limit that another order would have kept.
 - That the planner doesn't panic. A panic, or an enum value that's out of range, aborts the calling
   program.
 
-It hasn't been tried on a real network. It knows nothing of pressure, and can be misled by a shut
-valve that lets water by unnoticed, or by a large draw that starts and ends within one step. Trust an
-area more if its `was_isolated` is set.
+It hasn't been tried on a real network. It can be misled by a shut valve that lets water by unnoticed,
+by a large draw that starts and ends within one step, or by a leak that changes with the pressure.
+Trust an area more if its `was_isolated` is set.
 
 On grids of 10,000 streets, `next` took about 5 ms while a valve was shut, and up to 0.1 s to plan a
 step. Finding that no step is possible took 9 s there, and 0.5 s for 2,500 streets.

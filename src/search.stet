@@ -51,7 +51,8 @@ pub type Search {
 }
 
 // Whether the suspects and any step are of this map, and the numbers are in range. Once the search
-// has begun, and until it's over, each area loses enough to tell.
+// has begun, and until it's over, each area loses enough to tell. A step is only planned while
+// there's a loss to find, and the outcome agrees with the readings.
 pub spec fn Search.fits(self, map: PipeMap, settings: Settings) -> Bool {
   is_under_way = @baseline is not none and @phase is not :over(_)
   suspects.are_sound(map, @areas, if is_under_way { settings.telling_drop } else { 0 })
