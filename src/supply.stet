@@ -147,8 +147,6 @@ fn reached(map: PipeMap, positions: [Position], sources: Sources) -> List<Bool> 
     }
 
     for at, next in neighbors[junction] {
-      invariant is_reached.size == is_start.size and is_reached[junction]
-
       invariant every j in 0..is_reached.size {
         if is_reached[j] { reaches(map, positions, sources, j) }
       }
