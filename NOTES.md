@@ -1,14 +1,6 @@
 # Notes
 
 ## Open questions
-- **Is a street's outage limit for one outage, or for the night?** It's taken as the total for the
-  night. That is the stricter reading, and it stops a street being shut again as soon as it's reopened.
-- **What if returning a valve to its original position would cut somebody off?** That happens when
-  a valve sticks shut and the crew opens a normally shut one to feed the street another way. The
-  spec's promises then disagree, and supply wins: the closing plan leaves that valve open, and the
-  library lists it as out of place. It never orders a normally shut valve open, though. If that feed
-  is shut, by mistake or on an order from before the other valve stuck, the test ends with
-  `supply_lost`. Should it tell the crew to open that valve again?
 - **Should a valve that jams part way count as a feed?** It counts as open, both for isolation and for
   supply, so a step may leave a protected customer with only that feed, and it isn't listed as out of
   place. README.md has the caller stop the test instead. A third position, `part_way`, would let the
@@ -16,27 +8,24 @@
 - **Should a step be repeated before it's believed?** It's taken once. So a draw as large as the leak,
   which begins and ends between two readings at rest, clears the leaking street without warning.
   Repeating each step would make that rare, and double the outages.
-- **Is a slow drift in the flow a change in use, or in the leak?** One meter can't tell, and it's taken
-  as use. So if pressure makes a leak grow by `telling_drop` between steps that isolate it, the test
-  ends as `inconclusive`. If it shrinks by as much, or extra use dies away, a sound street may be
-  listed beside it. Allowing for that could hide a small second leak.
-- **Should steps be planned closer to the outage limits?** A step is planned as if its streets were off
-  from the first valve to the last. With the usual settings, two valves need a limit of 15 minutes,
-  where 12 would be safe. The margin means that some tests end sooner than they need to.
 
 ## Rules that must always hold
 1. The crew is never told to shut a valve that would cut off a protected customer.
 2. A pipe counts as isolated only when every path that feeds it is shut.
 3. The crew is told to reopen early enough that no street is off for longer than its limit.
 4. The closing plan returns every working valve to its original position, unless that would cut off
-   a pipe (see above), and the test isn't over until the plan has been carried out.
+   a pipe, and the test isn't over until the plan has been carried out.
 5. No pipe is ruled out on a reading that hasn't settled. A drop that's only night use is never taken
    for a leak, so it rules out no pipe that kept its water.
 
 ## Other rules
-- A step never opens a normally shut valve, even where feeding from behind would narrow the leak
-  further, since such a valve may divide pressure zones.
-- A street is off while any of its pipes is dry.
+- A normally shut valve is never ordered open, since it may divide pressure zones. That holds even
+  where feeding from behind would narrow the leak further, and even after `supply_lost`.
+- A street is off while any of its pipes is dry, and its limit is its total for the night.
+- A step is planned as if its streets were off from its first valve to its last. With the usual
+  settings, two valves need a limit of 15 minutes, though 12 would be safe.
+- Supply wins over restoring a valve. One that the crew opened stays open while it's a pipe's last
+  feed, and is listed as out of place.
 - If a step's order to shut a valve is dropped before it's answered, the valve is ordered open.
 - Of the valves that the crew opened, those that let a neighboring district's water in are shut first.
   So a boundary stays open as a feed only if no opened valve inside the district could do the job.
@@ -54,7 +43,8 @@
   exception is a step that stopped its area's whole leak and was followed by a higher flow, as when the
   main refills.
 - A slower drift is followed, as a change in use. If it leaves the district's loss under `telling_drop`,
-  and that much under an area's, the test ends as `inconclusive`, and the suspects are kept.
+  and that much under an area's, the test ends as `inconclusive`, and the suspects are kept. A leak
+  that grows by `telling_drop` can also end it so, and one that shrinks can leave a sound street suspect.
 - While the valves are at rest, the library waits for the flow to settle for as long as it takes.
 - Several leaks are followed separately, largest first. A step divides one suspect area at a time, and
   any other counts as showing nothing.
