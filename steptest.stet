@@ -42,10 +42,14 @@ pub type Session { site: Site, gauge: Gauge, search: Search }
   claim @search.fits(@site.district.map, @site.settings)
   // Planning can be slow, so it never happens while a street is off.
   claim if @search.phase is :planning { @site.is_at_rest() }
+  // No step is taken while a valve is part way.
+  claim if @site.valves.is_part_way.has(true) { @search.phase is :over(_) }
   // No time passes uncounted, and the map and the settings never change.
   claim every pub method { @site.has_counted(old @site) }
   // Only the crew's reports change where a valve is taken to be.
-  claim every pub method except [report_turned, report_stuck] { @site.has_same_valves(old @site) }
+  claim every pub method except [report_turned, report_stuck, report_part_way] {
+    @site.has_same_valves(old @site)
+  }
 
 // Begins a test, with every valve in its original position. The map is copied.
 export fn Session.new(map: PipeMap, settings: Settings) -> Session fails BadStart {
@@ -56,6 +60,7 @@ export fn Session.new(map: PipeMap, settings: Settings) -> Session fails BadStar
       and result.site.settings == settings
       and result.site.valves.positions == map.valves.map(valve => valve.original)
       and not result.site.valves.is_stuck.has(true)
+      and not result.site.valves.is_part_way.has(true)
       and result.site.outages.seconds_off.all(seconds => seconds == 0)
       and result.site.outages.now == 0
       and result.site.unanswered is none
@@ -187,13 +192,14 @@ spec fn Session.has_used(self, earlier: Search, level: Int) -> Bool {
   }
 }
 
-// Records that the crew has turned a valve, whether or not it was told to. If the valve was stuck,
-// it now counts as working.
+// Records that the crew has turned a valve, whether or not it was told to. If the valve was stuck
+// or part way, it now counts as working.
 export fn Session.report_turned(edit self, now: Int, valve: Int, position: Position) fails BadCall {
   claim never panics except [counter.one_more]
   claim succeeds == (old self).accepts_report(now, valve)
   claim if succeeds {
-    @site.outages.now == now and @has_recorded(old self, valve, position, is_stuck: false)
+    @site.outages.now == now
+      and @has_recorded(old self, valve, position, is_stuck: false, is_part_way: false)
   } else {
     identical(self, old self)
   }
@@ -204,16 +210,14 @@ export fn Session.report_turned(edit self, now: Int, valve: Int, position: Posit
   @report_valve(now, valve, position, is_stuck: false)
 }
 
-// Records that a valve won't move. If it jammed part way, or lets water by, it's stuck `open`.
-//
-// The library counts on a valve that's stuck `open` as a full feed, even for a protected customer,
-// and gives no more orders about it. So have the crew open it fully before it's reported. If they
-// can't, call `stop` too, and tell the day shift, since `valves_out_of_place` won't.
+// Records that a valve won't move, and is fully open or fully shut. One that's stuck `open` counts
+// as a full feed, even for a protected customer. For any other, call `report_part_way`.
 export fn Session.report_stuck(edit self, now: Int, valve: Int, position: Position) fails BadCall {
   claim never panics except [counter.one_more]
   claim succeeds == (old self).accepts_report(now, valve)
   claim if succeeds {
-    @site.outages.now == now and @has_recorded(old self, valve, position, is_stuck: true)
+    @site.outages.now == now
+      and @has_recorded(old self, valve, position, is_stuck: true, is_part_way: false)
   } else {
     identical(self, old self)
   }
@@ -222,6 +226,26 @@ export fn Session.report_stuck(edit self, now: Int, valve: Int, position: Positi
   claim if succeeds { @has_allowed_for(old self, valve) }
 
   @report_valve(now, valve, position, is_stuck: true)
+}
+
+// Records that a valve is jammed between open and shut, or lets water by, and ends the test as
+// `stop` does. The valve counts as open, and gets no orders until it's reported turned.
+export fn Session.report_part_way(edit self, now: Int, valve: Int) fails BadCall {
+  claim never panics except [counter.one_more]
+  claim succeeds == (old self).accepts_report(now, valve)
+  claim if succeeds {
+    @site.outages.now == now
+      and @has_recorded(old self, valve, :open, is_stuck: true, is_part_way: true)
+  } else {
+    identical(self, old self)
+  }
+
+  claim @site.has_counted(old @site) and @search.has_same_findings(old @search)
+  claim if succeeds { @search.phase is :over(_) }
+
+  @report_valve(now, valve, :open, is_stuck: true)
+  @search.stop()
+  @site.mark_part_way(valve)
 }
 
 spec fn Session.accepts_time(self, now: Int) -> Bool { @site.outages.now <= now <= max_seconds }
@@ -237,11 +261,13 @@ spec fn Session.has_recorded(
   valve: Int,
   position: Position,
   is_stuck: Bool,
+  is_part_way: Bool,
 ) -> Bool {
   was = earlier.site
   0 <= valve < was.valves.positions.size
     and @site.valves.positions == was.valves.positions.with_item_at(valve, position)
     and @site.valves.is_stuck == was.valves.is_stuck.with_item_at(valve, is_stuck)
+    and @site.valves.is_part_way == was.valves.is_part_way.with_item_at(valve, is_part_way)
     and @site.unanswered == if was.unanswered == valve { none } else { was.unanswered }
 }
 

@@ -299,6 +299,9 @@ test "a bad call is refused, and changes nothing" {
   expect session.report_flow(300, each(Int.min_value(), max_flow + 1)) fails :flow_out_of_range
   expect session.next(each(-1, max_seconds + 1)) fails :time_out_of_range
   expect session.report_stuck(199, 0, :open) fails :clock_went_back
+  expect session.report_part_way(300, each(-1, 1)) fails :unknown_valve
+  expect session.report_part_way(max_seconds + 1, 0) fails :time_out_of_range
+  expect session.report_part_way(199, 0) fails :clock_went_back
   expect session.next(199) fails :clock_went_back
   expect session.report_flow(199, 50) fails :clock_went_back
   expect session.site == before.site and session.search == before.search

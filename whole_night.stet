@@ -4,7 +4,7 @@
 part of steptest
 
 // What the program may have to pass on. The crew only touches the valve that it's told to.
-pub type Event = nothing | reading(Int) | turned | stuck(Position) | stop
+pub type Event = nothing | reading(Int) | turned | stuck(Position) | part_way | stop
 
 pub type Night {
   session: Session,
@@ -50,9 +50,11 @@ pub fn Night.after(self, now: Int, event: Event) -> Night {
   (due, seconds_late) = (max(@due, now), @seconds_late + max(now - @due, 0))
   spec finish = finish_time(before, @instruction, @due)
 
-  if @instruction is :turn(order) and event is :turned | :stuck(_) {
+  if @instruction is :turn(order) and event is :turned | :stuck(_) | :part_way {
     if event is :stuck(position) {
       session.report_stuck(now, order.valve, position)
+    } else if event is :part_way {
+      session.report_part_way(now, order.valve)
     } else {
       session.report_turned(now, order.valve, order.position)
     }

@@ -29,6 +29,17 @@ pub fn ring(count: Size) -> PipeMap {
   streets(count, List.filled_by(count, v => (v, (v + 1) % count)))
 }
 
+// The same streets, with a limit of an hour, and with the inlet at a junction of its own after
+// theirs. Each pair is an open valve between two junctions.
+pub fn behind_valves(count: Size, valves: [(Int, Int)]) -> PipeMap {
+  PipeMap {
+    junctions: List.filled(2 * count, Junction.plain) + [Junction.inlet],
+    pipes: streets(count, []).pipes,
+    valves: valves.map(((from, to)) => Valve { from, to, original: :open }),
+    streets: List.filled(count, Street { outage_limit: 3600 }),
+  }
+}
+
 // A small, connected district, which may have loops, several inlets, valves that are normally
 // shut, valves side by side, valves from a junction to itself, streets of several pipes and
 // boundaries.

@@ -172,6 +172,12 @@ pub fn Site.record(edit self, valve: Int, position: Position, is_stuck: Bool) {
   if @standing?.valve == valve { @standing = none }
 }
 
+pub fn Site.mark_part_way(edit self, valve: Int) {
+  proved require @valves.is_stuck_open(valve)
+
+  @valves.mark_part_way(valve)
+}
+
 // Notes what the crew has just been told to do, if anything.
 pub fn Site.give(edit self, order: Order?) {
   proved require if order is some(given) { @is_safe_order(given) }

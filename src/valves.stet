@@ -11,19 +11,26 @@ pub data Turn { valve: Int, position: Position }
 pub type Valves {
   pub readonly positions: List<Position>,
   pub readonly is_stuck: List<Bool>,
+  // Whether each valve is jammed between open and shut.
+  pub readonly is_part_way: List<Bool>,
   // For each valve, the number of the latest report that moved it, or 0.
   last_moved: List<Int>,
   move_count: Int = 0,
 }
   claim @is_stuck.size == @positions.size and @last_moved.size == @positions.size
+  // A valve that's part way passes water, and can't be turned.
+  claim @is_part_way.size == @positions.size and every v in 0..@positions.size {
+    if @is_part_way[v] { @positions[v] == :open and @is_stuck[v] }
+  }
 
 pub fn Valves.new(map: PipeMap) -> Valves {
   claim result.positions == map.valves.map(valve => valve.original)
-  claim not result.is_stuck.has(true)
+  claim not result.is_stuck.has(true) and not result.is_part_way.has(true)
 
   Valves {
     positions: map.original_positions(),
     is_stuck: List.filled(map.valves.size, false),
+    is_part_way: List.filled(map.valves.size, false),
     last_moved: List.filled(map.valves.size, 0),
   }
 }
@@ -32,6 +39,7 @@ pub fn Valves.record(edit self, valve: Int, position: Position, is_stuck: Bool) 
   proved require 0 <= valve < @positions.size
   claim @positions == (old @positions).with_item_at(valve, position)
   claim @is_stuck == (old @is_stuck).with_item_at(valve, is_stuck)
+  claim @is_part_way == (old @is_part_way).with_item_at(valve, false)
 
   if @positions[valve] != position {
     @move_count = counter.one_more(@move_count)
@@ -40,6 +48,17 @@ pub fn Valves.record(edit self, valve: Int, position: Position, is_stuck: Bool) 
 
   @positions[valve] = position
   @is_stuck[valve] = is_stuck
+  @is_part_way[valve] = false
+}
+
+pub fn Valves.mark_part_way(edit self, valve: Int) {
+  proved require @is_stuck_open(valve)
+
+  @is_part_way[valve] = true
+}
+
+pub spec fn Valves.is_stuck_open(self, valve: Int) -> Bool {
+  0 <= valve < @positions.size and @positions[valve] == :open and @is_stuck[valve]
 }
 
 // Whether a valve works, and has to be turned to `position` to be as it was before the test.
