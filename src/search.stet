@@ -25,6 +25,8 @@ pub type Outcome =
   | supply_lost
   // A boundary can't be shut, so the meter doesn't see all of the flow.
   | boundary_open
+  // A valve is jammed between open and shut, so the streets behind it may be short of water.
+  | valve_part_way
 
 // What a step isolated, and the flow that it settled at.
 pub data Trial {
@@ -73,7 +75,8 @@ pub spec fn Search.bears_out(self, outcome: Outcome, map: PipeMap, settings: Set
   match outcome {
     :narrowed => @has_a_loss_to_find(map, settings)
     :no_leak => @areas == [] and @loss(map) is some(loss) and loss.abs() < settings.telling_drop
-    :inconclusive | :flow_too_low | :stopped | :supply_lost | :boundary_open => true
+    :inconclusive | :flow_too_low | :stopped | :supply_lost | :boundary_open | :valve_part_way =>
+      true
   }
 }
 

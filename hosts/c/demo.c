@@ -58,6 +58,7 @@ static const char *const outcomes[] = {
     [steptest_Outcome_stopped] = "it was stopped",
     [steptest_Outcome_supply_lost] = "A STUCK VALVE HAS LEFT A STREET WITHOUT WATER",
     [steptest_Outcome_boundary_open] = "a boundary valve won't shut",
+    [steptest_Outcome_valve_part_way] = "a valve is jammed part way",
 };
 
 // This program's calls are always in range, so a refusal is a bug in it.
