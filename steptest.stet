@@ -90,6 +90,11 @@ export fn Session.next(edit self, now: Int) -> Instruction fails BadCall {
 
   claim @search.has_same_findings(old @search) and identical(@gauge, old @gauge)
 
+  // No order leaves a protected customer with only a part-way valve in place of a full feed.
+  claim if succeeds and result is :turn(order) and order.position == :shut {
+    @spares_full_feeds(order.valve)
+  }
+
   // Once the test is over, the only orders are to put valves back.
   claim if succeeds and (old @search).phase is :over(_) {
     @search.phase is :over(_) and match result {
@@ -121,6 +126,18 @@ spec fn Session.is_safe(self, instruction: Instruction) -> Bool {
   }
 }
 
+// Whether each protected customer who has a path that avoids every part-way valve would still have
+// one with this valve shut.
+spec fn Session.spares_full_feeds(self, valve: Int) -> Bool {
+  map = @site.district.map
+  full = supply.fully_open(@site.valves.positions, @site.valves.is_part_way)
+  0 <= valve < full.size and every pipe in map.pipes {
+    if pipe.is_protected and supply.is_fed(map, full, pipe.from) {
+      supply.is_fed(map, full.with_item_at(valve, :shut), pipe.from)
+    }
+  }
+}
+
 // Whether an order is remembered until it's answered. One to reopen a valve isn't changed for
 // another.
 spec fn Session.has_given(self, earlier: Site, instruction: Instruction) -> Bool {
@@ -132,12 +149,13 @@ spec fn Session.has_given(self, earlier: Site, instruction: Instruction) -> Bool
     }
 }
 
-// Whether an outcome tells the crew of a dry pipe, or else of an open boundary, if there's one.
-// Otherwise it says no more about leaks than the readings show.
+// Whether an outcome tells the crew of a dry pipe, or else of an open boundary, or else of a
+// part-way valve, if there's one. Otherwise it says no more about leaks than the readings show.
 spec fn Session.explains(self, outcome: Outcome) -> Bool {
   (map, positions) = (@site.district.map, @site.valves.positions)
   if not supply.feeds_all(map, positions) { return outcome == :supply_lost }
   if supply.is_bypassed(map, positions) { return outcome == :boundary_open }
+  if @site.valves.is_part_way.has(true) { return outcome == :valve_part_way }
   @search.bears_out(outcome, map, @site.settings)
 }
 
@@ -326,7 +344,9 @@ export fn Session.valves_out_of_place(self) -> List<Int> {
   claim never panics
   spec valves = @site.district.map.valves
   claim every v: Int {
-    result.has(v) == (0 <= v < valves.size and @site.valves.positions[v] != valves[v].original)
+    result.has(v)
+      == (0 <= v < valves.size
+        and (@site.valves.positions[v] != valves[v].original or @site.valves.is_part_way[v]))
   }
 
   var moved = List<Int>()

@@ -96,6 +96,12 @@ pub fn wet_pipes(map: PipeMap, positions: [Position]) -> List<Bool> {
   map.pipes.map(pipe => is_wet[pipe.to])
 }
 
+// Says for each pipe whether water gets to it without passing any of these valves.
+pub fn wet_without(map: PipeMap, take positions: List<Position>, valves: [Int]) -> List<Bool> {
+  for valve in valves { positions[valve] = :shut }
+  wet_pipes(map, positions)
+}
+
 // Whether a neighboring district's water gets to a pipe or an inlet.
 pub fn mixes_with_neighbor(map: PipeMap, positions: [Position]) -> Bool {
   is_wet = spread(map, positions, [:boundary])

@@ -75,8 +75,9 @@ pub spec fn Search.bears_out(self, outcome: Outcome, map: PipeMap, settings: Set
   match outcome {
     :narrowed => @has_a_loss_to_find(map, settings)
     :no_leak => @areas == [] and @loss(map) is some(loss) and loss.abs() < settings.telling_drop
-    :inconclusive | :flow_too_low | :stopped | :supply_lost | :boundary_open | :valve_part_way =>
-      true
+    :inconclusive | :flow_too_low | :stopped => true
+    // Only the valves can show these.
+    :supply_lost | :boundary_open | :valve_part_way => false
   }
 }
 

@@ -63,6 +63,7 @@ pub spec fn Site.worst_positions(self) -> [Position] {
 
 pub fn Site.worst_case(self) -> Valves {
   claim result.is_stuck == @valves.is_stuck and result.positions == @worst_positions()
+  claim result.is_part_way == @valves.is_part_way
 
   var valves = copy @valves
   if @unanswered is some(valve) { valves.record(valve, :shut, is_stuck: false) }
@@ -107,7 +108,7 @@ pub spec fn Site.is_safe_order(self, order: Order) -> Bool {
     (:shut, :shut) => not is_shut
       and @unanswered is none
       and @shut_count() == 0
-      and supply.keeps_supply(map, @valves.positions, after)
+      and supply.keeps_feeds(map, @valves.is_part_way, @valves.positions, after)
     (:shut, :open) => false
   }
 }
@@ -123,9 +124,9 @@ pub spec fn Site.is_at_rest(self) -> Bool {
     and not supply.is_bypassed(@district.map, @valves.positions)
 }
 
-// Whether these turns would put the valves back, and none would take the water from a pipe.
+// Whether these turns would put the valves back, and none would take a feed that a pipe needs.
 pub spec fn Site.is_closing_plan(self, plan: [Turn]) -> Bool {
-  valves.is_harmless(@district.map, @valves.is_stuck, @worst_positions(), plan)
+  valves.is_harmless(@district.map, @valves.is_stuck, @valves.is_part_way, @worst_positions(), plan)
     and @valves.is_restored(@district.map, valves.after(@worst_positions(), plan))
 }
 

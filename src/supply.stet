@@ -68,6 +68,24 @@ pub spec fn keeps_supply(map: PipeMap, before: [Position], after: [Position]) ->
   }
 }
 
+// The same positions, but with each valve that's part way taken as shut.
+pub spec fn fully_open(positions: [Position], is_part_way: [Bool]) -> [Position] {
+  range_list(0, positions.size)
+    .map(v => if is_part_way.get(v) == true { Position.shut } else { positions[v] })
+}
+
+// Whether a change takes from no pipe its water, nor its last path that avoids every part-way
+// valve.
+pub spec fn keeps_feeds(
+  map: PipeMap,
+  is_part_way: [Bool],
+  before: [Position],
+  after: [Position],
+) -> Bool {
+  keeps_supply(map, before, after)
+    and keeps_supply(map, fully_open(before, is_part_way), fully_open(after, is_part_way))
+}
+
 // Says for each pipe whether it has water. One that hasn't is isolated.
 pub fn fed_pipes(map: PipeMap, positions: [Position]) -> List<Bool> {
   proved require map.is_well_formed() and positions.size == map.valves.size

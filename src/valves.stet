@@ -122,26 +122,38 @@ pub spec fn after(positions: [Position], turns: [Turn]) -> [Position] {
   }
 }
 
-// Whether a turn puts a working valve back, without taking the water from a pipe that has it.
-pub spec fn may_restore(map: PipeMap, is_stuck: [Bool], positions: [Position], turn: Turn) -> Bool {
+// Whether a turn puts a working valve back, without taking a pipe's last feed or last full feed.
+pub spec fn may_restore(
+  map: PipeMap,
+  is_stuck: [Bool],
+  is_part_way: [Bool],
+  positions: [Position],
+  turn: Turn,
+) -> Bool {
   0 <= turn.valve < positions.size
     and positions.size == is_stuck.size == map.valves.size
     and not is_stuck[turn.valve]
     and turn.position == map.valves[turn.valve].original
-    and supply.keeps_supply(map, positions, positions.with_item_at(turn.valve, turn.position))
+    and supply.keeps_feeds(
+      map,
+      is_part_way,
+      positions,
+      positions.with_item_at(turn.valve, turn.position),
+    )
 }
 
 // Whether that's so for each turn of a plan, when its time comes.
 pub spec fn is_harmless(
   map: PipeMap,
   is_stuck: [Bool],
+  is_part_way: [Bool],
   positions: [Position],
   plan: [Turn],
 ) -> Bool {
   last = plan.last() else return true
   earlier = plan[..plan.size - 1]
-  is_harmless(map, is_stuck, positions, earlier)
-    and may_restore(map, is_stuck, after(positions, earlier), last)
+  is_harmless(map, is_stuck, is_part_way, positions, earlier)
+    and may_restore(map, is_stuck, is_part_way, after(positions, earlier), last)
 }
 
 // Whether a pipe would lose its water if this valve were shut.
@@ -161,10 +173,10 @@ pub spec fn Valves.is_restored(self, map: PipeMap, positions: [Position]) -> Boo
 // those, the plan begins with it.
 pub fn Valves.closing_plan(self, district: District, first: Int? = none) -> List<Turn> {
   proved require @positions.size == district.map.valves.size
-  claim is_harmless(district.map, @is_stuck, @positions, result)
+  claim is_harmless(district.map, @is_stuck, @is_part_way, @positions, result)
   claim @is_restored(district.map, after(@positions, result))
   claim if result.first() is some(turn) {
-    may_restore(district.map, @is_stuck, @positions, turn)
+    may_restore(district.map, @is_stuck, @is_part_way, @positions, turn)
       and @positions[turn.valve] != turn.position
   }
 
@@ -183,7 +195,7 @@ pub fn Valves.closing_plan(self, district: District, first: Int? = none) -> List
     invariant plan.size == at
       and if at > 0 {
         plan[0] == Turn { valve: to_reopen[0], position: :open }
-          and may_restore(map, @is_stuck, @positions, plan[0])
+          and may_restore(map, @is_stuck, @is_part_way, @positions, plan[0])
       }
 
     invariant every v in 0..positions.size {
@@ -197,7 +209,8 @@ pub fn Valves.closing_plan(self, district: District, first: Int? = none) -> List
 
   to_shut = @to_shut(map)
   for at, valve in to_shut {
-    invariant positions == after(@positions, plan) and is_harmless(map, @is_stuck, @positions, plan)
+    invariant positions == after(@positions, plan)
+      and is_harmless(map, @is_stuck, @is_part_way, @positions, plan)
 
     invariant every v in 0..positions.size {
       positions[v] == map.valves[v].original

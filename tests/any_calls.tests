@@ -16,6 +16,7 @@ type Call =
   | steady(Excess)
   | turned(u8, Position)
   | stuck(u8, Position)
+  | part_way(u8)
 
 test "whatever is reported, the orders are safe and a stop leads to the end" (
   seed: u32,
@@ -25,7 +26,7 @@ test "whatever is reported, the orders are safe and a stop leads to the end" (
   map = samples.random_map(edit rng)
   var session = Session.new(map, usual_settings()), now = 0
   var positions = map.valves.map(valve => valve.original)
-  var is_stuck = List.filled(map.valves.size, false)
+  var is_stuck = List.filled(map.valves.size, false), part_way = List<Int>()
 
   // The first reading starts a search, and the last calls are enough to put every valve back.
   script = [Call.steady(1500)] + calls + List.filled(map.valves.size, Call.obey)
@@ -36,10 +37,15 @@ test "whatever is reported, the orders are safe and a stop leads to the end" (
     match call {
       :obey => if instruction is :turn(order) {
         expect not is_stuck[order.valve]
+        had_full_feed = samples.wet_without(map, positions, part_way)
         positions[order.valve] = order.position
         session.report_turned(now, order.valve, order.position)
         for p, is_wet in samples.wet_pipes(map, positions) {
           expect is_wet or not was_wet[p] or not map.pipes[p].is_protected
+        }
+
+        for p, has_full_feed in samples.wet_without(map, positions, part_way) {
+          expect has_full_feed or not had_full_feed[p] or part_way.is_empty()
         }
       }
       :ignore => {}
@@ -56,11 +62,18 @@ test "whatever is reported, the orders are safe and a stop leads to the end" (
       :turned(n, position) | :stuck(n, position) => if not map.valves.is_empty() {
         valve = Int(n) % map.valves.size
         (positions[valve], is_stuck[valve]) = (position, call is :stuck(_, _))
+        part_way.retain(other => other != valve)
         if is_stuck[valve] {
           session.report_stuck(now, valve, position)
         } else {
           session.report_turned(now, valve, position)
         }
+      }
+      :part_way(n) => if not map.valves.is_empty() {
+        valve = Int(n) % map.valves.size
+        (positions[valve], is_stuck[valve]) = (:open, true)
+        part_way.push_unique(valve)
+        session.report_part_way(now, valve)
       }
     }
   }
@@ -71,5 +84,12 @@ test "whatever is reported, the orders are safe and a stop leads to the end" (
   expect (outcome == :supply_lost) == not is_supplied and session.closing_plan() == []
   expect (outcome == :boundary_open)
     == (is_supplied and samples.mixes_with_neighbor(map, positions))
+  expect (outcome == :valve_part_way)
+    == (outcome is not :supply_lost | :boundary_open and not part_way.is_empty())
+  for v, valve in map.valves {
+    expect session.valves_out_of_place().has(v)
+      == (positions[v] != valve.original or part_way.has(v))
+  }
+
   if not is_stuck.has(true) { expect positions == map.valves.map(valve => valve.original) }
 }
