@@ -1,10 +1,6 @@
 # Notes
 
 ## Open questions
-- **Should a valve that jams part way count as a feed?** It counts as open, both for isolation and for
-  supply, so a step may leave a protected customer with only that feed, and it isn't listed as out of
-  place. README.md has the caller stop the test instead. A third position, `part_way`, would let the
-  library see to it, but would change the C interface.
 - **Should a step be repeated before it's believed?** It's taken once. So a draw as large as the leak,
   which begins and ends between two readings at rest, clears the leaking street without warning.
   Repeating each step would make that rare, and double the outages.
@@ -13,10 +9,12 @@
 1. The crew is never told to shut a valve that would cut off a protected customer.
 2. A pipe counts as isolated only when every path that feeds it is shut.
 3. The crew is told to reopen early enough that no street is off for longer than its limit.
-4. The closing plan returns every working valve to its original position, unless that would cut off
-   a pipe, and the test isn't over until the plan has been carried out.
+4. The closing plan returns every working valve to its original position, unless that would take a
+   pipe's last feed or last full feed, and the test isn't over until the plan has been carried out.
 5. No pipe is ruled out on a reading that hasn't settled. A drop that's only night use is never taken
    for a leak, so it rules out no pipe that kept its water.
+6. No order to shut takes a protected customer's last full feed, which is a path that avoids every
+   part-way valve. Every valve that's part way is listed as out of place.
 
 ## Other rules
 - A normally shut valve is never ordered open, since it may divide pressure zones. That holds even
@@ -25,7 +23,10 @@
 - A step is planned as if its streets were off from its first valve to its last. With the usual
   settings, two valves need a limit of 15 minutes, though 12 would be safe.
 - Supply wins over restoring a valve. One that the crew opened stays open while it's a pipe's last
-  feed, and is listed as out of place.
+  feed or last full feed, and is listed as out of place.
+- A valve that's part way ends the test for good, as `stop` does. It counts as open for isolation,
+  outages and boundaries, and gets no orders, until another report says where it is. Meanwhile the
+  outcome is `valve_part_way`, unless it's `supply_lost` or `boundary_open`. Stuck open means fully open.
 - If a step's order to shut a valve is dropped before it's answered, the valve is ordered open.
 - Of the valves that the crew opened, those that let a neighboring district's water in are shut first.
   So a boundary stays open as a feed only if no opened valve inside the district could do the job.

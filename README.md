@@ -32,7 +32,7 @@ in seconds on a clock that never goes back, such as `CLOCK_MONOTONIC`.
 |-|-|
 | `new` | Checks and copies the map and the settings. Start from `steptest_usual_settings()`. |
 | `next` | Says to `turn` a valve by a time, to `wait` until a time, or that the test is `done`, and why. |
-| `report_flow`, `report_turned`, `report_stuck` | Pass on each reading, and each valve that the crew touches. |
+| `report_flow`, `report_turned`, `report_stuck`, `report_part_way` | Pass on each reading, and each valve that the crew touches. |
 | `stop` | Ends the test, as at dawn. Keep calling `next` until it says `done`. |
 | `suspects` | The areas that may leak, with each one's pipes and loss. |
 | `closing_plan`, `valves_out_of_place`, `isolated_pipes`, `seconds_off` | For the display and the night's record. |
@@ -42,8 +42,9 @@ limits depend on that, and on the crew reporting each turn within `valve_time`. 
 the session with its `steptest_drop_…` function, and use a session on one thread at a time.
 
 **A valve that's reported stuck open counts as a full feed,** even for a protected customer. So if one
-won't seal, have the crew open it fully again before it's reported. If it has jammed part way, `stop`
-the test as well, and tell the day shift, since `valves_out_of_place` won't list it.
+jams between open and shut, call `report_part_way`. That ends the test, and lists the valve for the
+day shift. Until it's reported turned or stuck, the outcome is `valve_part_way`, unless it's
+`supply_lost` or `boundary_open`.
 
 Report the flow at least twice in each `steady_time`, which is every 30 seconds with the usual settings.
 
@@ -51,15 +52,17 @@ Report the flow at least twice in each `steady_time`, which is every 30 seconds 
 These hold for every map and every sequence of calls, given that the map and the reports are true.
 - **Isolation.** `isolated_pipes` lists a pipe exactly when no open path reaches it from an inlet or
   a neighboring district.
-- **Protected customers.** `next` never orders a valve shut if that would cut one off.
+- **Protected customers.** `next` never orders a valve shut if that would cut one off, or take its
+  last full feed, which is a path that avoids every part-way valve.
 - **Outage limits.** All of the time that a street is off is counted in `seconds_off`, from when its
   valve is ordered shut. `next` says to wait, or to shut a valve for a step, only if there would
   still be time afterward to reopen every working valve, one by one, within every dry street's limit.
 - **Closing.** `closing_plan` puts every working valve back in its original position, and `next` says
   `done` only once they are. The exception is a valve that the crew opened and that is now a pipe's
-  only feed, which can only happen if another is stuck shut. No turn of the plan takes the water from
-  any pipe. `done` reports a dry pipe, or else an open boundary, if there is one, and
-  `valves_out_of_place` lists exactly the valves that aren't back. After `stop`, no step is ordered.
+  only feed or only full feed, which can only happen if another is stuck shut or part way. No turn of
+  the plan takes either from any pipe. `done` reports a dry pipe, or else an open boundary, or else a
+  part-way valve, exactly when there is one. `valves_out_of_place` lists exactly the valves that aren't
+  back or are part way. After `stop` or `report_part_way`, no step is ordered.
 - **Settled readings.** Only `report_flow` changes the suspects, and only when three or more readings
   in a row have agreed for `steady_time`, all of them `settle_time` or more after the last turn. A
   step's reading needs all of its valves shut. One at rest needs them back, with every pipe fed and
@@ -79,8 +82,8 @@ These hold for every map and every sequence of calls, given that the map and the
 
 **Over a whole night,** if each of the crew's reports answers the latest order, and `next` is called
 after each report: no protected customer loses water, and no street passes its limit by more than the
-total time by which the crew and the program were late. That's for any readings, stuck valves and
-stop, but not for a street that a valve stuck shut leaves dry. whole_night.stet has the proof.
+total time by which the crew and the program were late. That's for any readings, stuck or part-way
+valves and stop, but not for a street that a valve stuck shut leaves dry. whole_night.stet has the proof.
 
 The planner's choice of step, and of the valve to reopen first, isn't proved. Each order to shut is
 checked against protected customers and outage limits on every call, and if it fails, the valves are

@@ -338,8 +338,9 @@ export fn Session.closing_plan(self) -> List<Turn> {
   @site.closing_plan()
 }
 
-// The valves that aren't in their original positions. Once the test is over, these are the ones
-// for the day shift: each is stuck, or was left open as the last feed of some pipe.
+// The valves that aren't in their original positions, including any that's part way. Once the test
+// is over, these are the ones for the day shift: each is jammed, or was left open as some pipe's
+// last feed, or its last that avoids every part-way valve.
 export fn Session.valves_out_of_place(self) -> List<Int> {
   claim never panics
   spec valves = @site.district.map.valves
@@ -351,7 +352,7 @@ export fn Session.valves_out_of_place(self) -> List<Int> {
 
   var moved = List<Int>()
   for v, valve in @site.district.map.valves {
-    if @site.valves.positions[v] != valve.original { moved.push(v) }
+    if @site.valves.positions[v] != valve.original or @site.valves.is_part_way[v] { moved.push(v) }
   }
 
   moved
@@ -449,11 +450,8 @@ fn Session.rest(edit self) -> Instruction {
 // What rules out any more testing, once the valves are as far back as they'll go.
 fn Session.trouble(self) -> Outcome? {
   if @site.fed_pipes().has(false) { return :supply_lost }
-  if supply.bypasses_meter(@site.district.map, @site.valves.positions) {
-    :boundary_open
-  } else {
-    none
-  }
+  if supply.bypasses_meter(@site.district.map, @site.valves.positions) { return :boundary_open }
+  if @site.valves.is_part_way.has(true) { :valve_part_way } else { none }
 }
 
 fn Session.first_open(self, valves: [Int]) -> Int? {

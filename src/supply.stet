@@ -96,8 +96,27 @@ pub fn fed_pipes(map: PipeMap, positions: [Position]) -> List<Bool> {
   map.pipes.map(pipe => is_reached[pipe.from])
 }
 
-// Whether shutting one more valve would take the water from a pipe.
-pub fn cuts_off_a_pipe(map: PipeMap, positions: [Position], valve: Int) -> Bool {
+// Whether shutting one more valve would take a pipe's last feed, or its last full one.
+pub fn takes_a_last_feed(
+  map: PipeMap,
+  is_part_way: [Bool],
+  positions: [Position],
+  valve: Int,
+) -> Bool {
+  proved require map.is_well_formed() and 0 <= valve < positions.size == map.valves.size
+  proved require is_part_way.size == positions.size
+  claim result == not keeps_feeds(map, is_part_way, positions, positions.with_item_at(valve, :shut))
+
+  full =
+    List.filled_by(positions.size, v => if is_part_way[v] { Position.shut } else { positions[v] })
+  prove full == fully_open(positions, is_part_way)
+  prove full.with_item_at(valve, :shut)
+    == fully_open(positions.with_item_at(valve, :shut), is_part_way)
+  cuts_off_a_pipe(map, positions, valve)
+    or (full != positions and cuts_off_a_pipe(map, full, valve))
+}
+
+fn cuts_off_a_pipe(map: PipeMap, positions: [Position], valve: Int) -> Bool {
   proved require map.is_well_formed() and 0 <= valve < positions.size == map.valves.size
   claim result == not keeps_supply(map, positions, positions.with_item_at(valve, :shut))
 
@@ -302,6 +321,23 @@ pub proof fn opening_keeps_supply(map: PipeMap, before: [Position], after: [Posi
   } by {
     opening_keeps_paths(map, before, after, hops.count)
   }
+}
+
+pub proof fn opening_keeps_feeds(
+  map: PipeMap,
+  is_part_way: [Bool],
+  before: [Position],
+  after: [Position],
+) {
+  require before.size == after.size
+  require every v in 0..before.size {
+    if before[v] == :open { after[v] == :open }
+  }
+
+  claim keeps_feeds(map, is_part_way, before, after)
+
+  opening_keeps_supply(map, before, after)
+  opening_keeps_supply(map, fully_open(before, is_part_way), fully_open(after, is_part_way))
 }
 
 proof fn opening_keeps_paths(map: PipeMap, before: [Position], after: [Position], hops: Int) {

@@ -156,16 +156,16 @@ pub spec fn is_harmless(
     and may_restore(map, is_stuck, is_part_way, after(positions, earlier), last)
 }
 
-// Whether a pipe would lose its water if this valve were shut.
-spec fn is_last_feed(map: PipeMap, positions: [Position], valve: Int) -> Bool {
+// Whether a pipe would lose its water, or its last full feed, if this valve were shut.
+spec fn is_last_feed(map: PipeMap, is_part_way: [Bool], positions: [Position], valve: Int) -> Bool {
   0 <= valve < positions.size
-    and not supply.keeps_supply(map, positions, positions.with_item_at(valve, :shut))
+    and not supply.keeps_feeds(map, is_part_way, positions, positions.with_item_at(valve, :shut))
 }
 
 // Whether each valve is in its original position, or is stuck, or is the last feed of some pipe.
 pub spec fn Valves.is_restored(self, map: PipeMap, positions: [Position]) -> Bool {
   positions.size == @positions.size == map.valves.size and every v, valve in map.valves {
-    positions[v] == valve.original or @is_stuck[v] or is_last_feed(map, positions, v)
+    positions[v] == valve.original or @is_stuck[v] or is_last_feed(map, @is_part_way, positions, v)
   }
 }
 
@@ -202,7 +202,12 @@ pub fn Valves.closing_plan(self, district: District, first: Int? = none) -> List
       positions[v] == if to_reopen[..at].has(v) { :open } else { @positions[v] }
     }
 
-    proof supply.opening_keeps_supply(map, positions, positions.with_item_at(valve, :open))
+    proof supply.opening_keeps_feeds(
+      map,
+      @is_part_way,
+      positions,
+      positions.with_item_at(valve, :open),
+    )
     positions[valve] = :open
     plan.push(Turn { valve, position: :open })
   }
@@ -215,17 +220,18 @@ pub fn Valves.closing_plan(self, district: District, first: Int? = none) -> List
     invariant every v in 0..positions.size {
       positions[v] == map.valves[v].original
         or @is_stuck[v]
-        or (@awaits(map, v, :shut) and (to_shut[at..].has(v) or is_last_feed(map, positions, v)))
+        or (@awaits(map, v, :shut)
+          and (to_shut[at..].has(v) or is_last_feed(map, @is_part_way, positions, v)))
     }
 
-    // The crew may have opened this one to feed a street whose own valve is stuck shut.
-    if not supply.cuts_off_a_pipe(map, positions, valve) {
+    // The crew may have opened this one to feed a street whose own valve has jammed.
+    if not supply.takes_a_last_feed(map, @is_part_way, positions, valve) {
       prove every v in 0..positions.size {
-        if is_last_feed(map, positions, v) {
-          is_last_feed(map, positions.with_item_at(valve, :shut), v)
+        if is_last_feed(map, @is_part_way, positions, v) {
+          is_last_feed(map, @is_part_way, positions.with_item_at(valve, :shut), v)
         }
       } by {
-        stays_last_feed(map, positions, valve, v)
+        stays_last_feed(map, @is_part_way, positions, valve, v)
       }
 
       positions[valve] = :shut
@@ -248,19 +254,26 @@ fn starting_with(take valves: List<Int>, first: Int?) -> List<Int> {
   valves
 }
 
-proof fn stays_last_feed(map: PipeMap, positions: [Position], shut: Int, feed: Int) {
-  require 0 <= shut < positions.size and is_last_feed(map, positions, feed)
-  require supply.keeps_supply(map, positions, positions.with_item_at(shut, :shut))
-  claim is_last_feed(map, positions.with_item_at(shut, :shut), feed)
+proof fn stays_last_feed(
+  map: PipeMap,
+  is_part_way: [Bool],
+  positions: [Position],
+  shut: Int,
+  feed: Int,
+) {
+  require 0 <= shut < positions.size and is_last_feed(map, is_part_way, positions, feed)
+  require supply.keeps_feeds(map, is_part_way, positions, positions.with_item_at(shut, :shut))
+  claim is_last_feed(map, is_part_way, positions.with_item_at(shut, :shut), feed)
 
-  supply.opening_keeps_supply(
+  supply.opening_keeps_feeds(
     map,
+    is_part_way,
     positions.with_item_at(shut, :shut).with_item_at(feed, :shut),
     positions.with_item_at(feed, :shut),
   )
 }
 
-// The exception for a last feed only arises if a normally open valve is stuck shut.
+// The exception for a last feed only arises if a normally open valve is stuck shut or part way.
 pub proof fn restores_every_working_valve(
   district: District,
   valves: Valves,
@@ -270,18 +283,18 @@ pub proof fn restores_every_working_valve(
 
   require valves.is_restored(map, positions)
   require every v, valve in map.valves {
-    if valves.is_stuck[v] and valve.original == :open { positions[v] == :open }
+    if valves.is_stuck[v] and valve.original == :open {
+      positions[v] == :open and not valves.is_part_way[v]
+    }
   }
 
   claim every v, valve in map.valves { valves.is_stuck[v] or positions[v] == valve.original }
 
+  spec original = map.valves.map(each => each.original)
+  prove supply.fully_open(original, valves.is_part_way) == original
   prove every v, valve in map.valves {
-    if valve.original == :shut { not is_last_feed(map, positions, v) }
+    if valve.original == :shut { not is_last_feed(map, valves.is_part_way, positions, v) }
   } by {
-    supply.opening_keeps_supply(
-      map,
-      map.valves.map(each => each.original),
-      positions.with_item_at(v, :shut),
-    )
+    supply.opening_keeps_feeds(map, valves.is_part_way, original, positions.with_item_at(v, :shut))
   }
 }

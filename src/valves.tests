@@ -28,29 +28,53 @@ test "a valve that the crew opened is shut again, unless it's a street's last fe
   expect valves.closing_plan(District.new(map)) == []
 }
 
+test "an opened valve stays open if it's all that joins a street to one that's part way" {
+  var map = samples.line(3)
+  map.valves.push(Valve { ..map.valves[1], original: :shut })
+  var valves = Valves.new(map)
+  valves.jam(0)
+  valves.record(2, :open, is_stuck: false)
+  expect valves.closing_plan(District.new(map)) == [Turn { valve: 2, position: :shut }]
+  valves.record(1, :shut, is_stuck: true)
+  expect valves.closing_plan(District.new(map)) == []
+}
+
+fn Valves.jam(edit self, valve: Int) {
+  @record(valve, :open, is_stuck: true)
+  @mark_part_way(valve)
+}
+
+// Whether each pipe would have water, and then whether each would have a full feed.
+fn Valves.feeds_at(self, map: PipeMap, positions: [Position]) -> List<Bool> {
+  part_way = List.filled_by(positions.size, v => Int(v)).filter(v => @is_part_way[v])
+  samples.wet_pipes(map, positions) + samples.wet_without(map, positions, part_way)
+}
+
 test "after any reports, the plan restores the working valves and cuts nobody off" (seed: u32) {
   var rng = random.new(seed)
   map = samples.random_map(edit rng)
   var valves = Valves.new(map)
+  may_jam = each(false, true)
   for _ in 0..map.valves.size {
     position: Position = if rng.below(2) == 0 { :open } else { :shut }
     valves.record(rng.below(map.valves.size), position, is_stuck: rng.below(4) == 0)
+    if may_jam and rng.below(3) == 0 { valves.jam(rng.below(map.valves.size)) }
   }
 
   var positions = copy valves.positions
   for turn in valves.closing_plan(District.new(map)) {
     expect not valves.is_stuck[turn.valve] and positions[turn.valve] != turn.position
-    was_wet = samples.wet_pipes(map, positions)
+    had_feed = valves.feeds_at(map, positions)
     positions[turn.valve] = turn.position
-    for p, is_wet in samples.wet_pipes(map, positions) { expect is_wet or not was_wet[p] }
+    for at, has_feed in valves.feeds_at(map, positions) { expect has_feed or not had_feed[at] }
   }
 
   for v, valve in map.valves {
     var restored = copy positions
     restored[v] = valve.original
-    wet_now = samples.wet_pipes(map, positions).count(is_wet => is_wet)
-    wet_if_restored = samples.wet_pipes(map, restored).count(is_wet => is_wet)
-    expect valves.is_stuck[v] or positions[v] == valve.original or wet_if_restored < wet_now
+    feeds_now = valves.feeds_at(map, positions).count(has_feed => has_feed)
+    feeds_if_restored = valves.feeds_at(map, restored).count(has_feed => has_feed)
+    expect valves.is_stuck[v] or positions[v] == valve.original or feeds_if_restored < feeds_now
   }
 }
 
@@ -62,14 +86,17 @@ test "the plan leaves a boundary open only if no other choice of feeds would do"
     map.valves.insert(rng.below(map.valves.size + 1), Valve { from, to, original: :shut })
   }
 
-  // Some valves stick shut, and the crew opens others to feed the streets behind them.
+  // Some valves stick shut or part way, and the crew opens others to feed the streets behind them.
   var valves = Valves.new(map), opened = List<Int>()
+  may_jam = each(false, true)
   for v, valve in map.valves {
     if rng.below(3) == 0 {
       valves.record(v, :shut, is_stuck: true)
     } else if valve.original == :shut {
       valves.record(v, :open, is_stuck: false)
       opened.push(v)
+    } else if may_jam and rng.below(2) == 0 {
+      valves.jam(v)
     }
   }
 
@@ -84,6 +111,6 @@ test "the plan leaves a boundary open only if no other choice of feeds would do"
     }
 
     expect samples.mixes_with_neighbor(map, positions)
-      or samples.wet_pipes(map, positions) != samples.wet_pipes(map, planned)
+      or valves.feeds_at(map, positions) != valves.feeds_at(map, planned)
   }
 }

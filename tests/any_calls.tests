@@ -44,6 +44,8 @@ test "whatever is reported, the orders are safe and a stop leads to the end" (
           expect is_wet or not was_wet[p] or not map.pipes[p].is_protected
         }
 
+        // Only a step may take a pipe's last full feed, and there are none once a valve is part
+        // way.
         for p, has_full_feed in samples.wet_without(map, positions, part_way) {
           expect has_full_feed or not had_full_feed[p] or part_way.is_empty()
         }

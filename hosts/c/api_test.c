@@ -95,9 +95,25 @@ static void one_step_finds_the_leak(void) {
   steptest_drop_Session(session);
 }
 
+static void a_part_way_valve_is_listed(void) {
+  steptest_SessionOrBadStart made = begin();
+  CHECK(made.kind == steptest_SessionOrBadStart_ok);
+  steptest_Session *session = &made.ok;
+
+  CHECK(steptest_Session_report_part_way(session, 0, 0).kind == steptest_NothingOrBadCall_ok);
+  steptest_Instruction next = after_steady(session, 0, 1100);
+  CHECK(next.kind == steptest_Instruction_done && next.done == steptest_Outcome_valve_part_way);
+
+  steptest_IntList listed = steptest_Session_valves_out_of_place(session);
+  CHECK(listed.size == 1 && listed.data[0] == 0);
+  steptest_drop_IntList(&listed);
+  steptest_drop_Session(session);
+}
+
 int main(void) {
   a_bad_map_is_refused();
   the_closing_plan_reopens_a_valve();
   one_step_finds_the_leak();
+  a_part_way_valve_is_listed();
   return 0;
 }
