@@ -23,6 +23,9 @@ pub data Settings {
   // meter's noise plus the whole district's seepage and error in night use, and under half of the
   // smallest leak that has to be found.
   telling_drop: Int,
+  // Whether a step that didn't stop its area's whole leak is taken again before it's believed, in
+  // case a short draw hid its drop. That can double the outages and the length of the test.
+  repeats_steps: Bool = false,
 }
 
 // An example, for a crew that drives between valves, and a meter that's read every few seconds.

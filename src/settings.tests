@@ -1,4 +1,5 @@
 expect usual_settings().are_valid()
+expect not usual_settings().repeats_steps
 
 test "each setting has to be in range" {
   var settings = usual_settings()
