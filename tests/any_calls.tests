@@ -3,7 +3,7 @@
 import random
 import /src/pipe_map { Position }
 import /src/samples
-import /src/settings { usual_settings }
+import /src/settings { Settings, usual_settings }
 import /steptest { Session }
 
 type Seconds = Int where 0 <= it <= 400
@@ -20,11 +20,12 @@ type Call =
 
 test "whatever is reported, the orders are safe and a stop leads to the end" (
   seed: u32,
+  repeats_steps: Bool,
   calls: List<Call>,
 ) {
   var rng = random.new(seed)
   map = samples.random_map(edit rng)
-  var session = Session.new(map, usual_settings()), now = 0
+  var session = Session.new(map, Settings { ..usual_settings(), repeats_steps }), now = 0
   var positions = map.valves.map(valve => valve.original)
   var is_stuck = List.filled(map.valves.size, false), part_way = List<Int>()
 

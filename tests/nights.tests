@@ -5,7 +5,7 @@ import random
 import /src/pipe_map { PipeMap, Position }
 import /src/samples
 import /src/search { Outcome }
-import /src/settings { usual_settings }
+import /src/settings { Settings, usual_settings }
 import /src/site { Order }
 import /steptest { Session }
 
@@ -19,6 +19,10 @@ type Fault = works | sticks_open | sticks_shut
 // seconds of it with every valve back. It's negative if a steady user pauses.
 data Draw { flow: Int = 0, from: Int = 0, rest_left: Int = 0 }
 
+// Extra use that lasts just while one take's valves are shut, so the meter never shows it at rest.
+// Takes are counted from 1.
+data HiddenDraw { flow: Int = 0, take_number: Int = 0 }
+
 type Night {
   map: PipeMap,
   session: Session,
@@ -31,6 +35,7 @@ type Night {
   // How much the meter's own error changes in an hour.
   meter_drift: Int = 0,
   draw: Draw = Draw {},
+  hidden_draw: HiddenDraw = HiddenDraw {},
   faults: List<Fault>,
   positions: List<Position>,
   is_wet: List<Bool>,
@@ -38,6 +43,7 @@ type Night {
   now: Int = 0,
   moved_at: Int = -1000,
   order_count: Int = 0,
+  take_count: Int = 0,
   // The meter says nothing between these times.
   silence: (Int, Int) = (0, 0),
   stop_at: Int? = none,
@@ -48,10 +54,15 @@ type Night {
   excused: Int = 0,
 }
 
-fn Night.new(map: PipeMap, take rng: random.Rng, leaking_pipes: [Int]) -> Night {
+fn Night.new(
+  map: PipeMap,
+  take rng: random.Rng,
+  leaking_pipes: [Int],
+  repeats_steps: Bool = false,
+) -> Night {
   Night {
     map,
-    session: Session.new(map, usual_settings()),
+    session: Session.new(map, Settings { ..usual_settings(), repeats_steps }),
     rng,
     leaking_pipes,
     use_errors: List.filled(map.pipes.size, 0),
@@ -82,8 +93,11 @@ fn Night.meter(edit self) -> Int {
   if samples.mixes_with_neighbor(@map, @positions) { return 0 }
   flow += @meter_drift * @now / 3600
   if @now >= @draw.from and @draw.rest_left > 0 { flow += @draw.flow }
+  if @take_count == @hidden_draw.take_number and not @is_at_rest() { flow += @hidden_draw.flow }
   flow + leak_size * @leaking_pipes.count(p => @is_wet[p])
 }
+
+fn Night.is_at_rest(self) -> Bool { @positions == @map.original_positions() }
 
 // Lets time pass, up to the next reading at most.
 fn Night.tick(edit self, limit: Int) {
@@ -104,9 +118,7 @@ fn Night.tick(edit self, limit: Int) {
 fn Night.wait(edit self, limit: Int) {
   start = @now
   @tick(limit)
-  if start >= @draw.from and @positions == @map.original_positions() {
-    @draw.rest_left -= @now - start
-  }
+  if start >= @draw.from and @is_at_rest() { @draw.rest_left -= @now - start }
 }
 
 // The program asks after each reading, and when an order is due, but the crew is out of earshot.
@@ -118,6 +130,7 @@ fn Night.work_until(edit self, time: Int) {
 }
 
 fn Night.turn(edit self, valve: Int, position: Position) {
+  if @is_at_rest() and position == :shut { @take_count += 1 }
   @positions[valve] = position
   @moved_at = @now
   @is_wet = samples.wet_pipes(@map, @positions)
@@ -283,6 +296,20 @@ test "a change in use that the meter shows between steps doesn't mislead the sea
   expect night.session.suspects().map(area => area.pipes) == [inseparable_from(map, leaking)]
 }
 
+test "if steps are repeated, nor does a draw of any size within any one take" (seed: u32) {
+  var rng = random.new(seed)
+  map = if rng.below(2) == 0 { samples.random_map(edit rng) } else { samples.ring(8) }
+  leaking = rng.below(map.pipes.size)
+  var night = Night.new(map, rng, [leaking], repeats_steps: true)
+  night.hidden_draw = HiddenDraw {
+    flow: if night.rng.below(2) == 0 { leak_size } else { night.rng.below(3000) },
+    take_number: 1 + night.rng.below(4),
+  }
+
+  expect night.run() == :narrowed
+  expect night.session.suspects().map(area => area.pipes) == [inseparable_from(map, leaking)]
+}
+
 // A night with short limits, several leaks, and perhaps a silent meter or an early stop.
 fn hard_night(seed: u32) -> Night {
   var rng = random.new(seed)
@@ -290,7 +317,7 @@ fn hard_night(seed: u32) -> Night {
   for edit street in map.streets { street.outage_limit = 400 + rng.below(2000) }
   leaking = List.filled_by(1 + rng.below(3), _ => Int(rng.below(map.pipes.size)))
 
-  var night = Night.new(map, rng, leaking)
+  var night = Night.new(map, rng, leaking, repeats_steps: each(false, true))
   silent_from = night.rng.below(2000)
   night.silence = (silent_from, silent_from + night.rng.below(2) * night.rng.below(3000))
   if night.rng.below(4) == 0 { night.stop_at = night.rng.below(3000) }
