@@ -1,9 +1,7 @@
 # Notes
 
 ## Open questions
-- **Should a step be repeated before it's believed?** It's taken once. So a draw as large as the leak,
-  which begins and ends between two readings at rest, clears the leaking street without warning.
-  Repeating each step would make that rare, and double the outages.
+None.
 
 ## Rules that must always hold
 1. The crew is never told to shut a valve that would cut off a protected customer.
@@ -15,6 +13,7 @@
    for a leak, so it rules out no pipe that kept its water.
 6. No order to shut takes a protected customer's last full feed, which is a path that avoids every
    part-way valve. Every valve that's part way is listed as out of place.
+7. With `repeats_steps`, no isolated pipe is ruled out on one take. Rule 3 holds for a second take too.
 
 ## Other rules
 - A normally shut valve is never ordered open, since it may divide pressure zones. That holds even
@@ -36,6 +35,11 @@
 - An order to reopen stands until it's answered, or another valve is reported shut.
 - A turn that wasn't part of the step, or a stuck valve, drops the step that's under way or not yet
   confirmed. Steps that were already confirmed stand.
+- With `repeats_steps`, a step that stopped its area's whole leak counts at once, and one that shows
+  nothing isn't repeated. Any other is taken again with the same valves, and the larger drop is judged.
+- If that second take shows nothing, or the limits leave no time for it as for any step, the pair is one
+  step that showed nothing. Whatever drops an unconfirmed step drops both takes. A first take is
+  planned without allowing for a second.
 - No search begins until a reading has settled with the valves at rest.
 - If the flow at rest changes by `telling_drop` or more between steps, and hasn't come back after
   `longest_wait`, every pipe is suspect again, and that counts as a step that showed nothing. If the

@@ -48,6 +48,12 @@ day shift. Until it's reported turned or stuck, the outcome is `valve_part_way`,
 
 Report the flow at least twice in each `steady_time`, which is every 30 seconds with the usual settings.
 
+**A short draw can hide a step's drop, and clear the leaking street.** To guard against that, set
+`repeats_steps`, which is false in the usual settings. A step that shows less than its area's whole leak
+is then taken twice, and the larger drop is believed. A draw in both takes still misleads. The cost is
+that those steps take twice the turns, time and outage: about 9 more minutes off for a step of one
+valve, with the usual settings. A street whose limit has no time for the second take stays suspect.
+
 ## What's proved
 These hold for every map and every sequence of calls, given that the map and the reports are true.
 - **Isolation.** `isolated_pipes` lists a pipe exactly when no open path reaches it from an inlet or
@@ -73,6 +79,9 @@ These hold for every map and every sequence of calls, given that the map and the
   the drop. Otherwise pipes are ruled out only when the district's whole loss is too small to tell. So
   while there's one suspect area, a lone leak of twice `telling_drop` survives any step whose drop is
   out by less than `telling_drop`.
+- **Repeated steps.** With `repeats_steps`, one take rules out no pipe that it isolated. That needs a
+  second take of the same valves, and the rules above then apply to the larger drop. The outage limits
+  hold for a second take as for any step.
 - **Outcomes.** `done` says `no_leak` only if a settled flow at rest showed no loss. It says `narrowed`
   only if there are suspects, and the last flow at rest that the search used still showed a loss.
 - **Refusals.** A call is refused exactly when its map, settings, time, valve or flow is bad, and it
@@ -99,6 +108,8 @@ The header lists each call's claims. One from `stet build` marks them all "not p
 - That every leak is still among the suspects at the end of a night. That's tested with up to three
   leaks, misjudged night use, a drifting or silent meter, stuck valves, a careless crew, and a
   change in use that the meter shows between steps.
+- That with `repeats_steps` and time to spare, a draw of any size within one take doesn't change where
+  a lone leak is found. Also when a second take is begun, and how a pair that shows nothing is counted.
 - That the limits hold when the crew answers an order that has since been replaced.
 - That the closing plan leaves a boundary open only if no other valve that the crew opened would do.
 - That the search gets anywhere, and that it and each call end. On small random districts with one
@@ -112,8 +123,8 @@ The header lists each call's claims. One from `stet build` marks them all "not p
   program.
 
 It hasn't been tried on a real network. It can be misled by a shut valve that lets water by unnoticed,
-by a large draw that starts and ends within one step, or by a leak that changes with the pressure.
-Trust an area more if its `was_isolated` is set.
+by a large draw that starts and ends within one step (or each of its takes), or by a leak that changes
+with the pressure. Trust an area more if its `was_isolated` is set.
 
 On grids of 10,000 streets, `next` took about 5 ms while a valve was shut, and up to 0.1 s to plan a
 step. Finding that no step is possible took 9 s there, and 0.5 s for 2,500 streets.

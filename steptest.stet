@@ -11,7 +11,7 @@ import ./src/gauge { Gauge }
 import ./src/outages
 import ./src/pipe_map { PipeMap, Position, max_flow, max_seconds }
 import ./src/planner
-import ./src/search { Outcome, Search, Trial }
+import ./src/search { FirstTake, Outcome, Search, Trial }
 import ./src/settings { Settings }
 import ./src/site { Order, Site }
 import ./src/supply
@@ -41,7 +41,7 @@ pub type Session { site: Site, gauge: Gauge, search: Search }
   claim @gauge.settings == @site.settings
   claim @search.fits(@site.district.map, @site.settings)
   // Planning can be slow, so it never happens while a street is off.
-  claim if @search.phase is :planning { @site.is_at_rest() }
+  claim if @search.phase is :planning | :repeating(_) { @site.is_at_rest() }
   // No step is taken while a valve is part way.
   claim if @site.valves.is_part_way.has(true) { @search.phase is :over(_) }
   // No time passes uncounted, and the map and the settings never change.
@@ -105,6 +105,7 @@ export fn Session.next(edit self, now: Int) -> Instruction fails BadCall {
   }
 
   @advance(now)
+  if @search.phase is :repeating(first) { @search.repeat_step(@has_time_to_repeat(first)) }
   if @search.phase is :planning { @search.begin_step(@choose_step()) }
   @instruct()
 }
@@ -178,14 +179,14 @@ export fn Session.report_flow(edit self, now: Int, flow: Int) fails BadCall {
 
   level = @gauge.add(now, flow) else return
   match @search.phase {
-    :stepping(valves) => if @first_open(valves) is none {
-      @search.end_step(Trial { is_fed: @site.fed_pipes(), flow: level })
+    :stepping(step) => if @first_open(step.valves) is none {
+      @search.end_step(Trial { step, is_fed: @site.fed_pipes(), flow: level })
     }
     :resting(_) => if @site.order_to_restore() is none and @trouble() is none {
       has_waited = now >= @give_up_time()
       @search.rest_at(@site.district.map, level, has_waited, @site.settings)
     }
-    :planning | :over(_) => {}
+    :planning | :repeating(_) | :over(_) => {}
   }
 }
 
@@ -194,10 +195,11 @@ export fn Session.report_flow(edit self, now: Int, flow: Int) fails BadCall {
 spec fn Session.has_used(self, earlier: Search, level: Int) -> Bool {
   (map, positions) = (@site.district.map, @site.valves.positions)
   match earlier.phase {
-    :stepping(valves) => (every valve in valves { positions.get(valve) == :shut })
+    :stepping(step) => (every valve in step.valves { positions.get(valve) == :shut })
       and @search.areas == earlier.areas
       and @search.baseline == earlier.baseline
       and @search.phase is :resting(some(trial))
+      and trial.step == step
       and trial.flow == level
       and every p, pipe in map.pipes {
         trial.is_fed.get(p) == supply.is_fed(map, positions, pipe.from)
@@ -206,7 +208,7 @@ spec fn Session.has_used(self, earlier: Search, level: Int) -> Bool {
       has_waited = @site.outages.now - (@gauge.disturbed_at else 0) >= @site.settings.longest_wait
       @site.is_at_rest() and @search.has_rested_at(earlier, map, level, has_waited, @site.settings)
     }
-    :planning | :over(_) => false
+    :planning | :repeating(_) | :over(_) => false
   }
 }
 
@@ -295,10 +297,10 @@ spec fn Session.has_allowed_for(self, earlier: Session, valve: Int) -> Bool {
   has_moved = is_now.positions.get(valve) != was.positions.get(valve)
   is_found_stuck = is_now.is_stuck.get(valve) == true and was.is_stuck.get(valve) == false
   was_expected = match earlier.search.phase {
-    :stepping(valves) => valves.has(valve) and is_now.positions.get(valve) == :shut
+    :stepping(step) => step.valves.has(valve) and is_now.positions.get(valve) == :shut
     :resting(_) => is_now.positions.get(valve) == :open
       and @site.district.map.valves.get(valve)?.original == :open
-    :planning | :over(_) => false
+    :planning | :repeating(_) | :over(_) => false
   }
 
   (if has_moved or earlier.site.unanswered == valve {
@@ -408,9 +410,9 @@ fn Session.expects_turn(self, valve: Int, position: Position) -> Bool {
   proved require 0 <= valve < @site.valves.positions.size
 
   match @search.phase {
-    :stepping(valves) => position == :shut and valves.has(valve)
+    :stepping(step) => position == :shut and step.valves.has(valve)
     :resting(_) => position == :open and @site.valves.awaits(@site.district.map, valve, :open)
-    :planning | :over(_) => false
+    :planning | :repeating(_) | :over(_) => false
   }
 }
 
@@ -422,10 +424,16 @@ fn Session.choose_step(self) -> List<Int>? {
   )
 }
 
+fn Session.has_time_to_repeat(self, first: FirstTake) -> Bool {
+  planner.has_time_for(
+    @site.district.map, @site.outages, first.valves.size, first.is_fed, @site.settings,
+  )
+}
+
 // The next instruction of the step that's under way. If there's no safe one, the step is given up.
 fn Session.continue_step(edit self) -> Instruction? {
-  :stepping(valves) = @search.phase else return none
-  if @first_open(valves) is some(valve) {
+  :stepping(step) = @search.phase else return none
+  if @first_open(step.valves) is some(valve) {
     if @site.order_to_shut(valve) is some(order) { return :turn(order) }
   } else if @site.wait_until(@give_up_time()) is some(time) {
     return :wait(time)

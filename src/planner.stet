@@ -59,17 +59,31 @@ pub fn choose_step(
   none
 }
 
+// Whether the limits leave time to shut this many valves, and so isolate the pipes that aren't fed.
+pub fn has_time_for(
+  map: PipeMap,
+  outages: Outages,
+  valve_count: Int,
+  is_fed: [Bool],
+  settings: Settings,
+) -> Bool {
+  needed = outage(settings, valve_count)
+  every p, pipe in map.pipes {
+    is_fed[p] or outages.seconds_left(map, pipe.street) >= needed
+  }
+}
+
 fn allowance(map: PipeMap, outages: Outages, section: Section) -> Int {
   if section.has_inlet or section.pipes.any(p => map.pipes[p].is_protected) { return 0 }
   section.pipes.map(p => outages.seconds_left(map, map.pipes[p].street)).min() else Int.max_value()
 }
 
 // The longest that a step should keep a street off: from the first order to the last reopening.
-fn Planner.outage(self, valve_count: Int) -> Int {
-  2 * valve_count * @settings.valve_time + @settings.usual_wait()
+fn outage(settings: Settings, valve_count: Int) -> Int {
+  2 * valve_count * settings.valve_time + settings.usual_wait()
 }
 
-fn Planner.may_go_dry(self, section: Int) -> Bool { @allowances[section] >= @outage(1) }
+fn Planner.may_go_dry(self, section: Int) -> Bool { @allowances[section] >= outage(@settings, 1) }
 
 fn Planner.best_for(self, target: Int) -> Candidate? {
   var seeds = List<Int>()
@@ -100,11 +114,11 @@ fn Planner.best_round_seed(self, seed: Int, target: Int) -> Candidate? {
   for at, section in order {
     if not @may_go_dry(section) { break }
     @grow(edit region, section, target)
-    if region.allowance < @outage(region.valve_count) { continue }
+    if region.allowance < outage(@settings, region.valve_count) { continue }
     if region.divided_areas != 1 or not 0 < region.suspect_length < target_length { continue }
 
     // A step also waits for the flow to recover. Between equals, the one that cuts off less wins.
-    seconds = @outage(region.valve_count) + @settings.usual_wait()
+    seconds = outage(@settings, region.valve_count) + @settings.usual_wait()
     merit = (information(region.suspect_length, target_length) / F64(seconds), -region.length)
     if merit > best_merit { (best_size, best_merit) = (at + 1, merit) }
   }

@@ -1,6 +1,7 @@
 // The course of the test: a reading with the valves at rest, one with a step's valves shut, and
 // then one at rest again. A step counts only if the flow comes back to where it was, since
-// otherwise its drop may have been a change in use.
+// otherwise its drop may have been a change in use. With `repeats_steps`, a step may need two such
+// takes.
 
 import ./pipe_map { PipeMap, max_flow }
 import ./settings { Settings }
@@ -28,20 +29,35 @@ pub type Outcome =
   // A valve is jammed between open and shut, so the streets behind it may be short of water.
   | valve_part_way
 
+pub data Step {
+  valves: List<Int>,
+  // If this is the step's second take, the drop that the first one showed.
+  first_drop: Int? = none,
+}
+
 // What a step isolated, and the flow that it settled at.
 pub data Trial {
+  step: Step,
   is_fed: List<Bool>,
   flow: Int,
   // Whether a change in use has been seen since, which may have begun before that reading.
   is_in_doubt: Bool = false,
 }
 
+// A trial after which the flow came back, but which isn't believed until it has been repeated.
+pub data FirstTake { valves: List<Int>, is_fed: List<Bool>, drop: Int }
+
+fn FirstTake.again(self) -> Step { Step { valves: @valves, first_drop: @drop } }
+
+// A first take is only kept in the phase, so whatever drops a step drops both of its takes.
 pub type Phase =
   // Putting the valves back, and then waiting for a reading. It may confirm a trial.
   | resting(Trial?)
   | planning
-  // Shutting these valves, and then waiting for a reading.
-  | stepping(List<Int>)
+  // About to shut the same valves again, if there's time.
+  | repeating(FirstTake)
+  // Shutting the step's valves, and then waiting for a reading.
+  | stepping(Step)
   | over(Outcome)
 
 pub type Search {
@@ -62,12 +78,19 @@ pub spec fn Search.fits(self, map: PipeMap, settings: Settings) -> Bool {
     and not (is_under_way and @areas.is_empty())
     and (0 <= @misses < max_misses or @phase is :over(_))
     and match @phase {
-      :resting(some(trial)) => trial.is_fed.size == map.pipes.size and trial.flow.abs() <= max_flow
-      :stepping(valves) => every valve in valves { 0 <= valve < map.valves.size }
+      :resting(some(trial)) => trial.is_fed.size == map.pipes.size
+        and trial.flow.abs() <= max_flow
+        and trial.step.fits(map)
+      :stepping(step) => step.fits(map)
       :resting(none) => true
       :planning => @has_a_loss_to_find(map, settings)
+      :repeating(first) => first.again().fits(map) and @has_a_loss_to_find(map, settings)
       :over(outcome) => @bears_out(outcome, map, settings)
     }
+}
+
+spec fn Step.fits(self, map: PipeMap) -> Bool {
+  every valve in @valves { 0 <= valve < map.valves.size }
 }
 
 // Whether the readings support what an outcome says about leaks.
@@ -96,10 +119,16 @@ spec fn Search.loss(self, map: PipeMap) -> Int? {
 }
 
 // Whether nothing has been ruled out since an earlier state, and no step's reading has been taken.
+// A second take only begins after its first.
 pub spec fn Search.has_same_findings(self, earlier: Search) -> Bool {
   @areas == earlier.areas
     and @baseline == earlier.baseline
-    and (@phase is not :resting(some(_)) or @phase == earlier.phase)
+    and (@phase == earlier.phase or match @phase {
+      :resting(some(_)) | :repeating(_) => false
+      :stepping(step) =>
+        step.first_drop is none or (earlier.phase is :repeating(first) and step == first.again())
+      :resting(none) | :planning | :over(_) => true
+    })
 }
 
 // Whether this is what a settled flow at rest allows. Pipes are ruled out only by a step after
@@ -118,18 +147,36 @@ pub spec fn Search.has_rested_at(
     return @has_doubted(earlier, map, before, flow, settings)
   }
 
-  is_borne_out = earlier.phase is :resting(some(trial))
+  if @baseline != flow { return false }
+  if @areas == earlier.areas and @phase is :planning | :over(_) { return true }
+  earlier.phase is :resting(some(trial))
     and not trial.is_in_doubt
-    and suspects.follows_from(
-      map,
-      earlier.areas,
-      @areas,
-      trial.is_fed,
-      (before + flow) / 2 - trial.flow,
-      settings.telling_drop,
-    )
+    and @has_judged(earlier.areas, map, trial, (before + flow) / 2 - trial.flow, settings)
+}
 
-  @baseline == flow and @phase is :planning | :over(_) and (@areas == earlier.areas or is_borne_out)
+// Whether a trial has been kept as a first take, or else its step's larger drop accounts for what
+// has been ruled out. With `repeats_steps`, one take rules out no pipe that it isolated.
+spec fn Search.has_judged(
+  self,
+  areas: [Area],
+  map: PipeMap,
+  trial: Trial,
+  drop: Int,
+  settings: Settings,
+) -> Bool {
+  is_first_of_two = settings.repeats_steps and trial.step.first_drop is none
+  if @phase is :repeating(first) {
+    return is_first_of_two
+      and @areas == areas
+      and first.valves == trial.step.valves
+      and first.is_fed == trial.is_fed
+      and first.drop == drop
+  }
+
+  larger = max(drop, trial.step.first_drop else drop)
+  @phase is :planning | :over(_)
+    and suspects.follows_from(map, areas, @areas, trial.is_fed, larger, settings.telling_drop)
+    and if is_first_of_two { suspects.keeps_isolated(areas, @areas, trial.is_fed) }
 }
 
 // Whether a flow at rest that isn't what it was has ruled nothing out, and has put any step in
@@ -166,7 +213,23 @@ pub fn Search.new(map: PipeMap) -> Search { Search { areas: [suspects.whole_dist
 pub fn Search.begin_step(edit self, take valves: List<Int>?) {
   claim never panics
 
-  @phase = if take valves is some(chosen) { :stepping(chosen) } else { :over(:narrowed) }
+  @phase = if take valves is some(chosen) {
+    :stepping(Step { valves: chosen })
+  } else {
+    :over(:narrowed)
+  }
+}
+
+// Begins a step's second take. Without time for that, the pair counts as a step that showed
+// nothing.
+pub fn Search.repeat_step(edit self, has_time: Bool) {
+  :repeating(first) = @phase else return
+  if has_time {
+    @phase = :stepping(first.again())
+  } else {
+    @misses += 1
+    @phase = if @misses >= max_misses { :over(:inconclusive) } else { :planning }
+  }
 }
 
 // Takes the settled flow with a step's valves shut.
@@ -215,16 +278,37 @@ pub fn Search.rest_at(edit self, map: PipeMap, flow: Int, has_waited: Bool, sett
 
   if pending is some(trial) {
     drop = (before + flow) / 2 - trial.flow
-    divided = if trial.is_in_doubt {
-      none
-    } else {
-      suspects.divide(map, @areas, trial.is_fed, drop, settings.telling_drop)
+    divided = @judge(map, trial, drop, settings.telling_drop)
+    needs_repeating = settings.repeats_steps
+      and trial.step.first_drop is none
+      and divided is not none
+      and not suspects.stops_whole_leak(map, @areas, trial.is_fed, drop, settings.telling_drop)
+    if needs_repeating {
+      first = FirstTake { valves: trial.step.valves, is_fed: trial.is_fed, drop }
+      @carry_on(map, flow, settings)
+      if @phase is :planning { @phase = :repeating(first) }
+      return
     }
 
     if take divided is some(areas) { (@areas, @misses) = (areas, 0) } else { @misses += 1 }
   }
 
   @carry_on(map, flow, settings)
+}
+
+// The areas that a step leaves, or none if it shows nothing. A draw can only hide a drop, so of two
+// takes that each show something, it's the larger drop that's believed.
+fn Search.judge(self, map: PipeMap, trial: Trial, drop: Int, telling_drop: Int) -> List<Area>? {
+  proved require map.is_well_formed() and trial.is_fed.size == map.pipes.size
+  proved require telling_drop >= 1 and suspects.are_sound(map, @areas, telling_drop)
+
+  if trial.is_in_doubt { return none }
+  divided = try suspects.divide(map, @areas, trial.is_fed, drop, telling_drop)
+  if trial.step.first_drop is some(first_drop) and first_drop > drop {
+    return suspects.divide(map, @areas, trial.is_fed, first_drop, telling_drop)
+  }
+
+  divided
 }
 
 fn loss_at(map: PipeMap, flow: Int) -> i128 { flow - map.pipes.sum(pipe => i128(pipe.night_use)) }

@@ -14,7 +14,7 @@ fn started_at(flow: Int) -> Search {
 
 fn Search.isolate_far_half(edit self, flow: Int) {
   @begin_step([1])
-  @end_step(Trial { is_fed: [true, true, false, false], flow })
+  @end_step(Trial { step: Step { valves: [1] }, is_fed: [true, true, false, false], flow })
 }
 
 test "the first reading, less night use, says whether there's anything to find" {

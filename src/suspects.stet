@@ -73,6 +73,15 @@ pub spec fn follows_from(
     }
 }
 
+// Whether each suspect pipe that a step isolated is still suspect after it.
+pub spec fn keeps_isolated(before: [Area], after: [Area], is_fed: [Bool]) -> Bool {
+  every area in before {
+    every p in area.pipes {
+      if is_fed.get(p) == false { is_suspect(after, p) }
+    }
+  }
+}
+
 // Returns the areas that are left, largest leak first, after a step that isolated part of one of
 // them, and took `drop` off the flow. Returns none if no leak in that area could explain the drop,
 // as when somebody opened a tap during the step.
