@@ -158,6 +158,41 @@ test "a wrong valve waits its turn if a street that's already off can't wait for
   expect session.next(now + 180) == open(1 - first, due: now + 360)
 }
 
+// The loop runs: inlet, V0, street 0, V2, street 1, V1, inlet. The crew has shut V1, V0 and V2.
+fn with_loop_shut(limit: Int, is_protected: Bool) -> Session {
+  var map = samples.behind_valves(2, [(4, 0), (3, 4), (1, 2)])
+  (map.streets[1].outage_limit, map.pipes[1].is_protected) = (limit, is_protected)
+  var session = begin(map)
+  for valve in [1, 0, 2] {
+    session.report_turned(0, valve, :shut)
+    _ = session.next(0)
+  }
+
+  session
+}
+
+// Reopens each valve when it's due, from time 0, and returns them in order.
+fn Session.reopen_all(edit self) -> List<Int> {
+  var reopened = List<Int>()
+  while @next(180 * reopened.size) is :turn(order) {
+    reopened.push(order.valve)
+    @report_turned(order.due, order.valve, :open)
+  }
+
+  reopened
+}
+
+test "on a loop, a street that can't wait gets its water back the short way round" {
+  (limit, is_protected) = each((300, false), (3600, true))
+  var session = with_loop_shut(limit, is_protected)
+  expect session.reopen_all() == [1, 2, 0] and session.seconds_off()[1] == 180
+}
+
+test "if every street can wait, the latest valve is reopened first" {
+  var session = with_loop_shut(3600, is_protected: false)
+  expect session.reopen_all() == [2, 0, 1]
+}
+
 test "an order to reopen gives way to a wrong valve that cuts off a protected customer" {
   var map = samples.streets(3, [(0, 1), (0, 2)])
   map.pipes[2].is_protected = true
