@@ -2,7 +2,7 @@
 // is compared with every other order.
 
 import random
-import /src/pipe_map { PipeMap, Position }
+import /src/pipe_map { PipeMap, Valve }
 import /src/samples
 import /src/settings { usual_settings }
 import /steptest { Session }
@@ -15,16 +15,25 @@ type Mishap {
   now: Int = 0,
   // The valves that the crew shut, the earliest first.
   shut: List<Int> = [],
+  // Valves that were already stuck shut.
+  stuck: List<Int>,
   seconds_dry: List<Int>,
 }
 
-fn Mishap.new(take map: PipeMap, edit rng: random.Rng) -> Mishap {
+fn Mishap.new(
+  take map: PipeMap,
+  edit rng: random.Rng,
+  tries: Int = 5,
+  stuck: [Int] = [],
+) -> Mishap {
   for edit street in map.streets { street.outage_limit = rng.below(1500) }
   session = Session.new(map, usual_settings())
-  var mishap = Mishap { map, session, seconds_dry: List.filled(map.streets.size, 0) }
-  for _ in 0..min(5, map.valves.size) {
+  var mishap = Mishap { map, session, stuck, seconds_dry: List.filled(map.streets.size, 0) }
+  for valve in stuck { mishap.session.report_stuck(0, valve, :shut) }
+  for _ in 0..min(tries, map.valves.size) {
+    if mishap.shut.size == 6 { break }
     valve = rng.below(map.valves.size)
-    if map.valves[valve].original == :shut or mishap.shut.has(valve) { continue }
+    if map.valves[valve].original == :shut or (mishap.shut + stuck).has(valve) { continue }
 
     seconds = rng.below(100)
     for s in mishap.dry_streets(mishap.shut) { mishap.seconds_dry[s] += seconds }
@@ -37,15 +46,20 @@ fn Mishap.new(take map: PipeMap, edit rng: random.Rng) -> Mishap {
   mishap
 }
 
-fn Mishap.dry_pipes(self, shut: [Int]) -> List<Int> {
-  var positions = @map.original_positions()
-  for valve in shut { positions[valve] = Position.shut }
-  is_wet = samples.wet_pipes(@map, positions)
+fn Mishap.pipes_behind(self, shut: [Int]) -> List<Int> {
+  is_wet = samples.wet_without(@map, @map.original_positions(), shut)
   List.filled_by(is_wet.size, p => Int(p)).filter(p => not is_wet[p])
 }
 
+// These two leave out what a stuck valve keeps dry in any order.
+fn Mishap.dry_pipes(self, shut: [Int]) -> List<Int> {
+  stranded = @pipes_behind(@stuck)
+  @pipes_behind(@stuck + shut).filter(p => not stranded.has(p))
+}
+
 fn Mishap.dry_streets(self, shut: [Int]) -> Set<Int> {
-  Set.of(@dry_pipes(shut).map(p => @map.pipes[p].street))
+  stranded = Set.of(@pipes_behind(@stuck).map(p => @map.pipes[p].street))
+  Set.of(@pipes_behind(@stuck + shut).map(p => @map.pipes[p].street)).difference(stranded)
 }
 
 // The order that the library gives a crew which takes all of its time over each valve.
@@ -114,4 +128,33 @@ test "on any map, it does at least as well as reopening the latest first" (seed:
   for edit pipe in map.pipes { pipe.is_protected = false }
   mishap = Mishap.new(map, edit rng)
   expect mishap.overrun(mishap.order_given()) <= mishap.overrun(mishap.shut.reversed())
+}
+
+// Some of its streets have several pipes, and some of its customers are protected.
+fn looped_map(edit rng: random.Rng) -> PipeMap {
+  var map = samples.streets(6, List.filled_by(5, v => (Int(rng.below(v + 1)), v + 1)))
+  for _ in 0..1 + rng.below(4) {
+    map.valves.push(Valve { from: rng.below(12), to: rng.below(12), original: :open })
+  }
+
+  for edit pipe in map.pipes {
+    pipe.is_protected = rng.below(5) == 0
+    if rng.below(4) == 0 { pipe.street = rng.below(6) }
+  }
+
+  map
+}
+
+fn Mishap.harm(self, order: [Int]) -> (Int, Int) {
+  (@turns_with_protected_off(order), @overrun(order))
+}
+
+test "on any map, no order is better for protected customers, or else for the limits" (seed: u32) {
+  var rng = random.new(seed)
+  map = if rng.below(4) == 0 { samples.random_map(edit rng) } else { looped_map(edit rng) }
+  stuck = List.filled_by(map.valves.size, v => Int(v)).filter(_ => rng.below(12) == 0)
+  mishap = Mishap.new(map, edit rng, tries: 9, stuck: stuck)
+  least = every_order(mishap.shut).map(order => mishap.harm(order)).min()
+  expect mishap.harm(mishap.order_given()) == least
+  expect mishap.harm(mishap.session.closing_plan().map(turn => turn.valve)) == least
 }
