@@ -1,7 +1,11 @@
 # Notes
 
 ## Open questions
-None.
+- **With several protected customers dry, whose turns are counted?** A turn counts once if any of them
+  is dry, so the order gets the last of them back soonest. Their waits aren't added up.
+- **Does an overrun that has ended still count as the worst?** It doesn't. The order of reopening is
+  chosen again after each valve, for the streets that are still off, so one street's overrun never
+  excuses a later one that could still be avoided.
 
 ## Rules that must always hold
 1. The crew is never told to shut a valve that would cut off a protected customer.
@@ -32,6 +36,9 @@ None.
 - Valves are reopened before any valve that the crew opened is shut again. The latest comes first,
   unless a protected customer is dry, or a street can't wait for them all. Then the first is one that
   the protected customer needs, or else the street with the least time left.
+- With up to six valves to reopen, that order is kept only if no other is better. The best has the
+  fewest turns of `valve_time` with a protected customer dry, and then the least worst overrun of a
+  limit. Whatever a stuck valve keeps dry in any order isn't counted.
 - An order to reopen stands until it's answered, or another valve is reported shut.
 - A turn that wasn't part of the step, or a stuck valve, drops the step that's under way or not yet
   confirmed. Steps that were already confirmed stand.

@@ -54,6 +54,11 @@ is then taken twice, and the larger drop is believed. A draw in both takes still
 that those steps take twice the turns, time and outage: about 9 more minutes off for a step of one
 valve, with the usual settings. A street whose limit has no time for the second take stays suspect.
 
+**After wrong valves are shut,** every order of reopening is compared if there are **up to six** to
+reopen. The one that's given leaves protected customers dry for the fewest turns, and among those, has
+the least worst overrun of a limit. With more than six, the next valve is one that the most urgent pipe
+needs, and on a loop that can pass a limit which another order would have kept.
+
 ## What's proved
 These hold for every map and every sequence of calls, given that the map and the reports are true.
 - **Isolation.** `isolated_pipes` lists a pipe exactly when no open path reaches it from an inlet or
@@ -94,7 +99,7 @@ after each report: no protected customer loses water, and no street passes its l
 total time by which the crew and the program were late. That's for any readings, stuck or part-way
 valves and stop, but not for a street that a valve stuck shut leaves dry. whole_night.stet has the proof.
 
-The planner's choice of step, and of the valve to reopen first, isn't proved. Each order to shut is
+The planner's choice of step, and of the order of reopening, isn't proved. Each order to shut is
 checked against protected customers and outage limits on every call, and if it fails, the valves are
 reopened instead. The proofs rely on Stet's own libraries, and on C passing values that fit their types.
 
@@ -115,10 +120,8 @@ The header lists each call's claims. One from `stet build` marks them all "not p
 - That the search gets anywhere, and that it and each call end. On small random districts with one
   leak and time to spare, it narrows as far as any set of valves could. With short limits or several
   leaks it may stop sooner.
-- What happens after a wrong valve, when a limit may be beyond saving. On a branched map, the order of
-  reopening is the best for protected customers, or if there are none, for the limits. On a looped
-  one, it's only known to do as well for the limits as taking the latest first, and it can take a
-  street past a limit that another order would have kept.
+- What happens after a wrong valve, when a limit may be beyond saving. With up to six valves, the order
+  of reopening is tested against every other, on branched and looped maps.
 - That the planner doesn't panic. A panic, or an enum value that's out of range, aborts the calling
   program.
 

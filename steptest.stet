@@ -463,6 +463,8 @@ fn Session.trouble(self) -> Outcome? {
 }
 
 fn Session.first_open(self, valves: [Int]) -> Int? {
+  proved require every valve in valves { 0 <= valve < @site.valves.positions.size }
+
   valves.first_where(valve => @site.valves.positions[valve] == :open)
 }
 

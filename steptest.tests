@@ -188,9 +188,21 @@ test "on a loop, a street that can't wait gets its water back the short way roun
   expect session.reopen_all() == [1, 2, 0] and session.seconds_off()[1] == 180
 }
 
-test "if every street can wait, the latest valve is reopened first" {
-  var session = with_loop_shut(3600, is_protected: false)
+test "the latest valve is still reopened first if that keeps every limit" {
+  var session = with_loop_shut(each(360, 3600), is_protected: false)
+  expect session.closing_plan().map(turn => turn.valve) == [2, 0, 1]
   expect session.reopen_all() == [2, 0, 1]
+}
+
+test "orders are only compared once there are no more than six valves to reopen" {
+  // The last street is one valve from the water, or all of the others the long way round.
+  count = each(6, 7)
+  var map = samples.ring(count)
+  map.pipes[count - 1].is_protected = true
+  var session = begin(map)
+  for valve in reverse 0..count { session.report_turned(0, valve, :shut) }
+  reopened = session.reopen_all()
+  expect if count == 6 { reopened == [5, 0, 1, 2, 3, 4] } else { reopened == [0, 6, 1, 2, 3, 4, 5] }
 }
 
 test "an order to reopen gives way to a wrong valve that cuts off a protected customer" {

@@ -75,7 +75,7 @@ pub fn Outages.seconds_left(self, map: PipeMap, street: Int) -> Int {
   map.streets[street].outage_limit - @seconds_off[street]
 }
 
-fn streets_off(map: PipeMap, positions: [Position]) -> List<Bool> {
+pub fn streets_off(map: PipeMap, positions: [Position]) -> List<Bool> {
   proved require map.is_well_formed() and positions.size == map.valves.size
   claim result.size == map.streets.size
   claim every street in 0..result.size { result[street] == is_off(map, positions, street) }

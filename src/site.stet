@@ -227,8 +227,13 @@ pub fn Site.closing_plan(self) -> List<Turn> {
   valves = @worst_case()
 
   // A crew that's on its way to reopen a valve isn't sent to another just because time has passed.
-  first = @reopening()
-    else urgency.most_urgent_valve(@district.map, valves, @outages, @settings.valve_time)
+  first = urgency.first_to_reopen(
+    @district.map,
+    valves,
+    @outages,
+    @settings.valve_time,
+    under_way: @reopening(),
+  )
   valves.closing_plan(@district, first)
 }
 
@@ -239,6 +244,8 @@ pub fn Site.order_to_restore(self) -> Order? {
     none => @is_restored()
   }
 
+  // The plan would begin with this one, and the order of the rest can take a while to choose.
+  if @reopening() is some(valve) { return @order_for(Turn { valve, position: :open }) }
   @order_for(try @closing_plan().first())
 }
 

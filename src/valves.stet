@@ -169,9 +169,9 @@ pub spec fn Valves.is_restored(self, map: PipeMap, positions: [Position]) -> Boo
   }
 }
 
-// The turns that put the valves back, with the openings first. If the valve `first` is one of
-// those, the plan begins with it.
-pub fn Valves.closing_plan(self, district: District, first: Int? = none) -> List<Turn> {
+// The turns that put the valves back, with the openings first. Those of the valves in `first` come
+// before the others, and in that order.
+pub fn Valves.closing_plan(self, district: District, first: [Int] = []) -> List<Turn> {
   proved require @positions.size == district.map.valves.size
   claim is_harmless(district.map, @is_stuck, @is_part_way, @positions, result)
   claim @is_restored(district.map, after(@positions, result))
@@ -184,7 +184,9 @@ pub fn Valves.closing_plan(self, district: District, first: Int? = none) -> List
     if @awaits(district.map, v, :open) { result.size > 0 and result[0].position == :open }
   }
 
-  claim if first is some(v) and 0 <= v < @positions.size and @awaits(district.map, v, :open) {
+  claim if first.first() is some(v)
+      and 0 <= v < @positions.size
+      and @awaits(district.map, v, :open) {
     result[0].valve == v
   }
 
@@ -242,11 +244,16 @@ pub fn Valves.closing_plan(self, district: District, first: Int? = none) -> List
   plan
 }
 
-fn starting_with(take valves: List<Int>, first: Int?) -> List<Int> {
+// Moves any of the valves that are in `first` to the front, in that order.
+pub fn starting_with(take valves: List<Int>, first: [Int]) -> List<Int> {
   claim every v: Int { result.has(v) == (old valves).has(v) }
-  claim if first is some(v) and (old valves).has(v) { result[0] == v }
+  claim if first.first() is some(v) and (old valves).has(v) { result[0] == v }
 
-  if first is some(valve) and valves.find(valve) is some(at) {
+  for done, valve in reverse first {
+    invariant every v: Int { valves.has(v) == (old valves).has(v) }
+    invariant if first.get(done) is some(v) and valves.has(v) { valves[0] == v }
+
+    at = valves.find(valve) else continue
     valves.remove(at)
     valves.insert(0, valve)
   }
