@@ -131,3 +131,4 @@ with the pressure. Trust an area more if its `was_isolated` is set.
 
 On grids of 10,000 streets, `next` took about 5 ms while a valve was shut, and up to 0.1 s to plan a
 step. Finding that no step is possible took 9 s there, and 0.5 s for 2,500 streets.
+Comparing the orders of six valves took 0.1 s, and is only done when a dry pipe can't wait for them all.

@@ -36,9 +36,17 @@ static steptest_PipeMap grid(size_t side, size_t cross_street_every, int64_t out
   return map;
 }
 
+static void free_map(steptest_PipeMap map) {
+  free(map.junctions.data);
+  free(map.pipes.data);
+  free(map.valves.data);
+  free(map.streets.data);
+}
+
 // Returns how many pipes are still suspect at the end.
-static size_t run(const char *title, steptest_PipeMap map) {
+static size_t run(const char *title, steptest_PipeMap map, bool repeats_steps) {
   steptest_Settings settings = steptest_usual_settings();
+  settings.repeats_steps = repeats_steps;
   steptest_SessionOrBadStart made = steptest_Session_new(&map, &settings);
   check(made.kind == steptest_SessionOrBadStart_ok, "the map is accepted");
   steptest_Session *session = &made.ok;
@@ -90,20 +98,43 @@ static size_t run(const char *title, steptest_PipeMap map) {
   steptest_drop_Session(session);
   ground_free(&ground);
   free(seconds_dry);
-  free(map.junctions.data);
-  free(map.pipes.data);
-  free(map.valves.data);
-  free(map.streets.data);
+  free_map(map);
   return suspects;
+}
+
+// The crew shuts the first six valves, which include both of the inlet's. That's the most for which
+// every order of reopening is compared.
+static void reopen_six(steptest_PipeMap map) {
+  steptest_Settings settings = steptest_usual_settings();
+  steptest_SessionOrBadStart made = steptest_Session_new(&map, &settings);
+  check(made.kind == steptest_SessionOrBadStart_ok, "the map is accepted");
+  steptest_Session *session = &made.ok;
+  for (int64_t v = 0; v < 6; v++) steptest_Session_report_turned(session, 0, v, steptest_Position_shut);
+
+  clock_t start = clock();
+  steptest_InstructionOrBadCall next = steptest_Session_next(session, 0);
+  printf("six wrong valves: %.3f s to choose their order.\n", (double)(clock() - start) / CLOCKS_PER_SEC);
+  check(next.kind == steptest_InstructionOrBadCall_ok && next.ok.kind == steptest_Instruction_turn, "a turn is ordered");
+  steptest_Session_report_turned(session, next.ok.turn.due, next.ok.turn.valve, next.ok.turn.position);
+  steptest_IntList dry = steptest_Session_isolated_pipes(session);
+  for (size_t i = 0; i < dry.size; i++) {
+    check(!map.pipes.data[dry.data[i]].is_protected, "one turn gives the protected customers water");
+  }
+
+  steptest_drop_IntList(&dry);
+  steptest_drop_Session(session);
+  free_map(map);
 }
 
 int main(int argc, char **argv) {
   size_t side = argc == 2 ? strtoul(argv[1], NULL, 10) : 0;
   check(10 <= side && side <= 1000, "usage: large_test SIDE, from 10 to 1000");
-  check(run("branches", grid(side, side, 4 * 3600)) == 1, "one pipe is left on a branched map");
-  check(run("loops", grid(side, 4, 100 * 3600)) == 1, "one pipe is left on a looped map");
-  run("short limits", grid(side, 4, 3600));
+  check(run("branches", grid(side, side, 4 * 3600), false) == 1, "one pipe is left on a branched map");
+  check(run("repeated steps", grid(side, side, 8 * 3600), true) == 1, "one pipe is left if steps are repeated");
+  check(run("loops", grid(side, 4, 100 * 3600), false) == 1, "one pipe is left on a looped map");
+  run("short limits", grid(side, 4, 3600), false);
   // This is the planner's worst case, since it tries every street before it gives up.
-  check(run("no step", grid(side, 1, 600)) == side * side, "no step is taken without time for it");
+  check(run("no step", grid(side, 1, 600), false) == side * side, "no step is taken without time for it");
+  reopen_six(grid(side, 4, 3600));
   return 0;
 }
