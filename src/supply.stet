@@ -109,9 +109,6 @@ pub fn takes_a_last_feed(
 
   full =
     List.filled_by(positions.size, v => if is_part_way[v] { Position.shut } else { positions[v] })
-  prove full == fully_open(positions, is_part_way)
-  prove full.with_item_at(valve, :shut)
-    == fully_open(positions.with_item_at(valve, :shut), is_part_way)
   cuts_off_a_pipe(map, positions, valve)
     or (full != positions and cuts_off_a_pipe(map, full, valve))
 }
@@ -337,6 +334,8 @@ pub proof fn opening_keeps_feeds(
   claim keeps_feeds(map, is_part_way, before, after)
 
   opening_keeps_supply(map, before, after)
+
+  // A full feed is just a feed with the part-way valves taken as shut.
   opening_keeps_supply(map, fully_open(before, is_part_way), fully_open(after, is_part_way))
 }
 

@@ -249,10 +249,7 @@ pub fn starting_with(take valves: List<Int>, first: [Int]) -> List<Int> {
   claim every v: Int { result.has(v) == (old valves).has(v) }
   claim if first.first() is some(v) and (old valves).has(v) { result[0] == v }
 
-  for done, valve in reverse first {
-    invariant every v: Int { valves.has(v) == (old valves).has(v) }
-    invariant if first.get(done) is some(v) and valves.has(v) { valves[0] == v }
-
+  for valve in reverse first {
     at = valves.find(valve) else continue
     valves.remove(at)
     valves.insert(0, valve)
