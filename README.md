@@ -52,7 +52,8 @@ Report the flow at least twice in each `steady_time`, which is every 30 seconds 
 `repeats_steps`, which is false in the usual settings. A step that shows less than its area's whole leak
 is then taken twice, and the larger drop is believed. A draw in both takes still misleads. The cost is
 that those steps take twice the turns, time and outage: about 9 more minutes off for a step of one
-valve, with the usual settings. A street whose limit has no time for the second take stays suspect.
+valve, with the usual settings. If the limits leave no time for the second take, the step rules nothing
+out, so short limits may leave more streets suspect.
 
 **After wrong valves are shut,** every order of reopening is compared if there are **up to six** to
 reopen. The one that's given leaves protected customers dry for the fewest turns, and among those, has
@@ -130,5 +131,6 @@ by a large draw that starts and ends within one step (or each of its takes), or 
 with the pressure. Trust an area more if its `was_isolated` is set.
 
 On grids of 10,000 streets, `next` took about 5 ms while a valve was shut, and up to 0.1 s to plan a
-step. Finding that no step is possible took 9 s there, and 0.5 s for 2,500 streets.
-Comparing the orders of six valves took 0.1 s, and is only done when a dry pipe can't wait for them all.
+step. Finding that no step is possible took 9 s there, and 0.5 s for 2,500 streets. Comparing the
+orders of six valves took 0.1 s. That's only done when a protected customer is dry, or a street can't
+wait for them all.
