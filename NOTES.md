@@ -1,11 +1,10 @@
 # Notes
 
 ## Open questions
-- **With several protected customers dry, whose turns are counted?** A turn counts once if any of them
-  is dry, so the order gets the last of them back soonest. Their waits aren't added up.
-- **Does an overrun that has ended still count as the worst?** It doesn't. The order of reopening is
-  chosen again after each valve, for the streets that are still off, so one street's overrun never
-  excuses a later one that could still be avoided.
+- **Which are "exactly those pipes" after an undecided step?** All that it isolated, suspect or not. So
+  a step that cuts off the same suspects and some other pipes counts as another step, and may be tried.
+- **What if an undecided step is the third in a row to show nothing?** The test ends as `inconclusive`,
+  whether or not another step is left.
 
 ## Rules that must always hold
 1. The crew is never told to shut a valve that would cut off a protected customer.
@@ -13,11 +12,17 @@
 3. The crew is told to reopen early enough that no street is off for longer than its limit.
 4. The closing plan returns every working valve to its original position, unless that would take a
    pipe's last feed or last full feed, and the test isn't over until the plan has been carried out.
-5. No pipe is ruled out on a reading that hasn't settled. A drop that's only night use is never taken
-   for a leak, so it rules out no pipe that kept its water.
+5. No pipe is ruled out or set aside on a reading that hasn't settled. A drop that's only night use is
+   never taken for a leak, so it neither rules out nor sets aside a pipe that kept its water.
 6. No order to shut takes a protected customer's last full feed, which is a path that avoids every
    part-way valve. Every valve that's part way is listed as out of place.
-7. With `repeats_steps`, no isolated pipe is ruled out on one take. Rule 3 holds for a second take too.
+7. With `repeats_steps`, no isolated pipe is ruled out or set aside on one take. Rule 3 holds for a
+   second take too.
+8. With one steady leak, a true meter, and each pipe's use steady and within its margin, a search that
+   begins keeps the leaking pipe suspect, and never names a second area.
+9. No pipe is both suspect and set aside, and none leaves both lists unless its part, or the whole
+   district, was clear.
+10. With every margin 0, nothing is set aside, no step is undecided, and margins change no answer.
 
 ## Other rules
 - A normally shut valve is never ordered open, since it may divide pressure zones. That holds even
@@ -38,25 +43,44 @@
   the protected customer needs, or else the street with the least time left.
 - With up to six valves to reopen, that order is kept only if no other is better. The best has the
   fewest turns of `valve_time` with a protected customer dry, and then the least worst overrun of a
-  limit. Whatever a stuck valve keeps dry in any order isn't counted.
+  limit. Whatever a stuck valve keeps dry in any order isn't counted. A turn counts once, however many
+  protected customers are dry.
+- That order is chosen again after each valve, for the streets that are still off, so an overrun that
+  has ended never excuses a later one.
 - An order to reopen stands until it's answered, or another valve is reported shut.
 - A turn that wasn't part of the step, or a stuck valve, drops the step that's under way or not yet
   confirmed. Steps that were already confirmed stand.
+- A step's isolated part has the margins of every isolated pipe, and of every suspect area that's
+  isolated whole. The rest has the area's leak less that part's, and both margins. A set-aside area's
+  leak is never allowed for. The first of these that fits applies:
+  1. If either part's leak plus margin is −`telling_drop` or less, the step shows nothing.
+  2. If the isolated part is sure, each part goes by its own figures. The step stopped the whole leak
+     unless the rest is sure too.
+  3. If the isolated part is clear, or the rest is sure, the rest stays suspect with the area's old
+     figures, and the isolated part goes by its own.
+  4. Otherwise the step is undecided, and counts as showing nothing. No step isolates exactly those
+     pipes again until that area is divided or the search starts again. If no other is found, the test
+     ends as `narrowed`. A step that's dropped, or that a change in use puts in doubt, isn't undecided.
 - With `repeats_steps`, a step that stopped its area's whole leak counts at once, and one that shows
   nothing isn't repeated. Any other is taken again with the same valves, and the larger drop is judged.
 - If that second take shows nothing, or the limits leave no time for it as for any step, the pair is one
   step that showed nothing. Whatever drops an unconfirmed step drops both takes. A first take is
   planned without allowing for a second.
-- No search begins until a reading has settled with the valves at rest.
+- No search begins until a reading has settled with the valves at rest. If the district's loss plus its
+  margin is then −`telling_drop` or less, the outcome is `flow_too_low`, with every pipe suspect at
+  0 ± 0. Otherwise a sure district is searched, a clear one is `no_leak`, and any other is set aside
+  whole, as `within_margin`.
 - If the flow at rest changes by `telling_drop` or more between steps, and hasn't come back after
-  `longest_wait`, every pipe is suspect again, and that counts as a step that showed nothing. If the
-  new flow shows no loss, the test ends with `no_leak`.
+  `longest_wait`, that counts as a step that showed nothing. Both lists are kept if the district is
+  still sure, and the new flow is less than the district's margin from the one that the search last
+  started with. Otherwise the search starts again from the new flow, and forgets what was set aside.
 - If it does come back, the suspects are kept, but the step before it counts as showing nothing. The
   exception is a step that stopped its area's whole leak and was followed by a higher flow, as when the
   main refills.
-- A slower drift is followed, as a change in use. If it leaves the district's loss under `telling_drop`,
-  and that much under an area's, the test ends as `inconclusive`, and the suspects are kept. A leak
-  that grows by `telling_drop` can also end it so, and one that shrinks can leave a sound street suspect.
+- A slower drift is followed, as a change in use. If the district is then no longer sure, and its loss
+  plus margin is `telling_drop` or more under a suspect's leak less margin, the loss has faded. The test
+  ends as `inconclusive`, and both lists are kept. A leak that grows by `telling_drop` can also end it
+  so, and one that shrinks can leave a sound street suspect.
 - While the valves are at rest, the library waits for the flow to settle for as long as it takes.
 - Several leaks are followed separately, largest first. A step divides one suspect area at a time, and
   any other counts as showing nothing.
