@@ -331,6 +331,15 @@ export fn Session.suspects(self) -> List<Area> {
   @search.areas
 }
 
+// The areas that may leak, or may only use more than expected. They aren't searched, and are left
+// for the day shift. The largest `leak` + `margin` comes first, and the earlier among equals.
+export fn Session.set_aside(self) -> List<Area> {
+  claim never panics
+  claim result == @search.set_aside
+
+  @search.set_aside
+}
+
 // The turns that would put the valves back if the test ended now, in order. If time is short, as
 // after a wrong valve was shut, the order of those after the first may change as they're made.
 export fn Session.closing_plan(self) -> List<Turn> {

@@ -8,12 +8,13 @@ test "a map needs an inlet" {
 
 test "a pipe's numbers have to be in range" {
   var map = samples.line(3)
-  match each(0..5) {
+  match each(0..6) {
     0 => map.pipes[1].from = each(-1, 6)
     1 => map.pipes[1].to = each(-1, 6)
     2 => map.pipes[1].street = each(-1, 3)
     3 => map.pipes[1].length = each(0, 1_000_000_001)
-    else => map.pipes[1].night_use = each(-1, 1_000_000_001)
+    4 => map.pipes[1].night_use = each(-1, 1_000_000_001)
+    else => map.pipes[1].use_margin = each(-1, 1_000_000_001)
   }
 
   expect District.new(map) fails :bad_pipe(1)

@@ -28,6 +28,8 @@ pub data Pipe {
   night_use: Int,
   // Whether it serves a customer who must never be cut off.
   is_protected: Bool,
+  // How far its real use, with seepage, may be from `night_use` either way, in liters per hour.
+  use_margin: Int = 0,
 }
 
 // A valve between two junctions, and its position before the test.
@@ -58,6 +60,7 @@ pub fn Pipe.fits(self, map: PipeMap) -> Bool {
     and 0 <= @street < map.streets.size
     and 1 <= @length <= max_length
     and 0 <= @night_use <= max_flow
+    and 0 <= @use_margin <= max_flow
 }
 
 pub fn Valve.fits(self, map: PipeMap) -> Bool {

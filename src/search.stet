@@ -3,6 +3,7 @@
 // otherwise its drop may have been a change in use. With `repeats_steps`, a step may need two such
 // takes.
 
+import ./estimate { Estimate }
 import ./pipe_map { PipeMap, max_flow }
 import ./settings { Settings }
 import ./suspects { Area }
@@ -14,12 +15,12 @@ const max_misses = 3
 pub type Outcome =
   // There are suspects, and no safe step was found that would divide them further.
   | narrowed
-  // The district loses less than `telling_drop`.
+  // The district loses less than `telling_drop`, even with its margin added.
   | no_leak
   // Three steps in a row showed nothing, as the flow didn't settle or add up, or time ran out. Or
   // else the loss faded away during the test, so it may only have been use.
   | inconclusive
-  // The meter shows less than the expected night use, so one of them is wrong.
+  // The meter shows less than night use and its margins allow, so one of them is wrong.
   | flow_too_low
   | stopped
   // A valve is stuck shut, and a street has no water. Somebody has to see to that now.
@@ -28,6 +29,8 @@ pub type Outcome =
   | boundary_open
   // A valve is jammed between open and shut, so the streets behind it may be short of water.
   | valve_part_way
+  // The district's loss may be a leak, or only an error in night use. All of it is set aside.
+  | within_margin
 
 pub data Step {
   valves: List<Int>,
@@ -62,7 +65,10 @@ pub type Phase =
 
 pub type Search {
   pub readonly phase: Phase = :resting(none),
+  // The suspects.
   pub readonly areas: List<Area>,
+  // The areas that are neither sure to leak nor clear. They aren't searched.
+  pub readonly set_aside: List<Area> = [],
   // The flow when the valves were last at rest.
   pub readonly baseline: Int? = none,
   misses: Int = 0,
@@ -98,6 +104,7 @@ pub spec fn Search.bears_out(self, outcome: Outcome, map: PipeMap, settings: Set
   match outcome {
     :narrowed => @has_a_loss_to_find(map, settings)
     :no_leak => @areas == [] and @loss(map) is some(loss) and loss.abs() < settings.telling_drop
+    :within_margin => @areas == [] and @set_aside.size == 1
     :inconclusive | :flow_too_low | :stopped => true
     // Only the valves can show these.
     :supply_lost | :boundary_open | :valve_part_way => false
@@ -311,20 +318,18 @@ fn Search.judge(self, map: PipeMap, trial: Trial, drop: Int, telling_drop: Int) 
   divided
 }
 
-fn loss_at(map: PipeMap, flow: Int) -> i128 { flow - map.pipes.sum(pipe => i128(pipe.night_use)) }
-
 fn Search.start(edit self, map: PipeMap, flow: Int, settings: Settings) {
-  leak = loss_at(map, flow)
-  if leak <= -settings.telling_drop {
+  (@areas, @set_aside) = ([], [])
+  loss = Estimate.of_district(map, flow)
+  if loss.is_impossible(settings.telling_drop) {
     @areas = [suspects.whole_district(map, 0)]
     @phase = :over(:flow_too_low)
     return
   }
 
-  @areas = if leak >= settings.telling_drop {
-    [suspects.whole_district(map, Int(leak))]
-  } else {
-    []
+  if not loss.is_clear(settings.telling_drop) {
+    whole = suspects.whole_district(map, Int(loss.leak), Int(loss.margin))
+    if loss.is_sure(settings.telling_drop) { @areas = [whole] } else { @set_aside = [whole] }
   }
 
   @carry_on(map, flow, settings)
@@ -333,13 +338,13 @@ fn Search.start(edit self, map: PipeMap, flow: Int, settings: Settings) {
 fn Search.carry_on(edit self, map: PipeMap, baseline: Int, settings: Settings) {
   // The loss can drift away by amounts that are each too small to tell. The suspects are kept then,
   // since a fall in use could be hiding a real leak.
-  loss = loss_at(map, baseline)
+  loss = Estimate.of_district(map, baseline).leak
   has_faded =
     loss < settings.telling_drop and @areas.any(area => area.leak - loss >= settings.telling_drop)
 
   @baseline = baseline
   @phase = if @areas.is_empty() {
-    :over(:no_leak)
+    :over(if @set_aside.is_empty() { :no_leak } else { :within_margin })
   } else if has_faded or @misses >= max_misses {
     :over(:inconclusive)
   } else {

@@ -2,25 +2,28 @@
 
 import ./pipe_map { PipeMap }
 
-// Pipes that lose water somewhere among them.
+// Pipes that lose `leak`, give or take `margin`, somewhere among them.
 pub data Area {
   pipes: List<Int>,
-  // The loss, in liters per hour. It's 0 until the first reading has settled.
+  // The loss, in liters per hour. It's 0 until the first reading has settled, and may be negative
+  // if the area is set aside.
   leak: Int,
   // Whether the flow was seen to drop when these pipes were isolated. If not, they're what was
   // left when the others had been ruled out.
   was_isolated: Bool,
+  // How far the real loss may be from `leak` either way.
+  margin: Int = 0,
 }
 
 pub spec fn is_suspect(areas: [Area], pipe: Int) -> Bool {
   any area in areas { area.pipes.has(pipe) }
 }
 
-pub fn whole_district(map: PipeMap, leak: Int) -> Area {
+pub fn whole_district(map: PipeMap, leak: Int, margin: Int = 0) -> Area {
   claim every p: Int { result.pipes.has(p) == (0 <= p < map.pipes.size) }
-  claim result.leak == leak and not result.was_isolated
+  claim result.leak == leak and result.margin == margin and not result.was_isolated
 
-  Area { pipes: List.filled_by(map.pipes.size, p => Int(p)), leak, was_isolated: false }
+  Area { pipes: List.filled_by(map.pipes.size, p => Int(p)), leak, was_isolated: false, margin }
 }
 
 // Whether each area is made of the map's pipes, and loses at least `least`.

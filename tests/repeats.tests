@@ -1,17 +1,13 @@
 // With `repeats_steps`, a step is taken twice, since a short draw may have hidden its drop.
 
-import /src/pipe_map { PipeMap, Position }
+import /src/pipe_map { PipeMap }
 import /src/samples
-import /src/settings { Settings, usual_settings }
 import /src/suspects { Area }
-import /steptest { Instruction, Session }
+import ./prompt_crew { Crew }
 
 const both_streets = Area { pipes: [0, 1], leak: 1000, was_isolated: false }
 const near_street = Area { pipes: [0], leak: 1000, was_isolated: false }
 const far_street = Area { pipes: [1], leak: 1000, was_isolated: true }
-
-// A crew that reports each turn when it's due.
-type Crew { session: Session, now: Int = 0 }
 
 // The line runs: inlet, street 0, V0, street 1.
 fn line(limit: Int = 3600) -> PipeMap {
@@ -21,35 +17,7 @@ fn line(limit: Int = 3600) -> PipeMap {
 }
 
 fn Crew.new(map: PipeMap, repeats_steps: Bool = true) -> Crew {
-  var crew = Crew { session: Session.new(map, Settings { ..usual_settings(), repeats_steps }) }
-  crew.watch(1100)
-  crew
-}
-
-fn Crew.next(edit self) -> Instruction { @session.next(@now) }
-
-// Reports a steady flow for two minutes.
-fn Crew.watch(edit self, flow: Int) {
-  for _ in 0..4 {
-    @now += 30
-    @session.report_flow(@now, flow)
-  }
-}
-
-// Expects an order to turn this valve, and carries it out.
-fn Crew.turn(edit self, position: Position, valve: Int = 0) {
-  :turn(order) = @next() else panic("no turn was ordered")
-  expect order.valve == valve and order.position == position
-  @now = order.due
-  @session.report_turned(@now, valve, position)
-}
-
-// Shuts a valve, sees this flow, reopens it, and watches the flow at rest.
-fn Crew.take_step(edit self, flow: Int, afterward: Int = 1100, valve: Int = 0) {
-  @turn(:shut, valve)
-  @watch(flow)
-  @turn(:open, valve)
-  @watch(afterward)
+  Crew.starting_at(map, 1100, repeats_steps)
 }
 
 test "a draw that hides all or part of one take's drop doesn't clear the leaking street" {

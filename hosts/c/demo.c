@@ -59,6 +59,7 @@ static const char *const outcomes[] = {
     [steptest_Outcome_supply_lost] = "A STUCK VALVE HAS LEFT A STREET WITHOUT WATER",
     [steptest_Outcome_boundary_open] = "a boundary valve won't shut",
     [steptest_Outcome_valve_part_way] = "a valve is jammed part way",
+    [steptest_Outcome_within_margin] = "the loss may only be an error in night use",
 };
 
 // This program's calls are always in range, so a refusal is a bug in it.
