@@ -23,3 +23,8 @@ pub fn Estimate.is_clear(self, telling_drop: Int) -> Bool { @most() < telling_dr
 pub fn Estimate.is_impossible(self, telling_drop: Int) -> Bool { @most() <= -telling_drop }
 
 pub fn Estimate.most(self) -> i128 { @leak + @margin }
+
+// What's left without a part. The two errors may not cancel, so the margins add up.
+pub fn Estimate.less(self, part: Estimate) -> Estimate {
+  Estimate { leak: @leak - part.leak, margin: @margin + part.margin }
+}

@@ -6,7 +6,7 @@
 import ./estimate { Estimate }
 import ./pipe_map { PipeMap, max_flow }
 import ./settings { Settings }
-import ./suspects { Area }
+import ./suspects { Area, Division, Verdict }
 
 // The test gives up after this many steps in a row that show nothing, and stops cutting people off.
 const max_misses = 3
@@ -67,7 +67,8 @@ pub type Search {
   pub readonly phase: Phase = :resting(none),
   // The suspects.
   pub readonly areas: List<Area>,
-  // The areas that are neither sure to leak nor clear. They aren't searched.
+  // The areas that are neither sure to leak nor clear. They aren't searched. The one that could
+  // lose most is first.
   pub readonly set_aside: List<Area> = [],
   // The flow when the valves were last at rest.
   pub readonly baseline: Int? = none,
@@ -285,10 +286,10 @@ pub fn Search.rest_at(edit self, map: PipeMap, flow: Int, has_waited: Bool, sett
 
   if pending is some(trial) {
     drop = (before + flow) / 2 - trial.flow
-    divided = @judge(map, trial, drop, settings.telling_drop)
+    verdict = @judge(map, trial, drop, settings.telling_drop)
     needs_repeating = settings.repeats_steps
       and trial.step.first_drop is none
-      and divided is not none
+      and verdict is :divided(_)
       and not suspects.stops_whole_leak(map, @areas, trial.is_fed, drop, settings.telling_drop)
     if needs_repeating {
       first = FirstTake { valves: trial.step.valves, is_fed: trial.is_fed, drop }
@@ -297,25 +298,33 @@ pub fn Search.rest_at(edit self, map: PipeMap, flow: Int, has_waited: Bool, sett
       return
     }
 
-    if take divided is some(areas) { (@areas, @misses) = (areas, 0) } else { @misses += 1 }
+    if take verdict is :divided(division) { @narrow(division) } else { @misses += 1 }
   }
 
   @carry_on(map, flow, settings)
 }
 
-// The areas that a step leaves, or none if it shows nothing. A draw can only hide a drop, so of two
-// takes that each show something, it's the larger drop that's believed.
-fn Search.judge(self, map: PipeMap, trial: Trial, drop: Int, telling_drop: Int) -> List<Area>? {
+// A draw can only hide a drop, so of two takes that each show something, it's the larger drop
+// that's believed.
+fn Search.judge(self, map: PipeMap, trial: Trial, drop: Int, telling_drop: Int) -> Verdict {
   proved require map.is_well_formed() and trial.is_fed.size == map.pipes.size
   proved require telling_drop >= 1 and suspects.are_sound(map, @areas, telling_drop)
 
-  if trial.is_in_doubt { return none }
-  divided = try suspects.divide(map, @areas, trial.is_fed, drop, telling_drop)
-  if trial.step.first_drop is some(first_drop) and first_drop > drop {
+  if trial.is_in_doubt { return :shows_nothing }
+  verdict = suspects.divide(map, @areas, trial.is_fed, drop, telling_drop)
+  if verdict is :divided(_) and trial.step.first_drop is some(first_drop) and first_drop > drop {
     return suspects.divide(map, @areas, trial.is_fed, first_drop, telling_drop)
   }
 
-  divided
+  verdict
+}
+
+fn Search.narrow(edit self, take division: Division) {
+  (@areas, @misses) = (division.suspects, 0)
+  if division.set_aside is some(area) {
+    @set_aside.push(area)
+    @set_aside.sort_by(each => -each.loss().most())
+  }
 }
 
 fn Search.start(edit self, map: PipeMap, flow: Int, settings: Settings) {

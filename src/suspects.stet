@@ -1,5 +1,6 @@
 // Keeps the parts of the district that may hold a leak, and divides them by what each step shows.
 
+import ./estimate { Estimate }
 import ./pipe_map { PipeMap }
 
 // Pipes that lose `leak`, give or take `margin`, somewhere among them.
@@ -14,6 +15,23 @@ pub data Area {
   // How far the real loss may be from `leak` either way.
   margin: Int = 0,
 }
+
+pub fn Area.loss(self) -> Estimate { Estimate { leak: @leak, margin: @margin } }
+
+// What a step leaves.
+pub data Division {
+  // All of the suspects, largest leak first.
+  suspects: List<Area>,
+  // A part of the divided area that's neither sure nor clear.
+  set_aside: Area? = none,
+}
+
+pub type Verdict =
+  // No leak in the area could explain the drop, as when somebody opened a tap during the step.
+  | shows_nothing
+  // The margins are too wide to say which side the leak is on.
+  | undecided
+  | divided(Division)
 
 pub spec fn is_suspect(areas: [Area], pipe: Int) -> Bool {
   any area in areas { area.pipes.has(pipe) }
@@ -85,62 +103,62 @@ pub spec fn keeps_isolated(before: [Area], after: [Area], is_fed: [Bool]) -> Boo
   }
 }
 
-// Returns the areas that are left, largest leak first, after a step that isolated part of one of
-// them, and took `drop` off the flow. Returns none if no leak in that area could explain the drop,
-// as when somebody opened a tap during the step.
+// Judges a step that isolated part of one suspect area, and took `drop` off the flow.
 pub fn divide(
   map: PipeMap,
   areas: [Area],
   is_fed: [Bool],
   drop: Int,
   telling_drop: Int,
-) -> List<Area>? {
+) -> Verdict {
   proved require map.is_well_formed() and is_fed.size == map.pipes.size
   proved require telling_drop >= 1 and are_sound(map, areas, telling_drop)
-  claim if result is some(left) {
-    follows_from(map, areas, left, is_fed, drop, telling_drop)
-      and are_sound(map, left, telling_drop)
-      and not left.is_empty()
+  claim if result is :divided(left) {
+    follows_from(map, areas, left.suspects, is_fed, drop, telling_drop)
+      and are_sound(map, left.suspects, telling_drop)
+      and not left.suspects.is_empty()
       and any area in areas { not area.pipes.all(p => is_fed.get(p) == false) }
   }
 
   // The planner divides exactly one area, but it isn't proved to. Any other step shows nothing,
   // since a panic here would end the crew's program in the middle of the night.
-  at = try areas.find_where(each => is_divided(each, is_fed))
-  if areas[at + 1..].any(each => is_divided(each, is_fed)) { return none }
+  at = areas.find_where(each => is_divided(each, is_fed)) else return :shows_nothing
+  if areas[at + 1..].any(each => is_divided(each, is_fed)) { return :shows_nothing }
 
   area = areas[at]
-  isolated_leak = leak_stopped(map, areas, is_fed, drop)
-  if not -telling_drop < isolated_leak < i128(area.leak) + telling_drop { return none }
-
-  // A drop that's too small to tell is taken as no drop. Taking it off the rest's leak would add up
-  // the errors of many steps, until a real leak was lost.
-  found = if isolated_leak >= telling_drop { Int(isolated_leak) } else { 0 }
-  isolated = Area { pipes: area.pipes.filter(p => not is_fed[p]), leak: found, was_isolated: true }
-  rest = Area {
-    pipes: area.pipes.filter(p => is_fed[p]),
-    leak: area.leak - found,
-    was_isolated: false,
+  isolated = leak_stopped(map, areas, is_fed, drop)
+  var rest = area.loss().less(isolated)
+  if isolated.is_impossible(telling_drop) or rest.is_impossible(telling_drop) {
+    return :shows_nothing
   }
 
-  var kept = copy areas
-  kept.remove(at)
-  if isolated.leak >= telling_drop { kept.push(isolated) }
-  if rest.leak >= telling_drop { kept.push(rest) }
-  prove every other in areas { other == area or kept.has(other) }
-  prove if found >= telling_drop {
-    every p in area.pipes { is_fed[p] or is_suspect(kept, p) }
+  if not isolated.is_sure(telling_drop) {
+    if not isolated.is_clear(telling_drop) and not rest.is_sure(telling_drop) { return :undecided }
+
+    // A drop that isn't sure is taken as no drop. Taking it off the rest's leak would add up the
+    // errors of many steps, until a real leak was lost.
+    rest = area.loss()
   }
 
-  prove if area.leak - found >= telling_drop {
-    every p in area.pipes { not is_fed[p] or is_suspect(kept, p) }
-  }
+  var left = Division { suspects: copy areas }
+  left.suspects.remove(at)
+  left.add(area.pipes.filter(p => not is_fed[p]), isolated, telling_drop, was_isolated: true)
+  left.add(area.pipes.filter(p => is_fed[p]), rest, telling_drop, was_isolated: false)
+  left.suspects.sort_by(each => -each.leak)
+  :divided(left)
+}
 
-  prove follows_from(map, areas, kept, is_fed, drop, telling_drop)
-  spec unsorted = kept
-  kept.sort_by(each => -each.leak)
-  prove every p: Int { is_suspect(unsorted, p) == is_suspect(kept, p) }
-  kept
+// Makes a part a suspect, sets it aside or rules it out, by its own figures.
+fn Division.add(
+  edit self,
+  take pipes: List<Int>,
+  loss: Estimate,
+  telling_drop: Int,
+  was_isolated: Bool,
+) {
+  if loss.is_clear(telling_drop) { return }
+  area = Area { pipes, leak: Int(loss.leak), was_isolated, margin: Int(loss.margin) }
+  if loss.is_sure(telling_drop) { @suspects.push(area) } else { @set_aside = area }
 }
 
 // The harm that matters is to send the diggers away from the leak. With one leak, that can't happen
@@ -162,12 +180,12 @@ pub proof fn keeps_the_leak(
 
   require (drop - true_drop).abs() < telling_drop
 
-  claim if divide(map, [area], is_fed, drop, telling_drop) returns some(left) {
-    is_suspect(left, leaking_pipe)
+  claim if divide(map, [area], is_fed, drop, telling_drop) returns :divided(left) {
+    is_suspect(left.suspects, leaking_pipe)
   }
 }
 
-// Whether a step's drop is all that the area which it divided has to lose.
+// Whether the part that a step isolated is sure to leak, and the rest of its area isn't.
 pub fn stops_whole_leak(
   map: PipeMap,
   areas: [Area],
@@ -178,8 +196,9 @@ pub fn stops_whole_leak(
   proved require map.is_well_formed() and is_fed.size == map.pipes.size and are_sound(map, areas, 0)
 
   stopped = leak_stopped(map, areas, is_fed, drop)
-  stopped >= telling_drop
-    and areas.all(area => not is_divided(area, is_fed) or area.leak - stopped < telling_drop)
+  stopped.is_sure(telling_drop) and not areas.any(area => {
+    is_divided(area, is_fed) and area.loss().less(stopped).is_sure(telling_drop)
+  })
 }
 
 fn is_divided(area: Area, is_fed: [Bool]) -> Bool {
@@ -188,19 +207,25 @@ fn is_divided(area: Area, is_fed: [Bool]) -> Bool {
   area.pipes.any(p => is_fed[p]) and area.pipes.any(p => not is_fed[p])
 }
 
-fn leak_stopped(map: PipeMap, areas: [Area], is_fed: [Bool], drop: Int) -> i128 {
+fn leak_stopped(map: PipeMap, areas: [Area], is_fed: [Bool], drop: Int) -> Estimate {
   proved require map.is_well_formed() and is_fed.size == map.pipes.size and are_sound(map, areas, 0)
-  claim result == excess(map, areas, is_fed, drop)
-  claim result <= drop - night_use_cut_off(map, is_fed) <= drop
+  claim result.leak == excess(map, areas, is_fed, drop)
+  claim result.leak <= drop - night_use_cut_off(map, is_fed) <= drop
 
-  var left = i128(drop)
+  var leak = i128(drop), margin = i128(0)
   for p, pipe in map.pipes {
-    if not is_fed[p] { left -= pipe.night_use }
+    if not is_fed[p] {
+      leak -= pipe.night_use
+      margin += pipe.use_margin
+    }
   }
 
   for area in areas {
-    if area.pipes.all(p => not is_fed[p]) { left -= area.leak }
+    if area.pipes.all(p => not is_fed[p]) {
+      leak -= area.leak
+      margin += area.margin
+    }
   }
 
-  left
+  Estimate { leak, margin }
 }

@@ -1,9 +1,16 @@
 import ./samples
 
+// Returns none if the step shows nothing. These maps have no margins, so nothing is left open.
+fn suspects_after(map: PipeMap, areas: [Area], is_fed: [Bool], drop: Int) -> List<Area>? {
+  verdict = divide(map, areas, is_fed, drop, telling_drop: 200)
+  expect verdict is :shows_nothing | :divided(Division { set_aside: none, .. })
+  if verdict is :divided(left) { left.suspects } else { none }
+}
+
 // Isolates the last two of four pipes, which have 1000 l/h of leaks and use 50 l/h each.
 fn after_drop(drop: Int) -> List<Area>? {
   map = samples.line(4)
-  divide(map, [whole_district(map, 1000)], [true, true, false, false], drop, telling_drop: 200)
+  suspects_after(map, [whole_district(map, 1000)], [true, true, false, false], drop)
 }
 
 test "a drop of the whole leak puts it among the isolated pipes" {
@@ -29,7 +36,7 @@ test "a rise, or a drop of more than there is to lose, shows nothing" {
 test "another area's leak is allowed for when it's isolated too" {
   near = Area { pipes: [0, 1], leak: 900, was_isolated: false }
   far = Area { pipes: [2, 3], leak: 500, was_isolated: true }
-  expect divide(samples.line(4), [near, far], [true, false, false, false], 650, telling_drop: 200)
+  expect suspects_after(samples.line(4), [near, far], [true, false, false, false], 650)
     == [Area { ..near, pipes: [0] }, far]
 }
 
@@ -38,8 +45,7 @@ test "a small error in each of many steps doesn't wear a leak away" {
   var areas: List<Area> = [whole_district(map, 1000)]
   for fed in reverse 1..40 {
     drop = 50 * (40 - fed) + 30
-    areas = divide(map, areas, List.filled_by(40, p => p < fed), drop, telling_drop: 200)
-      else panic("a miss")
+    areas = suspects_after(map, areas, List.filled_by(40, p => p < fed), drop) else panic("a miss")
     expect areas.size == 1
   }
 
@@ -48,7 +54,7 @@ test "a small error in each of many steps doesn't wear a leak away" {
 
 test "a loss that has been seen stays suspect, even if neither side has enough of it to tell" {
   map = samples.line(2)
-  expect divide(map, [whole_district(map, 300)], [true, false], 200, telling_drop: 200)
+  expect suspects_after(map, [whole_district(map, 300)], [true, false], 200)
     == [Area { pipes: [0], leak: 300, was_isolated: false }]
 }
 
@@ -56,5 +62,5 @@ test "a step that divides no area, or two, shows nothing" {
   near = Area { pipes: [0, 1], leak: 900, was_isolated: false }
   far = Area { pipes: [2, 3], leak: 500, was_isolated: true }
   is_fed = each([true, true, true, true], [true, true, false, false], [true, false, true, false])
-  expect divide(samples.line(4), [near, far], is_fed, each(0, 600), telling_drop: 200) is none
+  expect suspects_after(samples.line(4), [near, far], is_fed, each(0, 600)) is none
 }

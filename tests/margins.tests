@@ -9,12 +9,17 @@ import ./prompt_crew { Crew }
 fn line(count: Size, margin: Int = 200) -> PipeMap {
   var map = samples.line(count)
   for edit pipe in map.pipes { (pipe.night_use, pipe.use_margin) = (1000, margin) }
+  for edit street in map.streets { street.outage_limit = 3600 }
   if count == 3 { map.pipes[2].length = 200 }
   map
 }
 
 fn area(pipes: [Int], leak: Int, margin: Int) -> Area {
   Area { pipes, leak, was_isolated: false, margin }
+}
+
+fn isolated(pipes: [Int], leak: Int, margin: Int) -> Area {
+  Area { pipes, leak, was_isolated: true, margin }
 }
 
 test "a district is searched only if its loss is sure" {
@@ -40,4 +45,88 @@ test "a flow is too low only if the margin can't account for it" {
   var crew = Crew.starting_at(line(2), 1400)
   expect crew.next() == :done(:flow_too_low)
   expect crew.session.suspects() == [area([0, 1], 0, 0)] and crew.session.set_aside() == []
+}
+
+test "a sure drop stops the whole leak, and the rest is set aside if it isn't clear" {
+  var crew = Crew.starting_at(line(2), 3100, repeats_steps: each(false, true))
+  crew.take_step(800)
+  expect crew.next() == :done(:narrowed) and crew.session.suspects() == [isolated([1], 1300, 200)]
+  expect crew.session.set_aside() == [area([0], -200, 600)]
+}
+
+test "without margins, that drop is more than there is to lose" {
+  var crew = Crew.starting_at(line(2, margin: 0), 3100)
+  for _ in 0..3 { crew.take_step(800) }
+  expect crew.next() == :done(:inconclusive)
+}
+
+test "if only the rest is sure, it keeps the area's figures" {
+  var crew = Crew.starting_at(line(2), 3900)
+  flow = each(2700, 2901, 3299)
+  crew.take_step(flow)
+  expect crew.next() == :done(:narrowed) and crew.session.suspects() == [area([0], 1900, 400)]
+  expect crew.session.set_aside() == if flow == 2700 { [isolated([1], 200, 200)] } else { [] }
+}
+
+test "if steps are repeated, an isolated part is only set aside after the second take" {
+  var crew = Crew.starting_at(line(2), 3900, repeats_steps: true)
+  crew.take_step(2700)
+  crew.turn(:shut)
+  crew.watch(2700)
+  crew.turn(:open)
+  expect crew.session.suspects() == [area([0, 1], 1900, 400)] and crew.session.set_aside() == []
+  crew.watch(3900)
+  expect crew.next() == :done(:narrowed) and crew.session.suspects() == [area([0], 1900, 400)]
+  expect crew.session.set_aside() == [isolated([1], 200, 200)]
+}
+
+test "a step shows nothing if its drop is too small or too large for the margins" {
+  var crew = Crew.starting_at(line(2), 3900)
+  flow = each(3300, 200)
+  for _ in 0..3 { crew.take_step(flow) }
+  expect crew.next() == :done(:inconclusive)
+  expect crew.session.suspects() == [area([0, 1], 1900, 400)] and crew.session.set_aside() == []
+}
+
+test "a second leak is followed if it's sure, and then the step didn't stop the whole leak" {
+  repeats_steps = each(false, true)
+  var crew = Crew.starting_at(line(2), 5000, repeats_steps)
+  crew.take_step(1800)
+  if repeats_steps { crew.take_step(1800) }
+  expect crew.next() == :done(:narrowed) and crew.session.set_aside() == []
+  expect crew.session.suspects() == [isolated([1], 2200, 200), area([0], 800, 600)]
+}
+
+test "a second leak that isn't sure is set aside" {
+  var crew = Crew.starting_at(line(2), 5000, repeats_steps: each(false, true))
+  crew.take_step(1799)
+  expect crew.next() == :done(:narrowed) and crew.session.suspects() == [isolated([1], 2201, 200)]
+  expect crew.session.set_aside() == [area([0], 799, 600)]
+}
+
+test "only a step that stopped the whole leak stands while the main refills" {
+  (flow, stands) = each((1799, true), (1800, false))
+  var crew = Crew.starting_at(line(2), 5000)
+  crew.take_step(flow, afterward: 6000)
+  crew.watch(5000)
+  expect crew.session.suspects()
+    == [if stands { isolated([1], 2201, 200) } else { area([0, 1], 3000, 400) }]
+}
+
+test "a suspect that's isolated whole adds its margin to the step's" {
+  var crew = Crew.starting_at(line(3), 6500)
+  crew.take_step(4000, valve: 1)
+  crew.take_step(1000, valve: 0)
+  expect crew.next() == :done(:narrowed) and crew.session.set_aside() == [area([0], 0, 1400)]
+  expect crew.session.suspects() == [isolated([1], 2000, 600), isolated([2], 1500, 200)]
+}
+
+test "the set-aside area that could lose most is listed first, or else the earlier" {
+  // Street 2 is set aside at 300 ± 200, and then street 1, with a margin of 400.
+  (leak, order) = each((99, [2, 1]), (100, [2, 1]), (101, [1, 2]))
+  var crew = Crew.starting_at(line(3), 6000)
+  crew.take_step(4700, valve: 1)
+  crew.take_step(4000 - leak, valve: 0)
+  expect crew.session.set_aside().flat_map(each => each.pipes) == order
+  expect crew.session.set_aside().has(isolated([1], leak, 400))
 }
