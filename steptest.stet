@@ -430,6 +430,7 @@ fn Session.choose_step(self) -> List<Int>? {
 
   planner.choose_step(
     @site.district.map, @site.valves, @site.outages, @search.areas, @site.settings,
+    @search.undecided,
   )
 }
 

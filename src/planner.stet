@@ -26,18 +26,22 @@ type Planner {
   allowances: List<Int>,
   // For each pipe, the suspect area that it's in.
   area_of: List<Int?>,
+  // For each undecided step, the pipes that it isolated, in order.
+  tried: List<List<Int>>,
 }
 
 data Candidate { sections: List<Int>, merit: (F64, Int) }
 
 // Returns the valves to shut so as to divide one suspect area, and no other. It's the earliest
-// area for which a safe step is found. No valve may be waiting to be put back.
+// area for which a safe step is found. No valve may be waiting to be put back. It never leaves
+// just the same pipes fed as one of the `undecided` steps did.
 pub fn choose_step(
   map: PipeMap,
   valves: Valves,
   outages: Outages,
   areas: [Area],
   settings: Settings,
+  undecided: [List<Bool>] = [],
 ) -> List<Int>? {
   proved require valves.positions.size == map.valves.size
   claim if result is some(step) {
@@ -51,7 +55,9 @@ pub fn choose_step(
     for p in area.pipes { area_of[p] = a }
   }
 
-  planner = Planner { map, areas, settings, sections, allowances, area_of }
+  tried =
+    undecided.map(is_fed => List.filled_by(is_fed.size, p => Int(p)).filter(p => not is_fed[p]))
+  planner = Planner { map, areas, settings, sections, allowances, area_of, tried }
   for target in 0..areas.size {
     if planner.best_for(target) is some(best) { return planner.valves_round(best.sections) }
   }
@@ -116,6 +122,7 @@ fn Planner.best_round_seed(self, seed: Int, target: Int) -> Candidate? {
     @grow(edit region, section, target)
     if region.allowance < outage(@settings, region.valve_count) { continue }
     if region.divided_areas != 1 or not 0 < region.suspect_length < target_length { continue }
+    if @was_tried(order[..at + 1], region.pipe_count) { continue }
 
     // A step also waits for the flow to recover. Between equals, the one that cuts off less wins.
     seconds = outage(@settings, region.valve_count) + @settings.usual_wait()
@@ -128,6 +135,13 @@ fn Planner.best_round_seed(self, seed: Int, target: Int) -> Candidate? {
   } else {
     Candidate { sections: order[..best_size], merit: best_merit }
   }
+}
+
+// Pipes are compared, since other valves may isolate the same ones.
+fn Planner.was_tried(self, region: [Int], pipe_count: Int) -> Bool {
+  @tried.any(pipes => {
+    pipes.size == pipe_count and pipes == region.flat_map(s => @sections[s].pipes).sorted()
+  })
 }
 
 // How much is learned, on average, by isolating `part` of a suspect length.
@@ -143,6 +157,7 @@ data Region {
   suspect_counts: List<Int>,
   divided_areas: Int = 0,
   valve_count: Int = 0,
+  pipe_count: Int = 0,
   length: Int = 0,
   suspect_length: Int = 0,
   allowance: Int = Int.max_value(),
@@ -162,6 +177,7 @@ fn Planner.grow(self, edit region: Region, section: Int, target: Int) {
     region.valve_count += if region.has_section[gate.neighbor] { -1 } else { 1 }
   }
 
+  region.pipe_count += @sections[section].pipes.size
   for p in @sections[section].pipes {
     region.length += @map.pipes[p].length
     area = @area_of[p] else continue

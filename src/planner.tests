@@ -2,9 +2,9 @@ import random
 import ./samples
 import ./settings { usual_settings }
 
-fn step_for(map: PipeMap, suspects: [List<Int>]) -> List<Int>? {
+fn step_for(map: PipeMap, suspects: [List<Int>], undecided: [List<Bool>] = []) -> List<Int>? {
   areas = suspects.map(pipes => Area { pipes, leak: 1000, was_isolated: false })
-  choose_step(map, Valves.new(map), Outages.new(map), areas, usual_settings())
+  choose_step(map, Valves.new(map), Outages.new(map), areas, usual_settings(), undecided)
 }
 
 fn first_step(map: PipeMap) -> List<Int>? { step_for(map, [suspects.whole_district(map, 0).pipes]) }
@@ -100,6 +100,35 @@ test "given time, a step is found exactly when some set of valves would do" (see
       shut = List.filled_by(map.valves.size, v => Int(v)).filter(v => ((bits >> v) & 1) == 1)
       expect not is_useful(map, area, shut)
     }
+  }
+}
+
+test "an undecided step's pipes aren't isolated again, even by another valve" {
+  // Two valves in a row feed street 1.
+  var map = samples.behind_valves(2, [(4, 0), (1, 5), (5, 2)])
+  map.junctions.push(:plain)
+  expect step_for(map, [[0, 1]]) is not none and step_for(map, [[0, 1]], [[true, false]]) is none
+}
+
+// A step that cuts off all that an undecided one did has a wider margin still.
+test "undecided steps are never repeated, and only one that holds another is left untried" (
+  seed: u32,
+) {
+  var rng = random.new(seed)
+  map = samples.random_map(edit rng)
+  area = suspects.whole_district(map, 0).pipes.filter(_ => rng.below(3) > 0)
+  var undecided = List<List<Bool>>()
+  while step_for(map, [area], undecided) is some(shut) {
+    is_wet = samples.wet_without(map, map.original_positions(), shut)
+    expect is_useful(map, area, shut) and not undecided.has(is_wet)
+    undecided.push(is_wet)
+  }
+
+  for bits in 0..1 << map.valves.size {
+    shut = List.filled_by(map.valves.size, v => Int(v)).filter(v => ((bits >> v) & 1) == 1)
+    if not is_useful(map, area, shut) { continue }
+    is_wet = samples.wet_without(map, map.original_positions(), shut)
+    expect undecided.any(was_wet => every p in 0..map.pipes.size { was_wet[p] or not is_wet[p] })
   }
 }
 

@@ -17,8 +17,9 @@ pub type Outcome =
   | narrowed
   // The district loses less than `telling_drop`, even with its margin added.
   | no_leak
-  // Three steps in a row showed nothing, as the flow didn't settle or add up, or time ran out. Or
-  // else the loss faded away during the test, so it may only have been use.
+  // Three steps in a row showed nothing, as the flow didn't settle or add up, the margins were too
+  // wide, or time ran out. Or else the loss faded away during the test, so it may only have been
+  // use.
   | inconclusive
   // The meter shows less than night use and its margins allow, so one of them is wrong.
   | flow_too_low
@@ -70,6 +71,8 @@ pub type Search {
   // The areas that are neither sure to leak nor clear. They aren't searched. The one that could
   // lose most is first.
   pub readonly set_aside: List<Area> = [],
+  // For each undecided step whose area hasn't been divided since, which pipes kept their water.
+  pub readonly undecided: List<List<Bool>> = [],
   // The flow when the valves were last at rest.
   pub readonly baseline: Int? = none,
   misses: Int = 0,
@@ -298,6 +301,7 @@ pub fn Search.rest_at(edit self, map: PipeMap, flow: Int, has_waited: Bool, sett
       return
     }
 
+    if verdict is :undecided { @undecided.push(trial.is_fed) }
     if take verdict is :divided(division) { @narrow(division) } else { @misses += 1 }
   }
 
@@ -320,6 +324,11 @@ fn Search.judge(self, map: PipeMap, trial: Trial, drop: Int, telling_drop: Int) 
 }
 
 fn Search.narrow(edit self, take division: Division) {
+  // An undecided step may be worth taking again once its area has new figures.
+  @undecided.retain(is_fed => {
+    @areas.any(area => suspects.is_divided(area, is_fed) and division.suspects.has(area))
+  })
+
   (@areas, @misses) = (division.suspects, 0)
   if division.set_aside is some(area) {
     @set_aside.push(area)
@@ -328,7 +337,7 @@ fn Search.narrow(edit self, take division: Division) {
 }
 
 fn Search.start(edit self, map: PipeMap, flow: Int, settings: Settings) {
-  (@areas, @set_aside) = ([], [])
+  (@areas, @set_aside, @undecided) = ([], [], [])
   loss = Estimate.of_district(map, flow)
   if loss.is_impossible(settings.telling_drop) {
     @areas = [suspects.whole_district(map, 0)]

@@ -201,7 +201,7 @@ pub fn stops_whole_leak(
   })
 }
 
-fn is_divided(area: Area, is_fed: [Bool]) -> Bool {
+pub fn is_divided(area: Area, is_fed: [Bool]) -> Bool {
   proved require every p in area.pipes { 0 <= p < is_fed.size }
 
   area.pipes.any(p => is_fed[p]) and area.pipes.any(p => not is_fed[p])

@@ -130,3 +130,66 @@ test "the set-aside area that could lose most is listed first, or else the earli
   expect crew.session.set_aside().flat_map(each => each.pipes) == order
   expect crew.session.set_aside().has(isolated([1], leak, 400))
 }
+
+test "an undecided step is taken once, and with no other the test ends" {
+  var crew = Crew.starting_at(line(2), 2600, repeats_steps: each(false, true))
+  crew.take_step(1400)
+  expect crew.next() == :done(:narrowed)
+  expect crew.session.suspects() == [area([0, 1], 600, 400)] and crew.session.set_aside() == []
+}
+
+test "it may be taken again once another step has divided its area" {
+  var crew = Crew.starting_at(line(3), 3800)
+  crew.take_step(2800, valve: 1)
+  crew.take_step(1000, valve: 0)
+  expect crew.session.suspects() == [isolated([1, 2], 800, 400)]
+  expect crew.session.set_aside() == [area([0], 0, 1000)]
+  crew.take_step(2800, valve: 1)
+  expect crew.next() == :done(:narrowed) and crew.session.suspects() == [area([1], 800, 400)]
+  expect crew.session.set_aside() == [area([0], 0, 1000), isolated([2], 0, 200)]
+}
+
+test "but not because another area has been divided" {
+  // Street 0 feeds street 1, and also streets 2 and 3 in a row.
+  var map = line(4, margin: 0)
+  map.valves[1].from = 1
+  map.pipes[3].use_margin = 600
+  var crew = Crew.starting_at(map, 7900)
+  crew.take_step(3900, valve: 1)
+  expect crew.session.suspects() == [isolated([2, 3], 2000, 600), area([0, 1], 1900, 1200)]
+  crew.take_step(6200, valve: 2)
+  crew.take_step(5000, valve: 0)
+  expect crew.next() == :done(:narrowed)
+  expect crew.session.suspects() == [isolated([2, 3], 2000, 600), isolated([1], 1900, 0)]
+}
+
+test "a step isn't undecided if a change in use puts its reading in doubt" {
+  var crew = Crew.starting_at(line(2), 2600)
+  crew.take_step(1400, afterward: 3000)
+  crew.watch(2600)
+  crew.turn(:shut)
+}
+
+test "an undecided step is forgotten when the search starts again" {
+  var crew = Crew.starting_at(line(2), 2600)
+  crew.take_step(1400)
+
+  // A wrong turn has the flow at rest read again, before anything is planned.
+  crew.session.report_turned(crew.now, 0, :shut)
+  crew.turn(:open)
+  for _ in 0..6 { crew.watch(3000) }
+  crew.turn(:shut)
+}
+
+test "a pair of takes is undecided if its larger drop is" {
+  var crew = Crew.starting_at(line(2), 2600, repeats_steps: true)
+  for flow in [1700, 1400] { crew.take_step(flow) }
+  expect crew.next() == :done(:narrowed) and crew.session.suspects() == [area([0, 1], 600, 400)]
+}
+
+test "three undecided steps in a row end the test" {
+  var crew = Crew.starting_at(line(4), 5000)
+  for valve in [1, 2, 0] { crew.take_step(1900 + 1000 * valve, valve: valve) }
+  expect crew.next() == :done(:inconclusive)
+  expect crew.session.suspects() == [area([0, 1, 2, 3], 1000, 800)]
+}
