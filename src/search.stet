@@ -75,6 +75,8 @@ pub type Search {
   pub readonly undecided: List<List<Bool>> = [],
   // The flow when the valves were last at rest.
   pub readonly baseline: Int? = none,
+  // The flow that the search last started with.
+  starting_flow: Int? = none,
   misses: Int = 0,
 }
 
@@ -263,7 +265,8 @@ pub fn Search.stop(edit self) {
 }
 
 // Takes a settled flow with the valves at rest. If that isn't what it was, this waits for it to
-// come back until `has_waited`. Then it starts again, since the leaks' sizes no longer add up.
+// come back until `has_waited`. Then, unless the margins account for the change, it starts again,
+// since the leaks' sizes no longer add up.
 pub fn Search.rest_at(edit self, map: PipeMap, flow: Int, has_waited: Bool, settings: Settings) {
   proved require map.is_well_formed() and settings.are_valid() and @fits(map, settings)
   proved require @phase is :resting(_) and -max_flow <= flow <= max_flow
@@ -274,7 +277,11 @@ pub fn Search.rest_at(edit self, map: PipeMap, flow: Int, has_waited: Bool, sett
   if (flow - before).abs() >= settings.telling_drop {
     if has_waited {
       @misses += 1
-      @start(map, flow, settings)
+      if @can_go_on_from(map, flow, settings) {
+        @carry_on(map, flow, settings)
+      } else {
+        @start(map, flow, settings)
+      }
     } else if pending is some(trial) {
       // A higher flow can hide a drop but can't fake one, so a step that stopped the whole leak
       // stands. The main that the leak drained is probably refilling.
@@ -308,6 +315,14 @@ pub fn Search.rest_at(edit self, map: PipeMap, flow: Int, has_waited: Bool, sett
   @carry_on(map, flow, settings)
 }
 
+// The change is measured from the start, so that several can't add up to more than the margin.
+fn Search.can_go_on_from(self, map: PipeMap, flow: Int, settings: Settings) -> Bool {
+  loss = Estimate.of_district(map, flow)
+  loss.is_sure(settings.telling_drop)
+    and @starting_flow is some(first)
+    and (flow - first).abs() < loss.margin
+}
+
 // A draw can only hide a drop, so of two takes that each show something, it's the larger drop
 // that's believed.
 fn Search.judge(self, map: PipeMap, trial: Trial, drop: Int, telling_drop: Int) -> Verdict {
@@ -338,6 +353,7 @@ fn Search.narrow(edit self, take division: Division) {
 
 fn Search.start(edit self, map: PipeMap, flow: Int, settings: Settings) {
   (@areas, @set_aside, @undecided) = ([], [], [])
+  @starting_flow = flow
   loss = Estimate.of_district(map, flow)
   if loss.is_impossible(settings.telling_drop) {
     @areas = [suspects.whole_district(map, 0)]

@@ -193,3 +193,62 @@ test "three undecided steps in a row end the test" {
   expect crew.next() == :done(:inconclusive)
   expect crew.session.suspects() == [area([0, 1, 2, 3], 1000, 800)]
 }
+
+// A night on which street 2 has been set aside, and V0 is to be shut next.
+fn with_far_street_set_aside() -> Crew {
+  var crew = Crew.starting_at(line(3), 4500)
+  crew.take_step(3500, valve: 1)
+  expect crew.has_far_street_set_aside()
+  crew
+}
+
+fn Crew.has_far_street_set_aside(self) -> Bool {
+  @session.suspects() == [area([0, 1], 1500, 600)]
+    and @session.set_aside() == [isolated([2], 0, 200)]
+}
+
+// Takes a step, after which the flow stays at a new level for the longest wait.
+fn Crew.step_and_stay_at(edit self, flow: Int, valve: Int = 0) {
+  @take_step(1000, afterward: flow, valve: valve)
+  for _ in 0..5 { @watch(flow) }
+}
+
+test "a flow at rest that changes by less than the district's margin keeps both lists" {
+  var crew = with_far_street_set_aside()
+  flow = each(3901, 5099)
+  crew.step_and_stay_at(flow)
+  expect crew.has_far_street_set_aside()
+  crew.take_step(1000, afterward: flow)
+  expect crew.session.suspects() == [isolated([1], flow - 3000, 400)]
+}
+
+test "one that changes by the whole margin starts the search again" {
+  var crew = with_far_street_set_aside()
+  flow = each(3900, 5100)
+  crew.step_and_stay_at(flow)
+  expect crew.session.suspects() == [area([0, 1, 2], flow - 3000, 600)]
+  expect crew.session.set_aside() == []
+}
+
+test "the change is measured from the start, and not from the flow before" {
+  var crew = with_far_street_set_aside()
+  for flow in [4800, 5100] { crew.step_and_stay_at(flow) }
+  expect crew.session.suspects() == [area([0, 1, 2], 2100, 600)]
+
+  // From now on it's measured from the new start.
+  crew.step_and_stay_at(5699, valve: 1)
+  expect crew.session.suspects() == [area([0, 1, 2], 2100, 600)]
+}
+
+test "a change that keeps both lists still counts as a step that showed nothing" {
+  var crew = with_far_street_set_aside()
+  for flow in [4800, 4500, 4800] { crew.step_and_stay_at(flow) }
+  expect crew.next() == :done(:inconclusive) and crew.has_far_street_set_aside()
+}
+
+test "even a small change starts the search again if the district is no longer sure" {
+  var crew = Crew.starting_at(line(2), 2800)
+  crew.step_and_stay_at(2599)
+  expect crew.next() == :done(:within_margin)
+  expect crew.session.suspects() == [] and crew.session.set_aside() == [area([0, 1], 599, 400)]
+}
