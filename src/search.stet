@@ -372,9 +372,9 @@ fn Search.start(edit self, map: PipeMap, flow: Int, settings: Settings) {
 fn Search.carry_on(edit self, map: PipeMap, baseline: Int, settings: Settings) {
   // The loss can drift away by amounts that are each too small to tell. The suspects are kept then,
   // since a fall in use could be hiding a real leak.
-  loss = Estimate.of_district(map, baseline).leak
-  has_faded =
-    loss < settings.telling_drop and @areas.any(area => area.leak - loss >= settings.telling_drop)
+  loss = Estimate.of_district(map, baseline)
+  has_faded = not loss.is_sure(settings.telling_drop)
+    and @areas.any(area => area.loss().less(loss).is_sure(settings.telling_drop))
 
   @baseline = baseline
   @phase = if @areas.is_empty() {

@@ -252,3 +252,20 @@ test "even a small change starts the search again if the district is no longer s
   expect crew.next() == :done(:within_margin)
   expect crew.session.suspects() == [] and crew.session.set_aside() == [area([0, 1], 599, 400)]
 }
+
+test "a loss has faded only if neither margin can account for it" {
+  var crew = Crew.starting_at(line(2, margin: 20), 2240)
+  flow = each(1960, 1961)
+  crew.take_step(2240, afterward: 2100)
+  crew.take_step(2100, afterward: flow)
+  expect crew.session.suspects() == [area([0, 1], 240, 40)]
+  if flow == 1960 { expect crew.next() == :done(:inconclusive) } else { crew.turn(:shut) }
+}
+
+test "and only once the district is no longer sure" {
+  var crew = Crew.starting_at(line(2, margin: 20), 2600)
+  flow = each(2239, 2240)
+  crew.take_step(2600, afterward: 2420)
+  crew.take_step(2420, afterward: flow)
+  if flow == 2239 { expect crew.next() == :done(:inconclusive) } else { crew.turn(:shut) }
+}
