@@ -28,12 +28,16 @@ type Night {
   session: Session,
   rng: random.Rng,
   leaking_pipes: List<Int>,
+  // What each of them loses.
+  leak: Int = leak_size,
   // For each pipe, how far its customers' draw is from the expected night use, and how much that
   // changes in an hour.
   use_errors: List<Int>,
   use_drifts: List<Int>,
   // How much the meter's own error changes in an hour.
   meter_drift: Int = 0,
+  // How far each reading may be out, either way.
+  meter_noise: Int = 10,
   draw: Draw = Draw {},
   hidden_draw: HiddenDraw = HiddenDraw {},
   faults: List<Fault>,
@@ -83,7 +87,8 @@ fn Night.misjudge_use(edit self) {
 
 // The flow has some noise, and for a while after a valve moves it's steady at a wrong level.
 fn Night.meter(edit self) -> Int {
-  var flow = @rng.below(21) - 10 + if @now - @moved_at < 60 { 700 } else { 0 }
+  var flow = @rng.below(2 * @meter_noise + 1) - @meter_noise
+  if @now - @moved_at < 60 { flow += 700 }
   for p, pipe in @map.pipes {
     if @is_wet[p] {
       flow += pipe.night_use + @use_errors[p] + @use_drifts[p] * @now / 3600
@@ -94,7 +99,7 @@ fn Night.meter(edit self) -> Int {
   flow += @meter_drift * @now / 3600
   if @now >= @draw.from and @draw.rest_left > 0 { flow += @draw.flow }
   if @take_count == @hidden_draw.take_number and not @is_at_rest() { flow += @hidden_draw.flow }
-  flow + leak_size * @leaking_pipes.count(p => @is_wet[p])
+  flow + @leak * @leaking_pipes.count(p => @is_wet[p])
 }
 
 fn Night.is_at_rest(self) -> Bool { @positions == @map.original_positions() }
@@ -206,14 +211,21 @@ fn Night.run(edit self) -> Outcome {
 
 fn Night.follow_instructions(edit self) -> Outcome {
   loop {
-    expect @now < 100_000
-    if @stop_at is some(time) and @now >= time { @session.stop() }
-    match @session.next(@now) {
-      :turn(order) => if not @blunders() { @carry_out(order) }
-      :wait(time) => if not @blunders() { @wait(time) }
-      :done(outcome) => return outcome
-    }
+    if @follow_instruction() is some(outcome) { return outcome }
   }
+}
+
+// Returns the outcome if the test is over.
+fn Night.follow_instruction(edit self) -> Outcome? {
+  expect @now < 100_000
+  if @stop_at is some(time) and @now >= time { @session.stop() }
+  match @session.next(@now) {
+    :turn(order) => if not @blunders() { @carry_out(order) }
+    :wait(time) => if not @blunders() { @wait(time) }
+    :done(outcome) => return outcome
+  }
+
+  none
 }
 
 // The pipes that no set of valves can tell from this one without cutting off a protected customer.
@@ -308,6 +320,37 @@ test "if steps are repeated, nor does a draw of any size within any one take" (s
 
   expect night.run() == :narrowed
   expect night.session.suspects().map(area => area.pipes) == [inseparable_from(map, leaking)]
+}
+
+test "with use within its margins, a lone leak stays the only suspect area all night" (seed: u32) {
+  var rng = random.new(seed)
+  var map = if rng.below(2) == 0 { samples.random_map(edit rng) } else { samples.ring(8) }
+  for edit pipe in map.pipes { pipe.use_margin = rng.below(pipe.night_use + 1) }
+
+  // The ends of a margin are the likeliest to mislead, and so is a loss that's only just sure.
+  var errors = List<Int>()
+  for pipe in map.pipes { errors.push(pipe.use_margin * (rng.below(3) - 1)) }
+  least = usual_settings().telling_drop + map.pipes.sum(pipe => pipe.use_margin) - errors.sum()
+  leak = least + rng.below(2) * rng.below(3000)
+  leaking = rng.below(map.pipes.size)
+  var night = Night.new(map, rng, [leaking], repeats_steps: each(false, true))
+  (night.use_errors, night.leak, night.meter_noise) = (errors, leak, 0)
+
+  while night.follow_instruction() is none {
+    expect night.session.suspects() is [area] and area.pipes.has(leaking)
+  }
+
+  expect night.run() is :narrowed | :inconclusive
+  expect night.session.suspects() is [area] and (area.leak - leak).abs() <= area.margin
+}
+
+test "on 60 streets whose use is 20% out, margins find the leak in as few steps as ever" {
+  var map = samples.line(60)
+  for edit pipe in map.pipes { pipe.use_margin = 10 }
+  var night = Night.new(map, random.new(1), [each(0, 23, 59)])
+  night.use_errors = List.filled(60, each(-10, 10))
+  expect night.run() == :narrowed and night.take_count <= 6
+  expect night.session.suspects().map(area => area.pipes) == [night.leaking_pipes]
 }
 
 // A night with short limits, several leaks, and perhaps a silent meter or an early stop.
