@@ -67,7 +67,8 @@ export fn Session.new(map: PipeMap, settings: Settings) -> Session fails BadStar
       and result.gauge.readings == []
       and result.search.phase == :resting(none)
       and result.search.baseline is none
-      and every p in 0..map.pipes.size { suspects.is_suspect(result.search.areas, p) }
+      and result.search.set_aside == []
+      and every p in 0..map.pipes.size { suspects.is_listed(result.search.areas, p) }
   }
 
   if not settings.are_valid() { fail :bad_settings }
@@ -162,7 +163,7 @@ spec fn Session.explains(self, outcome: Outcome) -> Bool {
 
 // Records a reading of the flow into the district, in liters per hour, over all of its inlets.
 export fn Session.report_flow(edit self, now: Int, flow: Int) fails BadCall {
-  claim never panics except [counter.one_more]
+  claim never panics except [counter.one_more, search.margin_overflows]
   claim succeeds == ((old self).accepts_time(now) and -max_flow <= flow <= max_flow)
   claim if succeeds { @site.outages.now == now } else { identical(self, old self) }
   claim @site.has_counted(old @site) and @site.has_same_valves(old @site)
@@ -196,7 +197,7 @@ spec fn Session.has_used(self, earlier: Search, level: Int) -> Bool {
   (map, positions) = (@site.district.map, @site.valves.positions)
   match earlier.phase {
     :stepping(step) => (every valve in step.valves { positions.get(valve) == :shut })
-      and @search.areas == earlier.areas
+      and @search.has_same_lists(earlier)
       and @search.baseline == earlier.baseline
       and @search.phase is :resting(some(trial))
       and trial.step == step
@@ -336,6 +337,9 @@ export fn Session.suspects(self) -> List<Area> {
 export fn Session.set_aside(self) -> List<Area> {
   claim never panics
   claim result == @search.set_aside
+  claim every p: Int {
+    not (suspects.is_listed(result, p) and suspects.is_listed(@search.areas, p))
+  }
 
   @search.set_aside
 }

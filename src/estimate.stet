@@ -7,6 +7,8 @@ pub data Estimate { leak: i128, margin: i128 }
 
 // What the whole district loses, if this is its flow at rest.
 pub fn Estimate.of_district(map: PipeMap, flow: Int) -> Estimate {
+  claim result.leak == flow - map.night_use() and result.margin == map.margin()
+
   Estimate {
     leak: flow - map.pipes.sum(pipe => i128(pipe.night_use)),
     margin: map.pipes.sum(pipe => i128(pipe.use_margin)),

@@ -54,6 +54,10 @@ pub spec fn PipeMap.is_well_formed(self) -> Bool {
     and (every street in @streets { street.fits() })
 }
 
+pub spec fn PipeMap.night_use(self) -> Int { @pipes.sum(pipe => pipe.night_use) }
+
+pub spec fn PipeMap.margin(self) -> Int { @pipes.sum(pipe => pipe.use_margin) }
+
 pub fn Pipe.fits(self, map: PipeMap) -> Bool {
   0 <= @from < map.junctions.size
     and 0 <= @to < map.junctions.size

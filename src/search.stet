@@ -80,12 +80,16 @@ pub type Search {
   misses: Int = 0,
 }
 
-// Whether the suspects and any step are of this map, and the numbers are in range. Once the search
-// has begun, and until it's over, each area loses enough to tell. A step is only planned while
-// there's a loss to find, and the outcome agrees with the readings.
+// Whether the suspects and any step are of this map, no pipe is listed twice, and the numbers are
+// in range. Once the search has begun, and until it's over, each suspect is sure to leak. A step is
+// only planned while there's a loss to find, and the outcome agrees with the readings.
 pub spec fn Search.fits(self, map: PipeMap, settings: Settings) -> Bool {
   is_under_way = @baseline is not none and @phase is not :over(_)
   suspects.are_sound(map, @areas, if is_under_way { settings.telling_drop } else { 0 })
+    and @lists_no_pipe_twice()
+    and (every is_fed in @undecided { is_fed.size == map.pipes.size })
+    and (if is_under_way { map.margin() <= max_flow })
+    and (@starting_flow else 0).abs() <= max_flow
     and (@baseline else 0).abs() <= max_flow
     and not (is_under_way and @areas.is_empty())
     and (0 <= @misses < max_misses or @phase is :over(_))
@@ -101,40 +105,77 @@ pub spec fn Search.fits(self, map: PipeMap, settings: Settings) -> Bool {
     }
 }
 
+spec fn Search.lists_no_pipe_twice(self) -> Bool {
+  every p: Int {
+    suspects.times_listed(@areas, p) + suspects.times_listed(@set_aside, p) <= 1
+  }
+}
+
 spec fn Step.fits(self, map: PipeMap) -> Bool {
-  every valve in @valves { 0 <= valve < map.valves.size }
+  (@first_drop else 0).abs() <= 2 * max_flow
+    and every valve in @valves { 0 <= valve < map.valves.size }
 }
 
 // Whether the readings support what an outcome says about leaks.
 pub spec fn Search.bears_out(self, outcome: Outcome, map: PipeMap, settings: Settings) -> Bool {
   match outcome {
     :narrowed => @has_a_loss_to_find(map, settings)
-    :no_leak => @areas == [] and @loss(map) is some(loss) and loss.abs() < settings.telling_drop
-    :within_margin => @areas == [] and @set_aside.size == 1
+    :no_leak | :within_margin =>
+      @baseline is some(flow) and @has_nothing_to_search(outcome, map, flow, settings)
     :inconclusive | :flow_too_low | :stopped => true
     // Only the valves can show these.
     :supply_lost | :boundary_open | :valve_part_way => false
   }
 }
 
-// Whether there are suspects, and the meter still shows a loss that's large enough to tell, or at
-// least about as large as each of theirs.
+// Whether the district isn't sure to leak at this flow, and has been set aside unless it's clear.
+spec fn Search.has_nothing_to_search(
+  self,
+  outcome: Outcome,
+  map: PipeMap,
+  flow: Int,
+  settings: Settings,
+) -> Bool {
+  @areas == []
+    and least_loss(map, flow) < settings.telling_drop
+    and most_loss(map, flow) > -settings.telling_drop
+    and if most_loss(map, flow) < settings.telling_drop {
+      outcome == :no_leak and @set_aside == []
+    } else {
+      outcome == :within_margin
+        and is_whole_district(@set_aside, map, flow - map.night_use(), map.margin())
+    }
+}
+
+spec fn is_whole_district(areas: [Area], map: PipeMap, leak: Int, margin: Int) -> Bool {
+  areas is [area]
+    and area.leak == leak
+    and area.margin == margin
+    and every p in 0..map.pipes.size { area.pipes.has(p) }
+}
+
+// Whether there are suspects, and the meter still shows a loss that's sure, or that could at least
+// be about as large as each of theirs.
 spec fn Search.has_a_loss_to_find(self, map: PipeMap, settings: Settings) -> Bool {
-  loss = @loss(map) else return false
+  flow = @baseline else return false
   not @areas.is_empty()
-    and (loss >= settings.telling_drop
-      or every area in @areas { area.leak - loss < settings.telling_drop })
+    and (least_loss(map, flow) >= settings.telling_drop or every area in @areas {
+      area.leak - area.margin - most_loss(map, flow) < settings.telling_drop
+    })
 }
 
-// What the district was losing when the valves were last at rest.
-spec fn Search.loss(self, map: PipeMap) -> Int? {
-  (try @baseline) - map.pipes.sum(pipe => pipe.night_use)
+// The least and the most that the district could be losing, if this is its flow at rest.
+spec fn least_loss(map: PipeMap, flow: Int) -> Int { flow - map.night_use() - map.margin() }
+spec fn most_loss(map: PipeMap, flow: Int) -> Int { flow - map.night_use() + map.margin() }
+
+pub spec fn Search.has_same_lists(self, earlier: Search) -> Bool {
+  @areas == earlier.areas and @set_aside == earlier.set_aside
 }
 
-// Whether nothing has been ruled out since an earlier state, and no step's reading has been taken.
-// A second take only begins after its first.
+// Whether nothing has been ruled out or set aside since an earlier state, and no step's reading has
+// been taken. A second take only begins after its first.
 pub spec fn Search.has_same_findings(self, earlier: Search) -> Bool {
-  @areas == earlier.areas
+  @has_same_lists(earlier)
     and @baseline == earlier.baseline
     and (@phase == earlier.phase or match @phase {
       :resting(some(_)) | :repeating(_) => false
@@ -144,8 +185,8 @@ pub spec fn Search.has_same_findings(self, earlier: Search) -> Bool {
     })
 }
 
-// Whether this is what a settled flow at rest allows. Pipes are ruled out only by a step after
-// which the flow came back, or because the whole district loses too little to tell.
+// Whether this is what a settled flow at rest allows. Pipes are ruled out or set aside only by a
+// step after which the flow came back, or because the whole district isn't sure to leak.
 pub spec fn Search.has_rested_at(
   self,
   earlier: Search,
@@ -156,22 +197,30 @@ pub spec fn Search.has_rested_at(
 ) -> Bool {
   before = earlier.baseline else return @has_started_at(map, flow, settings)
   if (flow - before).abs() >= settings.telling_drop {
-    if has_waited { return @has_started_at(map, flow, settings) }
-    return @has_doubted(earlier, map, before, flow, settings)
+    if not has_waited { return @has_doubted(earlier, map, before, flow, settings) }
+    is_within_margin = earlier.starting_flow is some(first) and (flow - first).abs() < map.margin()
+    if is_within_margin and least_loss(map, flow) >= settings.telling_drop {
+      return @has_same_lists(earlier)
+        and @baseline == flow
+        and @phase is :planning | :over(:inconclusive)
+    }
+
+    return @has_started_at(map, flow, settings)
   }
 
   if @baseline != flow { return false }
-  if @areas == earlier.areas and @phase is :planning | :over(_) { return true }
+  if @has_same_lists(earlier) and @phase is :planning | :over(_) { return true }
   earlier.phase is :resting(some(trial))
     and not trial.is_in_doubt
-    and @has_judged(earlier.areas, map, trial, (before + flow) / 2 - trial.flow, settings)
+    and @has_judged(earlier, map, trial, (before + flow) / 2 - trial.flow, settings)
 }
 
 // Whether a trial has been kept as a first take, or else its step's larger drop accounts for what
-// has been ruled out. With `repeats_steps`, one take rules out no pipe that it isolated.
+// has been ruled out or set aside. With `repeats_steps`, one take does neither to a pipe that it
+// isolated. What was set aside stays so.
 spec fn Search.has_judged(
   self,
-  areas: [Area],
+  earlier: Search,
   map: PipeMap,
   trial: Trial,
   drop: Int,
@@ -180,7 +229,7 @@ spec fn Search.has_judged(
   is_first_of_two = settings.repeats_steps and trial.step.first_drop is none
   if @phase is :repeating(first) {
     return is_first_of_two
-      and @areas == areas
+      and @has_same_lists(earlier)
       and first.valves == trial.step.valves
       and first.is_fed == trial.is_fed
       and first.drop == drop
@@ -188,8 +237,11 @@ spec fn Search.has_judged(
 
   larger = max(drop, trial.step.first_drop else drop)
   @phase is :planning | :over(_)
-    and suspects.follows_from(map, areas, @areas, trial.is_fed, larger, settings.telling_drop)
-    and if is_first_of_two { suspects.keeps_isolated(areas, @areas, trial.is_fed) }
+    and (every area in earlier.set_aside { @set_aside.has(area) })
+    and suspects.follows_from(
+      map, earlier.areas, @areas, @set_aside, trial.is_fed, larger, settings.telling_drop,
+    )
+    and if is_first_of_two { suspects.keeps_isolated(earlier.areas, @areas, trial.is_fed) }
 }
 
 // Whether a flow at rest that isn't what it was has ruled nothing out, and has put any step in
@@ -204,20 +256,27 @@ spec fn Search.has_doubted(
 ) -> Bool {
   :resting(some(trial)) = earlier.phase else return identical(self, earlier)
   stopped = suspects.excess(map, earlier.areas, trial.is_fed, before - trial.flow)
+    - suspects.excess_margin(map, earlier.areas, trial.is_fed)
   identical(self, Search { ..earlier, phase: :resting(Trial { ..trial, is_in_doubt: true }) })
     or (identical(self, earlier) and flow > before and stopped >= settings.telling_drop)
 }
 
 spec fn Search.has_started_at(self, map: PipeMap, flow: Int, settings: Settings) -> Bool {
-  loss = flow - map.pipes.sum(pipe => pipe.night_use)
-  if loss.abs() < settings.telling_drop { return @areas == [] and @phase == :over(:no_leak) }
+  if most_loss(map, flow) <= -settings.telling_drop {
+    return is_whole_district(@areas, map, 0, 0)
+      and @set_aside == []
+      and @phase == :over(:flow_too_low)
+  }
 
-  (every p in 0..map.pipes.size { suspects.is_suspect(@areas, p) })
-    and if loss < 0 {
-      @phase == :over(:flow_too_low)
-    } else {
-      @baseline == flow and @phase is :planning | :over(:inconclusive)
-    }
+  if least_loss(map, flow) < settings.telling_drop {
+    return @phase is :over(outcome) and @has_nothing_to_search(outcome, map, flow, settings)
+  }
+
+  is_whole_district(@areas, map, flow - map.night_use(), map.margin())
+    and @set_aside == []
+    and @baseline == flow
+    and @starting_flow == flow
+    and @phase is :planning | :over(:inconclusive)
 }
 
 pub fn Search.new(map: PipeMap) -> Search { Search { areas: [suspects.whole_district(map, 0)] } }
@@ -310,6 +369,8 @@ pub fn Search.rest_at(edit self, map: PipeMap, flow: Int, has_waited: Bool, sett
 
     if verdict is :undecided { @undecided.push(trial.is_fed) }
     if take verdict is :divided(division) { @narrow(division) } else { @misses += 1 }
+    prove every is_fed in @undecided { is_fed.size == map.pipes.size }
+    prove @lists_no_pipe_twice()
   }
 
   @carry_on(map, flow, settings)
@@ -326,8 +387,8 @@ fn Search.can_go_on_from(self, map: PipeMap, flow: Int, settings: Settings) -> B
 // A draw can only hide a drop, so of two takes that each show something, it's the larger drop
 // that's believed.
 fn Search.judge(self, map: PipeMap, trial: Trial, drop: Int, telling_drop: Int) -> Verdict {
-  proved require map.is_well_formed() and trial.is_fed.size == map.pipes.size
-  proved require telling_drop >= 1 and suspects.are_sound(map, @areas, telling_drop)
+  proved require suspects.can_judge(map, @areas, trial.is_fed, drop, telling_drop)
+  proved require trial.step.fits(map)
 
   if trial.is_in_doubt { return :shows_nothing }
   verdict = suspects.divide(map, @areas, trial.is_fed, drop, telling_drop)
@@ -339,19 +400,44 @@ fn Search.judge(self, map: PipeMap, trial: Trial, drop: Int, telling_drop: Int) 
 }
 
 fn Search.narrow(edit self, take division: Division) {
+  proved require every is_fed in @undecided {
+    every area in @areas {
+      every p in area.pipes { 0 <= p < is_fed.size }
+    }
+  }
+
+  claim identical(self, Search {
+    ..old self,
+    areas: division.suspects,
+    set_aside: @set_aside,
+    undecided: @undecided,
+    misses: 0,
+  })
+
+  claim every is_fed in @undecided { (old @undecided).has(is_fed) }
+  claim every area in old @set_aside + division.set_aside { @set_aside.has(area) }
+  claim every p: Int {
+    suspects.times_listed(@set_aside, p)
+      == suspects.times_listed(old @set_aside, p) + suspects.times_listed(division.set_aside, p)
+  }
+
   // An undecided step may be worth taking again once its area has new figures.
   @undecided.retain(is_fed => {
     @areas.any(area => suspects.is_divided(area, is_fed) and division.suspects.has(area))
   })
 
   (@areas, @misses) = (division.suspects, 0)
-  if division.set_aside is some(area) {
-    @set_aside.push(area)
-    @set_aside.sort_by(each => -each.loss().most())
-  }
+  @set_aside.extend(division.set_aside)
+  spec unsorted = @set_aside
+  @set_aside.sort_by(area => -area.loss().most())
+  proof suspects.order_is_ignored(unsorted, @set_aside)
 }
 
 fn Search.start(edit self, map: PipeMap, flow: Int, settings: Settings) {
+  proved require map.is_well_formed() and settings.are_valid() and flow.abs() <= max_flow
+  proved require @misses >= 0 and (@baseline else 0).abs() <= max_flow
+  claim @fits(map, settings) and @has_started_at(map, flow, settings)
+
   (@areas, @set_aside, @undecided) = ([], [], [])
   @starting_flow = flow
   loss = Estimate.of_district(map, flow)
@@ -362,11 +448,20 @@ fn Search.start(edit self, map: PipeMap, flow: Int, settings: Settings) {
   }
 
   if not loss.is_clear(settings.telling_drop) {
-    whole = suspects.whole_district(map, Int(loss.leak), Int(loss.margin))
+    leak = Int.of(loss.leak) else margin_overflows(map)
+    margin = Int.of(loss.margin) else margin_overflows(map)
+    whole = suspects.whole_district(map, leak, margin)
     if loss.is_sure(settings.telling_drop) { @areas = [whole] } else { @set_aside = [whole] }
   }
 
   @carry_on(map, flow, settings)
+}
+
+// A district's figures fit in an area unless it has over nine billion pipes.
+pub fn margin_overflows(map: PipeMap) -> never {
+  proved require map.margin() > 9_000_000_000 * max_flow
+
+  panic("the margins of {map.pipes.size} pipes add up to too much")
 }
 
 fn Search.carry_on(edit self, map: PipeMap, baseline: Int, settings: Settings) {

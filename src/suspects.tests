@@ -3,7 +3,7 @@ import ./samples
 // Returns none if the step shows nothing. These maps have no margins, so nothing is left open.
 fn suspects_after(map: PipeMap, areas: [Area], is_fed: [Bool], drop: Int) -> List<Area>? {
   verdict = divide(map, areas, is_fed, drop, telling_drop: 200)
-  expect verdict is :shows_nothing | :divided(Division { set_aside: none, .. })
+  expect verdict is :shows_nothing | :divided(Division { set_aside: [], .. })
   if verdict is :divided(left) { left.suspects } else { none }
 }
 
