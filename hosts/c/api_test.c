@@ -110,10 +110,28 @@ static void a_part_way_valve_is_listed(void) {
   steptest_drop_Session(session);
 }
 
+static void a_loss_within_the_margin_is_set_aside(void) {
+  pipes[1].use_margin = 300;
+  steptest_SessionOrBadStart made = begin();
+  pipes[1].use_margin = 0;
+  CHECK(made.kind == steptest_SessionOrBadStart_ok);
+  steptest_Session *session = &made.ok;
+
+  steptest_Instruction next = after_steady(session, 0, 60);
+  CHECK(next.kind == steptest_Instruction_done && next.done == steptest_Outcome_within_margin);
+
+  steptest_AreaList areas = steptest_Session_set_aside(session);
+  CHECK(areas.size == 1 && areas.data[0].pipes.size == 2);
+  CHECK(areas.data[0].leak == -40 && areas.data[0].margin == 300);
+  steptest_drop_AreaList(&areas);
+  steptest_drop_Session(session);
+}
+
 int main(void) {
   a_bad_map_is_refused();
   the_closing_plan_reopens_a_valve();
   one_step_finds_the_leak();
   a_part_way_valve_is_listed();
+  a_loss_within_the_margin_is_set_aside();
   return 0;
 }

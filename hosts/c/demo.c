@@ -74,10 +74,12 @@ static void print_streets(steptest_IntList list) {
   putchar('\n');
 }
 
-static void print_suspects(const steptest_Session *session) {
-  steptest_AreaList areas = steptest_Session_suspects(session);
+// Prints a list of areas, and frees it.
+static void print_areas(const char *title, steptest_AreaList areas) {
   for (size_t i = 0; i < areas.size; i++) {
-    printf("       Suspect, losing %" PRId64 " l/h: ", areas.data[i].leak);
+    printf("       %s, losing %" PRId64, title, areas.data[i].leak);
+    if (areas.data[i].margin > 0) printf(" +/- %" PRId64, areas.data[i].margin);
+    printf(" l/h: ");
     print_streets(areas.data[i].pipes);
   }
   steptest_drop_AreaList(&areas);
@@ -114,7 +116,7 @@ static void run(steptest_Session *session, Ground *ground) {
     switch (next.ok.kind) {
     case steptest_Instruction_turn: {
       steptest_IntList moved = steptest_Session_valves_out_of_place(session);
-      if (moved.size == 0) print_suspects(session);  // A step is beginning.
+      if (moved.size == 0) print_areas("Suspect", steptest_Session_suspects(session));  // A step is beginning.
       steptest_drop_IntList(&moved);
       now = send_crew(session, ground, now, next.ok.turn);
       break;
@@ -127,7 +129,8 @@ static void run(steptest_Session *session, Ground *ground) {
     case steptest_Instruction_done:
       print_time(now);
       printf("Done: %s\n", outcomes[next.ok.done]);
-      print_suspects(session);
+      print_areas("Suspect", steptest_Session_suspects(session));
+      print_areas("Set aside", steptest_Session_set_aside(session));
       return;
     }
   }
