@@ -199,6 +199,7 @@ spec fn Session.has_used(self, earlier: Search, level: Int) -> Bool {
     :stepping(step) => (every valve in step.valves { positions.get(valve) == :shut })
       and @search.has_same_lists(earlier)
       and @search.baseline == earlier.baseline
+      and @search.starting_flow == earlier.starting_flow
       and @search.phase is :resting(some(trial))
       and trial.step == step
       and trial.flow == level
@@ -324,7 +325,7 @@ export fn Session.stop(edit self) {
   @search.stop()
 }
 
-// The areas that may hold a leak, largest leak first.
+// The areas that are searched for a leak, largest leak first. See `set_aside` too.
 export fn Session.suspects(self) -> List<Area> {
   claim never panics
   claim result == @search.areas

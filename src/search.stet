@@ -76,7 +76,7 @@ pub type Search {
   // The flow when the valves were last at rest.
   pub readonly baseline: Int? = none,
   // The flow that the search last started with.
-  starting_flow: Int? = none,
+  pub readonly starting_flow: Int? = none,
   misses: Int = 0,
 }
 
@@ -177,6 +177,7 @@ pub spec fn Search.has_same_lists(self, earlier: Search) -> Bool {
 pub spec fn Search.has_same_findings(self, earlier: Search) -> Bool {
   @has_same_lists(earlier)
     and @baseline == earlier.baseline
+    and @starting_flow == earlier.starting_flow
     and (@phase == earlier.phase or match @phase {
       :resting(some(_)) | :repeating(_) => false
       :stepping(step) =>
@@ -201,6 +202,7 @@ pub spec fn Search.has_rested_at(
     is_within_margin = earlier.starting_flow is some(first) and (flow - first).abs() < map.margin()
     if is_within_margin and least_loss(map, flow) >= settings.telling_drop {
       return @has_same_lists(earlier)
+        and @starting_flow == earlier.starting_flow
         and @baseline == flow
         and @phase is :planning | :over(:inconclusive)
     }
@@ -208,7 +210,7 @@ pub spec fn Search.has_rested_at(
     return @has_started_at(map, flow, settings)
   }
 
-  if @baseline != flow { return false }
+  if @baseline != flow or @starting_flow != earlier.starting_flow { return false }
   if @has_same_lists(earlier) and @phase is :planning | :over(_) { return true }
   earlier.phase is :resting(some(trial))
     and not trial.is_in_doubt
