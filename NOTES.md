@@ -5,6 +5,8 @@
   a step that cuts off the same suspects and some other pipes counts as another step, and may be tried.
 - **What if an undecided step is the third in a row to show nothing?** The test ends as `inconclusive`,
   whether or not another step is left.
+- **Should the choice of step allow for margins?** It doesn't, and still halves the suspects by length.
+  So the step after an undecided one is often much like it, where a smaller one might have decided.
 
 ## Rules that must always hold
 1. The crew is never told to shut a valve that would cut off a protected customer.

@@ -34,7 +34,8 @@ in seconds on a clock that never goes back, such as `CLOCK_MONOTONIC`.
 | `next` | Says to `turn` a valve by a time, to `wait` until a time, or that the test is `done`, and why. |
 | `report_flow`, `report_turned`, `report_stuck`, `report_part_way` | Pass on each reading, and each valve that the crew touches. |
 | `stop` | Ends the test, as at dawn. Keep calling `next` until it says `done`. |
-| `suspects` | The areas that may leak, with each one's pipes and loss. |
+| `suspects` | The areas that are searched for a leak, with each one's pipes, and its loss as `leak` ± `margin`. |
+| `set_aside` | The areas that the margins leave in doubt, for the day shift. The largest `leak` + `margin` is first, and the earlier among equals. |
 | `closing_plan`, `valves_out_of_place`, `isolated_pipes`, `seconds_off` | For the display and the night's record. |
 
 **Call `next` straight after every report, and otherwise by the time that it last gave.** The outage
@@ -60,6 +61,34 @@ reopen. The one that's given leaves protected customers dry for the fewest turns
 the least worst overrun of a limit. With more than six, the next valve is one that the most urgent pipe
 needs, and on a loop that can pass a limit which another order would have kept.
 
+## Choosing margins
+A pipe's `use_margin` is how far its real use, with seepage, may be from `night_use` either way. The
+district's margin is the sum of its pipes'. Each area is then one of these:
+
+| An area is | If | And it's |
+|-|-|-|
+| sure | `leak` − `margin` is at least `telling_drop` | a suspect |
+| clear | `leak` + `margin` is under `telling_drop` | ruled out |
+| set aside | neither holds. Its `leak` may be negative | listed, but not searched |
+
+If the whole district is set aside, the test ends as `within_margin`. With margins of 0, night use is
+taken as exact, and nothing is set aside.
+- **Cover the real error.** Go by logged nights or customers' meters: if a street has drawn from 40 to
+  60 l/h, give it 50 ± 10. Give a large or irregular user's pipe a wide margin, and keep the others
+  narrow. Margins that are too narrow bring false second leaks and `inconclusive` nights.
+- **Then add them up. A leak under `telling_drop` plus twice the district's margin, or a second leak,
+  may only be set aside, and can then mislead later steps.** Its loss isn't allowed for, so a step that
+  cuts it off may blame a sound street. With 60 streets at ± 10 l/h and the usual settings, that's a
+  leak under 1,400 l/h. To find a smaller one, log the largest users or test a smaller district.
+- **Wide margins can also leave a step undecided,** with neither side sure to leak and the isolated
+  side not clear. Other steps are then tried, but three in a row that show nothing end the test as
+  `inconclusive`, with the suspects kept.
+- **`telling_drop` still has to cover the meter's noise,** but not the errors that the margins do.
+
+In 200 simulated nights on 60 such streets, with a leak of 1,500 l/h and use 20% under the estimate,
+every night was `inconclusive` without margins. At 20% over, every night named a false second leak.
+With margins of 20%, both found the one street every time, in 61 minutes on average, as with exact use.
+
 ## What's proved
 These hold for every map and every sequence of calls, given that the map and the reports are true.
 - **Isolation.** `isolated_pipes` lists a pipe exactly when no open path reaches it from an inlet or
@@ -75,25 +104,32 @@ These hold for every map and every sequence of calls, given that the map and the
   the plan takes either from any pipe. `done` reports a dry pipe, or else an open boundary, or else a
   part-way valve, exactly when there is one. `valves_out_of_place` lists exactly the valves that aren't
   back or are part way. After `stop` or `report_part_way`, no step is ordered.
-- **Settled readings.** Only `report_flow` changes the suspects, and only when three or more readings
+- **Settled readings.** Only `report_flow` changes either list, and only when three or more readings
   in a row have agreed for `steady_time`, all of them `settle_time` or more after the last turn. A
   step's reading needs all of its valves shut. One at rest needs them back, with every pipe fed and
   no boundary open. A wrong turn, or a valve that's found stuck, drops an unconfirmed step.
-- **Ruling pipes out.** A step counts only if the flow comes back afterward. It rules out a pipe that
-  kept its water only if the flow fell by `telling_drop` more than night use, and by about its area's
-  whole loss. It rules out an isolated pipe only if night use and the leaks already located explain
-  the drop. Otherwise pipes are ruled out only when the district's whole loss is too small to tell. So
-  while there's one suspect area, a lone leak of twice `telling_drop` survives any step whose drop is
-  out by less than `telling_drop`.
-- **Repeated steps.** With `repeats_steps`, one take rules out no pipe that it isolated. That needs a
-  second take of the same valves, and the rules above then apply to the larger drop. The outage limits
-  hold for a second take as for any step.
-- **Outcomes.** `done` says `no_leak` only if a settled flow at rest showed no loss. It says `narrowed`
-  only if there are suspects, and the last flow at rest that the search used still showed a loss.
+- **Ruling pipes out.** A step counts only if the flow comes back afterward. A pipe stays suspect if its
+  part is sure. One that kept its water also does unless the flow fell by `telling_drop` more than night
+  use and its margin. An isolated one also does unless its part is clear or the rest is sure. Otherwise
+  pipes stop being suspect only when the whole district isn't sure.
+- **Setting pipes aside.** No pipe is in both lists, and none leaves both unless its part, or the whole
+  district, was clear. A changed flow at rest keeps both lists if the district is still sure, and the
+  flow is less than its margin from the one that the search started with.
+- **A lone leak.** A search begins with one area, which has every pipe and the district's figures. If the
+  only area holds the leak and its figures cover it, that's still so after any step whose drop is within
+  the isolated pipes' margins. If a drop is out by less than `telling_drop` plus those margins, a leak of
+  twice that sum in the only area stays suspect, whatever the area's figures.
+- **Repeated steps.** With `repeats_steps`, one take leaves each suspect that it isolated a suspect. To
+  rule one out or set it aside needs a second take of the same valves, and the rules above then apply to
+  the larger drop. The outage limits hold for a second take as for any step.
+- **Outcomes.** `done` says `no_leak` only if a settled flow at rest showed the district clear, and
+  `within_margin` only if it showed it neither clear nor sure. It says `narrowed` only if there are
+  suspects, and the loss hadn't faded at the last flow at rest that the search used.
 - **Refusals.** A call is refused exactly when its map, settings, time, valve or flow is bad, and it
   has then changed nothing.
-- **Panics.** No call panics, except perhaps in the planner, or after 2^63 reports. The planner only
-  runs while every street has water. This assumes that memory doesn't run out.
+- **Panics.** No call panics, except perhaps in the planner, after 2^63 reports, or if the margins add
+  up to over 9 × 10^18, which takes nine billion pipes. The planner only runs while every street has
+  water. This assumes that memory doesn't run out.
 
 **Over a whole night,** if each of the crew's reports answers the latest order, and `next` is called
 after each report: no protected customer loses water, and no street passes its limit by more than the
@@ -114,13 +150,19 @@ The header lists each call's claims. One from `stet build` marks them all "not p
 - That every leak is still among the suspects at the end of a night. That's tested with up to three
   leaks, misjudged night use, a drifting or silent meter, stuck valves, a careless crew, and a
   change in use that the meter shows between steps.
+- That over a whole night, with a true meter and use that's steady and within its margins, a lone leak
+  stays in the only suspect area. Just the start and each single step are proved.
+- When a step is undecided, and that its pipes aren't isolated again until its area is divided. On small
+  random districts with time to spare, the planner only overlooks a step that would cut off all that an
+  undecided one did, and more.
+- The order of `set_aside`, and that margins of 0 change no answer.
 - That with `repeats_steps` and time to spare, a draw of any size within one take doesn't change where
   a lone leak is found. Also when a second take is begun, and how a pair that shows nothing is counted.
 - That the limits hold when the crew answers an order that has since been replaced.
 - That the closing plan leaves a boundary open only if no other valve that the crew opened would do.
 - That the search gets anywhere, and that it and each call end. On small random districts with one
-  leak and time to spare, it narrows as far as any set of valves could. With short limits or several
-  leaks it may stop sooner.
+  leak and time to spare, it narrows as far as any set of valves could. With short limits, several
+  leaks or wide margins it may stop sooner.
 - What happens after a wrong valve, when a limit may be beyond saving. With up to six valves, the order
   of reopening is tested against every other, on branched and looped maps.
 - That the planner doesn't panic. A panic, or an enum value that's out of range, aborts the calling
@@ -128,7 +170,7 @@ The header lists each call's claims. One from `stet build` marks them all "not p
 
 It hasn't been tried on a real network. It can be misled by a shut valve that lets water by unnoticed,
 by a large draw that starts and ends within one step (or each of its takes), or by a leak that changes
-with the pressure. Trust an area more if its `was_isolated` is set.
+with the pressure. Trust a suspect more if its `was_isolated` is set.
 
 On grids of 10,000 streets, `next` took about 5 ms while a valve was shut, and up to 0.1 s to plan a
 step. Finding that no step is possible took 9 s there, and 0.5 s for 2,500 streets. Comparing the

@@ -19,9 +19,9 @@ pub data Settings {
   // How long after a valve moves to give up on a step's reading. At least `usual_wait`, which is
   // settle_time + 2 * steady_time.
   longest_wait: Int,
-  // The least flow, beyond expected night use, that counts as a leak. At least 1. Set it above the
-  // meter's noise plus the whole district's seepage and error in night use, and under half of the
-  // smallest leak that has to be found.
+  // The least flow, beyond expected night use and its margin, that counts as a leak. At least 1.
+  // Set it above the meter's noise plus any seepage and error in night use that the pipes' margins
+  // don't cover, and under half of the smallest leak that has to be found.
   telling_drop: Int,
   // Whether a step that didn't stop its area's whole leak is taken again before it's believed, in
   // case a short draw hid its drop. That can double the outages and the length of the test.

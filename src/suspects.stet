@@ -9,8 +9,8 @@ pub data Area {
   // The loss, in liters per hour. It's 0 until the first reading has settled, and may be negative
   // if the area is set aside.
   leak: Int,
-  // Whether the flow was seen to drop when these pipes were isolated. If not, they're what was
-  // left when the others had been ruled out.
+  // Whether the loss was measured by isolating these pipes. If not, they're what was left when the
+  // others had been isolated.
   was_isolated: Bool,
   // How far the real loss may be from `leak` either way.
   margin: Int = 0,
