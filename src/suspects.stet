@@ -362,8 +362,4 @@ pub proof fn order_is_ignored(areas: [Area], sorted: [Area]) {
   require is_permutation(areas, sorted)
   claim every p: Int { times_listed(areas, p) == times_listed(sorted, p) }
   claim every p: Int { is_listed(areas, p) == is_listed(sorted, p) }
-
-  prove every p: Int { times_listed(areas, p) == times_listed(sorted, p) } by {
-    permutation_sum(areas, sorted, area => if area.pipes.has(p) { 1 } else { 0 })
-  }
 }
