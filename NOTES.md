@@ -1,12 +1,13 @@
 # Notes
 
 ## Open questions
-- **Which are "exactly those pipes" after an undecided step?** All that it isolated, suspect or not. So
-  a step that cuts off the same suspects and some other pipes counts as another step, and may be tried.
-- **What if an undecided step is the third in a row to show nothing?** The test ends as `inconclusive`,
-  whether or not another step is left.
-- **Should the choice of step allow for margins?** It doesn't, and still halves the suspects by length.
-  So the step after an undecided one is often much like it, where a smaller one might have decided.
+- **What if a pause would keep a street off past its limit?** Rule 3 wins over keeping the step's valves
+  shut. `next` says to wait only for as long as the limits allow, and then the step is dropped, with any
+  first take, and its valves are reopened. That doesn't count as a step that showed nothing.
+- **What if a pause ends in time, but leaves its step too little to finish?** The step goes on, and if
+  it then runs out of time, it counts as showing nothing, like any other.
+- **Is the test over if a pause comes between its last reading and `next`?** Yes, if no step is left, so
+  `done` isn't delayed. If one is left, it begins at `until`, without a new reading at rest.
 
 ## Rules that must always hold
 1. The crew is never told to shut a valve that would cut off a protected customer.
@@ -25,6 +26,9 @@
 9. No pipe is both suspect and set aside, and none leaves both lists unless its part, or the whole
    district, was clear.
 10. With every margin 0, nothing is set aside, no step is undecided, and margins change no answer.
+11. No flow that's reported during a pause ever affects either list.
+12. No new order to shut a valve for a step is given during a pause.
+13. Without a pause, nothing that's there for pauses changes any answer.
 
 ## Other rules
 - A normally shut valve is never ordered open, since it may divide pressure zones. That holds even
@@ -63,6 +67,11 @@
   4. Otherwise the step is undecided, and counts as showing nothing. No step isolates exactly those
      pipes again until that area is divided or the search starts again. If no other is found, the test
      ends as `narrowed`. A step that's dropped, or that a change in use puts in doubt, isn't undecided.
+- "Exactly those pipes" are all that the undecided step isolated, suspect or not. So a step that cuts
+  off the same suspects and some other pipes may be tried.
+- An undecided step that's the third in a row to show nothing ends the test as `inconclusive`, whether
+  or not another step is left.
+- The choice of step doesn't allow for margins, and halves the suspects by length.
 - With `repeats_steps`, a step that stopped its area's whole leak counts at once, and one that shows
   nothing isn't repeated. Any other is taken again with the same valves, and the larger drop is judged.
 - If that second take shows nothing, or the limits leave no time for it as for any step, the pair is one
@@ -87,6 +96,15 @@
 - Several leaks are followed separately, largest first. A step divides one suspect area at a time, and
   any other counts as showing nothing.
 - A street that's left dry by a stuck valve ends the test, as does a boundary that's stuck open.
-- A map is refused if any pipe has no water at the start, or a boundary is open.
+- A pause keeps both lists, and any reading that awaits the flow's return or a second take. Readings
+  that hadn't settled are forgotten, even if `until` is `now`. Afterward, `settle_time` and
+  `longest_wait` run as if a valve had moved at `until`.
+- An order to shut that's unanswered in a pause is treated as at any other time. If the crew is late,
+  it's repeated with a new `due`, or if the limits don't allow that, its step shows nothing.
+- `pause` checks `now` as any call does. Then an `until` before `now`, or over `max_seconds`, is refused
+  as `time_out_of_range`.
+- A map is refused if any pipe has no water at the start, or a boundary is open. One that's otherwise
+  sound is refused if its margins add up to over 9 × 10^18, as a `bad_pipe` that names the pipe which
+  takes them over.
 - Outages are counted for one session. A second one on the same night needs the first's
   `seconds_off` taken off its limits.
