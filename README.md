@@ -127,9 +127,8 @@ These hold for every map and every sequence of calls, given that the map and the
   suspects, and the loss hadn't faded at the last flow at rest that the search used.
 - **Refusals.** A call is refused exactly when its map, settings, time, valve or flow is bad, and it
   has then changed nothing.
-- **Panics.** No call panics, except perhaps in the planner, after 2^63 reports, or if the margins add
-  up to over 9 × 10^18, which takes nine billion pipes. The planner only runs while every street has
-  water. This assumes that memory doesn't run out.
+- **Panics.** No call panics, except perhaps in the planner, or after 2^63 reports. The planner only
+  runs while every street has water. This assumes that memory doesn't run out.
 
 **Over a whole night,** if each of the crew's reports answers the latest order, and `next` is called
 after each report: no protected customer loses water, and no street passes its limit by more than the

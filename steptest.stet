@@ -163,7 +163,7 @@ spec fn Session.explains(self, outcome: Outcome) -> Bool {
 
 // Records a reading of the flow into the district, in liters per hour, over all of its inlets.
 export fn Session.report_flow(edit self, now: Int, flow: Int) fails BadCall {
-  claim never panics except [counter.one_more, search.margin_overflows]
+  claim never panics except [counter.one_more]
   claim succeeds == ((old self).accepts_time(now) and -max_flow <= flow <= max_flow)
   claim if succeeds { @site.outages.now == now } else { identical(self, old self) }
   claim @site.has_counted(old @site) and @site.has_same_valves(old @site)

@@ -39,3 +39,11 @@ test "every pipe has to have water at the start, and only through the meter" {
   map.junctions[5] = :boundary
   expect District.new(map) fails :open_boundary
 }
+
+// The real limit takes nine billion pipes.
+test "margins that add up to too much are blamed on the pipe that takes them over" {
+  var map = samples.line(3)
+  for edit pipe in map.pipes { pipe.use_margin = 10 }
+  expect margins_pass(map, 30) is none
+  expect margins_pass(map, each(20, 29)) == 2 and margins_pass(map, 9) == 0
+}

@@ -7,6 +7,10 @@ export const max_seconds = 1_000_000_000_000
 // The largest flow that's accepted, in liters per hour.
 export const max_flow = 1_000_000_000
 
+// The most that a map's margins may add up to, so that the district's figures fit in an area. It
+// takes nine billion pipes to pass it.
+pub const max_total_margin = 9_000_000_000_000_000_000
+
 // The longest pipe that's accepted, in meters.
 export const max_length = 1_000_000_000
 

@@ -4,7 +4,7 @@
 // takes.
 
 import ./estimate { Estimate }
-import ./pipe_map { PipeMap, max_flow }
+import ./pipe_map { PipeMap, max_flow, max_total_margin }
 import ./settings { Settings }
 import ./suspects { Area, Division, Verdict }
 
@@ -331,6 +331,7 @@ pub fn Search.stop(edit self) {
 pub fn Search.rest_at(edit self, map: PipeMap, flow: Int, has_waited: Bool, settings: Settings) {
   proved require map.is_well_formed() and settings.are_valid() and @fits(map, settings)
   proved require @phase is :resting(_) and -max_flow <= flow <= max_flow
+  proved require map.margin() <= max_total_margin
   claim @fits(map, settings) and @has_rested_at(old self, map, flow, has_waited, settings)
 
   :resting(pending) = @phase else return
@@ -438,6 +439,7 @@ fn Search.narrow(edit self, take division: Division) {
 fn Search.start(edit self, map: PipeMap, flow: Int, settings: Settings) {
   proved require map.is_well_formed() and settings.are_valid() and flow.abs() <= max_flow
   proved require @misses >= 0 and (@baseline else 0).abs() <= max_flow
+  proved require map.margin() <= max_total_margin
   claim @fits(map, settings) and @has_started_at(map, flow, settings)
 
   (@areas, @set_aside, @undecided) = ([], [], [])
@@ -450,20 +452,11 @@ fn Search.start(edit self, map: PipeMap, flow: Int, settings: Settings) {
   }
 
   if not loss.is_clear(settings.telling_drop) {
-    leak = Int.of(loss.leak) else margin_overflows(map)
-    margin = Int.of(loss.margin) else margin_overflows(map)
-    whole = suspects.whole_district(map, leak, margin)
+    whole = suspects.whole_district(map, Int(loss.leak), Int(loss.margin))
     if loss.is_sure(settings.telling_drop) { @areas = [whole] } else { @set_aside = [whole] }
   }
 
   @carry_on(map, flow, settings)
-}
-
-// A district's figures fit in an area unless it has over nine billion pipes.
-pub fn margin_overflows(map: PipeMap) -> never {
-  proved require map.margin() > 9_000_000_000 * max_flow
-
-  panic("the margins of {map.pipes.size} pipes add up to too much")
 }
 
 fn Search.carry_on(edit self, map: PipeMap, baseline: Int, settings: Settings) {
