@@ -37,8 +37,14 @@ pub type Instruction =
 //
 // The two `every pub method` claims are proved, although the C header marks that form "not proved".
 // So each call states them again, and a release's header gives their verdicts there.
-pub type Session { site: Site, gauge: Gauge, search: Search }
-  claim @gauge.settings == @site.settings
+pub type Session {
+  site: Site,
+  gauge: Gauge,
+  search: Search,
+  // The search is paused while the time is before this.
+  paused_until: Int = 0,
+}
+  claim @gauge.settings == @site.settings and 0 <= @paused_until <= max_seconds
   claim @search.fits(@site.district.map, @site.settings)
   // Planning can be slow, so it never happens while a street is off.
   claim if @search.phase is :planning | :repeating(_) { @site.is_at_rest() }
@@ -106,8 +112,11 @@ export fn Session.next(edit self, now: Int) -> Instruction fails BadCall {
   }
 
   @advance(now)
-  if @search.phase is :repeating(first) { @search.repeat_step(@has_time_to_repeat(first)) }
-  if @search.phase is :planning { @search.begin_step(@choose_step()) }
+  if not @is_paused() {
+    if @search.phase is :repeating(first) { @search.repeat_step(@has_time_to_repeat(first)) }
+    if @search.phase is :planning { @search.begin_step(@choose_step()) }
+  }
+
   @instruct()
 }
 
@@ -177,6 +186,7 @@ export fn Session.report_flow(edit self, now: Int, flow: Int) fails BadCall {
 
   if not -max_flow <= flow <= max_flow { fail :flow_out_of_range }
   @advance(now)
+  if @is_paused() { return }
 
   level = @gauge.add(now, flow) else return
   match @search.phase {
@@ -316,6 +326,17 @@ spec fn Session.has_allowed_for(self, earlier: Session, valve: Int) -> Bool {
     }
 }
 
+// Pauses the search while the time is before `until`, as for a draw that's known to be coming. No
+// flow is used meanwhile, and no step begins or goes further. Keep calling `next`, since valves may
+// still have to be turned. This replaces any earlier pause, so an `until` of `now` ends one.
+export fn Session.pause(edit self, now: Int, until: Int) fails BadCall {
+  @check_time(now)
+  if not now <= until <= max_seconds { fail :time_out_of_range }
+  @site.advance(now)
+  @paused_until = until
+  @gauge.disturb(until)
+}
+
 // Ends the test early. Keep calling `next`, which gives the closing plan one order at a time.
 export fn Session.stop(edit self) {
   claim never panics
@@ -402,10 +423,16 @@ export fn Session.seconds_off(self) -> List<Int> {
 fn Session.advance(edit self, now: Int) fails BadCall {
   claim never panics except [counter.one_more]
 
-  if not 0 <= now <= max_seconds { fail :time_out_of_range }
-  if now < @site.outages.now { fail :clock_went_back }
+  @check_time(now)
   @site.advance(now)
 }
+
+fn Session.check_time(self, now: Int) fails BadCall {
+  if not 0 <= now <= max_seconds { fail :time_out_of_range }
+  if now < @site.outages.now { fail :clock_went_back }
+}
+
+fn Session.is_paused(self) -> Bool { @site.outages.now < @paused_until }
 
 fn Session.report_valve(edit self, now: Int, valve: Int, position: Position, is_stuck: Bool)
     fails BadCall {
@@ -414,7 +441,7 @@ fn Session.report_valve(edit self, now: Int, valve: Int, position: Position, is_
 
   has_moved = @site.valves.positions[valve] != position
   is_news = has_moved or @site.valves.is_stuck[valve] != is_stuck
-  if has_moved or @site.unanswered == valve { @gauge.disturb(now) }
+  if has_moved or @site.unanswered == valve { @gauge.disturb(max(now, @paused_until)) }
   if is_news and (is_stuck or not @expects_turn(valve, position)) { @search.interrupt() }
   @site.record(valve, position, is_stuck)
 }
@@ -448,6 +475,9 @@ fn Session.has_time_to_repeat(self, first: FirstTake) -> Bool {
 // The next instruction of the step that's under way. If there's no safe one, the step is given up.
 fn Session.continue_step(edit self) -> Instruction? {
   :stepping(step) = @search.phase else return none
+
+  // An order that has been given stands, even in a pause.
+  if @is_paused() and @site.unanswered is none { return @hold_step() }
   if @first_open(step.valves) is some(valve) {
     if @site.order_to_shut(valve) is some(order) { return :turn(order) }
   } else if @site.wait_until(@give_up_time()) is some(time) {
@@ -455,6 +485,14 @@ fn Session.continue_step(edit self) -> Instruction? {
   }
 
   @search.miss_step()
+  none
+}
+
+// Leaves a step's valves as they are through a pause. If the outage limits don't allow that, the
+// step is dropped, and doesn't count as one that showed nothing.
+fn Session.hold_step(edit self) -> Instruction? {
+  if @site.wait_until(@paused_until) is some(time) { return :wait(time) }
+  @search.interrupt()
   none
 }
 
@@ -467,7 +505,7 @@ fn Session.rest(edit self) -> Instruction {
   }
 
   if @search.phase is :over(outcome) { return :done(outcome) }
-  :wait(@site.outages.now + @site.settings.steady_time)
+  :wait(if @is_paused() { @paused_until } else { @site.outages.now + @site.settings.steady_time })
 }
 
 // What rules out any more testing, once the valves are as far back as they'll go.
@@ -483,5 +521,5 @@ fn Session.first_open(self, valves: [Int]) -> Int? {
   valves.first_where(valve => @site.valves.positions[valve] == :open)
 }
 
-// When to stop waiting for the reading that should follow the last valve's turn.
+// When to stop waiting for the reading that should follow the last valve's turn, or a pause.
 fn Session.give_up_time(self) -> Int { (@gauge.disturbed_at else 0) + @site.settings.longest_wait }

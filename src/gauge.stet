@@ -14,7 +14,7 @@ data Run { first_at: Int, last_at: Int, lowest: Int, highest: Int, count: Int = 
 
 pub type Gauge {
   pub readonly settings: Settings,
-  // When a valve last moved, if one has.
+  // When a valve last moved, if one has, or the end of a pause if that's later.
   pub readonly disturbed_at: Int? = none,
   // Every reading since then, or since the flow last settled.
   pub readonly readings: ProofOnly<List<Reading>> = proof_only([]),
@@ -68,12 +68,12 @@ pub fn Gauge.new(settings: Settings) -> Gauge {
   Gauge { settings }
 }
 
-// Forgets the readings so far, since a valve has moved.
-pub fn Gauge.disturb(edit self, now: Int) {
-  proved require 0 <= now <= max_seconds
-  claim @settings == old @settings and @disturbed_at == now and @readings == []
+// Forgets the readings so far, since a valve has moved at `time`, or a pause ends then.
+pub fn Gauge.disturb(edit self, time: Int) {
+  proved require 0 <= time <= max_seconds
+  claim @settings == old @settings and @disturbed_at == time and @readings == []
 
-  self = Gauge { settings: @settings, disturbed_at: now }
+  self = Gauge { settings: @settings, disturbed_at: time }
 }
 
 // Takes a reading, and returns the flow if it has now settled. No reading is used twice.

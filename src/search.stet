@@ -316,7 +316,7 @@ pub fn Search.miss_step(edit self) {
 }
 
 // Drops any step that's under way or awaits confirmation, since the valves may not have been as it
-// supposed.
+// supposed, or can't stay shut through a pause.
 pub fn Search.interrupt(edit self) {
   if @phase is not :over(_) { @phase = :resting(none) }
 }

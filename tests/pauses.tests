@@ -1,0 +1,210 @@
+// The search is paused for a draw that's known to be coming.
+
+import /src/pipe_map { PipeMap, Position, Valve, max_flow, max_seconds }
+import /src/samples
+import /src/settings { Settings, usual_settings }
+import /src/site { Order }
+import /src/suspects { Area }
+import /steptest { Instruction, Session }
+
+const both_streets = Area { pipes: [0, 1], leak: 1000, was_isolated: false }
+const far_street = Area { pipes: [1], leak: 1000, was_isolated: true }
+
+fn shut(valve: Int, due: Int) -> Instruction { :turn(Order { valve, position: :shut, due }) }
+fn open(valve: Int, due: Int) -> Instruction { :turn(Order { valve, position: :open, due }) }
+
+// The line runs: inlet, street 0, V0, street 1.
+fn line(limit: Int = 3600) -> PipeMap {
+  var map = samples.line(2)
+  for edit street in map.streets { street.outage_limit = limit }
+  map
+}
+
+// The same, with V1 beside V0.
+fn twin_valves() -> PipeMap {
+  var map = line()
+  map.valves.push(Valve { from: 1, to: 2, original: :open })
+  map
+}
+
+// A program that reports the flow every 30 seconds, and asks what to do after each call.
+data Program { session: Session, next_reading: Int = 0 }
+
+fn Program.new(map: PipeMap, settings: Settings = usual_settings()) -> Program {
+  Program { session: Session.new(map, settings) }
+}
+
+// Reports this flow up to the time `last`, and returns the instructions, without their repeats.
+fn Program.watch(edit self, flow: Int, last: Int) -> List<Instruction> {
+  var instructions = List<Instruction>()
+  while @next_reading <= last {
+    @session.report_flow(@next_reading, flow)
+    instructions.push(@session.next(@next_reading))
+    @next_reading += 30
+  }
+
+  instructions.dedup()
+  instructions
+}
+
+// The same at rest, where `next` has to ask for another minute at each reading but the last.
+fn Program.settle(edit self, flow: Int, last: Int) -> Instruction {
+  while @next_reading < last {
+    now = @next_reading
+    expect @watch(flow, now) == [:wait(now + 60)]
+  }
+
+  @watch(flow, last)[0]
+}
+
+fn Program.pause(edit self, now: Int, until: Int) -> Instruction {
+  @session.pause(now, until)
+  @session.next(now)
+}
+
+fn Program.turn(edit self, now: Int, position: Position, valve: Int = 0) -> Instruction {
+  @session.report_turned(now, valve, position)
+  @session.next(now)
+}
+
+fn with_v0_ordered(map: PipeMap, settings: Settings = usual_settings()) -> Program {
+  var program = Program.new(map, settings)
+  expect program.settle(1100, 60) == shut(0, due: 240)
+  program
+}
+
+fn with_v0_shut(map: PipeMap, settings: Settings = usual_settings()) -> Program {
+  var program = with_v0_ordered(map, settings)
+  expect program.watch(1100, 90) == [shut(0, due: 240)]
+  _ = program.turn(120, :shut)
+  program
+}
+
+test "no search begins on the flow in a pause, or until it has settled afterward" {
+  var program = Program.new(line())
+  expect program.pause(0, 600) == :wait(600) and program.watch(3000, 570) == [:wait(600)]
+  expect program.settle(1100, 690) == :wait(750)
+  expect program.session.suspects() == [Area { ..both_streets, leak: 0 }]
+  expect program.settle(1100, 720) == shut(0, due: 900)
+  expect program.session.suspects() == [both_streets]
+}
+
+test "a later call replaces the pause, and can end it" {
+  var program = Program.new(line())
+  expect program.pause(0, 600) == :wait(600) and program.watch(3000, 270) == [:wait(600)]
+  until = each(300, 450, 900)
+  expect program.pause(300, until) == :wait(if until == 300 { 360 } else { until })
+  expect program.watch(3000, until - 30).all(instruction => instruction == :wait(until))
+  expect program.settle(1100, until + 120) == shut(0, due: until + 300)
+}
+
+test "readings that hadn't settled are forgotten" {
+  var program = Program.new(line())
+  expect program.settle(1100, 30) == :wait(90) and program.pause(40, 50) == :wait(50)
+  expect program.settle(1100, 180) == shut(0, due: 360)
+}
+
+test "with no settling time, the first flow that's used is the one at the pause's end" {
+  var program = Program.new(line(), Settings { ..usual_settings(), settle_time: 0 })
+  expect program.pause(0, 90) == :wait(90) and program.watch(1100, 60) == [:wait(90)]
+  expect program.settle(1100, 150) == shut(0, due: 330)
+}
+
+test "a step keeps its valve shut through a pause, and goes on afterward" {
+  var program = with_v0_shut(line())
+  expect program.watch(1050, 120) == [:wait(720)]
+  expect program.pause(150, 900) == :wait(900) and program.watch(1050, 870) == [:wait(900)]
+  expect program.session.isolated_pipes() == [1]
+  expect program.watch(50, 990) == [:wait(1500)] and program.watch(50, 1050) == [open(0, due: 1200)]
+  expect program.turn(1080, :open) == :wait(1140)
+  expect program.settle(1100, 1200) == :done(:narrowed)
+  expect program.session.suspects() == [far_street] and program.session.seconds_off() == [0, 1020]
+}
+
+test "an order to shut stands, and its reading waits for the pause's end" {
+  var program = with_v0_ordered(line())
+  expect program.pause(90, 600) == shut(0, due: 240)
+  expect program.watch(1100, 90) == [shut(0, due: 240)]
+  expect program.turn(120, :shut) == :wait(600) and program.watch(50, 570) == [:wait(600)]
+  expect program.watch(50, 690) == [:wait(1200)] and program.watch(50, 720) == [open(0, due: 900)]
+}
+
+test "a step's next valve isn't ordered shut until the pause ends" {
+  var program = with_v0_ordered(twin_valves())
+  expect program.pause(90, 600) == shut(0, due: 240)
+  expect program.watch(1100, 90) == [shut(0, due: 240)]
+  expect program.turn(120, :shut) == :wait(600) and program.watch(1100, 570) == [:wait(600)]
+  expect program.watch(1100, 600) == [shut(1, due: 780)]
+}
+
+test "nor is one that the crew has answered for, but left open" {
+  var program = with_v0_ordered(line())
+  expect program.pause(90, 600) == shut(0, due: 240) and program.turn(120, :open) == :wait(600)
+  expect program.session.next(600) == shut(0, due: 780)
+}
+
+test "an order to shut that's late is repeated in a pause, for as long as the limit allows" {
+  var program = with_v0_ordered(line(600))
+  expect program.pause(90, 3000) == shut(0, due: 240)
+  expect program.session.next(240) == shut(0, due: 420)
+  expect program.session.next(420) == open(0, due: 600)
+}
+
+test "a step that has been read is reopened, and is confirmed after the pause" {
+  var program = with_v0_shut(line())
+  expect program.watch(50, 210) == [:wait(720)] and program.watch(50, 240) == [open(0, due: 420)]
+  expect program.pause(250, 1500) == open(0, due: 420)
+  expect program.watch(50, 270) == [open(0, due: 420)]
+  expect program.turn(300, :open) == :wait(1500) and program.watch(2100, 1470) == [:wait(1500)]
+  expect program.settle(1100, 1620) == :done(:narrowed)
+  expect program.session.suspects() == [far_street]
+}
+
+test "a stop isn't delayed by a pause" {
+  var program = with_v0_shut(line())
+  expect program.pause(150, 900) == :wait(900)
+  program.session.stop()
+  expect program.session.next(300) == open(0, due: 480)
+  expect program.turn(330, :open) == :done(:stopped)
+}
+
+test "a bad pause is refused, and changes nothing" {
+  var session = with_v0_shut(line()).session
+  expect session.pause(130, each(129, max_seconds + 1, Int.min_value())) fails :time_out_of_range
+  expect session.pause(119, each(600, 118)) fails :clock_went_back
+  expect session.pause(each(-1, max_seconds + 1), 600) fails :time_out_of_range
+  expect session.next(125) == :wait(720)
+}
+
+test "a bad flow is still refused in a pause, however long" {
+  var session = Program.new(line()).session
+  session.pause(0, max_seconds)
+  expect session.report_flow(30, max_flow + 1) fails :flow_out_of_range
+  session.report_flow(60, max_flow)
+  expect session.report_flow(59, 0) fails :clock_went_back
+  expect session.next(60) == :wait(max_seconds)
+}
+
+test "a step's valve is reopened in time for a limit, though the pause goes on" {
+  var program = with_v0_shut(line(600))
+  expect program.pause(120, 3000) == :wait(480) and program.watch(50, 450) == [:wait(480)]
+  expect program.watch(50, 630) == [open(0, due: 660)]
+  expect program.turn(660, :open) == :wait(3000) and program.session.seconds_off() == [0, 600]
+  expect program.session.suspects() == [both_streets]
+}
+
+test "steps that are dropped for a pause don't count as showing nothing" {
+  var map = samples.streets(5, [(0, 1), (0, 2), (0, 3), (0, 4)])
+  for edit street in map.streets { street.outage_limit = 600 }
+  var program = Program.new(map)
+  expect program.settle(1250, 60) == shut(0, due: 240)
+  for valve in 0..3 {
+    start = 60 + 1020 * valve
+    _ = program.turn(start, :shut, valve)
+    expect program.pause(start, start + 900) == :wait(start + 420)
+    expect program.session.next(start + 420) == open(valve, due: start + 600)
+    expect program.turn(start + 600, :open, valve) == :wait(start + 900)
+    program.next_reading = start + 900
+    expect program.settle(1250, start + 1020) == shut(valve + 1, due: start + 1200)
+  }
+}
