@@ -112,9 +112,16 @@ export fn Session.next(edit self, now: Int) -> Instruction fails BadCall {
   }
 
   @advance(now)
-  if not @is_paused() {
-    if @search.phase is :repeating(first) { @search.repeat_step(@has_time_to_repeat(first)) }
-    if @search.phase is :planning { @search.begin_step(@choose_step()) }
+
+  // A pause puts a step off, but if there's none to take, it doesn't put off the end.
+  if @search.phase is :repeating(first) {
+    has_time = @has_time_to_repeat(first)
+    if not has_time or not @is_paused() { @search.repeat_step(has_time) }
+  }
+
+  if @search.phase is :planning {
+    valves = @choose_step()
+    if valves is none or not @is_paused() { @search.begin_step(valves) }
   }
 
   @instruct()

@@ -6,6 +6,7 @@ import /src/settings { Settings, usual_settings }
 import /src/site { Order }
 import /src/suspects { Area }
 import /steptest { Instruction, Session }
+import ./prompt_crew { Crew }
 
 const both_streets = Area { pipes: [0, 1], leak: 1000, was_isolated: false }
 const far_street = Area { pipes: [1], leak: 1000, was_isolated: true }
@@ -207,4 +208,39 @@ test "steps that are dropped for a pause don't count as showing nothing" {
     program.next_reading = start + 900
     expect program.settle(1250, start + 1020) == shut(valve + 1, due: start + 1200)
   }
+}
+
+// In the rest of these, the pause comes between a settled flow at rest and the call of `next`.
+test "a step that was about to begin waits for the pause's end" {
+  var crew = Crew.starting_at(line(), 1100)
+  crew.session.pause(120, 600)
+  expect crew.next() == :wait(600) and crew.session.next(599) == :wait(600)
+  expect crew.session.next(600) == shut(0, due: 780)
+}
+
+test "its valve is reopened if the crew shuts it meanwhile" {
+  var crew = Crew.starting_at(line(), 1100)
+  crew.session.pause(120, 600)
+  expect crew.next() == :wait(600)
+  crew.session.report_turned(200, 0, :shut)
+  expect crew.session.next(200) == open(0, due: 380)
+}
+
+test "a first take is kept for a second after the pause" {
+  var crew = Crew.starting_at(line(), 1100, repeats_steps: true)
+  crew.take_step(1050)
+  crew.session.pause(crew.now, crew.now + 120)
+  expect crew.next() == :wait(crew.now + 120)
+  crew.watch(3000)
+  crew.take_step(1050)
+  expect crew.next() == :done(:narrowed)
+  expect crew.session.suspects() == [Area { ..both_streets, pipes: [0] }]
+}
+
+test "the end isn't delayed if no step is left, or there's no time for a second take" {
+  (flow, suspect) = each((50, far_street), (1050, both_streets))
+  var crew = Crew.starting_at(line(540), 1100, repeats_steps: true)
+  crew.take_step(flow)
+  crew.session.pause(crew.now, 9000)
+  expect crew.next() == :done(:narrowed) and crew.session.suspects() == [suspect]
 }
