@@ -17,6 +17,7 @@ type Call =
   | turned(u8, Position)
   | stuck(u8, Position)
   | part_way(u8)
+  | pause(Seconds)
 
 test "whatever is reported, the orders are safe and a stop leads to the end" (
   seed: u32,
@@ -28,6 +29,7 @@ test "whatever is reported, the orders are safe and a stop leads to the end" (
   var session = Session.new(map, Settings { ..usual_settings(), repeats_steps }), now = 0
   var positions = map.valves.map(valve => valve.original)
   var is_stuck = List.filled(map.valves.size, false), part_way = List<Int>()
+  var paused_until = 0
 
   // The first reading starts a search, and the last calls are enough to put every valve back.
   script = [Call.steady(1500)] + calls + List.filled(map.valves.size, Call.obey)
@@ -52,6 +54,10 @@ test "whatever is reported, the orders are safe and a stop leads to the end" (
         }
       }
       :ignore => {}
+      :pause(seconds) => {
+        paused_until = now + seconds
+        session.pause(now, paused_until)
+      }
       :sleep(seconds) => now += seconds
       :steady(excess) => for _ in 0..4 {
         var flow = Int(excess)
@@ -60,7 +66,9 @@ test "whatever is reported, the orders are safe and a stop leads to the end" (
         }
 
         now += 30
+        lists = (session.suspects(), session.set_aside())
         session.report_flow(now, flow)
+        expect now >= paused_until or (session.suspects(), session.set_aside()) == lists
       }
       :turned(n, position) | :stuck(n, position) => if not map.valves.is_empty() {
         valve = Int(n) % map.valves.size

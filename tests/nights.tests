@@ -23,6 +23,9 @@ data Draw { flow: Int = 0, from: Int = 0, rest_left: Int = 0 }
 // Takes are counted from 1.
 data HiddenDraw { flow: Int = 0, take_number: Int = 0 }
 
+// Extra use that the crew knows of, and pauses the search for.
+data KnownDraw { flow: Int, from: Int, until: Int }
+
 type Night {
   map: PipeMap,
   session: Session,
@@ -40,6 +43,9 @@ type Night {
   meter_noise: Int = 10,
   draw: Draw = Draw {},
   hidden_draw: HiddenDraw = HiddenDraw {},
+  // They're in order, and don't overlap.
+  known_draws: List<KnownDraw> = [],
+  paused_until: Int = 0,
   faults: List<Fault>,
   positions: List<Position>,
   is_wet: List<Bool>,
@@ -54,6 +60,7 @@ type Night {
   // Whether the crew sometimes misses an order's time, and how many wrong valves it may yet turn.
   is_tardy: Bool = false,
   mistakes_left: Int = 0,
+  has_blundered: Bool = false,
   // How far past its limit the crew's own lateness and mistakes could have taken a street.
   excused: Int = 0,
 }
@@ -85,6 +92,16 @@ fn Night.misjudge_use(edit self) {
   }
 }
 
+fn Night.add_known_draws(edit self, count: Int) {
+  var until = 0
+  for _ in 0..count {
+    from = until + reading_interval * (1 + @rng.below(30))
+    until = from + @rng.below(2000)
+    @known_draws.push(KnownDraw { flow: @rng.below(6001) - 3000, from, until })
+    until = until.round_up(reading_interval)
+  }
+}
+
 // The flow has some noise, and for a while after a valve moves it's steady at a wrong level.
 fn Night.meter(edit self) -> Int {
   var flow = @rng.below(2 * @meter_noise + 1) - @meter_noise
@@ -99,6 +116,7 @@ fn Night.meter(edit self) -> Int {
   flow += @meter_drift * @now / 3600
   if @now >= @draw.from and @draw.rest_left > 0 { flow += @draw.flow }
   if @take_count == @hidden_draw.take_number and not @is_at_rest() { flow += @hidden_draw.flow }
+  flow += @known_draws.sum(draw => if draw.from <= @now < draw.until { draw.flow } else { 0 })
   flow + @leak * @leaking_pipes.count(p => @is_wet[p])
 }
 
@@ -111,6 +129,11 @@ fn Night.tick(edit self, limit: Int) {
     if any p, pipe in @map.pipes { pipe.street == street and not @is_wet[p] } {
       @seconds_dry[street] += time - @now
     }
+  }
+
+  if @known_draws.first_where(draw => @now < draw.from <= time) is some(draw) {
+    @session.pause(time, draw.until)
+    @paused_until = draw.until
   }
 
   @now = time
@@ -144,7 +167,7 @@ fn Night.turn(edit self, valve: Int, position: Position) {
 // Now and then, turns any valve at all in place of following an instruction, and reports it.
 fn Night.blunders(edit self) -> Bool {
   if @mistakes_left == 0 or @map.valves.is_empty() or @rng.below(8) > 0 { return false }
-  @mistakes_left -= 1
+  (@mistakes_left, @has_blundered) = (@mistakes_left - 1, true)
   valve = @rng.below(@map.valves.size)
   @turn(valve, if @positions[valve] == :open { :shut } else { :open })
   @session.report_turned(@now, valve, @positions[valve])
@@ -219,7 +242,14 @@ fn Night.follow_instructions(edit self) -> Outcome {
 fn Night.follow_instruction(edit self) -> Outcome? {
   expect @now < 100_000
   if @stop_at is some(time) and @now >= time { @session.stop() }
-  match @session.next(@now) {
+  instruction = @session.next(@now)
+
+  // Unless the crew has blundered, the last order has been answered, so this one is new.
+  if @now < @paused_until and not @has_blundered and instruction is :turn(order) {
+    expect order.position == @map.valves[order.valve].original
+  }
+
+  match instruction {
     :turn(order) => if not @blunders() { @carry_out(order) }
     :wait(time) => if not @blunders() { @wait(time) }
     :done(outcome) => return outcome
@@ -322,6 +352,19 @@ test "if steps are repeated, nor does a draw of any size within any one take" (s
   expect night.session.suspects().map(area => area.pipes) == [inseparable_from(map, leaking)]
 }
 
+test "given time, draws that are paused for don't mislead, and cost no extra turns" (seed: u32) {
+  var rng = random.new(seed)
+  var map = if rng.below(2) == 0 { samples.random_map(edit rng) } else { samples.ring(8) }
+  for edit street in map.streets { street.outage_limit = 1_000_000 }
+  leaking = rng.below(map.pipes.size)
+  var night = Night.new(map, rng, [leaking], repeats_steps: each(false, true))
+  var quiet = copy night
+  night.add_known_draws(5)
+  expect night.run() == :narrowed and quiet.run() == :narrowed
+  expect night.session.suspects().map(area => area.pipes) == [inseparable_from(map, leaking)]
+  expect night.order_count == quiet.order_count
+}
+
 test "with use within its margins, a lone leak stays the only suspect area all night" (seed: u32) {
   var rng = random.new(seed)
   var map = if rng.below(2) == 0 { samples.random_map(edit rng) } else { samples.ring(8) }
@@ -399,6 +442,24 @@ test "after a wrong valve, a street is past its limit only for as long as reopen
   var night = hard_night(seed)
   (night.is_tardy, night.mistakes_left) = (night.rng.below(2) == 0, 3)
   _ = night.run()
+}
+
+test "the rules hold through pauses, for a prompt crew or a late and careless one" (seed: u32) {
+  var night = hard_night(seed)
+  night.add_known_draws(3)
+  if night.rng.below(2) == 0 { night.seize_valves() } else { night.mistakes_left = 3 }
+  night.is_tardy = night.rng.below(2) == 0
+  _ = night.run()
+}
+
+test "what the meter says in a pause makes no difference to the night" (seed: u32) {
+  var night = hard_night(seed)
+  night.add_known_draws(3)
+  var quiet = copy night
+  for edit draw in quiet.known_draws { draw.flow = 0 }
+  expect night.run() == quiet.run() and night.now == quiet.now
+  expect night.session.suspects() == quiet.session.suspects()
+  expect night.session.set_aside() == quiet.session.set_aside()
 }
 
 test "given time, a late and careless crew narrows a leak as far as any other" (seed: u32) {
