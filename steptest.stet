@@ -35,8 +35,8 @@ pub type Instruction =
 
 // One night's test of one district.
 //
-// The two `every pub method` claims are proved, although the C header marks that form "not proved".
-// So each call states them again, and a release's header gives their verdicts there.
+// The `every pub method` claims are proved, although the C header marks that form "not proved". So
+// each call states the first two again, and a release's header gives their verdicts there.
 pub type Session {
   site: Site,
   gauge: Gauge,
@@ -50,12 +50,16 @@ pub type Session {
   claim if @search.phase is :planning | :repeating(_) { @site.is_at_rest() }
   // No step is taken while a valve is part way.
   claim if @site.valves.is_part_way.has(true) { @search.phase is :over(_) }
+  // The flow has to settle after a pause, even if a valve moved during it.
+  claim @paused_until <= (@gauge.disturbed_at else 0)
   // No time passes uncounted, and the map and the settings never change.
   claim every pub method { @site.has_counted(old @site) }
   // Only the crew's reports change where a valve is taken to be.
   claim every pub method except [report_turned, report_stuck, report_part_way] {
     @site.has_same_valves(old @site)
   }
+
+  claim every pub method except [pause] { @paused_until == old @paused_until }
 
 // Begins a test, with every valve in its original position. The map is copied.
 export fn Session.new(map: PipeMap, settings: Settings) -> Session fails BadStart {
@@ -71,6 +75,7 @@ export fn Session.new(map: PipeMap, settings: Settings) -> Session fails BadStar
       and result.site.outages.now == 0
       and result.site.unanswered is none
       and result.gauge.readings == []
+      and result.paused_until == 0
       and result.search.phase == :resting(none)
       and result.search.baseline is none
       and result.search.set_aside == []
@@ -102,6 +107,8 @@ export fn Session.next(edit self, now: Int) -> Instruction fails BadCall {
     @spares_full_feeds(order.valve)
   }
 
+  claim if succeeds and now < @paused_until { @keeps_to_pause(old self, result) }
+
   // Once the test is over, the only orders are to put valves back.
   claim if succeeds and (old @search).phase is :over(_) {
     @search.phase is :over(_) and match result {
@@ -112,8 +119,15 @@ export fn Session.next(edit self, now: Int) -> Instruction fails BadCall {
   }
 
   @advance(now)
+  @plan()
+  @instruct()
+}
 
-  // A pause puts a step off, but if there's none to take, it doesn't put off the end.
+// Begins any step that's due. A pause puts a step off, but if there's none, it doesn't put off the
+// end.
+fn Session.plan(edit self) {
+  claim identical(self, Session { ..old self, search: @search })
+
   if @search.phase is :repeating(first) {
     has_time = @has_time_to_repeat(first)
     if not has_time or not @is_paused() { @search.repeat_step(has_time) }
@@ -123,13 +137,17 @@ export fn Session.next(edit self, now: Int) -> Instruction fails BadCall {
     valves = @choose_step()
     if valves is none or not @is_paused() { @search.begin_step(valves) }
   }
-
-  @instruct()
 }
 
 // All that `next` does after planning.
 fn Session.instruct(edit self) -> Instruction {
   claim never panics except [counter.one_more]
+  claim if result is :turn(order) and order.position == :shut { @spares_full_feeds(order.valve) }
+
+  // There's only a step while no valve is part way, and then every feed is a full one.
+  prove if @search.phase is :stepping(_) {
+    supply.fully_open(@site.valves.positions, @site.valves.is_part_way) == @site.valves.positions
+  }
 
   instruction = @continue_step() else @rest()
   @site.give(if instruction is :turn(order) { order } else { none })
@@ -167,6 +185,25 @@ spec fn Session.has_given(self, earlier: Site, instruction: Instruction) -> Bool
     }
 }
 
+// Whether no step has begun, and no new order has been given for one. A wait is for the pause's
+// end, and a step that's under way is kept, as far as the outage limits allow.
+spec fn Session.keeps_to_pause(self, earlier: Session, instruction: Instruction) -> Bool {
+  can_hold_step = earlier.search.phase is :stepping(_)
+    and earlier.site.unanswered is none
+    and @site.is_safe_wait(@site.outages.now + 1)
+  (if @search.phase is :stepping(_) { @search.phase == earlier.search.phase })
+    and (if can_hold_step {
+      identical(@search, earlier.search) and instruction is :wait(_)
+    })
+    and match instruction {
+      :turn(order) => order.position == @site.district.map.valves[order.valve].original
+        or earlier.site.unanswered == order.valve
+      :wait(time) =>
+        time == @paused_until or (time < @paused_until and not @site.is_safe_wait(time + 1))
+      :done(_) => true
+    }
+}
+
 // Whether an outcome tells the crew of a dry pipe, or else of an open boundary, or else of a
 // part-way valve, if there's one. Otherwise it says no more about leaks than the readings show.
 spec fn Session.explains(self, outcome: Outcome) -> Bool {
@@ -184,7 +221,10 @@ export fn Session.report_flow(edit self, now: Int, flow: Int) fails BadCall {
   claim if succeeds { @site.outages.now == now } else { identical(self, old self) }
   claim @site.has_counted(old @site) and @site.has_same_valves(old @site)
   claim @site.unanswered == (old @site).unanswered and @site.reopening() == (old @site).reopening()
-  claim if succeeds { @gauge.has_taken(old @gauge, now, flow) }
+  claim if succeeds and now >= @paused_until { @gauge.has_taken(old @gauge, now, flow) }
+
+  // A flow in a pause leaves no trace, so it can't affect anything later either.
+  claim if now < @paused_until { identical(self, Session { ..old self, site: @site }) }
 
   // Nothing is concluded from a flow that hasn't settled.
   claim identical(@search, old @search) or any level: Int {
@@ -323,7 +363,7 @@ spec fn Session.has_allowed_for(self, earlier: Session, valve: Int) -> Bool {
   }
 
   (if has_moved or earlier.site.unanswered == valve {
-    @gauge.disturbed_at == @site.outages.now and @gauge.readings == []
+    @gauge.disturbed_at == max(@site.outages.now, @paused_until) and @gauge.readings == []
   } else {
     identical(@gauge, earlier.gauge)
   })
@@ -337,6 +377,21 @@ spec fn Session.has_allowed_for(self, earlier: Session, valve: Int) -> Bool {
 // flow is used meanwhile, and no step begins or goes further. Keep calling `next`, since valves may
 // still have to be turned. This replaces any earlier pause, so an `until` of `now` ends one.
 export fn Session.pause(edit self, now: Int, until: Int) fails BadCall {
+  claim never panics except [counter.one_more]
+  claim succeeds == ((old self).accepts_time(now) and now <= until <= max_seconds)
+  claim if succeeds {
+    @site.outages.now == now
+      and @paused_until == until
+      and @gauge.disturbed_at == until
+      and @gauge.readings == []
+  } else {
+    identical(self, old self)
+  }
+
+  claim @site.has_counted(old @site) and @site.has_same_valves(old @site)
+  claim @site.unanswered == (old @site).unanswered and @site.reopening() == (old @site).reopening()
+  claim identical(@search, old @search)
+
   @check_time(now)
   if not now <= until <= max_seconds { fail :time_out_of_range }
   @site.advance(now)

@@ -4,7 +4,7 @@
 part of steptest
 
 // What the program may have to pass on. The crew only touches the valve that it's told to.
-pub type Event = nothing | reading(Int) | turned | stuck(Position) | part_way | stop
+pub type Event = nothing | reading(Int) | turned | stuck(Position) | part_way | pause(Int) | stop
 
 pub type Night {
   session: Session,
@@ -42,7 +42,12 @@ pub fn Night.new(map: PipeMap, settings: Settings) -> Night {
 // Passes on an event, and asks for the next instruction.
 pub fn Night.after(self, now: Int, event: Event) -> Night {
   require @session.site.outages.now <= now <= max_seconds
-  claim fails == (event is :reading(flow) and flow.abs() > max_flow)
+  claim fails == match event {
+    :reading(flow) => flow.abs() > max_flow
+    :pause(until) => not now <= until <= max_seconds
+    else => false
+  }
+
   claim if succeeds { result.seconds_late == @seconds_late + max(now - @due, 0) }
 
   spec before = @session.site
@@ -72,6 +77,7 @@ pub fn Night.after(self, now: Int, event: Event) -> Night {
   }
 
   if event is :reading(flow) { session.report_flow(now, flow) }
+  if event is :pause(until) { session.pause(now, until) }
   if event is :stop { session.stop() }
   reopening = valve_to_reopen(@instruction)
   proof reopening_takes_time(session.site)

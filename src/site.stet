@@ -209,6 +209,11 @@ pub fn Site.order_to_shut(self, valve: Int) -> Order? {
 // How long the valves may stay as they are, up to `wanted`, or none if it's time to reopen.
 pub fn Site.wait_until(self, wanted: Int) -> Int? {
   claim if result is some(time) { @is_safe_wait(time) }
+  claim every time: Int {
+    if time <= wanted and @is_safe_wait(time) {
+      result is some(latest) and time <= latest <= wanted
+    }
+  }
 
   if @unanswered is not none { return none }
 
