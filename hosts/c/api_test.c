@@ -127,11 +127,29 @@ static void a_loss_within_the_margin_is_set_aside(void) {
   steptest_drop_Session(session);
 }
 
+static void a_pause_puts_off_the_search(void) {
+  steptest_SessionOrBadStart made = begin();
+  CHECK(made.kind == steptest_SessionOrBadStart_ok);
+  steptest_Session *session = &made.ok;
+
+  steptest_NothingOrBadCall reply = steptest_Session_pause(session, 10, 9);
+  CHECK(reply.kind == steptest_NothingOrBadCall_failed);
+  CHECK(reply.failed == steptest_BadCall_time_out_of_range);
+  CHECK(steptest_Session_pause(session, 0, 600).kind == steptest_NothingOrBadCall_ok);
+
+  steptest_Instruction next = after_steady(session, 0, 3000);
+  CHECK(next.kind == steptest_Instruction_wait && next.wait == 600);
+  next = after_steady(session, 600, 1100);
+  CHECK(next.kind == steptest_Instruction_turn && next.turn.due == 900);
+  steptest_drop_Session(session);
+}
+
 int main(void) {
   a_bad_map_is_refused();
   the_closing_plan_reopens_a_valve();
   one_step_finds_the_leak();
   a_part_way_valve_is_listed();
   a_loss_within_the_margin_is_set_aside();
+  a_pause_puts_off_the_search();
   return 0;
 }

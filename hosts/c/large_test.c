@@ -49,8 +49,9 @@ static void free_map(steptest_PipeMap map) {
   free(map.streets.data);
 }
 
-// Returns how many pipes are still suspect at the end.
-static size_t run(const char *title, steptest_PipeMap map, bool repeats_steps) {
+// Returns how many pipes are still suspect at the end. Any `draw` runs for 20 minutes, about once an
+// hour, and the search is paused for it.
+static size_t run(const char *title, steptest_PipeMap map, bool repeats_steps, int64_t draw) {
   steptest_Settings settings = steptest_usual_settings();
   settings.repeats_steps = repeats_steps;
   steptest_SessionOrBadStart made = steptest_Session_new(&map, &settings);
@@ -59,9 +60,14 @@ static size_t run(const char *title, steptest_PipeMap map, bool repeats_steps) {
   Ground ground = ground_new(&map, map.pipes.size * 5 / 8 + 3, 1400);
   int64_t *seconds_dry = allocate(map.pipes.size, sizeof *seconds_dry);
 
-  int64_t now = 0, turns = 0;
+  int64_t now = 0, turns = 0, draw_ends = 0;
   clock_t slowest = 0, slowest_while_shut = 0;
   for (int64_t shut_count = 0;;) {
+    if (draw > 0 && now >= draw_ends + 2400) {
+      draw_ends = now + 1200;
+      check(steptest_Session_pause(session, now, draw_ends).kind == steptest_NothingOrBadCall_ok, "a pause is accepted");
+    }
+
     clock_t start = clock();
     steptest_InstructionOrBadCall next = steptest_Session_next(session, now);
     clock_t took = clock() - start;
@@ -86,7 +92,7 @@ static size_t run(const char *title, steptest_PipeMap map, bool repeats_steps) {
       shut_count += order.position == steptest_Position_shut ? 1 : -1;
       turns++;
     } else {
-      steptest_Session_report_flow(session, now, ground_meter(&ground, now));
+      steptest_Session_report_flow(session, now, ground_meter(&ground, now) + (now < draw_ends ? draw : 0));
     }
   }
 
@@ -135,15 +141,17 @@ static void reopen_six(steptest_PipeMap map) {
 int main(int argc, char **argv) {
   size_t side = argc == 2 ? strtoul(argv[1], NULL, 10) : 0;
   check(10 <= side && side <= 1000, "usage: large_test SIDE, from 10 to 1000");
-  check(run("branches", grid(side, side, 4 * 3600), false) == 1, "one pipe is left on a branched map");
-  check(run("repeated steps", grid(side, side, 8 * 3600), true) == 1, "one pipe is left if steps are repeated");
-  check(run("loops", grid(side, 4, 100 * 3600), false) == 1, "one pipe is left on a looped map");
-  check(run("margins", with_margin(grid(side, 4, 100 * 3600), 500), false) == 1, "one pipe is left with margins");
+  check(run("branches", grid(side, side, 4 * 3600), false, 0) == 1, "one pipe is left on a branched map");
+  check(run("repeated steps", grid(side, side, 8 * 3600), true, 0) == 1, "one pipe is left if steps are repeated");
+  check(run("loops", grid(side, 4, 100 * 3600), false, 0) == 1, "one pipe is left on a looped map");
+  check(run("margins", with_margin(grid(side, 4, 100 * 3600), 500), false, 0) == 1, "one pipe is left with margins");
   // The leak is under twice this margin, so undecided steps may end the search.
-  run("wide margins", with_margin(grid(side, 4, 100 * 3600), 1000), false);
-  run("short limits", grid(side, 4, 3600), false);
+  run("wide margins", with_margin(grid(side, 4, 100 * 3600), 1000), false, 0);
+  run("short limits", grid(side, 4, 3600), false, 0);
+  check(run("pauses", grid(side, 4, 100 * 3600), false, 1400) == 1, "one pipe is left with pauses");
+  run("pauses and short limits", grid(side, 4, 3600), false, 1400);
   // This is the planner's worst case, since it tries every street before it gives up.
-  check(run("no step", grid(side, 1, 600), false) == side * side, "no step is taken without time for it");
+  check(run("no step", grid(side, 1, 600), false, 0) == side * side, "no step is taken without time for it");
   reopen_six(grid(side, 4, 3600));
   return 0;
 }
