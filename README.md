@@ -33,6 +33,7 @@ in seconds on a clock that never goes back, such as `CLOCK_MONOTONIC`.
 | `new` | Checks and copies the map and the settings. Start from `steptest_usual_settings()`. |
 | `next` | Says to `turn` a valve by a time, to `wait` until a time, or that the test is `done`, and why. |
 | `report_flow`, `report_turned`, `report_stuck`, `report_part_way` | Pass on each reading, and each valve that the crew touches. |
+| `pause` | Pauses the search until a time, for a draw that's known to be coming. |
 | `stop` | Ends the test, as at dawn. Keep calling `next` until it says `done`. |
 | `suspects` | The areas that are searched for a leak, with each one's pipes, and its loss as `leak` ± `margin`. |
 | `set_aside` | The areas that the margins leave in doubt, for the day shift. The largest `leak` + `margin` is first, and the earlier among equals. |
@@ -60,6 +61,24 @@ out, so short limits may leave more streets suspect.
 reopen. The one that's given leaves protected customers dry for the fewest turns, and among those, has
 the least worst overrun of a limit. With more than six, the next valve is one that the most urgent pipe
 needs, and on a loop that can pass a limit which another order would have kept.
+
+## Pausing for a known draw
+If a draw is coming, such as a dairy washing down for 20 minutes, pause before it starts, and then call
+`next` as after a report:
+
+    steptest_Session_pause(session, now, now + 20 * 60);
+
+The pause lasts while the time is before `until`, the last argument. A later call replaces it, so call
+again if the draw runs on, or with an `until` of `now` if it ends early. Flows are still checked, but
+none is used, and the flow has to settle again afterward. Both lists are kept, and so is a step that has
+been read. No step begins or goes further, and `next` says to wait until `until`.
+
+- **Keep calling `next`, and keep the crew at hand.** An order that was already given stands. Valves are
+  still put back after a step or a `stop`, and `done` isn't delayed.
+- **A step that's under way keeps its shut valves shut, and that counts against the outage limits.** If a
+  street can't last the pause, `next` gives an earlier time to wait until, and then has the valves
+  reopened. The step is lost, and the street may have no time left for another. So with short limits,
+  pause between steps, while `closing_plan` is empty.
 
 ## Choosing margins
 A pipe's `use_margin` is how far its real use, with seepage, may be from `night_use` either way. The
@@ -108,6 +127,12 @@ These hold for every map and every sequence of calls, given that the map and the
   in a row have agreed for `steady_time`, all of them `settle_time` or more after the last turn. A
   step's reading needs all of its valves shut. One at rest needs them back, with every pipe fed and
   no boundary open. A wrong turn, or a valve that's found stuck, drops an unconfirmed step.
+- **Pauses.** A flow that's reported in a pause only moves the clock on, so it never affects either list.
+  `pause` keeps both lists and any step or first take, and forgets readings that hadn't settled. No
+  reading counts until `settle_time` after its end. Meanwhile no step begins, and the only order to shut
+  a valve for one is an order that was given before, and hasn't been answered. Without such an order, a
+  step that's under way is kept for as long as the outage limits allow. A wait is until the pause's end,
+  unless they forbid that.
 - **Ruling pipes out.** A step counts only if the flow comes back afterward. A pipe stays suspect if its
   part is sure. One that kept its water also does unless the flow fell by `telling_drop` more than night
   use and its margin. An isolated one also does unless its part is clear or the rest is sure. Otherwise
@@ -133,15 +158,15 @@ These hold for every map and every sequence of calls, given that the map and the
 **Over a whole night,** if each of the crew's reports answers the latest order, and `next` is called
 after each report: no protected customer loses water, and no street passes its limit by more than the
 total time by which the crew and the program were late. That's for any readings, stuck or part-way
-valves and stop, but not for a street that a valve stuck shut leaves dry. whole_night.stet has the proof.
+valves, pauses and stop, but not for a street that a valve stuck shut leaves dry. whole_night.stet has the proof.
 
 The planner's choice of step, and of the order of reopening, isn't proved. Each order to shut is
 checked against protected customers and outage limits on every call, and if it fails, the valves are
 reopened instead. The proofs rely on Stet's own libraries, and on C passing values that fit their types.
 
 The header lists each call's claims. One from `stet build` marks them all "not proved", since only
-`stet release` proves them. Even that marks the two `every pub method` claims of `Session` so, although
-`stet prove --list-claims` shows that they're proved. Go by the same claims under each call.
+`stet release` proves them. Even that marks the `every pub method` claims of `Session` so, although
+`stet prove --list-claims` shows that they're proved. The first two are repeated under each call.
 
 ## What's only tested
 - That a steady flow does settle, that a good step does narrow the suspects, and that the sizes given
@@ -157,6 +182,8 @@ The header lists each call's claims. One from `stet build` marks them all "not p
 - The order of `set_aside`, and that margins of 0 change no answer.
 - That with `repeats_steps` and time to spare, a draw of any size within one take doesn't change where
   a lone leak is found. Also when a second take is begun, and how a pair that shows nothing is counted.
+- That a pause doesn't count as a step that showed nothing, that `next` keeps a reading or a first take
+  through one, and that the search goes on afterward. Also that a night without a pause is as it was.
 - That the limits hold when the crew answers an order that has since been replaced.
 - That the closing plan leaves a boundary open only if no other valve that the crew opened would do.
 - That the search gets anywhere, and that it and each call end. On small random districts with one
