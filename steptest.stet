@@ -143,6 +143,7 @@ fn Session.plan(edit self) {
 fn Session.instruct(edit self) -> Instruction {
   claim never panics except [counter.one_more]
   claim if result is :turn(order) and order.position == :shut { @spares_full_feeds(order.valve) }
+  claim @has_given(old @site, result)
 
   // There's only a step while no valve is part way, and then every feed is a full one.
   prove if @search.phase is :stepping(_) {
