@@ -114,53 +114,61 @@ These hold for every map and every sequence of calls, given that the map and the
   a neighboring district.
 - **Protected customers.** `next` never orders a valve shut if that would cut one off, or take its
   last full feed, which is a path that avoids every part-way valve.
-- **Outage limits.** All of the time that a street is off is counted in `seconds_off`, from when its
-  valve is ordered shut. `next` says to wait, or to shut a valve for a step, only if there would
-  still be time afterward to reopen every working valve, one by one, within every dry street's limit.
+- **Outage limits.** `seconds_off` counts all of the time that a street is off, from when its valve is
+  ordered shut. A valve that's shut without an order only counts from its report. `next` says to wait,
+  or to shut a valve for a step, only if there would still be time afterward to reopen every working
+  valve, one by one, within every dry street's limit.
 - **Closing.** `closing_plan` puts every working valve back in its original position, and `next` says
-  `done` only once they are. The exception is a valve that the crew opened and that is now a pipe's
-  only feed or only full feed, which can only happen if another is stuck shut or part way. No turn of
-  the plan takes either from any pipe. `done` reports a dry pipe, or else an open boundary, or else a
-  part-way valve, exactly when there is one. `valves_out_of_place` lists exactly the valves that aren't
-  back or are part way. After `stop` or `report_part_way`, no step is ordered.
-- **Settled readings.** Only `report_flow` changes either list, and only when three or more readings
-  in a row have agreed for `steady_time`, all of them `settle_time` or more after the last turn. A
-  step's reading needs all of its valves shut. One at rest needs them back, with every pipe fed and
-  no boundary open. A wrong turn, or a valve that's found stuck, drops an unconfirmed step.
-- **Pauses.** A flow that's reported in a pause only moves the clock on, so it never affects either list.
-  `pause` keeps both lists and any step or first take, and forgets readings that hadn't settled. No
-  reading counts until `settle_time` after its end. Meanwhile no step begins, and the only order to shut
-  a valve for one is an order that was given before, and hasn't been answered. Without such an order, a
-  step that's under way is kept for as long as the outage limits allow. A wait is until the pause's end,
-  unless they forbid that.
-- **Ruling pipes out.** A step counts only if the flow comes back afterward. A pipe stays suspect if its
-  part is sure. One that kept its water also does unless the flow fell by `telling_drop` more than night
-  use and its margin. An isolated one also does unless its part is clear or the rest is sure. Otherwise
-  pipes stop being suspect only when the whole district isn't sure.
+  `done` only once they're back. The exception is a valve that the crew opened and that's now a pipe's
+  last feed or last full feed, which can only happen if another is stuck shut or part way. No turn of the
+  plan takes such a feed. After `stop` or `report_part_way`, no step is ordered.
+- **Trouble at the end.** `done` reports a dry pipe, or else an open boundary, or else a part-way valve,
+  exactly when there is one. `valves_out_of_place` lists exactly the valves that aren't back or are
+  part way.
+- **Settled readings.** Only `report_flow` changes the two lists, `suspects` and `set_aside`. It needs
+  three or more readings in a row that agree for `steady_time`, all of them `settle_time` or more after
+  the last turn or pause. A step is only read with all of its valves shut. The flow at rest is only read
+  with them back, every pipe fed and no boundary open.
+- **Confirmed steps.** A step counts only if the flow at rest then comes back, to within `telling_drop`.
+  Until then, a wrong turn or a valve that's found stuck drops it.
+- **Flows in a pause.** A flow that's reported in a pause never affects either list. `pause` keeps both
+  lists and any step or first take, and forgets readings that hadn't settled.
+- **Orders in a pause.** No step begins, and no new order to shut is given for one, though an unanswered
+  order may be repeated. If there's no such order, `next` keeps a step that's under way, and says to
+  wait until the pause ends, as far as the outage limits allow.
+- **Ruling pipes out.** A step splits an area into the part that it isolated and the rest. A part that's
+  sure stays suspect. The isolated part stops being suspect only if it's clear or the rest is sure. The
+  rest does only if the flow fell by `telling_drop` more than the isolated pipes' use and margins. Apart
+  from steps, pipes stop being suspect only when the whole district isn't sure.
 - **Setting pipes aside.** No pipe is in both lists, and none leaves both unless its part, or the whole
-  district, was clear. A changed flow at rest keeps both lists if the district is still sure, and the
-  flow is less than its margin from the one that the search started with.
-- **A lone leak.** A search begins with one area, which has every pipe and the district's figures. If the
-  only area holds the leak and its figures cover it, that's still so after any step whose drop is within
-  the isolated pipes' margins. If a drop is out by less than `telling_drop` plus those margins, a leak of
-  twice that sum in the only area stays suspect, whatever the area's figures.
-- **Repeated steps.** With `repeats_steps`, one take leaves each suspect that it isolated a suspect. To
-  rule one out or set it aside needs a second take of the same valves, and the rules above then apply to
-  the larger drop. The outage limits hold for a second take as for any step.
+  district, was clear. If the flow at rest changes, both lists are kept as long as the district is still
+  sure, and the flow is less than the district's margin from where the search started.
+- **A lone leak.** A search begins with one area, which has every pipe and the district's loss. While the
+  leak is in the only area, two things hold for a single step:
+  - If the area's `leak` ± `margin` is right, and the drop is right to within the isolated pipes'
+    margins, the step leaves one area again, with the leak in it and a size that's right. That's proved
+    of the function that judges a step. That the session keeps its answer unchanged is only tested.
+  - If the drop is out by less than `telling_drop` plus those margins, a leak of at least twice that sum
+    stays suspect.
+- **Repeated steps.** With `repeats_steps`, one take never rules out or sets aside a pipe that it
+  isolated. That needs a second take of the same valves, and the rules above then apply to the larger
+  drop. The outage limits hold for a second take as for any step.
 - **Outcomes.** `done` says `no_leak` only if a settled flow at rest showed the district clear, and
   `within_margin` only if it showed it neither clear nor sure. It says `narrowed` only if there are
-  suspects, and the loss hadn't faded at the last flow at rest that the search used.
+  suspects, and the loss hadn't faded at the last flow at rest that the search used. The suspects may
+  still be the whole district, and it isn't proved that no step was left.
 - **Refusals.** A call is refused exactly when its map, settings, time, valve or flow is bad, and it
-  has then changed nothing.
-- **Panics.** No call panics, except perhaps in the planner, or after 2^63 reports. The planner only
-  runs while every street has water. This assumes that memory doesn't run out.
+  has then changed nothing. The reason that it gives is only tested.
+- **Panics.** No call panics, except perhaps `next` while it plans a step, which it only does while every
+  street has water. This assumes that memory doesn't run out, and fewer than 2^63 reports.
 
-**Over a whole night,** if each of the crew's reports answers the latest order, and `next` is called
-after each report: no protected customer loses water, and no street passes its limit by more than the
-total time by which the crew and the program were late. That's for any readings, stuck or part-way
-valves, pauses and stop, but not for a street that a valve stuck shut leaves dry. whole_night.stet has the proof.
+**Over a whole night,** no protected customer loses water, and no street passes its limit by more than
+the total time by which the crew and the program were late. The exception to the limit is a street that a
+valve stuck shut leaves dry. This needs each of the crew's reports to answer the latest order, and `next`
+to be called straight after each report, `pause` and `stop`. It holds for any readings, pauses, and stuck
+or part-way valves. whole_night.stet has the proof.
 
-The planner's choice of step, and of the order of reopening, isn't proved. Each order to shut is
+It isn't proved that the choice of step, or the order of reopening, is a good one. Each order to shut is
 checked against protected customers and outage limits on every call, and if it fails, the valves are
 reopened instead. The proofs rely on Stet's own libraries, and on C passing values that fit their types.
 
@@ -180,10 +188,14 @@ The header lists each call's claims. One from `stet build` marks them all "not p
   random districts with time to spare, the planner only overlooks a step that would cut off all that an
   undecided one did, and more.
 - The order of `set_aside`, and that margins of 0 change no answer.
-- That with `repeats_steps` and time to spare, a draw of any size within one take doesn't change where
-  a lone leak is found. Also when a second take is begun, and how a pair that shows nothing is counted.
-- That a pause doesn't count as a step that showed nothing, that `next` keeps a reading or a first take
-  through one, and that the search goes on afterward. Also that a night without a pause is as it was.
+- That with `repeats_steps`, margins of 0 and time to spare, a draw of any size within one take doesn't
+  change where a lone leak is found. With margins it can: a take that the draw partly hides may not be
+  repeated, which can leave more streets suspect, or the night `inconclusive`.
+- When a second take is begun, and how a pair that shows nothing is counted.
+- That a step that's dropped in a pause doesn't count as one that showed nothing. One that runs out of
+  time after the pause does count.
+- That `next` keeps a reading or a first take through a pause, that the search goes on afterward, and
+  that a night without a pause is as it was.
 - That the limits hold when the crew answers an order that has since been replaced.
 - That the closing plan leaves a boundary open only if no other valve that the crew opened would do.
 - That the search gets anywhere, and that it and each call end. On small random districts with one
