@@ -36,6 +36,7 @@ in seconds on a clock that never goes back, such as `CLOCK_MONOTONIC`.
 | `pause` | Pauses the search until a time, for a draw that's known to be coming. |
 | `stop` | Ends the test, as at dawn. Keep calling `next` until it says `done`. |
 | `suspects` | The areas that are searched for a leak, with each one's pipes, and its loss as `leak` ± `margin`. |
+| `last_confirmed` | The suspects as they stood just after the latest step that divided an area. It's empty until one has, and is kept if the search starts again. |
 | `set_aside` | The areas that the margins leave in doubt, for the day shift. The largest `leak` + `margin` is first, and the earlier among equals. |
 | `closing_plan`, `valves_out_of_place`, `isolated_pipes`, `seconds_off` | For the display and the night's record. |
 

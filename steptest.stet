@@ -79,6 +79,7 @@ export fn Session.new(map: PipeMap, settings: Settings) -> Session fails BadStar
       and result.search.phase == :resting(none)
       and result.search.baseline is none
       and result.search.set_aside == []
+      and result.search.last_confirmed == []
       and every p in 0..map.pipes.size { suspects.is_listed(result.search.areas, p) }
   }
 
@@ -415,6 +416,15 @@ export fn Session.suspects(self) -> List<Area> {
   claim result == @search.areas
 
   @search.areas
+}
+
+// The suspects as they stood just after the latest step that divided an area, or an empty list if
+// no step has. Unlike `suspects`, they're kept when a change in use starts the search again.
+export fn Session.last_confirmed(self) -> List<Area> {
+  claim never panics
+  claim result == @search.last_confirmed
+
+  @search.last_confirmed
 }
 
 // The areas that may leak, or may only use more than expected. They aren't searched, and are left

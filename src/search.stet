@@ -71,6 +71,8 @@ pub type Search {
   // The areas that are neither sure to leak nor clear. They aren't searched. The one that could
   // lose most is first.
   pub readonly set_aside: List<Area> = [],
+  // The suspects just after the latest step that divided an area, or empty if no step has.
+  pub readonly last_confirmed: List<Area> = [],
   // For each undecided step whose area hasn't been divided since, which pipes kept their water.
   pub readonly undecided: List<List<Bool>> = [],
   // The flow when the valves were last at rest.
@@ -169,7 +171,9 @@ spec fn least_loss(map: PipeMap, flow: Int) -> Int { flow - map.night_use() - ma
 spec fn most_loss(map: PipeMap, flow: Int) -> Int { flow - map.night_use() + map.margin() }
 
 pub spec fn Search.has_same_lists(self, earlier: Search) -> Bool {
-  @areas == earlier.areas and @set_aside == earlier.set_aside
+  @areas == earlier.areas
+    and @set_aside == earlier.set_aside
+    and @last_confirmed == earlier.last_confirmed
 }
 
 // Whether nothing has been ruled out or set aside since an earlier state, and no step's reading has
@@ -196,7 +200,7 @@ pub spec fn Search.has_rested_at(
   has_waited: Bool,
   settings: Settings,
 ) -> Bool {
-  before = earlier.baseline else return @has_started_at(map, flow, settings)
+  before = earlier.baseline else return @has_started_at(earlier, map, flow, settings)
   if (flow - before).abs() >= settings.telling_drop {
     if not has_waited { return @has_doubted(earlier, map, before, flow, settings) }
     is_within_margin = earlier.starting_flow is some(first) and (flow - first).abs() < map.margin()
@@ -207,7 +211,7 @@ pub spec fn Search.has_rested_at(
         and @phase is :planning | :over(:inconclusive)
     }
 
-    return @has_started_at(map, flow, settings)
+    return @has_started_at(earlier, map, flow, settings)
   }
 
   if @baseline != flow or @starting_flow != earlier.starting_flow { return false }
@@ -239,6 +243,8 @@ spec fn Search.has_judged(
 
   larger = max(drop, trial.step.first_drop else drop)
   @phase is :planning | :over(_)
+    and @last_confirmed == @areas
+    and not @areas.is_empty()
     and (every area in earlier.set_aside { @set_aside.has(area) })
     and suspects.follows_from(
       map, earlier.areas, @areas, @set_aside, trial.is_fed, larger, settings.telling_drop,
@@ -263,7 +269,14 @@ spec fn Search.has_doubted(
     or (identical(self, earlier) and flow > before and stopped >= settings.telling_drop)
 }
 
-spec fn Search.has_started_at(self, map: PipeMap, flow: Int, settings: Settings) -> Bool {
+spec fn Search.has_started_at(
+  self,
+  earlier: Search,
+  map: PipeMap,
+  flow: Int,
+  settings: Settings,
+) -> Bool {
+  if @last_confirmed != earlier.last_confirmed { return false }
   if most_loss(map, flow) <= -settings.telling_drop {
     return is_whole_district(@areas, map, 0, 0)
       and @set_aside == []
@@ -412,6 +425,7 @@ fn Search.narrow(edit self, take division: Division) {
   claim identical(self, Search {
     ..old self,
     areas: division.suspects,
+    last_confirmed: division.suspects,
     set_aside: @set_aside,
     undecided: @undecided,
     misses: 0,
@@ -429,7 +443,7 @@ fn Search.narrow(edit self, take division: Division) {
     @areas.any(area => suspects.is_divided(area, is_fed) and division.suspects.has(area))
   })
 
-  (@areas, @misses) = (division.suspects, 0)
+  (@areas, @last_confirmed, @misses) = (division.suspects, division.suspects, 0)
   @set_aside.extend(division.set_aside)
   spec unsorted = @set_aside
   @set_aside.sort_by(area => -area.loss().most())
@@ -440,7 +454,7 @@ fn Search.start(edit self, map: PipeMap, flow: Int, settings: Settings) {
   proved require map.is_well_formed() and settings.are_valid() and flow.abs() <= max_flow
   proved require @misses >= 0 and (@baseline else 0).abs() <= max_flow
   proved require map.margin() <= max_total_margin
-  claim @fits(map, settings) and @has_started_at(map, flow, settings)
+  claim @fits(map, settings) and @has_started_at(old self, map, flow, settings)
 
   (@areas, @set_aside, @undecided) = ([], [], [])
   @starting_flow = flow

@@ -85,6 +85,9 @@ static void one_step_finds_the_leak(void) {
   next = after_steady(session, 200, 50);
   CHECK(next.kind == steptest_Instruction_turn && next.turn.position == steptest_Position_open);
   obey(session, 400, next.turn);
+  steptest_AreaList confirmed = steptest_Session_last_confirmed(session);
+  CHECK(confirmed.size == 0);
+  steptest_drop_AreaList(&confirmed);
   next = after_steady(session, 400, 1100);
   CHECK(next.kind == steptest_Instruction_done && next.done == steptest_Outcome_narrowed);
 
@@ -92,6 +95,11 @@ static void one_step_finds_the_leak(void) {
   CHECK(areas.size == 1 && areas.data[0].leak == 1000);
   CHECK(areas.data[0].pipes.size == 1 && areas.data[0].pipes.data[0] == 1);
   steptest_drop_AreaList(&areas);
+
+  confirmed = steptest_Session_last_confirmed(session);
+  CHECK(confirmed.size == 1 && confirmed.data[0].leak == 1000 && confirmed.data[0].was_isolated);
+  CHECK(confirmed.data[0].pipes.size == 1 && confirmed.data[0].pipes.data[0] == 1);
+  steptest_drop_AreaList(&confirmed);
   steptest_drop_Session(session);
 }
 

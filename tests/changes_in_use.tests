@@ -1,0 +1,40 @@
+// A lasting change in use doesn't wipe out what the steps have shown.
+
+import /src/suspects { Area }
+import ./timeline { Timeline, line }
+
+fn streets(from: Int, to: Int) -> List<Int> { List.filled_by(to - from + 1, p => from + p) }
+
+test "the last confirmed suspects outlast a search that starts again" {
+  var night = Timeline.new(line(16), leaking_pipe: 11)
+  night.run_to(420)
+  expect night.session.last_confirmed() == []
+  for time in [421, 780] {
+    night.run_to(time)
+    expect night.session.last_confirmed()
+      == [Area { pipes: streets(8, 15), leak: 1000, was_isolated: true }]
+  }
+
+  quarter = Area { pipes: streets(8, 11), leak: 1000, was_isolated: false }
+  whole = Area { pipes: streets(0, 15), leak: 1200, was_isolated: false }
+  night.run_to(781)
+  expect night.session.last_confirmed() == [quarter]
+  night.run_to(1100)
+  night.extra_use = 200
+  night.run_to(1620)
+  expect night.session.suspects() == [quarter]
+  night.run_to(1621)
+  expect night.session.suspects() == [whole]
+  night.run_to(1800)
+  night.stop()
+  expect night.finish() == (1860, :stopped)
+  expect night.session.suspects() == [whole] and night.session.last_confirmed() == [quarter]
+}
+
+test "a first take confirms nothing" {
+  var night = Timeline.new(line(2), leaking_pipe: 0, repeats_steps: true)
+  night.run_to(780)
+  expect night.times_ordered(0, :shut) == [60, 420] and night.session.last_confirmed() == []
+  expect night.finish() == (780, :narrowed)
+  expect night.session.last_confirmed() == [Area { pipes: [0], leak: 1000, was_isolated: false }]
+}
