@@ -38,3 +38,27 @@ test "a first take confirms nothing" {
   expect night.finish() == (780, :narrowed)
   expect night.session.last_confirmed() == [Area { pipes: [0], leak: 1000, was_isolated: false }]
 }
+
+// Of four streets, the last leaks 400 l/h. The first uses 400, until that falls by 300.
+fn with_fall_at(time: Int) -> Timeline {
+  var map = line(4)
+  map.pipes[0].night_use = 400
+  var night = Timeline.new(map, leaking_pipe: 3, leak: 400)
+  night.run_to(time)
+  night.extra_use = -300
+  night
+}
+
+test "a fall in use doesn't clear a leak that a step has confirmed" {
+  far_half = Area { pipes: [2, 3], leak: 400, was_isolated: true }
+  var night = with_fall_at(500)
+  expect night.session.suspects() == [far_half]
+  expect night.finish() == (1320, :inconclusive)
+  expect night.session.suspects() == [far_half] and night.session.last_confirmed() == [far_half]
+}
+
+test "before any step has counted, it still starts the search again" {
+  var night = with_fall_at(200)
+  expect night.finish() == (990, :no_leak)
+  expect night.session.suspects() == [] and night.session.last_confirmed() == []
+}
