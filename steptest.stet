@@ -46,6 +46,13 @@ pub type Session {
 }
   claim @gauge.settings == @site.settings and 0 <= @paused_until <= max_seconds
   claim @search.fits(@site.district.map, @site.settings)
+  // Once a step has divided an area, there are suspects for the rest of the night, and no outcome
+  // says that there may be nothing to find.
+  claim if not @search.last_confirmed.is_empty() {
+    not @search.areas.is_empty()
+      and @search.phase is not :over(:no_leak | :within_margin | :flow_too_low)
+  }
+
   // Planning can be slow, so it never happens while a street is off.
   claim if @search.phase is :planning | :repeating(_) { @site.is_at_rest() }
   // No step is taken while a valve is part way.
@@ -102,6 +109,9 @@ export fn Session.next(edit self, now: Int) -> Instruction fails BadCall {
   claim if succeeds { @has_given(old @site, result) }
 
   claim @search.has_same_findings(old @search) and identical(@gauge, old @gauge)
+  claim if succeeds and not @search.last_confirmed.is_empty() {
+    result is not :done(:no_leak | :within_margin | :flow_too_low)
+  }
 
   // No order leaves a protected customer with only a part-way valve in place of a full feed.
   claim if succeeds and result is :turn(order) and order.position == :shut {

@@ -62,3 +62,21 @@ test "before any step has counted, it still starts the search again" {
   expect night.finish() == (990, :no_leak)
   expect night.session.suspects() == [] and night.session.last_confirmed() == []
 }
+
+type Time = Int where 421 <= it <= 1500
+type Change = Int where -2000 <= it <= 2000
+
+test "once a step has counted, no lasting change in use loses the leak" (
+  from: Time,
+  change: Change,
+) {
+  var map = line(16)
+  for edit pipe in map.pipes { pipe.use_margin = 10 }
+  var night = Timeline.new(map, leaking_pipe: 11)
+  night.run_to(from)
+  night.extra_use = change
+  expect night.finish().1 is :narrowed | :inconclusive
+  for areas in [night.session.suspects(), night.session.last_confirmed()] {
+    expect areas.any(area => area.pipes.has(11))
+  }
+}
