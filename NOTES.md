@@ -29,6 +29,7 @@
 11. No flow that's reported during a pause ever affects either list.
 12. No new order to shut a valve for a step is given during a pause.
 13. Without a pause, nothing that's there for pauses changes any answer.
+14. Once a step has divided an area, the night never ends as `no_leak`.
 
 ## Other rules
 - A normally shut valve is never ordered open, since it may divide pressure zones. That holds even
@@ -85,6 +86,8 @@
   `longest_wait`, that counts as a step that showed nothing. Both lists are kept if the district is
   still sure, and the new flow is less than the district's margin from the one that the search last
   started with. Otherwise the search starts again from the new flow, and forgets what was set aside.
+  But if the district isn't sure, and any step of the session has divided an area, the test ends as
+  `inconclusive` instead, with both lists kept. That includes a flow that would be `flow_too_low`.
 - If it does come back, the suspects are kept, but the step before it counts as showing nothing. The
   exception is a step that stopped its area's whole leak and was followed by a higher flow, as when the
   main refills.

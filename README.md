@@ -63,6 +63,12 @@ reopen. The one that's given leaves protected customers dry for the fewest turns
 the least worst overrun of a limit. With more than six, the next valve is one that the most urgent pipe
 needs, and on a loop that can pass a limit which another order would have kept.
 
+**A lasting change in use starts the search again,** as toward dawn, and the whole district is suspect
+once more. So give the day shift `last_confirmed` as well as `suspects`. Once a step has divided an area,
+a fall that leaves the district not sure to leak ends the test as `inconclusive`, with both lists kept.
+The meter can't tell a leak from a use that has since stopped, so those suspects may be sound. And a fall
+that comes before any step has counted can still hide a leak, and end the night as `no_leak`.
+
 ## Pausing for a known draw
 If a draw is coming, such as a dairy washing down for 20 minutes, pause before it starts, and then call
 `next` as after a report:
@@ -141,6 +147,9 @@ These hold for every map and every sequence of calls, given that the map and the
   sure stays suspect. The isolated part stops being suspect only if it's clear or the rest is sure. The
   rest does only if the flow fell by `telling_drop` more than the isolated pipes' use and margins. Apart
   from steps, pipes stop being suspect only when the whole district isn't sure.
+- **What the steps have shown.** A step that rules out or sets aside a pipe leaves `last_confirmed` equal to
+  `suspects`, and nothing but a step changes it. Once it isn't empty, there are always suspects, and `done`
+  never says `no_leak`, `within_margin` or `flow_too_low`.
 - **Setting pipes aside.** No pipe is in both lists, and none leaves both unless its part, or the whole
   district, was clear. If the flow at rest changes, both lists are kept as long as the district is still
   sure, and the flow is less than the district's margin from where the search started.

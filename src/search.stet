@@ -19,7 +19,7 @@ pub type Outcome =
   | no_leak
   // Three steps in a row showed nothing, as the flow didn't settle or add up, the margins were too
   // wide, or time ran out. Or else the loss faded away during the test, so it may only have been
-  // use.
+  // use, or a fall in use may be hiding it.
   | inconclusive
   // The meter shows less than night use and its margins allow, so one of them is wrong.
   | flow_too_low
@@ -94,6 +94,7 @@ pub spec fn Search.fits(self, map: PipeMap, settings: Settings) -> Bool {
     and (@starting_flow else 0).abs() <= max_flow
     and (@baseline else 0).abs() <= max_flow
     and not (is_under_way and @areas.is_empty())
+    and (if not @last_confirmed.is_empty() { @baseline is not none and not @areas.is_empty() })
     and (0 <= @misses < max_misses or @phase is :over(_))
     and match @phase {
       :resting(some(trial)) => trial.is_fed.size == map.pipes.size
@@ -124,7 +125,8 @@ pub spec fn Search.bears_out(self, outcome: Outcome, map: PipeMap, settings: Set
     :narrowed => @has_a_loss_to_find(map, settings)
     :no_leak | :within_margin =>
       @baseline is some(flow) and @has_nothing_to_search(outcome, map, flow, settings)
-    :inconclusive | :flow_too_low | :stopped => true
+    :flow_too_low => @last_confirmed.is_empty()
+    :inconclusive | :stopped => true
     // Only the valves can show these.
     :supply_lost | :boundary_open | :valve_part_way => false
   }
@@ -191,7 +193,8 @@ pub spec fn Search.has_same_findings(self, earlier: Search) -> Bool {
 }
 
 // Whether this is what a settled flow at rest allows. Pipes are ruled out or set aside only by a
-// step after which the flow came back, or because the whole district isn't sure to leak.
+// step after which the flow came back, or because the whole district isn't sure to leak before any
+// step has divided an area.
 pub spec fn Search.has_rested_at(
   self,
   earlier: Search,
@@ -209,6 +212,10 @@ pub spec fn Search.has_rested_at(
         and @starting_flow == earlier.starting_flow
         and @baseline == flow
         and @phase is :planning | :over(:inconclusive)
+    }
+
+    if least_loss(map, flow) < settings.telling_drop and not earlier.last_confirmed.is_empty() {
+      return @has_same_lists(earlier) and @phase == :over(:inconclusive)
     }
 
     return @has_started_at(earlier, map, flow, settings)
@@ -340,7 +347,8 @@ pub fn Search.stop(edit self) {
 
 // Takes a settled flow with the valves at rest. If that isn't what it was, this waits for it to
 // come back until `has_waited`. Then, unless the margins account for the change, it starts again,
-// since the leaks' sizes no longer add up.
+// since the leaks' sizes no longer add up. But it ends the test rather than give up suspects that a
+// step has confirmed for a district that isn't sure to leak.
 pub fn Search.rest_at(edit self, map: PipeMap, flow: Int, has_waited: Bool, settings: Settings) {
   proved require map.is_well_formed() and settings.are_valid() and @fits(map, settings)
   proved require @phase is :resting(_) and -max_flow <= flow <= max_flow
@@ -354,8 +362,11 @@ pub fn Search.rest_at(edit self, map: PipeMap, flow: Int, has_waited: Bool, sett
       @misses += 1
       if @can_go_on_from(map, flow, settings) {
         @carry_on(map, flow, settings)
-      } else {
+      } else if @last_confirmed.is_empty()
+          or Estimate.of_district(map, flow).is_sure(settings.telling_drop) {
         @start(map, flow, settings)
+      } else {
+        @phase = :over(:inconclusive)
       }
     } else if pending is some(trial) {
       // A higher flow can hide a drop but can't fake one, so a step that stopped the whole leak
@@ -454,6 +465,7 @@ fn Search.start(edit self, map: PipeMap, flow: Int, settings: Settings) {
   proved require map.is_well_formed() and settings.are_valid() and flow.abs() <= max_flow
   proved require @misses >= 0 and (@baseline else 0).abs() <= max_flow
   proved require map.margin() <= max_total_margin
+  proved require @last_confirmed.is_empty() or least_loss(map, flow) >= settings.telling_drop
   claim @fits(map, settings) and @has_started_at(old self, map, flow, settings)
 
   (@areas, @set_aside, @undecided) = ([], [], [])

@@ -253,6 +253,22 @@ test "even a small change starts the search again if the district is no longer s
   expect crew.session.suspects() == [] and crew.session.set_aside() == [area([0, 1], 599, 400)]
 }
 
+test "but once a step has divided an area, that ends the test with both lists kept" {
+  // These would start again as within the margin, clear, and too low.
+  var crew = with_far_street_set_aside()
+  crew.step_and_stay_at(each(3799, 2599, 2200))
+  expect crew.next() == :done(:inconclusive) and crew.has_far_street_set_aside()
+}
+
+test "that holds even if the search has started again since the step" {
+  var crew = with_far_street_set_aside()
+  crew.step_and_stay_at(3800)
+  crew.step_and_stay_at(2599, valve: 1)
+  expect crew.next() == :done(:inconclusive)
+  expect crew.session.suspects() == [area([0, 1, 2], 800, 600)]
+  expect crew.session.last_confirmed() == [area([0, 1], 1500, 600)]
+}
+
 test "a loss has faded only if neither margin can account for it" {
   var crew = Crew.starting_at(line(2, margin: 20), 2240)
   flow = each(1960, 1961)
