@@ -7,6 +7,7 @@ import /src/site { Order }
 import /src/suspects { Area }
 import /steptest { Instruction, Session }
 import ./prompt_crew { Crew }
+import ./timeline { Timeline }
 
 const both_streets = Area { pipes: [0, 1], leak: 1000, was_isolated: false }
 const far_street = Area { pipes: [1], leak: 1000, was_isolated: true }
@@ -159,6 +160,26 @@ test "a step that has been read is reopened, and is confirmed after the pause" {
   expect program.turn(300, :open) == :wait(1500) and program.watch(2100, 1470) == [:wait(1500)]
   expect program.settle(1100, 1620) == :done(:narrowed)
   expect program.session.suspects() == [far_street]
+}
+
+test "a pause that's called after a draw began doesn't clear the leaking street" {
+  var night = Timeline.new(line(), leaking_pipe: 1)
+  night.run_to(120)
+  night.extra_use = 1000
+  night.run_to(250)
+  night.pause(600)
+  night.run_to(570)
+  night.extra_use = 0
+  expect night.finish() == (1080, :narrowed) and night.times_ordered(0, :shut) == [60, 720]
+  expect night.session.suspects() == [far_street] and night.session.seconds_off() == [0, 480]
+}
+
+test "with no draw, the same pause costs no second step" {
+  var night = Timeline.new(line(), leaking_pipe: 1)
+  night.run_to(250)
+  night.pause(600)
+  expect night.finish() == (720, :narrowed) and night.times_ordered(0, :shut) == [60]
+  expect night.session.suspects() == [far_street]
 }
 
 test "a stop isn't delayed by a pause" {
