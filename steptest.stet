@@ -59,6 +59,12 @@ pub type Session {
   claim if @site.valves.is_part_way.has(true) { @search.phase is :over(_) }
   // The flow has to settle after a pause, even if a valve moved during it.
   claim @paused_until <= (@gauge.disturbed_at else 0)
+  // A pause hides the flow at rest, which would show a draw that had spoiled a step's reading. So
+  // the only reading that waits through one is of a kind that no draw could fake.
+  claim if @site.outages.now < @paused_until {
+    @search.awaits_only_a_sure_drop(@site.district.map, @site.settings)
+  }
+
   // No time passes uncounted, and the map and the settings never change.
   claim every pub method { @site.has_counted(old @site) }
   // Only the crew's reports change where a valve is taken to be.

@@ -172,6 +172,21 @@ spec fn Search.has_a_loss_to_find(self, map: PipeMap, settings: Settings) -> Boo
 spec fn least_loss(map: PipeMap, flow: Int) -> Int { flow - map.night_use() - map.margin() }
 spec fn most_loss(map: PipeMap, flow: Int) -> Int { flow - map.night_use() + map.margin() }
 
+// Whether any reading that awaits the flow's return is sure that the isolated pipes leak, and not
+// that the rest of their area does.
+pub spec fn Search.awaits_only_a_sure_drop(self, map: PipeMap, settings: Settings) -> Bool {
+  :resting(some(trial)) = @phase else return true
+  before = @baseline else return false
+  stopped = suspects.excess(map, @areas, trial.is_fed, before - trial.flow)
+  margin = suspects.excess_margin(map, @areas, trial.is_fed)
+  stopped - margin >= settings.telling_drop and every area in @areas {
+    if area.pipes.any(p => trial.is_fed.get(p) == true)
+        and area.pipes.any(p => trial.is_fed.get(p) == false) {
+      area.leak - stopped - (area.margin + margin) < settings.telling_drop
+    }
+  }
+}
+
 pub spec fn Search.has_same_lists(self, earlier: Search) -> Bool {
   @areas == earlier.areas
     and @set_aside == earlier.set_aside

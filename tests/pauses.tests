@@ -182,6 +182,28 @@ test "with no draw, the same pause costs no second step" {
   expect night.session.suspects() == [far_street]
 }
 
+type Street = Int where 0 <= it <= 7
+type Start = Int where 61 <= it <= 1000
+type Delay = Int where 0 <= it <= 400
+type Draw = Int where 0 <= it <= 2000
+
+test "a draw of any size doesn't lose the leak, however late it's paused for" (
+  leaking_pipe: Street,
+  start: Start,
+  delay: Delay,
+  draw: Draw,
+) {
+  var night = Timeline.new(samples.line(8), leaking_pipe, repeats_steps: each(false, true))
+  night.run_to(start)
+  night.extra_use = each(draw, 1000)
+  night.run_to(start + delay)
+  night.pause(start + 600)
+  night.run_to(start + 600)
+  night.extra_use = 0
+  expect night.finish().1 == :narrowed
+  expect night.session.suspects().any(area => area.pipes.has(leaking_pipe))
+}
+
 test "a stop isn't delayed by a pause" {
   var program = with_v0_shut(line())
   expect program.pause(150, 900) == :wait(900)
