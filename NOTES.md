@@ -99,9 +99,12 @@
 - Several leaks are followed separately, largest first. A step divides one suspect area at a time, and
   any other counts as showing nothing.
 - A street that's left dry by a stuck valve ends the test, as does a boundary that's stuck open.
-- A pause keeps both lists, and any reading that awaits the flow's return or a second take. Readings
-  that hadn't settled are forgotten, even if `until` is `now`. Afterward, `settle_time` and
-  `longest_wait` run as if a valve had moved at `until`.
+- A pause keeps both lists, and a confirmed first take whose second hasn't been read. It keeps a reading
+  that awaits the flow's return only if that stopped its area's whole leak, by rule 2 for a step above,
+  measured from the flow at rest before it. So a drop that's too large isn't kept. Otherwise the step is
+  dropped, with any first take, and may be taken again. That doesn't count as showing nothing.
+- That holds even if `until` is `now`, and readings that hadn't settled are forgotten too. Afterward,
+  `settle_time` and `longest_wait` run as if a valve had moved at `until`.
 - An order to shut that's unanswered in a pause is treated as at any other time. If the crew is late,
   it's repeated with a new `due`, or if the limits don't allow that, its step shows nothing.
 - `pause` checks `now` as any call does. Then an `until` before `now`, or over `max_seconds`, is refused

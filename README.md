@@ -77,9 +77,12 @@ If a draw is coming, such as a dairy washing down for 20 minutes, pause before i
 
 The pause lasts while the time is before `until`, the last argument. A later call replaces it, so call
 again if the draw runs on, or with an `until` of `now` if it ends early. Flows are still checked, but
-none is used, and the flow has to settle again afterward. Both lists are kept, and so is a step that has
-been read. No step begins or goes further, and `next` says to wait until `until`.
+none is used, and the flow has to settle again afterward. Both lists are kept. No step begins or
+goes further, and `next` says to wait until `until`.
 
+- **A step that has been read, but not yet confirmed, is kept only if it stopped its area's whole leak.**
+  Any other is dropped and may be taken again, in case the draw had already begun and hid its drop. A
+  pause can still mislead if it ends before the draw does, or if a use that stopped faked the whole drop.
 - **Keep calling `next`, and keep the crew at hand.** An order that was already given stands. Valves are
   still put back after a step or a `stop`, and `done` isn't delayed.
 - **A step that's under way keeps its shut valves shut, and that counts against the outage limits.** If a
@@ -139,7 +142,9 @@ These hold for every map and every sequence of calls, given that the map and the
 - **Confirmed steps.** A step counts only if the flow at rest then comes back, to within `telling_drop`.
   Until then, a wrong turn or a valve that's found stuck drops it.
 - **Flows in a pause.** A flow that's reported in a pause never affects either list. `pause` keeps both
-  lists and any step or first take, and forgets readings that hadn't settled.
+  lists, and forgets readings that hadn't settled. It drops a step that awaits the flow's return exactly
+  when that didn't stop its area's whole leak, and doesn't count it as showing nothing. It keeps any
+  other step or first take.
 - **Orders in a pause.** No step begins, and no new order to shut is given for one, though an unanswered
   order may be repeated. If there's no such order, `next` keeps a step that's under way, and says to
   wait until the pause ends, as far as the outage limits allow.

@@ -62,7 +62,7 @@ pub type Session {
   // A pause hides the flow at rest, which would show a draw that had spoiled a step's reading. So
   // the only reading that waits through one is of a kind that no draw could fake.
   claim if @site.outages.now < @paused_until {
-    @search.awaits_only_a_sure_drop(@site.district.map, @site.settings)
+    not @search.has_a_weak_reading(@site.district.map, @site.settings)
   }
 
   // No time passes uncounted, and the map and the settings never change.
@@ -393,7 +393,8 @@ spec fn Session.has_allowed_for(self, earlier: Session, valve: Int) -> Bool {
 
 // Pauses the search while the time is before `until`, as for a draw that's known to be coming. No
 // flow is used meanwhile, and no step begins or goes further. Keep calling `next`, since valves may
-// still have to be turned. This replaces any earlier pause, so an `until` of `now` ends one.
+// still have to be turned. This replaces any earlier pause, so an `until` of `now` ends one. A step
+// that has been read, but not yet confirmed, is dropped unless it stopped its area's whole leak.
 export fn Session.pause(edit self, now: Int, until: Int) fails BadCall {
   claim never panics except [counter.one_more]
   claim succeeds == ((old self).accepts_time(now) and now <= until <= max_seconds)
@@ -408,13 +409,16 @@ export fn Session.pause(edit self, now: Int, until: Int) fails BadCall {
 
   claim @site.has_counted(old @site) and @site.has_same_valves(old @site)
   claim @site.unanswered == (old @site).unanswered and @site.reopening() == (old @site).reopening()
-  claim identical(@search, old @search)
+  claim if succeeds {
+    @search.has_paused(old @search, @site.district.map, @site.settings)
+  }
 
   @check_time(now)
   if not now <= until <= max_seconds { fail :time_out_of_range }
   @site.advance(now)
   @paused_until = until
   @gauge.disturb(until)
+  @search.pause(@site.district.map, @site.settings)
 }
 
 // Ends the test early. Keep calling `next`, which gives the closing plan one order at a time.

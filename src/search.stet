@@ -172,18 +172,26 @@ spec fn Search.has_a_loss_to_find(self, map: PipeMap, settings: Settings) -> Boo
 spec fn least_loss(map: PipeMap, flow: Int) -> Int { flow - map.night_use() - map.margin() }
 spec fn most_loss(map: PipeMap, flow: Int) -> Int { flow - map.night_use() + map.margin() }
 
-// Whether any reading that awaits the flow's return is sure that the isolated pipes leak, and not
-// that the rest of their area does.
-pub spec fn Search.awaits_only_a_sure_drop(self, map: PipeMap, settings: Settings) -> Bool {
-  :resting(some(trial)) = @phase else return true
-  before = @baseline else return false
+// Whether there's a reading that awaits the flow's return, and didn't stop its area's whole leak.
+// One that did is sure that the isolated pipes leak, and leaves about nothing for the rest to lose.
+pub spec fn Search.has_a_weak_reading(self, map: PipeMap, settings: Settings) -> Bool {
+  :resting(some(trial)) = @phase else return false
+  before = @baseline else return true
   stopped = suspects.excess(map, @areas, trial.is_fed, before - trial.flow)
   margin = suspects.excess_margin(map, @areas, trial.is_fed)
-  stopped - margin >= settings.telling_drop and every area in @areas {
-    if area.pipes.any(p => trial.is_fed.get(p) == true)
-        and area.pipes.any(p => trial.is_fed.get(p) == false) {
-      area.leak - stopped - (area.margin + margin) < settings.telling_drop
-    }
+  stopped - margin < settings.telling_drop or any area in @areas {
+    area.pipes.any(p => trial.is_fed.get(p) == true)
+      and area.pipes.any(p => trial.is_fed.get(p) == false)
+      and (area.leak - stopped).abs() - (area.margin + margin) >= settings.telling_drop
+  }
+}
+
+// Whether such a reading has been dropped, without counting as a miss, and all else has been kept.
+pub spec fn Search.has_paused(self, earlier: Search, map: PipeMap, settings: Settings) -> Bool {
+  if earlier.has_a_weak_reading(map, settings) {
+    identical(self, Search { ..earlier, phase: :resting(none) })
+  } else {
+    identical(self, earlier)
   }
 }
 
@@ -354,6 +362,22 @@ pub fn Search.miss_step(edit self) {
 // supposed, or can't stay shut through a pause.
 pub fn Search.interrupt(edit self) {
   if @phase is not :over(_) { @phase = :resting(none) }
+}
+
+// Drops a step whose reading may have been spoiled by the draw that's being paused for. The flow at
+// rest would have shown that draw, but won't be used until it's over. A draw can hide a drop but
+// can't fake one, so a step that stopped the whole leak stands.
+pub fn Search.pause(edit self, map: PipeMap, settings: Settings) {
+  proved require map.is_well_formed() and settings.are_valid() and @fits(map, settings)
+  claim @fits(map, settings) and @has_paused(old self, map, settings)
+
+  :resting(some(trial)) = @phase else return
+  before = @baseline else return @interrupt()
+  drop = before - trial.flow
+  if not suspects.stops_whole_leak(map, @areas, trial.is_fed, drop, settings.telling_drop)
+      or suspects.stops_too_much(map, @areas, trial.is_fed, drop, settings.telling_drop) {
+    @interrupt()
+  }
 }
 
 pub fn Search.stop(edit self) {

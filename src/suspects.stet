@@ -316,6 +316,22 @@ pub fn stops_whole_leak(
   })
 }
 
+// Whether a step took off more than its area had to lose, so that it will show nothing.
+pub fn stops_too_much(
+  map: PipeMap,
+  areas: [Area],
+  is_fed: [Bool],
+  drop: Int,
+  telling_drop: Int,
+) -> Bool {
+  proved require map.is_well_formed() and is_fed.size == map.pipes.size and are_sound(map, areas, 0)
+
+  stopped = leak_stopped(map, areas, is_fed, drop)
+  areas.any(area => {
+    is_divided(area, is_fed) and area.loss().less(stopped).is_impossible(telling_drop)
+  })
+}
+
 pub fn is_divided(area: Area, is_fed: [Bool]) -> Bool {
   proved require every p in area.pipes { 0 <= p < is_fed.size }
 

@@ -26,6 +26,9 @@ data HiddenDraw { flow: Int = 0, take_number: Int = 0 }
 // Extra use that the crew knows of, and pauses the search for.
 data KnownDraw { flow: Int, from: Int, until: Int }
 
+// Where the valves were when a take was read, and whether a pause came before its confirmation.
+data Take { positions: List<Position>, was_paused: Bool = false }
+
 type Night {
   map: PipeMap,
   session: Session,
@@ -54,6 +57,8 @@ type Night {
   moved_at: Int = -1000,
   order_count: Int = 0,
   take_count: Int = 0,
+  takes: List<Take> = [],
+  last_ordered: Position = :open,
   // The meter says nothing between these times.
   silence: (Int, Int) = (0, 0),
   stop_at: Int? = none,
@@ -134,6 +139,7 @@ fn Night.tick(edit self, limit: Int) {
   if @known_draws.first_where(draw => @now < draw.from <= time) is some(draw) {
     @session.pause(time, draw.until)
     @paused_until = draw.until
+    if @last_ordered == :open and edit @takes.last() is some(latest) { latest.was_paused = true }
   }
 
   @now = time
@@ -185,6 +191,11 @@ fn Night.blunders(edit self) -> Bool {
 // The crew turns the valve at any time before it reports, and often reports at the last moment.
 fn Night.carry_out(edit self, order: Order) {
   @order_count += 1
+  if @last_ordered == :shut and order.position == :open {
+    @takes.push(Take { positions: @positions })
+  }
+
+  @last_ordered = order.position
   delay = if @is_tardy and @rng.below(3) == 0 { 1 + @rng.below(500) } else { 0 }
   @excused += delay
   report_at = if delay > 0 or @rng.below(2) == 0 {
@@ -352,7 +363,9 @@ test "if steps are repeated, nor does a draw of any size within any one take" (s
   expect night.session.suspects().map(area => area.pipes) == [inseparable_from(map, leaking)]
 }
 
-test "given time, draws that are paused for don't mislead, and cost no extra turns" (seed: u32) {
+test "given time, draws that are paused for don't mislead, and only cost the steps they drop" (
+  seed: u32,
+) {
   var rng = random.new(seed)
   var map = if rng.below(2) == 0 { samples.random_map(edit rng) } else { samples.ring(8) }
   for edit street in map.streets { street.outage_limit = 1_000_000 }
@@ -362,7 +375,21 @@ test "given time, draws that are paused for don't mislead, and cost no extra tur
   night.add_known_draws(5)
   expect night.run() == :narrowed and quiet.run() == :narrowed
   expect night.session.suspects().map(area => area.pipes) == [inseparable_from(map, leaking)]
-  expect night.order_count == quiet.order_count
+
+  // A take that left the leak running is dropped, with any first take of the same valves.
+  var kept = List<List<Position>>(), lost_orders = 0
+  for each_take in night.takes {
+    kept.push(each_take.positions)
+    if each_take.was_paused and samples.wet_pipes(map, each_take.positions)[leaking] {
+      shut_count = each_take.positions.count(position => position == :shut)
+        - map.valves.count(valve => valve.original == :shut)
+      lost_orders += 2 * shut_count * kept.count(positions => positions == each_take.positions)
+      kept.retain(positions => positions != each_take.positions)
+    }
+  }
+
+  expect kept == quiet.takes.map(each_take => each_take.positions)
+  expect night.order_count == quiet.order_count + lost_orders
 }
 
 test "with use within its margins, a lone leak stays the only suspect area all night" (seed: u32) {

@@ -204,6 +204,48 @@ test "a draw of any size doesn't lose the leak, however late it's paused for" (
   expect night.session.suspects().any(area => area.pipes.has(leaking_pipe))
 }
 
+// Shuts V0, sees this flow, reopens it, and pauses for two minutes before the flow has come back.
+fn Crew.read_step_and_pause(edit self, flow: Int) {
+  @turn(:shut)
+  @watch(flow)
+  @turn(:open)
+  @session.pause(@now, @now + 120)
+  for _ in 0..2 { @watch(1100) }
+}
+
+test "a reading is kept only if it stopped the whole leak, and no more" {
+  (flow, is_kept) = each((1050, false), (250, false), (249, true), (-149, true), (-150, false))
+  var crew = Crew.starting_at(line(), 1100)
+  for _ in 0..if is_kept { 1 } else { 3 } { crew.read_step_and_pause(flow) }
+  expect crew.session.suspects()
+    == [if is_kept { Area { ..far_street, leak: 1050 - flow } } else { both_streets }]
+
+  // Three that were dropped don't end the test, as three that showed nothing would.
+  expect crew.next() == if is_kept { :done(:narrowed) } else { shut(0, due: crew.now + 180) }
+}
+
+test "a second take that's dropped takes its first with it" {
+  var crew = Crew.starting_at(line(), 1100, repeats_steps: true)
+  crew.take_step(1050)
+  crew.read_step_and_pause(1050)
+  for suspect in [both_streets, Area { ..both_streets, pipes: [0] }] {
+    crew.take_step(1050)
+    expect crew.session.suspects() == [suspect]
+  }
+}
+
+test "a first take is kept if its second is under way, but hasn't been read" {
+  var crew = Crew.starting_at(line(), 1100, repeats_steps: true)
+  crew.take_step(1050)
+  crew.turn(:shut)
+  crew.session.pause(crew.now, crew.now + 120)
+  expect crew.next() == :wait(crew.now + 120)
+  for _ in 0..2 { crew.watch(1050) }
+  crew.turn(:open)
+  crew.watch(1100)
+  expect crew.session.suspects() == [Area { ..both_streets, pipes: [0] }]
+}
+
 test "a stop isn't delayed by a pause" {
   var program = with_v0_shut(line())
   expect program.pause(150, 900) == :wait(900)
