@@ -248,7 +248,15 @@ pub spec fn Search.has_rested_at(
   if @has_same_lists(earlier) and @phase is :planning | :over(_) { return true }
   earlier.phase is :resting(some(trial))
     and not trial.is_in_doubt
+    and trial.could_be_true(map, flow, settings)
     and @has_judged(earlier, map, trial, (before + flow) / 2 - trial.flow, settings)
+}
+
+// Whether the meter moved when the valves were reopened, or the least that the isolated pipes use
+// could have gone unnoticed.
+spec fn Trial.could_be_true(self, map: PipeMap, flow_at_rest: Int, settings: Settings) -> Bool {
+  least_use = suspects.night_use_cut_off(map, @is_fed) - suspects.use_margin_cut_off(map, @is_fed)
+  @flow != flow_at_rest or least_use <= settings.steady_band
 }
 
 // Whether a trial has been kept as a first take, or else its step's larger drop accounts for what

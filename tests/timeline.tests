@@ -102,7 +102,7 @@ fn Timeline.ask(edit self) {
   @instruction = instruction
 }
 
-fn Timeline.true_flow(self) -> Int {
+pub fn Timeline.true_flow(self) -> Int {
   var flow = @extra_use
   for p, is_wet in samples.wet_pipes(@map, @positions) {
     if is_wet {
