@@ -68,6 +68,8 @@
   4. Otherwise the step is undecided, and counts as showing nothing. No step isolates exactly those
      pipes again until that area is divided or the search starts again. If no other is found, the test
      ends as `narrowed`. A step that's dropped, or that a change in use puts in doubt, isn't undecided.
+- Before any of those, a take shows nothing if its settled flow is exactly the flow at rest that follows
+  it, although the isolated pipes' total night use less their total margin is more than `steady_band`.
 - "Exactly those pipes" are all that the undecided step isolated, suspect or not. So a step that cuts
   off the same suspects and some other pipes may be tried.
 - An undecided step that's the third in a row to show nothing ends the test as `inconclusive`, whether

@@ -63,6 +63,13 @@ reopen. The one that's given leaves protected customers dry for the fewest turns
 the least worst overrun of a limit. With more than six, the next valve is one that the most urgent pipe
 needs, and on a loop that can pass a limit which another order would have kept.
 
+**A frozen meter is noticed only by a step that cuts off enough use.** A take shows nothing if its flow is
+exactly the flow at rest that follows it, although the isolated pipes' night use less their margins is more
+than `steady_band`. Three in a row end the test as `inconclusive`. A step that cuts off less than that, or a
+dead meter whose readings still wobble, can still clear the leaking street. A meter that freezes while
+streets are off can also look like a fall in use. And a true one that reads in coarse steps can look frozen,
+so set `steady_band` to at least its step.
+
 **A lasting change in use starts the search again,** as toward dawn, and the whole district is suspect
 once more. So give the day shift `last_confirmed` as well as `suspects`. Once a step has divided an area,
 a fall that leaves the district not sure to leak ends the test as `inconclusive`, with both lists kept.
@@ -140,7 +147,8 @@ These hold for every map and every sequence of calls, given that the map and the
   the last turn or pause. A step is only read with all of its valves shut. The flow at rest is only read
   with them back, every pipe fed and no boundary open.
 - **Confirmed steps.** A step counts only if the flow at rest then comes back, to within `telling_drop`.
-  Until then, a wrong turn or a valve that's found stuck drops it.
+  Until then, a wrong turn or a valve that's found stuck drops it. No take counts, or is kept for a second,
+  if its flow is exactly that flow at rest and the isolated pipes' least use is over `steady_band`.
 - **Flows in a pause.** A flow that's reported in a pause never affects either list. `pause` keeps both
   lists, and forgets readings that hadn't settled. It drops a step that awaits the flow's return exactly
   when that didn't stop its area's whole leak, and doesn't count it as showing nothing. It keeps any

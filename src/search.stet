@@ -429,7 +429,12 @@ pub fn Search.rest_at(edit self, map: PipeMap, flow: Int, has_waited: Bool, sett
 
   if pending is some(trial) {
     drop = (before + flow) / 2 - trial.flow
-    verdict = @judge(map, trial, drop, settings.telling_drop)
+    verdict = if trial.looks_frozen(map, flow, settings) {
+      Verdict.shows_nothing
+    } else {
+      @judge(map, trial, drop, settings.telling_drop)
+    }
+
     needs_repeating = settings.repeats_steps
       and trial.step.first_drop is none
       and verdict is :divided(_)
@@ -456,6 +461,14 @@ fn Search.can_go_on_from(self, map: PipeMap, flow: Int, settings: Settings) -> B
   loss.is_sure(settings.telling_drop)
     and @starting_flow is some(first)
     and (flow - first).abs() < loss.margin
+}
+
+// Whether the meter didn't move at all when the valves were reopened, though the isolated pipes'
+// use alone should have moved it by more than its noise.
+fn Trial.looks_frozen(self, map: PipeMap, flow_at_rest: Int, settings: Settings) -> Bool {
+  proved require map.is_well_formed() and @is_fed.size == map.pipes.size
+
+  @flow == flow_at_rest and suspects.least_use_cut_off(map, @is_fed) > settings.steady_band
 }
 
 // A draw can only hide a drop, so of two takes that each show something, it's the larger drop

@@ -338,6 +338,19 @@ pub fn is_divided(area: Area, is_fed: [Bool]) -> Bool {
   area.pipes.any(p => is_fed[p]) and area.pipes.any(p => not is_fed[p])
 }
 
+// The least that the customers of the isolated pipes would have been drawing.
+pub fn least_use_cut_off(map: PipeMap, is_fed: [Bool]) -> i128 {
+  proved require map.is_well_formed() and is_fed.size == map.pipes.size
+  claim result == night_use_cut_off(map, is_fed) - use_margin_cut_off(map, is_fed)
+
+  var least = i128(0)
+  for p, pipe in map.pipes {
+    if not is_fed[p] { least += pipe.night_use - pipe.use_margin }
+  }
+
+  least
+}
+
 fn leak_stopped(map: PipeMap, areas: [Area], is_fed: [Bool], drop: Int) -> Estimate {
   proved require map.is_well_formed() and is_fed.size == map.pipes.size and are_sound(map, areas, 0)
   claim result.leak == excess(map, areas, is_fed, drop)

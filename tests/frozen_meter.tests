@@ -3,6 +3,7 @@
 import random
 import /src/samples
 import /src/suspects { Area }
+import ./prompt_crew { Crew }
 import ./timeline { Timeline, line }
 
 test "a frozen meter doesn't name a sound street" {
@@ -16,6 +17,35 @@ test "a true one still clears streets whose drop is only their use" {
   var night = Timeline.new(line(4), leaking_pipe: 0)
   expect night.finish() == (780, :narrowed)
   expect night.session.suspects() == [Area { pipes: [0], leak: 1000, was_isolated: false }]
+}
+
+test "a take shows nothing only if the flow is just the same, and the least use is over the band" {
+  (night_use, use_margin, flow, shows_nothing) = each(
+    (61, 0, 1120, true),
+    (60, 0, 1120, false),
+    (71, 10, 1120, true),
+    (71, 11, 1120, false),
+    (61, 0, 1119, false),
+    (61, 0, 1121, false),
+    (61, 0, 1100, false),
+  )
+
+  var map = line(2)
+  (map.pipes[1].night_use, map.pipes[1].use_margin) = (night_use, use_margin)
+  var crew = Crew.starting_at(map, 1100)
+  crew.take_step(flow, afterward: 1120)
+  expect crew.session.suspects()[0].pipes == if shows_nothing { [0, 1] } else { [0] }
+}
+
+test "a second take that looks frozen leaves its pair showing nothing" {
+  var map = line(2, limit: 7200)
+  map.pipes[1].night_use = 100
+  var crew = Crew.starting_at(map, 1150, repeats_steps: true)
+  for _ in 0..3 {
+    for flow in [1050, 1150] { crew.take_step(flow) }
+  }
+
+  expect crew.next() == :done(:inconclusive) and crew.session.suspects()[0].pipes == [0, 1]
 }
 
 test "whenever the meter freezes, only the leak's area is named, if every pipe's use would show" (
