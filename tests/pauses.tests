@@ -7,7 +7,7 @@ import /src/site { Order }
 import /src/suspects { Area }
 import /steptest { Instruction, Session }
 import ./prompt_crew { Crew }
-import ./timeline { Timeline }
+import ./timeline { Timeline, with_limits }
 
 const both_streets = Area { pipes: [0, 1], leak: 1000, was_isolated: false }
 const far_street = Area { pipes: [1], leak: 1000, was_isolated: true }
@@ -277,6 +277,42 @@ test "a step's valve is reopened in time for a limit, though the pause goes on" 
   expect program.watch(50, 630) == [open(0, due: 660)]
   expect program.turn(660, :open) == :wait(3000) and program.session.seconds_off() == [0, 600]
   expect program.session.suspects() == [both_streets]
+}
+
+fn paused_in_step(until: Int) -> Timeline {
+  var night = Timeline.new(line(), leaking_pipe: 1)
+  night.run_to(150)
+  night.pause(until)
+  night
+}
+
+test "a step that can't be finished after a pause is reopened at once, and taken again" {
+  var night = paused_in_step(7200)
+  expect night.instruction == open(0, due: 330)
+  expect night.finish() == (7680, :narrowed) and night.times_ordered(0, :shut) == [60, 7320]
+  expect night.session.suspects() == [far_street] and night.session.seconds_off() == [0, 390]
+}
+
+test "one that only just can is kept" {
+  expect paused_in_step(3301).instruction == open(0, due: 330)
+  var night = paused_in_step(3300)
+  expect night.finish() == (3600, :narrowed) and night.times_ordered(0, :open) == [3420]
+  expect night.session.suspects() == [far_street]
+}
+
+test "pauses that leave their steps too little time don't end the test" {
+  map = with_limits(samples.streets(5, [(0, 1), (0, 2), (0, 3), (0, 4)]), 1500)
+  var night = Timeline.new(map, leaking_pipe: 4)
+  for _ in 0..3 {
+    while not night.positions.has(:shut) { expect night.advance(10_000) }
+    valve = night.positions.find(:shut) else panic("a valve has just been shut")
+    night.pause(night.now + 1200)
+    expect night.instruction == open(valve, due: night.now + 180)
+    night.run_to(night.now + 1200)
+  }
+
+  expect night.finish().1 == :narrowed
+  expect night.session.suspects() == [Area { ..far_street, pipes: [4] }]
 }
 
 test "steps that are dropped for a pause don't count as showing nothing" {
