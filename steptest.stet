@@ -126,6 +126,12 @@ export fn Session.next(edit self, now: Int) -> Instruction fails BadCall {
 
   claim if succeeds and now < @paused_until { @keeps_to_pause(old self, result) }
 
+  // Nobody waits out a pause without water, except for a step that can be finished afterward.
+  claim if succeeds and now < @paused_until and result is :wait(_) {
+    supply.feeds_all(@site.district.map, @site.valves.positions)
+      or (@search.phase is :stepping(step) and @site.has_time_to_finish(step.valves, @paused_until))
+  }
+
   // Once the test is over, the only orders are to put valves back.
   claim if succeeds and (old @search).phase is :over(_) {
     @search.phase is :over(_) and match result {

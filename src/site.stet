@@ -88,6 +88,19 @@ pub spec fn Site.is_safe_wait(self, time: Int) -> Bool {
     and @leaves_time(@valves.positions, time, @shut_count())
 }
 
+// Whether a step that shuts these valves could go on from `start`, and be over within the limits of
+// all of its streets. A street that still has water loses nothing by waiting until then.
+pub spec fn Site.has_time_to_finish(self, step: [Int], start: Int) -> Bool {
+  map = @district.map
+  all_shut = range_list(0, @valves.positions.size)
+    .map(v => if step.has(v) { Position.shut } else { @valves.positions[v] })
+  to_shut = step.count(v => @valves.positions.get(v) == :open)
+  turns = to_shut + (to_shut + @shut_count())
+  needed = @settings.settle_time + 2 * @settings.steady_time + turns * @settings.valve_time
+  @outages.can_last(map, @valves.positions, start + needed)
+    and @outages.can_last(map, all_shut, @outages.now + needed)
+}
+
 // Whether an order turns a working valve promptly, and is safe for its purpose. Opening a normally
 // shut valve never is.
 pub spec fn Site.is_safe_order(self, order: Order) -> Bool {
