@@ -1,13 +1,10 @@
 # Notes
 
 ## Open questions
-- **What if a pause would keep a street off past its limit?** Rule 3 wins over keeping the step's valves
-  shut. `next` says to wait only for as long as the limits allow, and then the step is dropped, with any
-  first take, and its valves are reopened. That doesn't count as a step that showed nothing.
-- **What if a pause ends in time, but leaves its step too little to finish?** The step goes on, and if
-  it then runs out of time, it counts as showing nothing, like any other.
-- **Is the test over if a pause comes between its last reading and `next`?** Yes, if no step is left, so
-  `done` isn't delayed. If one is left, it begins at `until`, without a new reading at rest.
+- **Does a street that still has water pay for a pause in its step?** No. It needs time for the rest of the
+  step, but only a street that's already off needs time for the pause as well.
+- **Is a step judged if its order to shut is only answered after the pause has ended?** No. The pause
+  didn't hold it up, so it goes on like any other, and if it runs out of time, it shows nothing.
 
 ## Rules that must always hold
 1. The crew is never told to shut a valve that would cut off a protected customer.
@@ -30,6 +27,8 @@
 12. No new order to shut a valve for a step is given during a pause.
 13. Without a pause, nothing that's there for pauses changes any answer.
 14. Once a step has divided an area, the night never ends as `no_leak`.
+15. In a pause, `next` never says to wait with a street off for a step that can't be finished within the
+    limits.
 
 ## Other rules
 - A normally shut valve is never ordered open, since it may divide pressure zones. That holds even
@@ -107,8 +106,15 @@
   dropped, with any first take, and may be taken again. That doesn't count as showing nothing.
 - That holds even if `until` is `now`, and readings that hadn't settled are forgotten too. Afterward,
   `settle_time` and `longest_wait` run as if a valve had moved at `until`.
-- An order to shut that's unanswered in a pause is treated as at any other time. If the crew is late,
-  it's repeated with a new `due`, or if the limits don't allow that, its step shows nothing.
+- In a pause, `next` keeps a step that's under way only if the limits of all its streets leave time to
+  finish it from `until`. That takes `settle_time`, twice `steady_time`, and `valve_time` for each valve
+  still to shut and each to reopen. Otherwise it's dropped, with any first take, and that doesn't count
+  as showing nothing. One that's kept, and still runs out of time after the pause, does count.
+- An order to shut that's unanswered in a pause is treated as at any other time, and its step is judged
+  once it's answered. If the crew is late, it's repeated with a new `due`, or if the limits don't allow
+  that, its step shows nothing.
+- If a pause comes between the last reading and `next`, and no step is left, `done` isn't delayed. If one
+  is left, it begins at `until`, without a new reading at rest.
 - `pause` checks `now` as any call does. Then an `until` before `now`, or over `max_seconds`, is refused
   as `time_out_of_range`.
 - A map is refused if any pipe has no water at the start, or a boundary is open. One that's otherwise

@@ -92,10 +92,10 @@ goes further, and `next` says to wait until `until`.
   pause can still mislead if it ends before the draw does, or if a use that stopped faked the whole drop.
 - **Keep calling `next`, and keep the crew at hand.** An order that was already given stands. Valves are
   still put back after a step or a `stop`, and `done` isn't delayed.
-- **A step that's under way keeps its shut valves shut, and that counts against the outage limits.** If a
-  street can't last the pause, `next` gives an earlier time to wait until, and then has the valves
-  reopened. The step is lost, and the street may have no time left for another. So with short limits,
-  pause between steps, while `closing_plan` is empty.
+- **A step that's under way keeps its shut valves shut, and that counts against the outage limits.** If they
+  wouldn't leave time to finish the step after `until`, `next` has the valves reopened at once, and the
+  step may be taken again. Either way the streets have less time left for other steps. So with short
+  limits, pause between steps, while `closing_plan` is empty.
 
 ## Choosing margins
 A pipe's `use_margin` is how far its real use, with seepage, may be from `night_use` either way. The
@@ -154,8 +154,10 @@ These hold for every map and every sequence of calls, given that the map and the
   when that didn't stop its area's whole leak, and doesn't count it as showing nothing. It keeps any
   other step or first take.
 - **Orders in a pause.** No step begins, and no new order to shut is given for one, though an unanswered
-  order may be repeated. If there's no such order, `next` keeps a step that's under way, and says to
-  wait until the pause ends, as far as the outage limits allow.
+  order may be repeated. If there's no such order, `next` keeps a step that's under way, and says to wait
+  until the pause ends, if the limits of all its streets leave time to finish it from then. It never says
+  to wait with a street off otherwise. The time allowed is `settle_time`, twice `steady_time`, and
+  `valve_time` for each turn that's left, so a flow that's slow to settle can still lose the step.
 - **Ruling pipes out.** A step splits an area into the part that it isolated and the rest. A part that's
   sure stays suspect. The isolated part stops being suspect only if it's clear or the rest is sure. The
   rest does only if the flow fell by `telling_drop` more than the isolated pipes' use and margins. Apart
@@ -215,8 +217,7 @@ The header lists each call's claims. One from `stet build` marks them all "not p
   change where a lone leak is found. With margins it can: a take that the draw partly hides may not be
   repeated, which can leave more streets suspect, or the night `inconclusive`.
 - When a second take is begun, and how a pair that shows nothing is counted.
-- That a step that's dropped in a pause doesn't count as one that showed nothing. One that runs out of
-  time after the pause does count.
+- That a step that's dropped in a pause for lack of time doesn't count as one that showed nothing.
 - That `next` keeps a reading or a first take through a pause, that the search goes on afterward, and
   that a night without a pause is as it was.
 - That the limits hold when the crew answers an order that has since been replaced.

@@ -210,11 +210,11 @@ spec fn Session.has_given(self, earlier: Site, instruction: Instruction) -> Bool
 }
 
 // Whether no step has begun, and no new order has been given for one. A wait is for the pause's
-// end, and a step that's under way is kept, as far as the outage limits allow.
+// end, and a step that's under way is kept if there's time to finish it.
 spec fn Session.keeps_to_pause(self, earlier: Session, instruction: Instruction) -> Bool {
-  can_hold_step = earlier.search.phase is :stepping(_)
+  can_hold_step = earlier.search.phase is :stepping(step)
     and earlier.site.unanswered is none
-    and @site.is_safe_wait(@site.outages.now + 1)
+    and @site.has_time_to_finish(step.valves, @paused_until)
   (if @search.phase is :stepping(_) { @search.phase == earlier.search.phase })
     and (if can_hold_step {
       identical(@search, earlier.search) and instruction is :wait(_)
@@ -222,8 +222,7 @@ spec fn Session.keeps_to_pause(self, earlier: Session, instruction: Instruction)
     and match instruction {
       :turn(order) => order.position == @site.district.map.valves[order.valve].original
         or earlier.site.unanswered == order.valve
-      :wait(time) =>
-        time == @paused_until or (time < @paused_until and not @site.is_safe_wait(time + 1))
+      :wait(time) => time == @paused_until
       :done(_) => true
     }
 }
@@ -576,7 +575,7 @@ fn Session.continue_step(edit self) -> Instruction? {
   :stepping(step) = @search.phase else return none
 
   // An order that has been given stands, even in a pause.
-  if @is_paused() and @site.unanswered is none { return @hold_step() }
+  if @is_paused() and @site.unanswered is none { return @hold_step(step.valves) }
   if @first_open(step.valves) is some(valve) {
     if @site.order_to_shut(valve) is some(order) { return :turn(order) }
   } else if @site.wait_until(@give_up_time()) is some(time) {
@@ -587,10 +586,12 @@ fn Session.continue_step(edit self) -> Instruction? {
   none
 }
 
-// Leaves a step's valves as they are through a pause. If the outage limits don't allow that, the
-// step is dropped, and doesn't count as one that showed nothing.
-fn Session.hold_step(edit self) -> Instruction? {
-  if @site.wait_until(@paused_until) is some(time) { return :wait(time) }
+// Leaves a step's valves as they are through a pause. If the outage limits wouldn't leave time to
+// finish it afterward, the step is dropped, and doesn't count as one that showed nothing.
+fn Session.hold_step(edit self, valves: [Int]) -> Instruction? {
+  proved require every valve in valves { 0 <= valve < @site.valves.positions.size }
+
+  if @site.can_finish(valves, @paused_until) { return :wait(@paused_until) }
   @search.interrupt()
   none
 }

@@ -92,13 +92,16 @@ pub spec fn Site.is_safe_wait(self, time: Int) -> Bool {
 // all of its streets. A street that still has water loses nothing by waiting until then.
 pub spec fn Site.has_time_to_finish(self, step: [Int], start: Int) -> Bool {
   map = @district.map
-  all_shut = range_list(0, @valves.positions.size)
-    .map(v => if step.has(v) { Position.shut } else { @valves.positions[v] })
   to_shut = step.count(v => @valves.positions.get(v) == :open)
   turns = to_shut + (to_shut + @shut_count())
   needed = @settings.settle_time + 2 * @settings.steady_time + turns * @settings.valve_time
   @outages.can_last(map, @valves.positions, start + needed)
-    and @outages.can_last(map, all_shut, @outages.now + needed)
+    and @outages.can_last(map, @positions_with_shut(step), @outages.now + needed)
+}
+
+spec fn Site.positions_with_shut(self, step: [Int]) -> [Position] {
+  range_list(0, @valves.positions.size)
+    .map(v => if step.has(v) { Position.shut } else { @valves.positions[v] })
 }
 
 // Whether an order turns a working valve promptly, and is safe for its purpose. Opening a normally
@@ -236,6 +239,35 @@ pub fn Site.wait_until(self, wanted: Int) -> Int? {
   }
 
   if time > @outages.now { Int(time) } else { none }
+}
+
+// Whether the limits leave time to leave a step as it is until `start`, and then to shut the rest
+// of its valves, take its reading and reopen them all.
+pub fn Site.can_finish(self, step: [Int], start: Int) -> Bool {
+  proved require every valve in step { 0 <= valve < @valves.positions.size }
+  claim result == @has_time_to_finish(step, start)
+
+  var all_shut = copy @valves.positions
+  for at, valve in step {
+    invariant every v in 0..all_shut.size {
+      all_shut[v] == if step[..at].has(v) { :shut } else { @valves.positions[v] }
+    }
+
+    all_shut[valve] = :shut
+  }
+
+  prove all_shut == @positions_with_shut(step)
+  to_shut = step.count(valve => @valves.positions[valve] == :open)
+  needed = @settings.usual_wait() + 2 * i128(to_shut) * @settings.valve_time + @reopening_time()
+  @can_last(@valves.positions, start + needed) and @can_last(all_shut, @outages.now + needed)
+}
+
+fn Site.can_last(self, positions: [Position], time: i128) -> Bool {
+  proved require positions.size == @valves.positions.size
+  claim result == @outages.can_last(@district.map, positions, time)
+
+  deadline = @outages.deadline(@district.map, positions) else return true
+  time <= deadline
 }
 
 pub fn Site.closing_plan(self) -> List<Turn> {

@@ -50,3 +50,11 @@ test "an outage is counted from the order, and an order keeps its time until it'
   site.advance(1000)
   expect site.outages.seconds_off == [0, 180]
 }
+
+test "to finish a step, a street that's already off needs time for the valves still to shut" {
+  var site = site_for(samples.streets(3, [(0, 1), (0, 2)]))
+  site.record(0, :shut, is_stuck: false)
+
+  // The reading and three turns take 720 of street 1's 7,200 seconds.
+  expect site.can_finish([0, 1], 6480) and not site.can_finish([0, 1], 6481)
+}

@@ -273,9 +273,9 @@ test "a bad flow is still refused in a pause, however long" {
 
 test "a step's valve is reopened in time for a limit, though the pause goes on" {
   var program = with_v0_shut(line(600))
-  expect program.pause(120, 3000) == :wait(480) and program.watch(50, 450) == [:wait(480)]
-  expect program.watch(50, 630) == [open(0, due: 660)]
-  expect program.turn(660, :open) == :wait(3000) and program.session.seconds_off() == [0, 600]
+  expect program.pause(120, 3000) == open(0, due: 300)
+  expect program.watch(50, 270) == [open(0, due: 300)]
+  expect program.turn(300, :open) == :wait(3000) and program.session.seconds_off() == [0, 240]
   expect program.session.suspects() == [both_streets]
 }
 
@@ -298,6 +298,39 @@ test "one that only just can is kept" {
   var night = paused_in_step(3300)
   expect night.finish() == (3600, :narrowed) and night.times_ordered(0, :open) == [3420]
   expect night.session.suspects() == [far_street]
+}
+
+test "a step whose order is unanswered is judged once it's answered" {
+  var program = with_v0_ordered(line())
+  until = each(3300, 3301)
+  expect program.pause(90, until) == shut(0, due: 240)
+  expect program.turn(120, :shut) == if until == 3300 { :wait(3300) } else { open(0, due: 300) }
+}
+
+test "it's judged again if the pause is made longer, and any first take is dropped with it" {
+  var crew = Crew.starting_at(line(), 1100, repeats_steps: true)
+  crew.take_step(1050)
+  crew.turn(:shut)
+  crew.session.pause(crew.now, crew.now + 600)
+  expect crew.next() == :wait(crew.now + 600)
+  crew.session.pause(crew.now, 7200)
+  crew.turn(:open)
+  crew.now = 7200
+  crew.watch(1100)
+  crew.take_step(1050)
+  expect crew.session.suspects() == [both_streets]
+}
+
+test "a street that still has water needs time for the rest of the step, but not for the pause" {
+  // V1 is still to shut, so the step needs 720 seconds. Street 1 counts as off until the answer.
+  var map = twin_valves()
+  map.streets[1].outage_limit = 900
+  var program = with_v0_ordered(map)
+  expect program.turn(120, :shut) == shut(1, due: 300)
+  expect program.pause(120, 9000) == shut(1, due: 300)
+  now = each(300, 301)
+  expect program.turn(now, :open, valve: 1)
+    == if now == 300 { :wait(9000) } else { open(0, due: 481) }
 }
 
 test "pauses that leave their steps too little time don't end the test" {
@@ -323,9 +356,8 @@ test "steps that are dropped for a pause don't count as showing nothing" {
   for valve in 0..3 {
     start = 60 + 1020 * valve
     _ = program.turn(start, :shut, valve)
-    expect program.pause(start, start + 900) == :wait(start + 420)
-    expect program.session.next(start + 420) == open(valve, due: start + 600)
-    expect program.turn(start + 600, :open, valve) == :wait(start + 900)
+    expect program.pause(start, start + 900) == open(valve, due: start + 180)
+    expect program.turn(start + 180, :open, valve) == :wait(start + 900)
     program.next_reading = start + 900
     expect program.settle(1250, start + 1020) == shut(valve + 1, due: start + 1200)
   }
