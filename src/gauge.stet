@@ -34,31 +34,53 @@ spec fn Gauge.is_calm(self, readings: [Reading], first: Int) -> Bool {
   }
 }
 
-// Whether the readings from `first` on show a flow that's steady at `level`.
-spec fn Gauge.is_steady(self, readings: [Reading], first: Int, level: Int) -> Bool {
-  @is_calm(readings, first)
-    and readings.size - first >= 3
-    and readings[readings.size - 1].at - readings[first].at >= @settings.steady_time
-    and (any i in first..readings.size { readings[i].flow <= level })
-    and (any i in first..readings.size { readings[i].flow >= level })
-    and every i in first..readings.size {
-      every j in first..readings.size {
-        readings[i].flow - readings[j].flow <= @settings.steady_band
-      }
-    }
-}
-
-// Whether, with one more reading, the flow has settled at `level`.
-pub spec fn Gauge.settles_at(self, now: Int, flow: Int, level: Int) -> Bool {
-  any first in 0..@readings.size {
-    @is_steady(@readings + [Reading { at: now, flow }], first, level)
+// Whether the readings from `first` on are also within `steady_band` of each other.
+spec fn Gauge.agree(self, readings: [Reading], first: Int) -> Bool {
+  @is_calm(readings, first) and every i in first..readings.size {
+    every j in first..readings.size { readings[i].flow - readings[j].flow <= @settings.steady_band }
   }
 }
 
-// Whether the only change is one more reading, or a fresh start after it.
+// Whether there are also three or more of them, over at least `steady_time`.
+spec fn Gauge.is_steady(self, readings: [Reading], first: Int) -> Bool {
+  @agree(readings, first)
+    and readings.size - first >= 3
+    and readings[readings.size - 1].at - readings[first].at >= @settings.steady_time
+}
+
+// Whether, with one more reading, the flow has settled.
+pub spec fn Gauge.settles(self, now: Int, flow: Int) -> Bool {
+  any first in 0..@readings.size { @is_steady(@readings + [Reading { at: now, flow }], first) }
+}
+
+// Whether it has, and `level` is midway between the extremes of the longest steady run.
+pub spec fn Gauge.settles_at(self, now: Int, flow: Int, level: Int) -> Bool {
+  readings = @readings + [Reading { at: now, flow }]
+  any first in 0..@readings.size {
+    @is_steady(readings, first)
+      and (every earlier in 0..first { not @is_steady(readings, earlier) })
+      and is_midway(readings, first, level)
+  }
+}
+
+spec fn is_midway(readings: [Reading], first: Int, level: Int) -> Bool {
+  0 <= first and any low in first..readings.size {
+    any high in first..readings.size {
+      level == (readings[low].flow + readings[high].flow) / 2 and every i in first..readings.size {
+        readings[low].flow <= readings[i].flow <= readings[high].flow
+      }
+    }
+  }
+}
+
+// Whether the only change is one more reading, or a fresh start if that settled the flow.
 pub spec fn Gauge.has_taken(self, earlier: Gauge, now: Int, flow: Int) -> Bool {
   @disturbed_at == earlier.disturbed_at
-    and (@readings == [] or @readings == earlier.readings + [Reading { at: now, flow }])
+    and if earlier.settles(now, flow) {
+      @readings == []
+    } else {
+      @readings == earlier.readings + [Reading { at: now, flow }]
+    }
 }
 
 pub fn Gauge.new(settings: Settings) -> Gauge {
@@ -80,6 +102,7 @@ pub fn Gauge.disturb(edit self, time: Int) {
 pub fn Gauge.add(edit self, now: Int, flow: Int) -> Int? {
   proved require 0 <= now <= max_seconds and -max_flow <= flow <= max_flow
   claim @settings == old @settings and @disturbed_at == old @disturbed_at
+  claim (result is not none) == (old self).settles(now, flow)
   claim match result {
     some(level) =>
       (old self).settles_at(now, flow, level) and -max_flow <= level <= max_flow and @readings == []
@@ -98,7 +121,7 @@ pub fn Gauge.add(edit self, now: Int, flow: Int) -> Int? {
   level = (run.lowest + run.highest) / 2
 
   // The steady readings are the run's.
-  prove @is_steady(@readings + [Reading { at: now, flow }], @readings.size + 1 - run.count, level)
+  prove @is_steady(@readings + [Reading { at: now, flow }], @readings.size + 1 - run.count)
   @run = none
   @readings = proof_only([])
   level

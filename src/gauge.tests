@@ -67,3 +67,37 @@ test "a settled flow is borne out by the last minute's readings" (changes: List<
     expect readings.all(((at, flow)) => at <= clock - 60 or (flow - level).abs() <= 30)
   }
 }
+
+// Tries every run of the latest readings, from the longest down.
+fn settled_slowly(readings: [(Int, Int)]) -> List<(Int, Int)> {
+  var levels = List<(Int, Int)>(), unused = 0
+  for last, (now, _) in readings {
+    for first in unused..=last {
+      run = readings[first..last + 1]
+      flows = run.map(((_, flow)) => flow).sorted()
+      (lowest, highest) = (flows[0], flows[flows.size - 1])
+      has_silence = any i in 1..run.size { run[i].0 - run[i - 1].0 > 60 }
+      if run[0].0 < 60 or has_silence or highest - lowest > 60 { continue }
+      if run.size >= 3 and now - run[0].0 >= 60 {
+        levels.push((now, (lowest + highest) / 2))
+        unused = last + 1
+        break
+      }
+    }
+  }
+
+  levels
+}
+
+test "the flow settles just when, and where, the longest steady run says" (
+  changes: List<(Gap, Wobble)>,
+) {
+  (middle, pace) = (each(1000, 0), each(1, 5))
+  var readings = List<(Int, Int)>(), clock = 50
+  for (gap, wobble) in changes {
+    clock += gap / pace
+    readings.push((clock, middle - 40 + wobble))
+  }
+
+  expect settled(readings) == settled_slowly(readings)
+}
