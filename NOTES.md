@@ -29,6 +29,7 @@
 14. Once a step has divided an area, the night never ends as `no_leak`.
 15. In a pause, `next` never says to wait with a street off for a step that can't be finished within the
     limits.
+16. Readings that meet the rule for settling are always taken as settled, and no others are.
 
 ## Other rules
 - A normally shut valve is never ordered open, since it may divide pressure zones. That holds even
@@ -79,6 +80,10 @@
 - If that second take shows nothing, or the limits leave no time for it as for any step, the pair is one
   step that showed nothing. Whatever drops an unconfirmed step drops both takes. A first take is
   planned without allowing for a second.
+- The flow settles at the first reading at which the latest three or more, over at least `steady_time`,
+  are within `steady_band`, whatever came before them. They all have to come `settle_time` or more after
+  the last turn or pause, with no gap of over `steady_time`, and no reading is used twice. The level is
+  midway between the lowest and highest of the longest such run, rounded toward 0.
 - No search begins until a reading has settled with the valves at rest. If the district's loss plus its
   margin is then −`telling_drop` or less, the outcome is `flow_too_low`, with every pipe suspect at
   0 ± 0. Otherwise a sure district is searched, a clear one is `no_leak`, and any other is set aside

@@ -142,10 +142,12 @@ These hold for every map and every sequence of calls, given that the map and the
 - **Trouble at the end.** `done` reports a dry pipe, or else an open boundary, or else a part-way valve,
   exactly when there is one. `valves_out_of_place` lists exactly the valves that aren't back or are
   part way.
-- **Settled readings.** Only `report_flow` changes the two lists, `suspects` and `set_aside`. It needs
-  three or more readings in a row that agree for `steady_time`, all of them `settle_time` or more after
-  the last turn or pause. A step is only read with all of its valves shut. The flow at rest is only read
-  with them back, every pipe fed and no boundary open.
+- **Settled readings.** Only `report_flow` changes the two lists, `suspects` and `set_aside`, and only when
+  the flow settles. It does so exactly when the latest three or more unused readings agree for `steady_time`,
+  with no longer gap, and all came `settle_time` or more after the last turn or pause. Its level is midway
+  between the extremes of the longest such run. It's a step's reading exactly when all of the step's valves
+  are shut. Between steps, it's the flow at rest exactly when they're back, with every pipe fed and no
+  boundary open.
 - **Confirmed steps.** A step counts only if the flow at rest then comes back, to within `telling_drop`.
   Until then, a wrong turn or a valve that's found stuck drops it. No take counts, or is kept for a second,
   if its flow is exactly that flow at rest and the isolated pipes' least use is over `steady_band`.
@@ -202,8 +204,8 @@ The header lists each call's claims. One from `stet build` marks them all "not p
 `stet prove --list-claims` shows that they're proved. The first two are repeated under each call.
 
 ## What's only tested
-- That a steady flow does settle, that a good step does narrow the suspects, and that the sizes given
-  for leaks are about right.
+- That a steady flow settles in the time that a step allows, that a good step does narrow the suspects,
+  and that the sizes given for leaks are about right.
 - That every leak is still among the suspects at the end of a night. That's tested with up to three
   leaks, misjudged night use, a drifting or silent meter, stuck valves, a careless crew, and a
   change in use that the meter shows between steps.

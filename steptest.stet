@@ -45,6 +45,7 @@ pub type Session {
   paused_until: Int = 0,
 }
   claim @gauge.settings == @site.settings and 0 <= @paused_until <= max_seconds
+  claim every reading in @gauge.readings { reading.at <= @site.outages.now }
   claim @search.fits(@site.district.map, @site.settings)
   // Once a step has divided an area, there are suspects for the rest of the night, and no outcome
   // says that there may be nothing to find.
@@ -254,6 +255,13 @@ export fn Session.report_flow(edit self, now: Int, flow: Int) fails BadCall {
     (old @gauge).settles_at(now, flow, level) and @has_used(old @search, level)
   }
 
+  // And one that has is never passed over, if it's what the search is waiting for.
+  claim if succeeds and now >= @paused_until and (old self).awaits_flow() {
+    not (old @gauge).settles(now, flow) or any level: Int {
+      (old @gauge).settles_at(now, flow, level) and @has_used(old @search, level)
+    }
+  }
+
   if not -max_flow <= flow <= max_flow { fail :flow_out_of_range }
   @advance(now)
   if @is_paused() { return }
@@ -268,6 +276,14 @@ export fn Session.report_flow(edit self, now: Int, flow: Int) fails BadCall {
       @search.rest_at(@site.district.map, level, has_waited, @site.settings)
     }
     :planning | :repeating(_) | :over(_) => {}
+  }
+}
+
+spec fn Session.awaits_flow(self) -> Bool {
+  match @search.phase {
+    :stepping(step) => every valve in step.valves { @site.valves.positions.get(valve) == :shut }
+    :resting(_) => @site.is_at_rest()
+    :planning | :repeating(_) | :over(_) => false
   }
 }
 

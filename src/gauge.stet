@@ -18,12 +18,15 @@ pub type Gauge {
   pub readonly disturbed_at: Int? = none,
   // Every reading since then, or since the flow last settled.
   pub readonly readings: ProofOnly<List<Reading>> = proof_only([]),
-  run: Run? = none,
+  // The runs that end at the latest reading, longest first. A reading that ends one may still agree
+  // with a shorter. No two have the same extremes, so there are at most `steady_band` + 1.
+  runs: List<Run> = [],
 }
   claim @settings.are_valid()
   claim if @disturbed_at is some(time) { 0 <= time <= max_seconds }
-  claim if @run is some(run) {
-    run.sums_up(@readings) and @is_calm(@readings, @readings.size - run.count)
+  claim is_longest_first(@runs) and @are_true(@runs, @readings) and @are_complete(@runs, @readings)
+  claim every j in 0..@readings.size {
+    every i in 0..j { @readings[i].at <= @readings[j].at }
   }
 
 // Whether the readings from `first` on came after the surge, with no silence between them.
@@ -101,6 +104,7 @@ pub fn Gauge.disturb(edit self, time: Int) {
 // Takes a reading, and returns the flow if it has now settled. No reading is used twice.
 pub fn Gauge.add(edit self, now: Int, flow: Int) -> Int? {
   proved require 0 <= now <= max_seconds and -max_flow <= flow <= max_flow
+  proved require every reading in @readings { reading.at <= now }
   claim @settings == old @settings and @disturbed_at == old @disturbed_at
   claim (result is not none) == (old self).settles(now, flow)
   claim match result {
@@ -109,22 +113,90 @@ pub fn Gauge.add(edit self, now: Int, flow: Int) -> Int? {
     none => @readings == old @readings + [Reading { at: now, flow }]
   }
 
-  run = @run?.extended(now, flow, @settings)
-    else Run { first_at: now, last_at: now, lowest: flow, highest: flow }
-  is_surging = @disturbed_at is some(time) and now < time + @settings.settle_time
-  if is_surging or run.count < min_readings or now - run.first_at < @settings.steady_time {
-    @run = if is_surging { none } else { run }
-    @readings = proof_only(@readings + [Reading { at: now, flow }])
+  spec readings = @readings + [Reading { at: now, flow }]
+  if @disturbed_at is some(time) and now < time + @settings.settle_time {
+    (@runs, @readings) = ([], proof_only(readings))
     return none
   }
 
-  level = (run.lowest + run.highest) / 2
+  runs = @runs_with(now, flow)
+  longest = runs[0]
+  if longest.count < min_readings or now - longest.first_at < @settings.steady_time {
+    (@runs, @readings) = (runs, proof_only(readings))
+    return none
+  }
 
-  // The steady readings are the run's.
-  prove @is_steady(@readings + [Reading { at: now, flow }], @readings.size + 1 - run.count)
-  @run = none
-  @readings = proof_only([])
+  level = (longest.lowest + longest.highest) / 2
+
+  // The steady readings are the longest run's.
+  spec first = readings.size - longest.count
+  prove @is_steady(readings, first) and is_midway(readings, first, level)
+  prove every before in 0..first { not @agree(readings, before) }
+  (@runs, @readings) = ([], proof_only([]))
   level
+}
+
+// The runs after one more reading, which came after the surge.
+fn Gauge.runs_with(self, now: Int, flow: Int) -> List<Run> {
+  proved require 0 <= now <= max_seconds and -max_flow <= flow <= max_flow
+  proved require if @disturbed_at is some(time) { now >= time + @settings.settle_time }
+
+  spec readings = @readings + [Reading { at: now, flow }]
+
+  claim not result.is_empty() and is_longest_first(result)
+  claim @are_true(result, readings) and @are_complete(result, readings)
+
+  var runs = @runs.filter_map(run => run.extended(now, flow, @settings))
+  runs.push(Run { first_at: now, last_at: now, lowest: flow, highest: flow })
+  prove is_longest_first(runs)
+  prove @are_true(runs, readings)
+  prove @are_complete(runs, readings)
+  without_repeats(runs)
+}
+
+// Runs with the same extremes end together, so only the longest of them matters.
+fn without_repeats(take runs: List<Run>) -> List<Run> {
+  proved require is_longest_first(runs)
+  claim is_longest_first(result) and every run in result { (old runs).has(run) }
+  claim every run in old runs {
+    any kept in result {
+      kept.lowest == run.lowest and kept.highest == run.highest and kept.count >= run.count
+    }
+  }
+
+  runs.dedup_by(run => (run.lowest, run.highest))
+  runs
+}
+
+spec fn is_longest_first(runs: [Run]) -> Bool {
+  every j in 0..runs.size {
+    every i in 0..j { runs[i].count > runs[j].count }
+  }
+}
+
+// Whether each run is of the latest readings, and they agree.
+spec fn Gauge.are_true(self, runs: [Run], readings: [Reading]) -> Bool {
+  every run in runs {
+    run.sums_up(readings)
+      and @is_calm(readings, readings.size - run.count)
+      and run.highest - run.lowest <= @settings.steady_band
+  }
+}
+
+// Whether, however many of the latest readings agree, a run has them all and no wider extremes.
+spec fn Gauge.are_complete(self, runs: [Run], readings: [Reading]) -> Bool {
+  every first in 0..readings.size {
+    if @agree(readings, first) {
+      any run in runs { run.stands_for(readings, first) }
+    }
+  }
+}
+
+spec fn Run.stands_for(self, readings: [Reading], first: Int) -> Bool {
+  0 <= first
+    and @count >= readings.size - first
+    and (any i in first..readings.size { readings[i].flow == @lowest })
+    and (any i in first..readings.size { readings[i].flow == @highest })
 }
 
 // Whether a run has the times and the extremes of the last `count` readings.

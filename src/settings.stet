@@ -11,9 +11,10 @@ pub data Settings {
   valve_time: Int,
   // Readings are ignored for this long after a valve moves, while the surge dies down.
   settle_time: Int,
-  // The flow has settled once three or more readings, over this long, are within `steady_band` of
-  // each other. At least 1. Readings have to come at least twice in this time, or a step may run
-  // out of time before the flow settles. So for a meter that's read once a minute, set 120 or more.
+  // The flow has settled once the latest three or more readings, over this long, are within
+  // `steady_band` of each other. At least 1. Readings have to come at least twice in this time, or
+  // a step may run out of time before the flow settles. So for a meter that's read once a minute,
+  // set 120 or more.
   steady_time: Int,
   steady_band: Int,
   // How long after a valve moves to give up on a step's reading. At least `usual_wait`, which is

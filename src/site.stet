@@ -290,7 +290,7 @@ pub fn Site.closing_plan(self) -> List<Turn> {
 // The next order of the closing plan, or none if that has been carried out.
 pub fn Site.order_to_restore(self) -> Order? {
   claim match result {
-    some(order) => @is_safe_order(order)
+    some(order) => @is_safe_order(order) and not @is_restored()
     none => @is_restored()
   }
 
