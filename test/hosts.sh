@@ -17,4 +17,4 @@ dist/demo 1 | tail -n 1 | grep -q ': Mill Lane, Church Road$'  # The valve betwe
 dist/demo 7 | tail -n 1 | grep -q ': High Street, Park Avenue, Clinic Drive$'  # These feed the clinic.
 
 compile large_test
-dist/large_test 50
+dist/large_test 50 20  # slow/large.sh runs every night at full size.

@@ -1,5 +1,6 @@
 // Runs whole nights on square grids of streets, and prints how long the slowest calls took.
-// Its argument is the number of streets along a side.
+// Its arguments are the number of streets along a side, and the same for the slowest night, which has
+// pauses and long limits.
 #include "ground.h"
 
 #include <inttypes.h>
@@ -139,8 +140,9 @@ static void reopen_six(steptest_PipeMap map) {
 }
 
 int main(int argc, char **argv) {
-  size_t side = argc == 2 ? strtoul(argv[1], NULL, 10) : 0;
-  check(10 <= side && side <= 1000, "usage: large_test SIDE, from 10 to 1000");
+  size_t side = argc == 3 ? strtoul(argv[1], NULL, 10) : 0;
+  size_t paused_side = argc == 3 ? strtoul(argv[2], NULL, 10) : 0;
+  check(10 <= paused_side && paused_side <= side && side <= 1000, "usage: large_test SIDE PAUSED_SIDE, from 10 to 1000");
   check(run("branches", grid(side, side, 4 * 3600), false, 0) == 1, "one pipe is left on a branched map");
   check(run("repeated steps", grid(side, side, 8 * 3600), true, 0) == 1, "one pipe is left if steps are repeated");
   check(run("loops", grid(side, 4, 100 * 3600), false, 0) == 1, "one pipe is left on a looped map");
@@ -148,7 +150,9 @@ int main(int argc, char **argv) {
   // The leak is under twice this margin, so undecided steps may end the search.
   run("wide margins", with_margin(grid(side, 4, 100 * 3600), 1000), false, 0);
   run("short limits", grid(side, 4, 3600), false, 0);
-  check(run("pauses", grid(side, 4, 100 * 3600), false, 1400) == 1, "one pipe is left with pauses");
+  // The largest steps take longer to reopen than the time between pauses, so they're dropped and taken
+  // again until their streets have no time left.
+  check(run("pauses", grid(paused_side, 4, 100 * 3600), false, 1400) == 1, "one pipe is left with pauses");
   run("pauses and short limits", grid(side, 4, 3600), false, 1400);
   // This is the planner's worst case, since it tries every street before it gives up.
   check(run("no step", grid(side, 1, 600), false, 0) == side * side, "no step is taken without time for it");
