@@ -1,6 +1,9 @@
 # Notes
 
 ## Open questions
+- **Should a step that pauses keep dropping be given up?** It isn't, since a drop doesn't count as showing
+  nothing. So if a pause always comes before the flow is back, the same streets are cut off again and
+  again, until their limits leave no time for the step. No limit is passed.
 - **Does a street that still has water pay for a pause in its step?** No. It needs time for the rest of the
   step, but only a street that's already off needs time for the pause as well.
 - **Is a step judged if its order to shut is only answered after the pause has ended?** No. The pause

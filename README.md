@@ -88,8 +88,9 @@ none is used, and the flow has to settle again afterward. Both lists are kept. N
 goes further, and `next` says to wait until `until`.
 
 - **A step that has been read, but not yet confirmed, is kept only if it stopped its area's whole leak.**
-  Any other is dropped and may be taken again, in case the draw had already begun and hid its drop. A
-  pause can still mislead if it ends before the draw does, or if a use that stopped faked the whole drop.
+  Any other is dropped and may be taken again, in case the draw had already begun and hid its drop. So
+  frequent pauses can use up a street's limit on one step. A pause can still mislead if it ends before the
+  draw does, or if a use that stopped faked the whole drop.
 - **Keep calling `next`, and keep the crew at hand.** An order that was already given stands. Valves are
   still put back after a step or a `stop`, and `done` isn't delayed.
 - **A step that's under way keeps its shut valves shut, and that counts against the outage limits.** If they
@@ -143,11 +144,11 @@ These hold for every map and every sequence of calls, given that the map and the
   exactly when there is one. `valves_out_of_place` lists exactly the valves that aren't back or are
   part way.
 - **Settled readings.** Only `report_flow` changes the two lists, `suspects` and `set_aside`, and only when
-  the flow settles. It does so exactly when the latest three or more unused readings agree for `steady_time`,
-  with no longer gap, and all came `settle_time` or more after the last turn or pause. Its level is midway
-  between the extremes of the longest such run. It's a step's reading exactly when all of the step's valves
-  are shut. Between steps, it's the flow at rest exactly when they're back, with every pipe fed and no
-  boundary open.
+  the flow settles. The flow settles exactly when the latest three or more unused readings are within
+  `steady_band` over at least `steady_time`, with no gap longer than that, and all came `settle_time` or more
+  after the last turn or pause. Its level is midway between the extremes of the longest such run. In a step,
+  it's used exactly when all of the step's valves are shut. While the search waits for a flow at rest, it's
+  used exactly when the valves are back, with every pipe fed and no boundary open.
 - **Confirmed steps.** A step counts only if the flow at rest then comes back, to within `telling_drop`.
   Until then, a wrong turn or a valve that's found stuck drops it. No take counts, or is kept for a second,
   if its flow is exactly that flow at rest and the isolated pipes' least use is over `steady_band`.
@@ -207,8 +208,8 @@ The header lists each call's claims. One from `stet build` marks them all "not p
 - That a steady flow settles in the time that a step allows, that a good step does narrow the suspects,
   and that the sizes given for leaks are about right.
 - That every leak is still among the suspects at the end of a night. That's tested with up to three
-  leaks, misjudged night use, a drifting or silent meter, stuck valves, a careless crew, and a
-  change in use that the meter shows between steps.
+  leaks, misjudged night use, a drifting or silent meter, stuck valves, a careless crew, a
+  change in use that the meter shows between steps, and a draw that's paused for late.
 - That over a whole night, with a true meter and use that's steady and within its margins, a lone leak
   stays in the only suspect area. Just the start and each single step are proved.
 - When a step is undecided, and that its pipes aren't isolated again until its area is divided. On small
@@ -220,8 +221,9 @@ The header lists each call's claims. One from `stet build` marks them all "not p
   repeated, which can leave more streets suspect, or the night `inconclusive`.
 - When a second take is begun, and how a pair that shows nothing is counted.
 - That a step that's dropped in a pause for lack of time doesn't count as one that showed nothing.
-- That `next` keeps a reading or a first take through a pause, that the search goes on afterward, and
-  that a night without a pause is as it was.
+- That `next` doesn't drop a reading or a first take that `pause` kept, that the search goes on afterward,
+  and that a night without a pause is as it was.
+- That a take which looks frozen counts as a step that showed nothing.
 - That the limits hold when the crew answers an order that has since been replaced.
 - That the closing plan leaves a boundary open only if no other valve that the crew opened would do.
 - That the search gets anywhere, and that it and each call end. On small random districts with one
