@@ -1,14 +1,5 @@
 # Notes
 
-## Open questions
-- **Should a step that pauses keep dropping be given up?** It isn't, since a drop doesn't count as showing
-  nothing. So if a pause always comes before the flow is back, the same streets are cut off again and
-  again, until their limits leave no time for the step. No limit is passed.
-- **Does a street that still has water pay for a pause in its step?** No. It needs time for the rest of the
-  step, but only a street that's already off needs time for the pause as well.
-- **Is a step judged if its order to shut is only answered after the pause has ended?** No. The pause
-  didn't hold it up, so it goes on like any other, and if it runs out of time, it shows nothing.
-
 ## Rules that must always hold
 1. The crew is never told to shut a valve that would cut off a protected customer.
 2. A pipe counts as isolated only when every path that feeds it is shut.
@@ -118,6 +109,11 @@
   finish it from `until`. That takes `settle_time`, twice `steady_time`, and `valve_time` for each valve
   still to shut and each to reopen. Otherwise it's dropped, with any first take, and that doesn't count
   as showing nothing. One that's kept, and still runs out of time after the pause, does count.
+- A street that still has water needs time for the rest of a paused step, but only one that's already off
+  needs time for the pause as well.
+- There's no cap on how often pauses may drop a step.
+- A step whose order to shut is only answered after the pause has ended goes on like any other, and if it
+  runs out of time, it shows nothing.
 - An order to shut that's unanswered in a pause is treated as at any other time, and its step is judged
   once it's answered. If the crew is late, it's repeated with a new `due`, or if the limits don't allow
   that, its step shows nothing.
