@@ -1,6 +1,7 @@
 import ./src/pipe_map { Valve }
 import ./src/samples
 import ./src/settings { usual_settings }
+import ./tests/answers { both_streets, far_street, open, shut }
 
 fn begin(map: PipeMap) -> Session { Session.new(map, usual_settings()) }
 
@@ -9,9 +10,6 @@ fn Session.after_steady(edit self, from: Int, flow: Int) -> Instruction {
   for now in from + 30..=from + 120 by 30 { @report_flow(now, flow) }
   @next(from + 120)
 }
-
-fn shut(valve: Int, due: Int) -> Instruction { :turn(Order { valve, position: :shut, due }) }
-fn open(valve: Int, due: Int) -> Instruction { :turn(Order { valve, position: :open, due }) }
 
 // A test of a district with a leak of 1000 l/h, whose first valve was shut at time 200.
 fn with_first_shut(map: PipeMap) -> Session {
@@ -30,7 +28,7 @@ test "one step tells two streets apart" {
   expect session.after_steady(200, 50) == open(0, due: 500)
   session.report_turned(400, 0, :open)
   expect session.after_steady(400, 1100) == :done(:narrowed)
-  expect session.suspects() == [Area { pipes: [1], leak: 1000, was_isolated: true }]
+  expect session.suspects() == [far_street]
   expect session.seconds_off() == [0, 280]
 }
 
@@ -62,7 +60,7 @@ test "after a step, the flow has until the longest wait to come back" {
   for now in time - 60..=time by 30 { session.report_flow(now, 1800) }
   expect session.next(time) == if time < 1000 { :wait(time + 60) } else { shut(0, due: 1180) }
   expect session.suspects()
-    == [Area { pipes: [0, 1], leak: if time < 1000 { 1000 } else { 1700 }, was_isolated: false }]
+    == [Area { ..both_streets, leak: if time < 1000 { 1000 } else { 1700 } }]
 }
 
 test "a tap that hides a step's drop, and is still running afterward, doesn't clear the leak" {
@@ -367,9 +365,8 @@ test "bad settings and bad maps are refused" {
 }
 
 test "the largest numbers that are accepted don't overflow" {
-  var map = samples.line(2)
+  var map = samples.line(2, limit: max_seconds)
   for edit pipe in map.pipes { (pipe.length, pipe.night_use) = (1_000_000_000, 0) }
-  for edit street in map.streets { street.outage_limit = max_seconds }
   settings = Settings {
     valve_time: 86_400,
     settle_time: 0,

@@ -3,9 +3,12 @@
 import random
 import ./pipe_map { Junction, Pipe, PipeMap, Position, Street, Valve }
 
+// Each street's outage limit, unless a test gives another.
+const usual_limit = 7200
+
 // Makes a map in which pipe n is all of street n, and runs from junction 2n to 2n + 1. Each pair
 // is an open valve from the end of one pipe to the start of another. The inlet is at junction 0.
-pub fn streets(count: Size, valves: [(Int, Int)]) -> PipeMap {
+pub fn streets(count: Size, valves: [(Int, Int)], limit: Int = usual_limit) -> PipeMap {
   PipeMap {
     junctions: List.filled_by(2 * count, j => if j == 0 { Junction.inlet } else { :plain }),
     pipes: List.filled_by(count, p => Pipe {
@@ -17,16 +20,18 @@ pub fn streets(count: Size, valves: [(Int, Int)]) -> PipeMap {
       is_protected: false,
     }),
     valves: valves.map(((a, b)) => Valve { from: 2 * a + 1, to: 2 * b, original: :open }),
-    streets: List.filled(count, Street { outage_limit: 7200 }),
+    streets: List.filled(count, Street { outage_limit: limit }),
   }
 }
 
 // Streets in a row. Valve n feeds street n + 1.
-pub fn line(count: Size) -> PipeMap { streets(count, List.filled_by(count - 1, v => (v, v + 1))) }
+pub fn line(count: Size, limit: Int = usual_limit) -> PipeMap {
+  streets(count, List.filled_by(count - 1, v => (v, v + 1)), limit)
+}
 
 // The same, with a last valve that joins the far end to street 0.
-pub fn ring(count: Size) -> PipeMap {
-  streets(count, List.filled_by(count, v => (v, (v + 1) % count)))
+pub fn ring(count: Size, limit: Int = usual_limit) -> PipeMap {
+  streets(count, List.filled_by(count, v => (v, (v + 1) % count)), limit)
 }
 
 // The same streets, with a limit of an hour, and with the inlet at a junction of its own after

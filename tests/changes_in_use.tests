@@ -1,12 +1,14 @@
 // A lasting change in use doesn't wipe out what the steps have shown.
 
+import /src/samples
 import /src/suspects { Area }
-import ./timeline { Timeline, line }
+import ./answers { near_street }
+import ./timeline { Timeline }
 
 fn streets(from: Int, to: Int) -> List<Int> { List.filled_by(to - from + 1, p => from + p) }
 
 test "the last confirmed suspects outlast a search that starts again" {
-  var night = Timeline.new(line(16), leaking_pipe: 11)
+  var night = Timeline.new(samples.line(16, limit: 3600), leaking_pipe: 11)
   night.run_to(420)
   expect night.session.last_confirmed() == []
   for time in [421, 780] {
@@ -32,16 +34,16 @@ test "the last confirmed suspects outlast a search that starts again" {
 }
 
 test "a first take confirms nothing" {
-  var night = Timeline.new(line(2), leaking_pipe: 0, repeats_steps: true)
+  var night = Timeline.new(samples.line(2, limit: 3600), leaking_pipe: 0, repeats_steps: true)
   night.run_to(780)
   expect night.times_ordered(0, :shut) == [60, 420] and night.session.last_confirmed() == []
   expect night.finish() == (780, :narrowed)
-  expect night.session.last_confirmed() == [Area { pipes: [0], leak: 1000, was_isolated: false }]
+  expect night.session.last_confirmed() == [near_street]
 }
 
 // Of four streets, the last leaks 400 l/h. The first uses 400, until that falls by 300.
 fn with_fall_at(time: Int) -> Timeline {
-  var map = line(4)
+  var map = samples.line(4, limit: 3600)
   map.pipes[0].night_use = 400
   var night = Timeline.new(map, leaking_pipe: 3, leak: 400)
   night.run_to(time)
@@ -70,7 +72,7 @@ test "once a step has counted, no lasting change in use loses the leak" (
   from: Time,
   change: Change,
 ) {
-  var map = line(16)
+  var map = samples.line(16, limit: 3600)
   for edit pipe in map.pipes { pipe.use_margin = 10 }
   var night = Timeline.new(map, leaking_pipe: 11)
   night.run_to(from)

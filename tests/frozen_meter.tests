@@ -3,20 +3,22 @@
 import random
 import /src/samples
 import /src/suspects { Area }
+import ./answers { near_street }
 import ./prompt_crew { Crew }
-import ./timeline { Timeline, line }
+import ./timeline { Timeline }
 
 test "a frozen meter doesn't name a sound street" {
-  var night = Timeline.new(line(4), leaking_pipe: 3, repeats_steps: each(false, true))
+  var night =
+    Timeline.new(samples.line(4, limit: 3600), leaking_pipe: 3, repeats_steps: each(false, true))
   night.shown_flow = 1200
   expect night.finish() == (1140, :inconclusive) and night.times_ordered(1, :shut) == [60, 420, 780]
   expect night.session.suspects() == [Area { pipes: [0, 1, 2, 3], leak: 1000, was_isolated: false }]
 }
 
 test "a true one still clears streets whose drop is only their use" {
-  var night = Timeline.new(line(4), leaking_pipe: 0)
+  var night = Timeline.new(samples.line(4, limit: 3600), leaking_pipe: 0)
   expect night.finish() == (780, :narrowed)
-  expect night.session.suspects() == [Area { pipes: [0], leak: 1000, was_isolated: false }]
+  expect night.session.suspects() == [near_street]
 }
 
 test "a take shows nothing only if the flow is just the same, and the least use is over the band" {
@@ -30,7 +32,7 @@ test "a take shows nothing only if the flow is just the same, and the least use 
     (61, 0, 1100, false),
   )
 
-  var map = line(2)
+  var map = samples.line(2, limit: 3600)
   (map.pipes[1].night_use, map.pipes[1].use_margin) = (night_use, use_margin)
   var crew = Crew.starting_at(map, 1100)
   crew.take_step(flow, afterward: 1120)
@@ -38,7 +40,7 @@ test "a take shows nothing only if the flow is just the same, and the least use 
 }
 
 test "a second take that looks frozen leaves its pair showing nothing" {
-  var map = line(2, limit: 7200)
+  var map = samples.line(2, limit: 7200)
   map.pipes[1].night_use = 100
   var crew = Crew.starting_at(map, 1150, repeats_steps: true)
   for _ in 0..3 {

@@ -6,10 +6,9 @@ import /src/suspects { Area }
 import ./prompt_crew { Crew }
 
 // Streets in a row, which each use 1,000 l/h. A third is twice as long, so V1 is shut first.
-fn line(count: Size, margin: Int = 200) -> PipeMap {
-  var map = samples.line(count)
+fn busy_streets(count: Size, margin: Int = 200) -> PipeMap {
+  var map = samples.line(count, limit: 3600)
   for edit pipe in map.pipes { (pipe.night_use, pipe.use_margin) = (1000, margin) }
-  for edit street in map.streets { street.outage_limit = 3600 }
   if count == 3 { map.pipes[2].length = 200 }
   map
 }
@@ -23,45 +22,45 @@ fn isolated(pipes: [Int], leak: Int, margin: Int) -> Area {
 }
 
 test "a district is searched only if its loss is sure" {
-  var crew = Crew.starting_at(line(2), 2600)
+  var crew = Crew.starting_at(busy_streets(2), 2600)
   expect crew.session.suspects() == [area([0, 1], 600, 400)] and crew.session.set_aside() == []
   crew.turn(:shut)
 }
 
 test "one that's neither sure nor clear is set aside whole" {
   (flow, leak) = each((2599, 599), (1800, -200))
-  var crew = Crew.starting_at(line(2), flow)
+  var crew = Crew.starting_at(busy_streets(2), flow)
   expect crew.next() == :done(:within_margin)
   expect crew.session.suspects() == [] and crew.session.set_aside() == [area([0, 1], leak, 400)]
 }
 
 test "a clear one has no leak" {
-  var crew = Crew.starting_at(line(2), each(1799, 1401))
+  var crew = Crew.starting_at(busy_streets(2), each(1799, 1401))
   expect crew.next() == :done(:no_leak)
   expect crew.session.suspects() == [] and crew.session.set_aside() == []
 }
 
 test "a flow is too low only if the margin can't account for it" {
-  var crew = Crew.starting_at(line(2), 1400)
+  var crew = Crew.starting_at(busy_streets(2), 1400)
   expect crew.next() == :done(:flow_too_low)
   expect crew.session.suspects() == [area([0, 1], 0, 0)] and crew.session.set_aside() == []
 }
 
 test "a sure drop stops the whole leak, and the rest is set aside if it isn't clear" {
-  var crew = Crew.starting_at(line(2), 3100, repeats_steps: each(false, true))
+  var crew = Crew.starting_at(busy_streets(2), 3100, repeats_steps: each(false, true))
   crew.take_step(800)
   expect crew.next() == :done(:narrowed) and crew.session.suspects() == [isolated([1], 1300, 200)]
   expect crew.session.set_aside() == [area([0], -200, 600)]
 }
 
 test "without margins, that drop is more than there is to lose" {
-  var crew = Crew.starting_at(line(2, margin: 0), 3100)
+  var crew = Crew.starting_at(busy_streets(2, margin: 0), 3100)
   for _ in 0..3 { crew.take_step(800) }
   expect crew.next() == :done(:inconclusive)
 }
 
 test "if only the rest is sure, it keeps the area's figures" {
-  var crew = Crew.starting_at(line(2), 3900)
+  var crew = Crew.starting_at(busy_streets(2), 3900)
   flow = each(2700, 2901, 3299)
   crew.take_step(flow)
   expect crew.next() == :done(:narrowed) and crew.session.suspects() == [area([0], 1900, 400)]
@@ -69,7 +68,7 @@ test "if only the rest is sure, it keeps the area's figures" {
 }
 
 test "if steps are repeated, an isolated part is only set aside after the second take" {
-  var crew = Crew.starting_at(line(2), 3900, repeats_steps: true)
+  var crew = Crew.starting_at(busy_streets(2), 3900, repeats_steps: true)
   crew.take_step(2700)
   crew.turn(:shut)
   crew.watch(2700)
@@ -81,7 +80,7 @@ test "if steps are repeated, an isolated part is only set aside after the second
 }
 
 test "a step shows nothing if its drop is too small or too large for the margins" {
-  var crew = Crew.starting_at(line(2), 3900)
+  var crew = Crew.starting_at(busy_streets(2), 3900)
   flow = each(3300, 200)
   for _ in 0..3 { crew.take_step(flow) }
   expect crew.next() == :done(:inconclusive)
@@ -90,7 +89,7 @@ test "a step shows nothing if its drop is too small or too large for the margins
 
 test "a second leak is followed if it's sure, and then the step didn't stop the whole leak" {
   repeats_steps = each(false, true)
-  var crew = Crew.starting_at(line(2), 5000, repeats_steps)
+  var crew = Crew.starting_at(busy_streets(2), 5000, repeats_steps)
   crew.take_step(1800)
   if repeats_steps { crew.take_step(1800) }
   expect crew.next() == :done(:narrowed) and crew.session.set_aside() == []
@@ -98,7 +97,7 @@ test "a second leak is followed if it's sure, and then the step didn't stop the 
 }
 
 test "a second leak that isn't sure is set aside" {
-  var crew = Crew.starting_at(line(2), 5000, repeats_steps: each(false, true))
+  var crew = Crew.starting_at(busy_streets(2), 5000, repeats_steps: each(false, true))
   crew.take_step(1799)
   expect crew.next() == :done(:narrowed) and crew.session.suspects() == [isolated([1], 2201, 200)]
   expect crew.session.set_aside() == [area([0], 799, 600)]
@@ -106,7 +105,7 @@ test "a second leak that isn't sure is set aside" {
 
 test "only a step that stopped the whole leak stands while the main refills" {
   (flow, stands) = each((1799, true), (1800, false))
-  var crew = Crew.starting_at(line(2), 5000)
+  var crew = Crew.starting_at(busy_streets(2), 5000)
   crew.take_step(flow, afterward: 6000)
   crew.watch(5000)
   expect crew.session.suspects()
@@ -114,7 +113,7 @@ test "only a step that stopped the whole leak stands while the main refills" {
 }
 
 test "a suspect that's isolated whole adds its margin to the step's" {
-  var crew = Crew.starting_at(line(3), 6500)
+  var crew = Crew.starting_at(busy_streets(3), 6500)
   crew.take_step(4000, valve: 1)
   crew.take_step(1000, valve: 0)
   expect crew.next() == :done(:narrowed) and crew.session.set_aside() == [area([0], 0, 1400)]
@@ -124,7 +123,7 @@ test "a suspect that's isolated whole adds its margin to the step's" {
 test "the set-aside area that could lose most is listed first, or else the earlier" {
   // Street 2 is set aside at 300 ± 200, and then street 1, with a margin of 400.
   (leak, order) = each((99, [2, 1]), (100, [2, 1]), (101, [1, 2]))
-  var crew = Crew.starting_at(line(3), 6000)
+  var crew = Crew.starting_at(busy_streets(3), 6000)
   crew.take_step(4700, valve: 1)
   crew.take_step(4000 - leak, valve: 0)
   expect crew.session.set_aside().flat_map(each => each.pipes) == order
@@ -132,14 +131,14 @@ test "the set-aside area that could lose most is listed first, or else the earli
 }
 
 test "an undecided step is taken once, and with no other the test ends" {
-  var crew = Crew.starting_at(line(2), 2600, repeats_steps: each(false, true))
+  var crew = Crew.starting_at(busy_streets(2), 2600, repeats_steps: each(false, true))
   crew.take_step(1400)
   expect crew.next() == :done(:narrowed)
   expect crew.session.suspects() == [area([0, 1], 600, 400)] and crew.session.set_aside() == []
 }
 
 test "it may be taken again once another step has divided its area" {
-  var crew = Crew.starting_at(line(3), 3800)
+  var crew = Crew.starting_at(busy_streets(3), 3800)
   crew.take_step(2800, valve: 1)
   crew.take_step(1000, valve: 0)
   expect crew.session.suspects() == [isolated([1, 2], 800, 400)]
@@ -151,7 +150,7 @@ test "it may be taken again once another step has divided its area" {
 
 test "but not because another area has been divided" {
   // Street 0 feeds street 1, and also streets 2 and 3 in a row.
-  var map = line(4, margin: 0)
+  var map = busy_streets(4, margin: 0)
   map.valves[1].from = 1
   map.pipes[3].use_margin = 600
   var crew = Crew.starting_at(map, 7900)
@@ -164,14 +163,14 @@ test "but not because another area has been divided" {
 }
 
 test "a step isn't undecided if a change in use puts its reading in doubt" {
-  var crew = Crew.starting_at(line(2), 2600)
+  var crew = Crew.starting_at(busy_streets(2), 2600)
   crew.take_step(1400, afterward: 3000)
   crew.watch(2600)
   crew.turn(:shut)
 }
 
 test "an undecided step is forgotten when the search starts again" {
-  var crew = Crew.starting_at(line(2), 2600)
+  var crew = Crew.starting_at(busy_streets(2), 2600)
   crew.take_step(1400)
 
   // A wrong turn has the flow at rest read again, before anything is planned.
@@ -182,13 +181,13 @@ test "an undecided step is forgotten when the search starts again" {
 }
 
 test "a pair of takes is undecided if its larger drop is" {
-  var crew = Crew.starting_at(line(2), 2600, repeats_steps: true)
+  var crew = Crew.starting_at(busy_streets(2), 2600, repeats_steps: true)
   for flow in [1700, 1400] { crew.take_step(flow) }
   expect crew.next() == :done(:narrowed) and crew.session.suspects() == [area([0, 1], 600, 400)]
 }
 
 test "three undecided steps in a row end the test" {
-  var crew = Crew.starting_at(line(4), 5000)
+  var crew = Crew.starting_at(busy_streets(4), 5000)
   for valve in [1, 2, 0] { crew.take_step(1900 + 1000 * valve, valve: valve) }
   expect crew.next() == :done(:inconclusive)
   expect crew.session.suspects() == [area([0, 1, 2, 3], 1000, 800)]
@@ -196,7 +195,7 @@ test "three undecided steps in a row end the test" {
 
 // A night on which street 2 has been set aside, and V0 is to be shut next.
 fn with_far_street_set_aside() -> Crew {
-  var crew = Crew.starting_at(line(3), 4500)
+  var crew = Crew.starting_at(busy_streets(3), 4500)
   crew.take_step(3500, valve: 1)
   expect crew.has_far_street_set_aside()
   crew
@@ -247,7 +246,7 @@ test "a change that keeps both lists still counts as a step that showed nothing"
 }
 
 test "even a small change starts the search again if the district is no longer sure" {
-  var crew = Crew.starting_at(line(2), 2800)
+  var crew = Crew.starting_at(busy_streets(2), 2800)
   crew.step_and_stay_at(2599)
   expect crew.next() == :done(:within_margin)
   expect crew.session.suspects() == [] and crew.session.set_aside() == [area([0, 1], 599, 400)]
@@ -270,7 +269,7 @@ test "that holds even if the search has started again since the step" {
 }
 
 test "a loss has faded only if neither margin can account for it" {
-  var crew = Crew.starting_at(line(2, margin: 20), 2240)
+  var crew = Crew.starting_at(busy_streets(2, margin: 20), 2240)
   flow = each(1960, 1961)
   crew.take_step(2240, afterward: 2100)
   crew.take_step(2100, afterward: flow)
@@ -279,7 +278,7 @@ test "a loss has faded only if neither margin can account for it" {
 }
 
 test "and only once the district is no longer sure" {
-  var crew = Crew.starting_at(line(2, margin: 20), 2600)
+  var crew = Crew.starting_at(busy_streets(2, margin: 20), 2600)
   flow = each(2239, 2240)
   crew.take_step(2600, afterward: 2420)
   crew.take_step(2420, afterward: flow)

@@ -367,8 +367,12 @@ test "given time, draws that are paused for don't mislead, and only cost the ste
   seed: u32,
 ) {
   var rng = random.new(seed)
-  var map = if rng.below(2) == 0 { samples.random_map(edit rng) } else { samples.ring(8) }
-  for edit street in map.streets { street.outage_limit = 1_000_000 }
+  map = if rng.below(2) == 0 {
+    samples.random_map(edit rng)
+  } else {
+    samples.ring(8, limit: 1_000_000)
+  }
+
   leaking = rng.below(map.pipes.size)
   var night = Night.new(map, rng, [leaking], repeats_steps: each(false, true))
   var quiet = copy night

@@ -1,15 +1,11 @@
 // A valve jams between open and shut.
 
-import /src/pipe_map { Junction, Position, Valve }
+import /src/pipe_map { Junction, Valve }
 import /src/samples
 import /src/settings { usual_settings }
-import /src/site { Order }
 import /src/suspects { Area }
-import /steptest { Instruction, Session }
-
-fn turn(valve: Int, position: Position, due: Int) -> Instruction {
-  :turn(Order { valve, position, due })
-}
+import /steptest { Session }
+import ./answers { open, shut }
 
 // The ring runs: inlet, V0, street 0, V1, the clinic, V2, street 2, V3, inlet. V0 has just been
 // ordered shut.
@@ -18,7 +14,7 @@ fn clinic_ring() -> Session {
   map.pipes[1].is_protected = true
   var session = Session.new(map, usual_settings())
   for now in [0, 30, 60] { session.report_flow(now, 1150) }
-  expect session.next(60) == turn(0, :shut, due: 240)
+  expect session.next(60) == shut(0, due: 240)
   session
 }
 
@@ -42,7 +38,7 @@ test "if the crew gets it shut after all, it's ordered open" {
   var session = clinic_ring()
   session.report_part_way(120, 0)
   session.report_turned(200, 0, :shut)
-  expect session.next(200) == turn(0, :open, due: 380)
+  expect session.next(200) == open(0, due: 380)
 }
 
 test "an outage ends when a valve jams on its way open" {
@@ -69,9 +65,9 @@ test "the crew and the day shift are told of a valve that's part way" {
 test "the step's other valves are reopened first" {
   var session = clinic_ring()
   session.report_turned(120, 0, :shut)
-  expect session.next(120) == turn(1, :shut, due: 300)
+  expect session.next(120) == shut(1, due: 300)
   session.report_part_way(180, 1)
-  expect session.isolated_pipes() == [] and session.next(180) == turn(0, :open, due: 360)
+  expect session.isolated_pipes() == [] and session.next(180) == open(0, due: 360)
   session.report_turned(360, 0, :open)
   expect session.next(360) == :done(:valve_part_way) and session.valves_out_of_place() == [1]
 }
@@ -79,7 +75,7 @@ test "the step's other valves are reopened first" {
 test "so is one that was ordered shut, if the crew jams another in mistake for it" {
   var session = clinic_ring()
   session.report_part_way(120, 3)
-  expect session.next(120) == turn(0, :open, due: 300)
+  expect session.next(120) == open(0, due: 300)
 }
 
 // One street has V0 to an inlet at one end, and a normally shut V1 to `far_end` at the other.
@@ -104,7 +100,7 @@ test "it's shut again if the street's own is stuck fully open" {
   if each(true, false) { session.report_part_way(0, 0) }
   session.report_stuck(0, 0, :open)
   session.report_turned(10, 1, :open)
-  expect session.next(10) == turn(1, :shut, due: 190)
+  expect session.next(10) == shut(1, due: 190)
 }
 
 test "a boundary that's part way is open" {

@@ -3,28 +3,18 @@
 import /src/pipe_map { PipeMap, Position, Valve, max_flow, max_seconds }
 import /src/samples
 import /src/settings { Settings, usual_settings }
-import /src/site { Order }
 import /src/suspects { Area }
 import /steptest { Instruction, Session }
+import ./answers { both_streets, far_street, near_street, open, shut }
 import ./prompt_crew { Crew }
-import ./timeline { Timeline, with_limits }
-
-const both_streets = Area { pipes: [0, 1], leak: 1000, was_isolated: false }
-const far_street = Area { pipes: [1], leak: 1000, was_isolated: true }
-
-fn shut(valve: Int, due: Int) -> Instruction { :turn(Order { valve, position: :shut, due }) }
-fn open(valve: Int, due: Int) -> Instruction { :turn(Order { valve, position: :open, due }) }
+import ./timeline { Timeline }
 
 // The line runs: inlet, street 0, V0, street 1.
-fn line(limit: Int = 3600) -> PipeMap {
-  var map = samples.line(2)
-  for edit street in map.streets { street.outage_limit = limit }
-  map
-}
+const two_streets = samples.line(2, limit: 3600)
 
 // The same, with V1 beside V0.
 fn twin_valves() -> PipeMap {
-  var map = line()
+  var map = copy two_streets
   map.valves.push(Valve { from: 1, to: 2, original: :open })
   map
 }
@@ -83,7 +73,7 @@ fn with_v0_shut(map: PipeMap, settings: Settings = usual_settings()) -> Program 
 }
 
 test "no search begins on the flow in a pause, or until it has settled afterward" {
-  var program = Program.new(line())
+  var program = Program.new(two_streets)
   expect program.pause(0, 600) == :wait(600) and program.watch(3000, 570) == [:wait(600)]
   expect program.settle(1100, 690) == :wait(750)
   expect program.session.suspects() == [Area { ..both_streets, leak: 0 }]
@@ -92,7 +82,7 @@ test "no search begins on the flow in a pause, or until it has settled afterward
 }
 
 test "a later call replaces the pause, and can end it" {
-  var program = Program.new(line())
+  var program = Program.new(two_streets)
   expect program.pause(0, 600) == :wait(600) and program.watch(3000, 270) == [:wait(600)]
   until = each(300, 450, 900)
   expect program.pause(300, until) == :wait(if until == 300 { 360 } else { until })
@@ -101,19 +91,19 @@ test "a later call replaces the pause, and can end it" {
 }
 
 test "readings that hadn't settled are forgotten" {
-  var program = Program.new(line())
+  var program = Program.new(two_streets)
   expect program.settle(1100, 30) == :wait(90) and program.pause(40, 50) == :wait(50)
   expect program.settle(1100, 180) == shut(0, due: 360)
 }
 
 test "with no settling time, the first flow that's used is the one at the pause's end" {
-  var program = Program.new(line(), Settings { ..usual_settings(), settle_time: 0 })
+  var program = Program.new(two_streets, Settings { ..usual_settings(), settle_time: 0 })
   expect program.pause(0, 90) == :wait(90) and program.watch(1100, 60) == [:wait(90)]
   expect program.settle(1100, 150) == shut(0, due: 330)
 }
 
 test "a step keeps its valve shut through a pause, and goes on afterward" {
-  var program = with_v0_shut(line())
+  var program = with_v0_shut(two_streets)
   expect program.watch(1050, 120) == [:wait(720)]
   expect program.pause(150, 900) == :wait(900) and program.watch(1050, 870) == [:wait(900)]
   expect program.session.isolated_pipes() == [1]
@@ -124,7 +114,7 @@ test "a step keeps its valve shut through a pause, and goes on afterward" {
 }
 
 test "an order to shut stands, and its reading waits for the pause's end" {
-  var program = with_v0_ordered(line())
+  var program = with_v0_ordered(two_streets)
   expect program.pause(90, 600) == shut(0, due: 240)
   expect program.watch(1100, 90) == [shut(0, due: 240)]
   expect program.turn(120, :shut) == :wait(600) and program.watch(50, 570) == [:wait(600)]
@@ -140,20 +130,20 @@ test "a step's next valve isn't ordered shut until the pause ends" {
 }
 
 test "nor is one that the crew has answered for, but left open" {
-  var program = with_v0_ordered(line())
+  var program = with_v0_ordered(two_streets)
   expect program.pause(90, 600) == shut(0, due: 240) and program.turn(120, :open) == :wait(600)
   expect program.session.next(600) == shut(0, due: 780)
 }
 
 test "an order to shut that's late is repeated in a pause, for as long as the limit allows" {
-  var program = with_v0_ordered(line(600))
+  var program = with_v0_ordered(samples.line(2, limit: 600))
   expect program.pause(90, 3000) == shut(0, due: 240)
   expect program.session.next(240) == shut(0, due: 420)
   expect program.session.next(420) == open(0, due: 600)
 }
 
 test "a step that has been read is reopened, and is confirmed after the pause" {
-  var program = with_v0_shut(line())
+  var program = with_v0_shut(two_streets)
   expect program.watch(50, 210) == [:wait(720)] and program.watch(50, 240) == [open(0, due: 420)]
   expect program.pause(250, 1500) == open(0, due: 420)
   expect program.watch(50, 270) == [open(0, due: 420)]
@@ -163,7 +153,7 @@ test "a step that has been read is reopened, and is confirmed after the pause" {
 }
 
 test "a pause that's called after a draw began doesn't clear the leaking street" {
-  var night = Timeline.new(line(), leaking_pipe: 1)
+  var night = Timeline.new(two_streets, leaking_pipe: 1)
   night.run_to(120)
   night.extra_use = 1000
   night.run_to(250)
@@ -175,7 +165,7 @@ test "a pause that's called after a draw began doesn't clear the leaking street"
 }
 
 test "with no draw, the same pause costs no second step" {
-  var night = Timeline.new(line(), leaking_pipe: 1)
+  var night = Timeline.new(two_streets, leaking_pipe: 1)
   night.run_to(250)
   night.pause(600)
   expect night.finish() == (720, :narrowed) and night.times_ordered(0, :shut) == [60]
@@ -215,7 +205,7 @@ fn Crew.read_step_and_pause(edit self, flow: Int) {
 
 test "a reading is kept only if it stopped the whole leak, and no more" {
   (flow, is_kept) = each((1050, false), (250, false), (249, true), (-149, true), (-150, false))
-  var crew = Crew.starting_at(line(), 1100)
+  var crew = Crew.starting_at(two_streets, 1100)
   for _ in 0..if is_kept { 1 } else { 3 } { crew.read_step_and_pause(flow) }
   expect crew.session.suspects()
     == [if is_kept { Area { ..far_street, leak: 1050 - flow } } else { both_streets }]
@@ -225,17 +215,17 @@ test "a reading is kept only if it stopped the whole leak, and no more" {
 }
 
 test "a second take that's dropped takes its first with it" {
-  var crew = Crew.starting_at(line(), 1100, repeats_steps: true)
+  var crew = Crew.starting_at(two_streets, 1100, repeats_steps: true)
   crew.take_step(1050)
   crew.read_step_and_pause(1050)
-  for suspect in [both_streets, Area { ..both_streets, pipes: [0] }] {
+  for suspect in [both_streets, near_street] {
     crew.take_step(1050)
     expect crew.session.suspects() == [suspect]
   }
 }
 
 test "a first take is kept if its second is under way, but hasn't been read" {
-  var crew = Crew.starting_at(line(), 1100, repeats_steps: true)
+  var crew = Crew.starting_at(two_streets, 1100, repeats_steps: true)
   crew.take_step(1050)
   crew.turn(:shut)
   crew.session.pause(crew.now, crew.now + 120)
@@ -243,11 +233,11 @@ test "a first take is kept if its second is under way, but hasn't been read" {
   for _ in 0..2 { crew.watch(1050) }
   crew.turn(:open)
   crew.watch(1100)
-  expect crew.session.suspects() == [Area { ..both_streets, pipes: [0] }]
+  expect crew.session.suspects() == [near_street]
 }
 
 test "a stop isn't delayed by a pause" {
-  var program = with_v0_shut(line())
+  var program = with_v0_shut(two_streets)
   expect program.pause(150, 900) == :wait(900)
   program.session.stop()
   expect program.session.next(300) == open(0, due: 480)
@@ -255,7 +245,7 @@ test "a stop isn't delayed by a pause" {
 }
 
 test "a bad pause is refused, and changes nothing" {
-  var session = with_v0_shut(line()).session
+  var session = with_v0_shut(two_streets).session
   expect session.pause(130, each(129, max_seconds + 1, Int.min_value())) fails :time_out_of_range
   expect session.pause(119, each(600, 118)) fails :clock_went_back
   expect session.pause(each(-1, max_seconds + 1), 600) fails :time_out_of_range
@@ -263,7 +253,7 @@ test "a bad pause is refused, and changes nothing" {
 }
 
 test "a bad flow is still refused in a pause, however long" {
-  var session = Program.new(line()).session
+  var session = Program.new(two_streets).session
   session.pause(0, max_seconds)
   expect session.report_flow(30, max_flow + 1) fails :flow_out_of_range
   session.report_flow(60, max_flow)
@@ -272,7 +262,7 @@ test "a bad flow is still refused in a pause, however long" {
 }
 
 test "a step's valve is reopened in time for a limit, though the pause goes on" {
-  var program = with_v0_shut(line(600))
+  var program = with_v0_shut(samples.line(2, limit: 600))
   expect program.pause(120, 3000) == open(0, due: 300)
   expect program.watch(50, 270) == [open(0, due: 300)]
   expect program.turn(300, :open) == :wait(3000) and program.session.seconds_off() == [0, 240]
@@ -280,7 +270,7 @@ test "a step's valve is reopened in time for a limit, though the pause goes on" 
 }
 
 fn paused_in_step(until: Int) -> Timeline {
-  var night = Timeline.new(line(), leaking_pipe: 1)
+  var night = Timeline.new(two_streets, leaking_pipe: 1)
   night.run_to(150)
   night.pause(until)
   night
@@ -301,14 +291,14 @@ test "one that only just can is kept" {
 }
 
 test "a step whose order is unanswered is judged once it's answered" {
-  var program = with_v0_ordered(line())
+  var program = with_v0_ordered(two_streets)
   until = each(3300, 3301)
   expect program.pause(90, until) == shut(0, due: 240)
   expect program.turn(120, :shut) == if until == 3300 { :wait(3300) } else { open(0, due: 300) }
 }
 
 test "it's judged again if the pause is made longer, and any first take is dropped with it" {
-  var crew = Crew.starting_at(line(), 1100, repeats_steps: true)
+  var crew = Crew.starting_at(two_streets, 1100, repeats_steps: true)
   crew.take_step(1050)
   crew.turn(:shut)
   crew.session.pause(crew.now, crew.now + 600)
@@ -334,7 +324,7 @@ test "a street that still has water needs time for the rest of the step, but not
 }
 
 test "pauses that leave their steps too little time don't end the test" {
-  map = with_limits(samples.streets(5, [(0, 1), (0, 2), (0, 3), (0, 4)]), 1500)
+  map = samples.streets(5, [(0, 1), (0, 2), (0, 3), (0, 4)], limit: 1500)
   var night = Timeline.new(map, leaking_pipe: 4)
   for _ in 0..3 {
     while not night.positions.has(:shut) { expect night.advance(10_000) }
@@ -349,8 +339,7 @@ test "pauses that leave their steps too little time don't end the test" {
 }
 
 test "steps that are dropped for a pause don't count as showing nothing" {
-  var map = samples.streets(5, [(0, 1), (0, 2), (0, 3), (0, 4)])
-  for edit street in map.streets { street.outage_limit = 600 }
+  map = samples.streets(5, [(0, 1), (0, 2), (0, 3), (0, 4)], limit: 600)
   var program = Program.new(map)
   expect program.settle(1250, 60) == shut(0, due: 240)
   for valve in 0..3 {
@@ -365,14 +354,14 @@ test "steps that are dropped for a pause don't count as showing nothing" {
 
 // In the rest of these, the pause comes between a settled flow at rest and the call of `next`.
 test "a step that was about to begin waits for the pause's end" {
-  var crew = Crew.starting_at(line(), 1100)
+  var crew = Crew.starting_at(two_streets, 1100)
   crew.session.pause(120, 600)
   expect crew.next() == :wait(600) and crew.session.next(599) == :wait(600)
   expect crew.session.next(600) == shut(0, due: 780)
 }
 
 test "its valve is reopened if the crew shuts it meanwhile" {
-  var crew = Crew.starting_at(line(), 1100)
+  var crew = Crew.starting_at(two_streets, 1100)
   crew.session.pause(120, 600)
   expect crew.next() == :wait(600)
   crew.session.report_turned(200, 0, :shut)
@@ -380,19 +369,19 @@ test "its valve is reopened if the crew shuts it meanwhile" {
 }
 
 test "a first take is kept for a second after the pause" {
-  var crew = Crew.starting_at(line(), 1100, repeats_steps: true)
+  var crew = Crew.starting_at(two_streets, 1100, repeats_steps: true)
   crew.take_step(1050)
   crew.session.pause(crew.now, crew.now + 120)
   expect crew.next() == :wait(crew.now + 120)
   crew.watch(3000)
   crew.take_step(1050)
   expect crew.next() == :done(:narrowed)
-  expect crew.session.suspects() == [Area { ..both_streets, pipes: [0] }]
+  expect crew.session.suspects() == [near_street]
 }
 
 test "the end isn't delayed if no step is left, or there's no time for a second take" {
   (flow, suspect) = each((50, far_street), (1050, both_streets))
-  var crew = Crew.starting_at(line(540), 1100, repeats_steps: true)
+  var crew = Crew.starting_at(samples.line(2, limit: 540), 1100, repeats_steps: true)
   crew.take_step(flow)
   crew.session.pause(crew.now, 9000)
   expect crew.next() == :done(:narrowed) and crew.session.suspects() == [suspect]

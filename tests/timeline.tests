@@ -29,14 +29,6 @@ pub data Timeline {
   orders: List<(Int, Order)> = [],
 }
 
-// Gives every street of a map the same limit.
-pub fn with_limits(take map: PipeMap, limit: Int) -> PipeMap {
-  for edit street in map.streets { street.outage_limit = limit }
-  map
-}
-
-pub fn line(count: Size, limit: Int = 3600) -> PipeMap { with_limits(samples.line(count), limit) }
-
 pub fn Timeline.new(
   map: PipeMap,
   leaking_pipe: Int,
