@@ -33,6 +33,29 @@ test "the last confirmed suspects outlast a search that starts again" {
   expect night.session.suspects() == [whole] and night.session.last_confirmed() == [quarter]
 }
 
+test "so do those of two leaks" {
+  var night = Timeline.new(samples.line(4, limit: 3600), leaking_pipe: 3)
+  night.leaks[0] = 600
+  confirmed = [
+    Area { pipes: [3], leak: 1000, was_isolated: true },
+    Area { pipes: [0, 1], leak: 600, was_isolated: false },
+  ]
+
+  whole = Area { pipes: streets(0, 3), leak: 1900, was_isolated: false }
+  night.run_to(780)
+  expect night.session.last_confirmed() != confirmed
+  for time in 781..=1800 {
+    night.run_to(time)
+    if time == 800 { night.extra_use = 300 }
+    expect night.session.last_confirmed() == confirmed
+    expect night.session.suspects() == if time <= 1680 { confirmed } else { [whole] }
+  }
+
+  night.stop()
+  expect night.finish() == (1860, :stopped)
+  expect night.session.suspects() == [whole] and night.session.last_confirmed() == confirmed
+}
+
 test "a first take confirms nothing" {
   var night = Timeline.new(samples.line(2, limit: 3600), leaking_pipe: 0, repeats_steps: true)
   night.run_to(780)

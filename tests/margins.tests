@@ -4,6 +4,7 @@ import /src/pipe_map { PipeMap }
 import /src/samples
 import /src/suspects { Area }
 import ./prompt_crew { Crew }
+import ./timeline { Timeline }
 
 // Streets in a row, which each use 1,000 l/h. A third is twice as long, so V1 is shut first.
 fn busy_streets(count: Size, margin: Int = 200) -> PipeMap {
@@ -32,6 +33,15 @@ test "one that's neither sure nor clear is set aside whole" {
   var crew = Crew.starting_at(busy_streets(2), flow)
   expect crew.next() == :done(:within_margin)
   expect crew.session.suspects() == [] and crew.session.set_aside() == [area([0, 1], leak, 400)]
+}
+
+test "so is one whose flow is negative, and its level is rounded toward 0" {
+  var map = samples.line(2, limit: 3600)
+  for edit pipe in map.pipes { (pipe.night_use, pipe.use_margin) = (0, 200) }
+  var night = Timeline.new(map, leaking_pipe: 0, leak: 0)
+  night.show(from: 0, [-101, -100, -100])
+  expect night.finish() == (60, :within_margin)
+  expect night.session.set_aside() == [area([0, 1], -100, 400)]
 }
 
 test "a clear one has no leak" {

@@ -172,6 +172,50 @@ test "with no draw, the same pause costs no second step" {
   expect night.session.suspects() == [far_street]
 }
 
+test "pauses can drop the same step again and again, until its street has no time left" {
+  var night = Timeline.new(samples.line(2, limit: 1500), leaking_pipe: 0)
+  for reopened_at in 300..=1980 by 420 {
+    night.run_to(reopened_at - 1)
+    expect night.positions == [:shut]
+    night.run_to(reopened_at)
+    expect night.positions == [:open]
+    night.pause(reopened_at + 60)
+  }
+
+  expect night.finish() == (2160, :narrowed)
+  expect night.times_ordered(0, :shut) == [60, 480, 900, 1320, 1740]
+  expect night.session.suspects() == [both_streets] and night.session.last_confirmed() == []
+  expect night.session.seconds_off() == [0, 1200]
+}
+
+test "even a pause that ends at once drops a reading that left the leak running" {
+  var night = Timeline.new(two_streets, leaking_pipe: 0)
+  night.run_to(310)
+  night.pause(310)
+  expect night.finish() == (810, :narrowed) and night.times_ordered(0, :shut) == [60, 450]
+  expect night.session.suspects() == [near_street]
+}
+
+test "a drop that looks too large stands while the main refills, but not through a pause" {
+  // It's 1,200 over night use from the flow before it, but 1,150 once the flow after it is known.
+  var map = copy two_streets
+  for edit pipe in map.pipes { pipe.night_use = 500 }
+  var night = Timeline.new(map, leaking_pipe: 1)
+  is_paused = each(false, true)
+  night.show(from: 120, [300])
+  night.show(from: 300, [2400])
+  night.run_to(310)
+  if is_paused { night.pause(420) }
+  night.show(from: 450, [1900])
+  if is_paused {
+    night.run_to(541)
+    expect night.session.suspects() == [both_streets] and night.times_ordered(0, :shut) == [60, 540]
+  } else {
+    expect night.finish() == (510, :narrowed)
+    expect night.session.suspects() == [Area { ..far_street, leak: 1150 }]
+  }
+}
+
 type Street = Int where 0 <= it <= 7
 type Start = Int where 61 <= it <= 1000
 type Delay = Int where 0 <= it <= 400
@@ -244,6 +288,18 @@ test "a stop isn't delayed by a pause" {
   expect program.turn(330, :open) == :done(:stopped)
 }
 
+test "nor is the end that a part-way valve brings" {
+  var night = Timeline.new(samples.line(4, limit: 3600), leaking_pipe: 3)
+  night.run_to(500)
+  expect night.positions == [:open, :open, :shut]
+  night.pause(900)
+  night.run_to(600)
+  night.report_part_way(0)
+  expect night.instruction == open(2, due: 780) and night.finish() == (660, :valve_part_way)
+  far_half = Area { pipes: [2, 3], leak: 1000, was_isolated: true }
+  expect night.session.suspects() == [far_half] and night.session.last_confirmed() == [far_half]
+}
+
 test "a bad pause is refused, and changes nothing" {
   var session = with_v0_shut(two_streets).session
   expect session.pause(130, each(129, max_seconds + 1, Int.min_value())) fails :time_out_of_range
@@ -297,7 +353,29 @@ test "a step whose order is unanswered is judged once it's answered" {
   expect program.turn(120, :shut) == if until == 3300 { :wait(3300) } else { open(0, due: 300) }
 }
 
-test "it's judged again if the pause is made longer, and any first take is dropped with it" {
+fn with_late_crew_paused(until: Int) -> Timeline {
+  var night = Timeline.new(samples.line(2, limit: 540), leaking_pipe: 1)
+  night.turn_time = 200
+  night.run_to(70)
+  night.pause(until)
+  night.run_to(260)
+  expect night.positions == [:shut] and night.times_ordered(0, :shut) == [60, 240]
+  night
+}
+
+test "if the pause has ended by then, it goes on like any other" {
+  var night = with_late_crew_paused(until: 100)
+  expect night.finish() == (720, :narrowed) and night.times_ordered(0, :open) == [390, 570]
+  expect night.session.suspects() == [far_street] and night.session.seconds_off() == [0, 530]
+}
+
+test "if the pause has only a moment left, the step still needs all of its time" {
+  var night = with_late_crew_paused(until: 270)
+  expect night.instruction == open(0, due: 440) and night.finish() == (600, :narrowed)
+  expect night.session.suspects() == [both_streets]
+}
+
+test "a step is judged again if the pause is made longer, and any first take is dropped with it" {
   var crew = Crew.starting_at(two_streets, 1100, repeats_steps: true)
   crew.take_step(1050)
   crew.turn(:shut)

@@ -1,32 +1,34 @@
-// A night for the tests, which is followed second by second. The flow is reported every 30 seconds,
-// and is the use and leaks of the streets that have water. The program asks what to do after each
-// call, and when a wait ends. At the same second, a turn comes first, then any other call, and then
-// the flow.
+// Plays a scripted night. The flow is reported every 30 seconds from 0, and is the use and leaks of
+// the streets that have water. Each valve is turned and reported 60 seconds after it's first
+// ordered. The program asks what to do after each call, and when a wait ends. At the same second, a
+// turn comes first, then any other call, and then the flow.
 
 import /src/pipe_map { PipeMap, Position }
 import /src/samples
 import /src/search { Outcome }
 import /src/settings { Settings, usual_settings }
-import /src/site { Order }
 import /steptest { Instruction, Session }
 
 pub data Timeline {
   map: PipeMap,
   session: Session,
-  leaking_pipe: Int,
-  leak: Int,
+  // What each pipe loses.
+  leaks: List<Int>,
   // Use that the map doesn't expect, and that no valve cuts off.
   extra_use: Int = 0,
   // What the meter says in place of the true flow.
   shown_flow: Int? = none,
+  reading_interval: Int = 30,
   // How long after a turn is first ordered it's made and reported.
   turn_time: Int = 60,
   positions: List<Position>,
   now: Int = 0,
   next_reading: Int = 0,
   instruction: Instruction = :wait(0),
-  // Each order, and when it was first given.
-  orders: List<(Int, Order)> = [],
+  // When the latest turn was first ordered.
+  ordered_at: Int = 0,
+  // Each instruction that wasn't a repeat of the one before, and when it was given.
+  told: List<(Int, Instruction)> = [],
 }
 
 pub fn Timeline.new(
@@ -34,21 +36,46 @@ pub fn Timeline.new(
   leaking_pipe: Int,
   leak: Int = 1000,
   repeats_steps: Bool = false,
+  settings: Settings = usual_settings(),
 ) -> Timeline {
-  session = Session.new(map, Settings { ..usual_settings(), repeats_steps })
-  Timeline { map, session, leaking_pipe, leak, positions: map.original_positions() }
+  Timeline {
+    map,
+    session: Session.new(map, Settings { ..settings, repeats_steps }),
+    leaks: List.filled_by(map.pipes.size, p => if p == leaking_pipe { leak } else { 0 }),
+    positions: map.original_positions(),
+  }
 }
 
 // Goes on to a time, and stops just before any flow that's reported then.
 pub fn Timeline.run_to(edit self, time: Int) {
-  while @instruction is not :done(_) and @advance(time) {}
+  while @advance(time) {}
+}
+
+// Has the meter show each of these flows in turn, from a time on, and then stay at the last.
+pub fn Timeline.show(edit self, from: Int, flows: [Int]) {
+  for at, flow in flows {
+    @run_to(from + at * @reading_interval)
+    @shown_flow = flow
+  }
 }
 
 // Returns when and how the test ends.
 pub fn Timeline.finish(edit self) -> (Int, Outcome) {
-  @run_to(100_000)
-  :done(outcome) = @instruction else panic("the test never ends")
-  (@now, outcome)
+  while @instruction is not :done(_) and @advance(100_000) {}
+  some((time, :done(outcome))) = @told.last() else panic("the test never ends")
+  (time, outcome)
+}
+
+pub fn Timeline.report_turned(edit self, valve: Int, position: Position) {
+  @positions[valve] = position
+  @session.report_turned(@now, valve, position)
+  @ask()
+}
+
+pub fn Timeline.report_part_way(edit self, valve: Int) {
+  @positions[valve] = :open
+  @session.report_part_way(@now, valve)
+  @ask()
 }
 
 pub fn Timeline.pause(edit self, until: Int) {
@@ -61,46 +88,62 @@ pub fn Timeline.stop(edit self) {
   @ask()
 }
 
+pub fn Timeline.told_from(self, from: Int) -> List<(Int, Instruction)> {
+  @told.filter(((time, _)) => time >= from)
+}
+
 // The times at which a valve was ordered to a position.
 pub fn Timeline.times_ordered(self, valve: Int, position: Position) -> List<Int> {
-  @orders
-    .filter(((_, order)) => order.valve == valve and order.position == position)
-    .map(((time, _)) => time)
-}
-
-// Makes the next call, or returns false if there's none before the flow at `limit`.
-pub fn Timeline.advance(edit self, limit: Int) -> Bool {
-  turn_at = (@orders.last()?.0 else 0) + @turn_time
-  if @instruction is :turn(order) and turn_at <= min(limit, @next_reading) {
-    (@now, @positions[order.valve]) = (turn_at, order.position)
-    @session.report_turned(@now, order.valve, order.position)
-  } else if @instruction is :wait(time) and time < min(limit, @next_reading) {
-    @now = time
-  } else if @next_reading < limit {
-    (@now, @next_reading) = (@next_reading, @next_reading + 30)
-    @session.report_flow(@now, @shown_flow else @true_flow())
-  } else {
-    @now = limit
-    return false
-  }
-
-  @ask()
-  true
-}
-
-fn Timeline.ask(edit self) {
-  instruction = @session.next(@now)
-  if instruction is :turn(order) and instruction != @instruction { @orders.push((@now, order)) }
-  @instruction = instruction
+  @told.filter(((_, given)) => turn_of(given) == (valve, position)).map(((time, _)) => time)
 }
 
 pub fn Timeline.true_flow(self) -> Int {
   var flow = @extra_use
   for p, is_wet in samples.wet_pipes(@map, @positions) {
-    if is_wet {
-      flow += @map.pipes[p].night_use + if p == @leaking_pipe { @leak } else { 0 }
-    }
+    if is_wet { flow += @map.pipes[p].night_use + @leaks[p] }
   }
 
   flow
+}
+
+// Makes the next call, or returns false if there's none before the flow at `limit`.
+pub fn Timeline.advance(edit self, limit: Int) -> Bool {
+  turn_at = @ordered_at + @turn_time
+  if @instruction is :turn(order) and turn_at <= min(limit, @next_reading) {
+    @now = turn_at
+    @report_turned(order.valve, order.position)
+  } else if @instruction is :wait(time) and time < min(limit, @next_reading) {
+    @now = time
+    @ask()
+  } else if @next_reading < limit {
+    @report_flow()
+    @ask()
+  } else {
+    @now = limit
+    return false
+  }
+
+  true
+}
+
+fn Timeline.report_flow(edit self) {
+  (@now, @next_reading) = (@next_reading, @next_reading + @reading_interval)
+  @session.report_flow(@now, @shown_flow else @true_flow())
+}
+
+fn Timeline.ask(edit self) {
+  instruction = @session.next(@now)
+  if turn_of(instruction) != turn_of(@instruction) { @ordered_at = @now }
+  if not @is_repeat(instruction) { @told.push((@now, instruction)) }
+  @instruction = instruction
+}
+
+// At rest, each call of `next` asks for another minute, so that counts as a repeat too.
+fn Timeline.is_repeat(self, instruction: Instruction) -> Bool {
+  (time, last) = @told.last() else return false
+  instruction == if last == :wait(time + 60) { :wait(@now + 60) } else { last }
+}
+
+fn turn_of(instruction: Instruction) -> (Int, Position)? {
+  if instruction is :turn(order) { (order.valve, order.position) } else { none }
 }
