@@ -1,10 +1,10 @@
 // The search is paused for a draw that's known to be coming.
 
-import /src/pipe_map { PipeMap, Position, Valve, max_flow, max_seconds }
+import /src/pipe_map { PipeMap, Valve, max_flow, max_seconds }
 import /src/samples
 import /src/settings { Settings, usual_settings }
 import /src/suspects { Area }
-import /steptest { Instruction, Session }
+import /steptest { Session }
 import ./answers { both_streets, far_street, near_street, open, shut }
 import ./prompt_crew { Crew }
 import ./timeline { Timeline }
@@ -19,145 +19,141 @@ fn twin_valves() -> PipeMap {
   map
 }
 
-// A program that reports the flow every 30 seconds, and asks what to do after each call.
-data Program { session: Session, next_reading: Int = 0 }
-
-fn Program.new(map: PipeMap, settings: Settings = usual_settings()) -> Program {
-  Program { session: Session.new(map, settings) }
+// V0 was ordered shut at 60, and is due at 240.
+fn with_v0_ordered(map: PipeMap) -> Timeline {
+  night = Timeline.starting_at(map, 1100)
+  expect night.told == [(0, :wait(60)), (60, shut(0, due: 240))]
+  night
 }
 
-// Reports this flow up to the time `last`, and returns the instructions, without their repeats.
-fn Program.watch(edit self, flow: Int, last: Int) -> List<Instruction> {
-  var instructions = List<Instruction>()
-  while @next_reading <= last {
-    @session.report_flow(@next_reading, flow)
-    instructions.push(@session.next(@next_reading))
-    @next_reading += 30
-  }
-
-  instructions.dedup()
-  instructions
+// It's 120, and the crew has just shut it.
+fn with_v0_shut(map: PipeMap) -> Timeline {
+  var night = with_v0_ordered(map)
+  night.turn(:shut)
+  night
 }
 
-// The same at rest, where `next` has to ask for another minute at each reading but the last.
-fn Program.settle(edit self, flow: Int, last: Int) -> Instruction {
-  while @next_reading < last {
-    now = @next_reading
-    expect @watch(flow, now) == [:wait(now + 60)]
-  }
-
-  @watch(flow, last)[0]
-}
-
-fn Program.pause(edit self, now: Int, until: Int) -> Instruction {
-  @session.pause(now, until)
-  @session.next(now)
-}
-
-fn Program.turn(edit self, now: Int, position: Position, valve: Int = 0) -> Instruction {
-  @session.report_turned(now, valve, position)
-  @session.next(now)
-}
-
-fn with_v0_ordered(map: PipeMap, settings: Settings = usual_settings()) -> Program {
-  var program = Program.new(map, settings)
-  expect program.settle(1100, 60) == shut(0, due: 240)
-  program
-}
-
-fn with_v0_shut(map: PipeMap, settings: Settings = usual_settings()) -> Program {
-  var program = with_v0_ordered(map, settings)
-  expect program.watch(1100, 90) == [shut(0, due: 240)]
-  _ = program.turn(120, :shut)
-  program
+fn Timeline.pause_at(edit self, now: Int, until: Int) {
+  @run_to(now)
+  @pause(until)
 }
 
 test "no search begins on the flow in a pause, or until it has settled afterward" {
-  var program = Program.new(two_streets)
-  expect program.pause(0, 600) == :wait(600) and program.watch(3000, 570) == [:wait(600)]
-  expect program.settle(1100, 690) == :wait(750)
-  expect program.session.suspects() == [Area { ..both_streets, leak: 0 }]
-  expect program.settle(1100, 720) == shut(0, due: 900)
-  expect program.session.suspects() == [both_streets]
+  var night = Timeline.new(two_streets, leaking_pipe: 1)
+  night.pause(600)
+  night.watch(3000, last: 570)
+  night.watch(1100, last: 690)
+  expect night.session.suspects() == [Area { ..both_streets, leak: 0 }]
+  night.watch(1100, last: 720)
+  expect night.told == [(0, :wait(600)), (600, :wait(660)), (720, shut(0, due: 900))]
+  expect night.session.suspects() == [both_streets]
 }
 
 test "a later call replaces the pause, and can end it" {
-  var program = Program.new(two_streets)
-  expect program.pause(0, 600) == :wait(600) and program.watch(3000, 270) == [:wait(600)]
+  var night = Timeline.new(two_streets, leaking_pipe: 1)
+  night.pause(600)
+  night.watch(3000, last: 270)
+  expect night.told == [(0, :wait(600))]
   until = each(300, 450, 900)
-  expect program.pause(300, until) == :wait(if until == 300 { 360 } else { until })
-  expect program.watch(3000, until - 30).all(instruction => instruction == :wait(until))
-  expect program.settle(1100, until + 120) == shut(0, due: until + 300)
+  night.pause_at(300, until)
+  expect night.instruction == :wait(if until == 300 { 360 } else { until })
+  night.run_to(until)
+  night.watch(1100)
+  expect night.told_from(until) == [(until, :wait(until + 60)), (until + 120, shut(0, until + 300))]
+  expect night.told.size == if until == 300 { 3 } else { 4 }
 }
 
 test "readings that hadn't settled are forgotten" {
-  var program = Program.new(two_streets)
-  expect program.settle(1100, 30) == :wait(90) and program.pause(40, 50) == :wait(50)
-  expect program.settle(1100, 180) == shut(0, due: 360)
+  var night = Timeline.new(two_streets, leaking_pipe: 1)
+  night.pause_at(40, until: 50)
+  night.watch(1100, last: 180)
+  expect night.told == [(0, :wait(60)), (40, :wait(50)), (50, :wait(110)), (180, shut(0, due: 360))]
 }
 
 test "with no settling time, the first flow that's used is the one at the pause's end" {
-  var program = Program.new(two_streets, Settings { ..usual_settings(), settle_time: 0 })
-  expect program.pause(0, 90) == :wait(90) and program.watch(1100, 60) == [:wait(90)]
-  expect program.settle(1100, 150) == shut(0, due: 330)
+  settings = Settings { ..usual_settings(), settle_time: 0 }
+  var night = Timeline.new(two_streets, leaking_pipe: 1, settings: settings)
+  night.pause(90)
+  night.watch(1100, last: 150)
+  expect night.told == [(0, :wait(90)), (90, :wait(150)), (150, shut(0, due: 330))]
 }
 
 test "a step keeps its valve shut through a pause, and goes on afterward" {
-  var program = with_v0_shut(two_streets)
-  expect program.watch(1050, 120) == [:wait(720)]
-  expect program.pause(150, 900) == :wait(900) and program.watch(1050, 870) == [:wait(900)]
-  expect program.session.isolated_pipes() == [1]
-  expect program.watch(50, 990) == [:wait(1500)] and program.watch(50, 1050) == [open(0, due: 1200)]
-  expect program.turn(1080, :open) == :wait(1140)
-  expect program.settle(1100, 1200) == :done(:narrowed)
-  expect program.session.suspects() == [far_street] and program.session.seconds_off() == [0, 1020]
+  var night = with_v0_shut(two_streets)
+  night.watch(1050, last: 120)
+  night.pause_at(150, until: 900)
+  night.watch(1050, last: 870)
+  expect night.session.isolated_pipes() == [1]
+  night.watch(50, last: 1050)
+  night.watch(1100, last: 1200)
+  expect night.told_from(120) == [
+    (120, :wait(720)),
+    (150, :wait(900)),
+    (900, :wait(1500)),
+    (1020, open(0, due: 1200)),
+    (1080, :wait(1140)),
+    (1200, :done(:narrowed)),
+  ]
+
+  expect night.session.suspects() == [far_street] and night.session.seconds_off() == [0, 1020]
 }
 
 test "an order to shut stands, and its reading waits for the pause's end" {
-  var program = with_v0_ordered(two_streets)
-  expect program.pause(90, 600) == shut(0, due: 240)
-  expect program.watch(1100, 90) == [shut(0, due: 240)]
-  expect program.turn(120, :shut) == :wait(600) and program.watch(50, 570) == [:wait(600)]
-  expect program.watch(50, 690) == [:wait(1200)] and program.watch(50, 720) == [open(0, due: 900)]
+  var night = with_v0_ordered(two_streets)
+  night.pause_at(90, until: 600)
+  night.turn(:shut)
+  night.watch(50, last: 720)
+  expect night.told_from(90) == [(120, :wait(600)), (600, :wait(1200)), (720, open(0, due: 900))]
 }
 
 test "a step's next valve isn't ordered shut until the pause ends" {
-  var program = with_v0_ordered(twin_valves())
-  expect program.pause(90, 600) == shut(0, due: 240)
-  expect program.watch(1100, 90) == [shut(0, due: 240)]
-  expect program.turn(120, :shut) == :wait(600) and program.watch(1100, 570) == [:wait(600)]
-  expect program.watch(1100, 600) == [shut(1, due: 780)]
+  var night = with_v0_ordered(twin_valves())
+  night.pause_at(90, until: 600)
+  night.watch(1100, last: 600)
+  expect night.told_from(90) == [(120, :wait(600)), (600, shut(1, due: 780))]
 }
 
 test "nor is one that the crew has answered for, but left open" {
-  var program = with_v0_ordered(two_streets)
-  expect program.pause(90, 600) == shut(0, due: 240) and program.turn(120, :open) == :wait(600)
-  expect program.session.next(600) == shut(0, due: 780)
+  var night = with_v0_ordered(two_streets)
+  night.turn_time = 180
+  night.pause_at(90, until: 600)
+  night.run_to(120)
+  night.report_turned(0, :open)
+  night.watch(1100, last: 600)
+  expect night.told_from(90) == [(120, :wait(600)), (600, shut(0, due: 780))]
 }
 
 test "an order to shut that's late is repeated in a pause, for as long as the limit allows" {
-  var program = with_v0_ordered(samples.line(2, limit: 600))
-  expect program.pause(90, 3000) == shut(0, due: 240)
-  expect program.session.next(240) == shut(0, due: 420)
-  expect program.session.next(420) == open(0, due: 600)
+  var night = with_v0_ordered(samples.line(2, limit: 600))
+  night.turn_time = 1000
+  night.pause_at(90, until: 3000)
+  night.watch(1100, last: 420)
+  expect night.told_from(90) == [(240, shut(0, due: 420)), (420, open(0, due: 600))]
 }
 
 test "a step that has been read is reopened, and is confirmed after the pause" {
-  var program = with_v0_shut(two_streets)
-  expect program.watch(50, 210) == [:wait(720)] and program.watch(50, 240) == [open(0, due: 420)]
-  expect program.pause(250, 1500) == open(0, due: 420)
-  expect program.watch(50, 270) == [open(0, due: 420)]
-  expect program.turn(300, :open) == :wait(1500) and program.watch(2100, 1470) == [:wait(1500)]
-  expect program.settle(1100, 1620) == :done(:narrowed)
-  expect program.session.suspects() == [far_street]
+  var night = with_v0_shut(two_streets)
+  night.watch(50)
+  night.pause_at(250, until: 1500)
+  night.turn(:open)
+  night.watch(2100, last: 1470)
+  night.watch(1100, last: 1620)
+  expect night.told_from(120) == [
+    (120, :wait(720)),
+    (240, open(0, due: 420)),
+    (300, :wait(1500)),
+    (1500, :wait(1560)),
+    (1620, :done(:narrowed)),
+  ]
+
+  expect night.session.suspects() == [far_street]
 }
 
 test "a pause that's called after a draw began doesn't clear the leaking street" {
   var night = Timeline.new(two_streets, leaking_pipe: 1)
   night.run_to(120)
   night.extra_use = 1000
-  night.run_to(250)
-  night.pause(600)
+  night.pause_at(250, until: 600)
   night.run_to(570)
   night.extra_use = 0
   expect night.finish() == (1080, :narrowed) and night.times_ordered(0, :shut) == [60, 720]
@@ -166,8 +162,7 @@ test "a pause that's called after a draw began doesn't clear the leaking street"
 
 test "with no draw, the same pause costs no second step" {
   var night = Timeline.new(two_streets, leaking_pipe: 1)
-  night.run_to(250)
-  night.pause(600)
+  night.pause_at(250, until: 600)
   expect night.finish() == (720, :narrowed) and night.times_ordered(0, :shut) == [60]
   expect night.session.suspects() == [far_street]
 }
@@ -190,8 +185,7 @@ test "pauses can drop the same step again and again, until its street has no tim
 
 test "even a pause that ends at once drops a reading that left the leak running" {
   var night = Timeline.new(two_streets, leaking_pipe: 0)
-  night.run_to(310)
-  night.pause(310)
+  night.pause_at(310, until: 310)
   expect night.finish() == (810, :narrowed) and night.times_ordered(0, :shut) == [60, 450]
   expect night.session.suspects() == [near_street]
 }
@@ -230,8 +224,7 @@ test "a draw of any size doesn't lose the leak, however late it's paused for" (
   var night = Timeline.new(samples.line(8), leaking_pipe, repeats_steps: each(false, true))
   night.run_to(start)
   night.extra_use = each(draw, 1000)
-  night.run_to(start + delay)
-  night.pause(start + 600)
+  night.pause_at(start + delay, until: start + 600)
   night.run_to(start + 600)
   night.extra_use = 0
   expect night.finish().1 == :narrowed
@@ -281,11 +274,13 @@ test "a first take is kept if its second is under way, but hasn't been read" {
 }
 
 test "a stop isn't delayed by a pause" {
-  var program = with_v0_shut(two_streets)
-  expect program.pause(150, 900) == :wait(900)
-  program.session.stop()
-  expect program.session.next(300) == open(0, due: 480)
-  expect program.turn(330, :open) == :done(:stopped)
+  var night = with_v0_shut(two_streets)
+  night.pause_at(150, until: 900)
+  night.run_to(300)
+  night.stop()
+  night.turn(:open)
+  expect night.told_from(150)
+    == [(150, :wait(900)), (300, open(0, due: 480)), (360, :done(:stopped))]
 }
 
 test "nor is the end that a part-way valve brings" {
@@ -309,7 +304,7 @@ test "a bad pause is refused, and changes nothing" {
 }
 
 test "a bad flow is still refused in a pause, however long" {
-  var session = Program.new(two_streets).session
+  var session = Session.new(two_streets, usual_settings())
   session.pause(0, max_seconds)
   expect session.report_flow(30, max_flow + 1) fails :flow_out_of_range
   session.report_flow(60, max_flow)
@@ -318,17 +313,18 @@ test "a bad flow is still refused in a pause, however long" {
 }
 
 test "a step's valve is reopened in time for a limit, though the pause goes on" {
-  var program = with_v0_shut(samples.line(2, limit: 600))
-  expect program.pause(120, 3000) == open(0, due: 300)
-  expect program.watch(50, 270) == [open(0, due: 300)]
-  expect program.turn(300, :open) == :wait(3000) and program.session.seconds_off() == [0, 240]
-  expect program.session.suspects() == [both_streets]
+  var night = with_v0_shut(samples.line(2, limit: 600))
+  night.turn_time = 180
+  night.pause(3000)
+  night.watch(50, last: 270)
+  night.turn(:open)
+  expect night.told_from(120) == [(120, :wait(480)), (120, open(0, due: 300)), (300, :wait(3000))]
+  expect night.session.seconds_off() == [0, 240] and night.session.suspects() == [both_streets]
 }
 
 fn paused_in_step(until: Int) -> Timeline {
   var night = Timeline.new(two_streets, leaking_pipe: 1)
-  night.run_to(150)
-  night.pause(until)
+  night.pause_at(150, until)
   night
 }
 
@@ -347,17 +343,17 @@ test "one that only just can is kept" {
 }
 
 test "a step whose order is unanswered is judged once it's answered" {
-  var program = with_v0_ordered(two_streets)
+  var night = with_v0_ordered(two_streets)
   until = each(3300, 3301)
-  expect program.pause(90, until) == shut(0, due: 240)
-  expect program.turn(120, :shut) == if until == 3300 { :wait(3300) } else { open(0, due: 300) }
+  night.pause_at(90, until)
+  night.turn(:shut)
+  expect night.told_from(90) == [(120, if until == 3300 { :wait(3300) } else { open(0, due: 300) })]
 }
 
 fn with_late_crew_paused(until: Int) -> Timeline {
   var night = Timeline.new(samples.line(2, limit: 540), leaking_pipe: 1)
   night.turn_time = 200
-  night.run_to(70)
-  night.pause(until)
+  night.pause_at(70, until)
   night.run_to(260)
   expect night.positions == [:shut] and night.times_ordered(0, :shut) == [60, 240]
   night
@@ -393,41 +389,39 @@ test "a street that still has water needs time for the rest of the step, but not
   // V1 is still to shut, so the step needs 720 seconds. Street 1 counts as off until the answer.
   var map = twin_valves()
   map.streets[1].outage_limit = 900
-  var program = with_v0_ordered(map)
-  expect program.turn(120, :shut) == shut(1, due: 300)
-  expect program.pause(120, 9000) == shut(1, due: 300)
+  var night = with_v0_shut(map)
+  night.turn_time = 1000
+  night.pause(9000)
+  expect night.told_from(120) == [(120, shut(1, due: 300))]
   now = each(300, 301)
-  expect program.turn(now, :open, valve: 1)
-    == if now == 300 { :wait(9000) } else { open(0, due: 481) }
+  night.run_to(now)
+  night.report_turned(1, :open)
+  expect night.instruction == if now == 300 { :wait(9000) } else { open(0, due: 481) }
 }
 
-test "pauses that leave their steps too little time don't end the test" {
-  map = samples.streets(5, [(0, 1), (0, 2), (0, 3), (0, 4)], limit: 1500)
-  var night = Timeline.new(map, leaking_pipe: 4)
-  for _ in 0..3 {
-    while not night.positions.has(:shut) { expect night.advance(10_000) }
-    valve = night.positions.find(:shut) else panic("a valve has just been shut")
-    night.pause(night.now + 1200)
-    expect night.instruction == open(valve, due: night.now + 180)
-    night.run_to(night.now + 1200)
+test "steps that are dropped for lack of time don't count as showing nothing" {
+  // With the longer limit, the same step is taken again. With the shorter, its street has no time.
+  (limit, pause_time, turn_time, valves) =
+    each((1500, 1200, 60, [0, 0, 0, 0]), (600, 900, 180, [0, 1, 2, 3]))
+  var night =
+    Timeline.new(samples.streets(5, [(0, 1), (0, 2), (0, 3), (0, 4)], limit), leaking_pipe: 4)
+  night.turn_time = turn_time
+  night.run_to(61)
+  for at, valve in valves[..3] {
+    night.turn(:shut, valve)
+    (start, until) = (night.now, night.now + pause_time)
+    night.pause(until)
+    expect night.instruction == open(valve, due: start + 180)
+    night.run_to(until + 121)
+    expect night.told_from(start + 1) == [
+      (start + turn_time, :wait(until)),
+      (until, :wait(until + 60)),
+      (until + 120, shut(valves[at + 1], due: until + 300)),
+    ]
   }
 
   expect night.finish().1 == :narrowed
   expect night.session.suspects() == [Area { ..far_street, pipes: [4] }]
-}
-
-test "steps that are dropped for a pause don't count as showing nothing" {
-  map = samples.streets(5, [(0, 1), (0, 2), (0, 3), (0, 4)], limit: 600)
-  var program = Program.new(map)
-  expect program.settle(1250, 60) == shut(0, due: 240)
-  for valve in 0..3 {
-    start = 60 + 1020 * valve
-    _ = program.turn(start, :shut, valve)
-    expect program.pause(start, start + 900) == open(valve, due: start + 180)
-    expect program.turn(start + 180, :open, valve) == :wait(start + 900)
-    program.next_reading = start + 900
-    expect program.settle(1250, start + 1020) == shut(valve + 1, due: start + 1200)
-  }
 }
 
 // In the rest of these, the pause comes between a settled flow at rest and the call of `next`.

@@ -46,9 +46,26 @@ pub fn Timeline.new(
   }
 }
 
+// A night on which the meter has shown this flow from the start. It's 60 now, and that has settled.
+pub fn Timeline.starting_at(map: PipeMap, flow: Int, repeats_steps: Bool = false) -> Timeline {
+  var night = Timeline.new(map, leaking_pipe: 0, leak: 0, repeats_steps)
+  night.watch(flow, last: 60)
+  night
+}
+
 // Goes on to a time, and stops just before any flow that's reported then.
 pub fn Timeline.run_to(edit self, time: Int) {
   while @advance(time) {}
+}
+
+// Has the meter show this flow up to and including the time `last`, and then asks what to do.
+// That's in two minutes unless it's given, which is just long enough for a flow to settle after a
+// turn.
+pub fn Timeline.watch(edit self, flow: Int, last: Int? = none) {
+  @shown_flow = flow
+  @run_to(last else (@now + 120))
+  if @next_reading == @now { @report_flow() }
+  @ask()
 }
 
 // Has the meter show each of these flows in turn, from a time on, and then stay at the last.
@@ -57,6 +74,13 @@ pub fn Timeline.show(edit self, from: Int, flows: [Int]) {
     @run_to(from + at * @reading_interval)
     @shown_flow = flow
   }
+}
+
+// Expects an order to turn this valve, and goes on until the crew has reported it.
+pub fn Timeline.turn(edit self, position: Position, valve: Int = 0) {
+  expect turn_of(@instruction) == (valve, position)
+  @run_to(@ordered_at + @turn_time)
+  expect @positions[valve] == position
 }
 
 // Returns when and how the test ends.
@@ -107,7 +131,7 @@ pub fn Timeline.true_flow(self) -> Int {
 }
 
 // Makes the next call, or returns false if there's none before the flow at `limit`.
-pub fn Timeline.advance(edit self, limit: Int) -> Bool {
+fn Timeline.advance(edit self, limit: Int) -> Bool {
   turn_at = @ordered_at + @turn_time
   if @instruction is :turn(order) and turn_at <= min(limit, @next_reading) {
     @now = turn_at
