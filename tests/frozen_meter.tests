@@ -4,7 +4,6 @@ import random
 import /src/samples
 import /src/suspects { Area }
 import ./answers { near_street }
-import ./prompt_crew { Crew }
 import ./timeline { Timeline }
 
 test "a frozen meter doesn't name a sound street" {
@@ -34,20 +33,20 @@ test "a take shows nothing only if the flow is just the same, and the least use 
 
   var map = samples.line(2, limit: 3600)
   (map.pipes[1].night_use, map.pipes[1].use_margin) = (night_use, use_margin)
-  var crew = Crew.starting_at(map, 1100)
-  crew.take_step(flow, afterward: 1120)
-  expect crew.session.suspects()[0].pipes == if shows_nothing { [0, 1] } else { [0] }
+  var night = Timeline.starting_at(map, 1100)
+  night.take_step(flow, afterward: 1120)
+  expect night.session.suspects()[0].pipes == if shows_nothing { [0, 1] } else { [0] }
 }
 
 test "a second take that looks frozen leaves its pair showing nothing" {
   var map = samples.line(2, limit: 7200)
   map.pipes[1].night_use = 100
-  var crew = Crew.starting_at(map, 1150, repeats_steps: true)
+  var night = Timeline.starting_at(map, 1150, repeats_steps: true)
   for _ in 0..3 {
-    for flow in [1050, 1150] { crew.take_step(flow) }
+    for flow in [1050, 1150] { night.take_step(flow) }
   }
 
-  expect crew.next() == :done(:inconclusive) and crew.session.suspects()[0].pipes == [0, 1]
+  expect night.instruction == :done(:inconclusive) and night.session.suspects()[0].pipes == [0, 1]
 }
 
 test "whenever the meter freezes, only the leak's area is named, if every pipe's use would show" (

@@ -6,7 +6,6 @@ import /src/settings { Settings, usual_settings }
 import /src/suspects { Area }
 import /steptest { Session }
 import ./answers { both_streets, far_street, near_street, open, shut }
-import ./prompt_crew { Crew }
 import ./timeline { Timeline }
 
 // The line runs: inlet, street 0, V0, street 1.
@@ -232,45 +231,45 @@ test "a draw of any size doesn't lose the leak, however late it's paused for" (
 }
 
 // Shuts V0, sees this flow, reopens it, and pauses for two minutes before the flow has come back.
-fn Crew.read_step_and_pause(edit self, flow: Int) {
+fn Timeline.read_step_and_pause(edit self, flow: Int) {
   @turn(:shut)
   @watch(flow)
   @turn(:open)
-  @session.pause(@now, @now + 120)
-  for _ in 0..2 { @watch(1100) }
+  @pause(@now + 120)
+  @watch(1100, last: @now + 240)
 }
 
 test "a reading is kept only if it stopped the whole leak, and no more" {
   (flow, is_kept) = each((1050, false), (250, false), (249, true), (-149, true), (-150, false))
-  var crew = Crew.starting_at(two_streets, 1100)
-  for _ in 0..if is_kept { 1 } else { 3 } { crew.read_step_and_pause(flow) }
-  expect crew.session.suspects()
+  var night = Timeline.starting_at(two_streets, 1100)
+  for _ in 0..if is_kept { 1 } else { 3 } { night.read_step_and_pause(flow) }
+  expect night.session.suspects()
     == [if is_kept { Area { ..far_street, leak: 1050 - flow } } else { both_streets }]
 
   // Three that were dropped don't end the test, as three that showed nothing would.
-  expect crew.next() == if is_kept { :done(:narrowed) } else { shut(0, due: crew.now + 180) }
+  expect night.instruction == if is_kept { :done(:narrowed) } else { shut(0, due: night.now + 180) }
 }
 
 test "a second take that's dropped takes its first with it" {
-  var crew = Crew.starting_at(two_streets, 1100, repeats_steps: true)
-  crew.take_step(1050)
-  crew.read_step_and_pause(1050)
+  var night = Timeline.starting_at(two_streets, 1100, repeats_steps: true)
+  night.take_step(1050)
+  night.read_step_and_pause(1050)
   for suspect in [both_streets, near_street] {
-    crew.take_step(1050)
-    expect crew.session.suspects() == [suspect]
+    night.take_step(1050)
+    expect night.session.suspects() == [suspect]
   }
 }
 
 test "a first take is kept if its second is under way, but hasn't been read" {
-  var crew = Crew.starting_at(two_streets, 1100, repeats_steps: true)
-  crew.take_step(1050)
-  crew.turn(:shut)
-  crew.session.pause(crew.now, crew.now + 120)
-  expect crew.next() == :wait(crew.now + 120)
-  for _ in 0..2 { crew.watch(1050) }
-  crew.turn(:open)
-  crew.watch(1100)
-  expect crew.session.suspects() == [near_street]
+  var night = Timeline.starting_at(two_streets, 1100, repeats_steps: true)
+  night.take_step(1050)
+  night.turn(:shut)
+  night.pause(night.now + 120)
+  expect night.instruction == :wait(night.now + 120)
+  night.watch(1050, last: night.now + 240)
+  night.turn(:open)
+  night.watch(1100)
+  expect night.session.suspects() == [near_street]
 }
 
 test "a stop isn't delayed by a pause" {
@@ -372,17 +371,16 @@ test "if the pause has only a moment left, the step still needs all of its time"
 }
 
 test "a step is judged again if the pause is made longer, and any first take is dropped with it" {
-  var crew = Crew.starting_at(two_streets, 1100, repeats_steps: true)
-  crew.take_step(1050)
-  crew.turn(:shut)
-  crew.session.pause(crew.now, crew.now + 600)
-  expect crew.next() == :wait(crew.now + 600)
-  crew.session.pause(crew.now, 7200)
-  crew.turn(:open)
-  crew.now = 7200
-  crew.watch(1100)
-  crew.take_step(1050)
-  expect crew.session.suspects() == [both_streets]
+  var night = Timeline.starting_at(two_streets, 1100, repeats_steps: true)
+  night.take_step(1050)
+  night.turn(:shut)
+  night.pause(night.now + 600)
+  expect night.instruction == :wait(night.now + 600)
+  night.pause(7200)
+  night.turn(:open)
+  night.watch(1100, last: 7320)
+  night.take_step(1050)
+  expect night.session.suspects() == [both_streets]
 }
 
 test "a street that still has water needs time for the rest of the step, but not for the pause" {
@@ -426,35 +424,37 @@ test "steps that are dropped for lack of time don't count as showing nothing" {
 
 // In the rest of these, the pause comes between a settled flow at rest and the call of `next`.
 test "a step that was about to begin waits for the pause's end" {
-  var crew = Crew.starting_at(two_streets, 1100)
-  crew.session.pause(120, 600)
-  expect crew.next() == :wait(600) and crew.session.next(599) == :wait(600)
-  expect crew.session.next(600) == shut(0, due: 780)
+  var night = Timeline.new(two_streets, leaking_pipe: 1)
+  night.run_to_next_at(60)
+  night.pause(600)
+  night.watch(1100, last: 599)
+  night.watch(1100, last: 600)
+  expect night.told_from(60) == [(60, :wait(600)), (600, shut(0, due: 780))]
 }
 
 test "its valve is reopened if the crew shuts it meanwhile" {
-  var crew = Crew.starting_at(two_streets, 1100)
-  crew.session.pause(120, 600)
-  expect crew.next() == :wait(600)
-  crew.session.report_turned(200, 0, :shut)
-  expect crew.session.next(200) == open(0, due: 380)
+  var night = Timeline.new(two_streets, leaking_pipe: 1)
+  night.run_to_next_at(60)
+  night.pause(600)
+  night.run_to(200)
+  night.report_turned(0, :shut)
+  expect night.told_from(60) == [(60, :wait(600)), (200, open(0, due: 380))]
 }
 
 test "a first take is kept for a second after the pause" {
-  var crew = Crew.starting_at(two_streets, 1100, repeats_steps: true)
-  crew.take_step(1050)
-  crew.session.pause(crew.now, crew.now + 120)
-  expect crew.next() == :wait(crew.now + 120)
-  crew.watch(3000)
-  crew.take_step(1050)
-  expect crew.next() == :done(:narrowed)
-  expect crew.session.suspects() == [near_street]
+  var night = Timeline.new(two_streets, leaking_pipe: 0, repeats_steps: true)
+  night.run_to_next_at(420)
+  night.pause(540)
+  expect night.instruction == :wait(540)
+  night.watch(3000)
+  night.take_step(1050, afterward: 1100)
+  expect night.instruction == :done(:narrowed) and night.session.suspects() == [near_street]
 }
 
 test "the end isn't delayed if no step is left, or there's no time for a second take" {
-  (flow, suspect) = each((50, far_street), (1050, both_streets))
-  var crew = Crew.starting_at(samples.line(2, limit: 540), 1100, repeats_steps: true)
-  crew.take_step(flow)
-  crew.session.pause(crew.now, 9000)
-  expect crew.next() == :done(:narrowed) and crew.session.suspects() == [suspect]
+  (leaking_pipe, suspect) = each((1, far_street), (0, both_streets))
+  var night = Timeline.new(samples.line(2, limit: 540), leaking_pipe, repeats_steps: true)
+  night.run_to_next_at(420)
+  night.pause(9000)
+  expect night.instruction == :done(:narrowed) and night.session.suspects() == [suspect]
 }

@@ -58,13 +58,19 @@ pub fn Timeline.run_to(edit self, time: Int) {
   while @advance(time) {}
 }
 
+// Goes on to a time, and stops just before the call of `next` that follows any flow then. So the
+// test's own call comes in between.
+pub fn Timeline.run_to_next_at(edit self, time: Int) {
+  @run_to(time)
+  if @next_reading == time { @report_flow() }
+}
+
 // Has the meter show this flow up to and including the time `last`, and then asks what to do.
 // That's in two minutes unless it's given, which is just long enough for a flow to settle after a
 // turn.
 pub fn Timeline.watch(edit self, flow: Int, last: Int? = none) {
   @shown_flow = flow
-  @run_to(last else (@now + 120))
-  if @next_reading == @now { @report_flow() }
+  @run_to_next_at(last else (@now + 120))
   @ask()
 }
 
@@ -81,6 +87,16 @@ pub fn Timeline.turn(edit self, position: Position, valve: Int = 0) {
   expect turn_of(@instruction) == (valve, position)
   @run_to(@ordered_at + @turn_time)
   expect @positions[valve] == position
+}
+
+// Shuts a valve, shows this flow, reopens it, and shows the flow at rest, which is as it was before
+// unless another is given.
+pub fn Timeline.take_step(edit self, flow: Int, afterward: Int? = none, valve: Int = 0) {
+  at_rest = afterward else @shown_flow else @true_flow()
+  @turn(:shut, valve)
+  @watch(flow)
+  @turn(:open, valve)
+  @watch(at_rest)
 }
 
 // Returns when and how the test ends.
