@@ -2,92 +2,105 @@ import ./src/pipe_map { Valve }
 import ./src/samples
 import ./src/settings { usual_settings }
 import ./tests/answers { both_streets, far_street, open, shut }
+import ./tests/timeline { Timeline }
 
 fn begin(map: PipeMap) -> Session { Session.new(map, usual_settings()) }
 
-// Reports a steady flow for the two minutes after `from`, and asks what to do then.
-fn Session.after_steady(edit self, from: Int, flow: Int) -> Instruction {
-  for now in from + 30..=from + 120 by 30 { @report_flow(now, flow) }
-  @next(from + 120)
+// A district that loses 1,000 l/h. Its first valve was ordered shut at 60, and is due at 240.
+fn with_first_ordered(map: PipeMap) -> Timeline {
+  Timeline.starting_at(map, 1000 + 50 * map.pipes.size)
 }
 
-// A test of a district with a leak of 1000 l/h, whose first valve was shut at time 200.
-fn with_first_shut(map: PipeMap) -> Session {
-  var session = begin(map)
-  :turn(order) = session.after_steady(0, 1000 + 50 * map.pipes.size) else panic("no step")
-  session.report_turned(200, order.valve, :shut)
-  session
+// It's 120, and the crew has just shut that valve.
+fn with_first_shut(map: PipeMap) -> Timeline {
+  var night = with_first_ordered(map)
+  night.run_to(120)
+  expect night.positions.has(:shut)
+  night
 }
 
 test "one step tells two streets apart" {
+  var night = Timeline.new(samples.line(2), leaking_pipe: 1)
+  expect night.session.next(0) == :wait(60)
+  night.run_to(120)
+  expect night.session.isolated_pipes() == [1]
+  night.run_to(421)
+  expect night.told == [
+    (0, :wait(60)),
+    (60, shut(0, due: 240)),
+    (120, :wait(720)),
+    (240, open(0, due: 420)),
+    (300, :wait(360)),
+    (420, :done(:narrowed)),
+  ]
+
+  expect night.session.suspects() == [far_street] and night.session.seconds_off() == [0, 240]
+}
+
+test "flows that come before `next` is called don't disturb the step that's due" {
   var session = begin(samples.line(2))
-  expect session.next(0) == :wait(60)
-  expect session.after_steady(0, 1100) == shut(0, due: 300)
-  session.report_turned(200, 0, :shut)
-  expect session.next(200) == :wait(800) and session.isolated_pipes() == [1]
-  expect session.after_steady(200, 50) == open(0, due: 500)
-  session.report_turned(400, 0, :open)
-  expect session.after_steady(400, 1100) == :done(:narrowed)
-  expect session.suspects() == [far_street]
-  expect session.seconds_off() == [0, 280]
+  for now in 0..=150 by 30 {
+    session.report_flow(now, if now <= 60 { 1100 } else { 100 })
+  }
+
+  expect session.next(150) == shut(0, due: 330) and session.suspects() == [both_streets]
 }
 
 test "a reading with only one of a ring's two valves shut isn't used" {
-  var session = with_first_shut(samples.ring(2))
-  expect session.after_steady(200, 1100) == shut(1, due: 500)
-  expect session.isolated_pipes() == []
+  var night = with_first_shut(samples.ring(2))
+  night.turn_time = 180
+  night.watch(1100)
+  expect night.instruction == shut(1, due: 300) and night.session.isolated_pipes() == []
 }
 
 test "a step isn't confirmed while one of its valves is shut, though the water is back" {
-  var session = with_first_shut(samples.ring(2))
-  session.report_turned(300, 1, :shut)
-  expect session.after_steady(300, 50) == open(1, due: 600)
-  session.report_turned(500, 1, :open)
-  expect session.after_steady(500, 1100) == open(0, due: 800)
-  expect session.suspects()[0].pipes == [0, 1]
-  session.report_turned(700, 0, :open)
-  expect session.after_steady(700, 1100) == :done(:narrowed) and session.suspects()[0].pipes == [1]
+  var night = with_first_shut(samples.ring(2))
+  night.turn_time = 180
+  night.turn(:shut, valve: 1)
+  night.watch(50)
+  expect night.instruction == open(1, due: 600)
+  night.turn(:open, valve: 1)
+  night.watch(1100)
+  expect night.instruction == open(0, due: 780) and night.session.suspects() == [both_streets]
+  night.turn(:open, valve: 0)
+  night.watch(1100)
+  expect night.instruction == :done(:narrowed) and night.session.suspects() == [far_street]
 }
 
 test "after a step, the flow has until the longest wait to come back" {
-  var session = with_first_shut(samples.line(2))
-  expect session.after_steady(200, 50) == open(0, due: 500)
-  session.report_turned(400, 0, :open)
-
-  // The main is refilling, or somebody has left a tap on.
-  expect session.after_steady(400, 1800) == :wait(580)
-  time = each(999, 1000)
-  for now in time - 60..=time by 30 { session.report_flow(now, 1800) }
-  expect session.next(time) == if time < 1000 { :wait(time + 60) } else { shut(0, due: 1180) }
-  expect session.suspects()
-    == [Area { ..both_streets, leak: if time < 1000 { 1000 } else { 1700 } }]
+  // The main is refilling from 300, or somebody has left a tap on.
+  var night = with_first_ordered(samples.line(2))
+  night.take_step(50, afterward: 1800)
+  expect night.instruction == :wait(480)
+  time = each(899, 900)
+  night.next_reading = time - 60
+  night.watch(1800, last: time)
+  expect night.instruction == if time < 900 { :wait(time + 60) } else { shut(0, due: 1080) }
+  expect night.session.suspects()
+    == [Area { ..both_streets, leak: if time < 900 { 1000 } else { 1700 } }]
 }
 
 test "a tap that hides a step's drop, and is still running afterward, doesn't clear the leak" {
   // Street 1 leaks 1000 l/h. While it's off, somebody in street 0 starts to draw as much.
-  var session = with_first_shut(samples.line(2))
-  expect session.after_steady(200, 1050) == open(0, due: 500)
-  session.report_turned(400, 0, :open)
-  expect session.after_steady(400, 2100) == :wait(580)
-  expect session.after_steady(520, 1100) == shut(0, due: 820)
-  expect session.suspects()[0].pipes == [0, 1]
+  var night = with_first_ordered(samples.line(2))
+  night.take_step(1050, afterward: 2100)
+  expect night.instruction == :wait(480)
+  night.watch(1100)
+  expect night.instruction == shut(0, due: 690) and night.session.suspects() == [both_streets]
 }
 
 test "readings from when the crew was at a valve don't count, even if it never moved" {
-  var session = begin(samples.line(2))
-  expect session.after_steady(0, 1100) == shut(0, due: 300)
-  session.report_stuck(200, 0, :open)
-  for now in 210..=300 by 30 { session.report_flow(now, 1100) }
-  expect session.next(300) == :wait(360)
-  session.report_flow(330, 1100)
-  expect session.next(330) == :done(:narrowed)
+  var night = with_first_ordered(samples.line(2))
+  night.run_to(110)
+  night.report_stuck(0, :open)
+  expect night.finish() == (240, :narrowed)
 }
 
 test "with a silent meter, reopening is ordered by the outage limit or the longest wait" {
   var map = samples.line(2)
-  (limit, time) = each((600, 540), (7200, 800))
+  (limit, time) = each((600, 480), (7200, 720))
   map.streets[1].outage_limit = limit
-  var session = with_first_shut(map)
+  var session = with_first_shut(map).session
   expect session.next(time - 1) == :wait(time)
   expect session.next(time) == open(0, due: time + 180)
 }
@@ -95,57 +108,58 @@ test "with a silent meter, reopening is ordered by the outage limit or the longe
 test "a step is given up if the crew is too late to finish it safely" {
   var map = samples.ring(2)
   map.streets[1].outage_limit = 900
-  var session = with_first_shut(map)
-  expect session.next(200) == shut(1, due: 380)
-  expect session.next(560) == shut(1, due: 740)
-  expect session.next(741) == open(1, due: 921)
-  session.report_turned(800, 1, :open)
-  expect session.next(800) == open(0, due: 980)
+  var session = with_first_shut(map).session
+  expect session.next(120) == shut(1, due: 300)
+  expect session.next(480) == shut(1, due: 660)
+  expect session.next(661) == open(1, due: 841)
+  session.report_turned(720, 1, :open)
+  expect session.next(720) == open(0, due: 900)
 }
 
 test "if a step's valve is stuck open, the others are reopened and nothing is ruled out" {
-  var session = with_first_shut(samples.ring(2))
-  session.report_stuck(300, 1, :open)
-  expect session.next(300) == open(0, due: 480)
-  session.report_turned(400, 0, :open)
-  expect session.after_steady(400, 1100) == :done(:narrowed)
-  expect session.suspects()[0].pipes == [0, 1]
+  var night = with_first_shut(samples.ring(2))
+  night.run_to(170)
+  night.report_stuck(1, :open)
+  expect night.instruction == open(0, due: 350) and night.finish() == (360, :narrowed)
+  expect night.session.suspects() == [both_streets]
 }
 
 test "a step's reading is thrown away if its valve turns out never to have shut" {
-  var session = with_first_shut(samples.line(2))
-  expect session.after_steady(200, 1050) == open(0, due: 500)
-  session.report_stuck(400, 0, :open)
-  expect session.after_steady(400, 1100) == :done(:narrowed)
-  expect session.suspects()[0].pipes == [0, 1]
+  var night = with_first_shut(samples.line(2))
+  night.watch(1050)
+  expect night.instruction == open(0, due: 420)
+  night.run_to(270)
+  night.report_stuck(0, :open)
+  night.watch(1100)
+  expect night.instruction == :done(:narrowed) and night.session.suspects() == [both_streets]
 }
 
 test "a wrong valve that cuts off a protected customer is reopened first" {
   var map = samples.streets(3, [(0, 1), (0, 2)])
   map.pipes[2].is_protected = true
-  var session = with_first_shut(map)
-  session.report_turned(250, 1, :shut)
-  expect session.next(250) == open(1, due: 430)
+  var session = with_first_shut(map).session
+  session.report_turned(170, 1, :shut)
+  expect session.next(170) == open(1, due: 350)
 }
 
 test "it's reopened first even if the crew shut it in mistake for the one that was ordered" {
   var map = samples.streets(3, [(0, 1), (0, 2)])
   map.pipes[2].is_protected = true
-  var session = begin(map)
-  expect session.after_steady(0, 1150) == shut(0, due: 300)
-  session.report_turned(250, 1, :shut)
-  expect session.next(250) == open(1, due: 430)
+  var session = with_first_ordered(map).session
+  expect session.next(60) == shut(0, due: 240)
+  session.report_turned(190, 1, :shut)
+  expect session.next(190) == open(1, due: 370)
 }
 
 test "a wrong valve waits its turn if a street that's already off can't wait for it" {
   var map = samples.streets(3, [(0, 1), (0, 2)])
   map.pipes[1].length = 200
   map.streets[1].outage_limit = 600
-  var session = with_first_shut(map)
-  expect session.next(200) == :wait(540)
+  var session = with_first_shut(map).session
+  expect session.next(120) == :wait(480)
 
-  // Street 1 has to have water by 720.
-  (now, first) = each((360, 1), (361, 0))
+  // Street 1 has to have water by 660.
+  (now, first) = each((300, 1), (301, 0))
   session.report_turned(now, 1, :shut)
   expect session.next(now) == open(first, due: now + 180)
   expect session.closing_plan().map(turn => turn.valve) == [first, 1 - first]
@@ -206,10 +220,12 @@ test "orders are only compared once there are no more than six valves to reopen"
 test "an order to reopen gives way to a wrong valve that cuts off a protected customer" {
   var map = samples.streets(3, [(0, 1), (0, 2)])
   map.pipes[2].is_protected = true
-  var session = with_first_shut(map)
-  expect session.after_steady(200, 100) == open(0, due: 500)
-  session.report_turned(400, 1, :shut)
-  expect session.next(400) == open(1, due: 580)
+  var night = with_first_shut(map)
+  night.watch(100)
+  expect night.instruction == open(0, due: 420)
+  night.run_to(290)
+  night.report_turned(1, :shut)
+  expect night.instruction == open(1, due: 470)
 }
 
 test "a street that a stuck valve has cut off doesn't hold up one that can be helped" {
@@ -222,44 +238,47 @@ test "a street that a stuck valve has cut off doesn't hold up one that can be he
 }
 
 test "news of another valve doesn't give the crew longer to reopen one" {
-  var session = with_first_shut(samples.line(3))
-  :turn(order) = session.after_steady(200, 100) else panic("no order to reopen")
-  session.report_stuck(400, 1 - order.valve, :open)
-  expect session.next(400) == open(order.valve, due: 500)
+  var night = with_first_shut(samples.line(3))
+  night.watch(100)
+  :turn(order) = night.instruction else panic("no order to reopen")
+  night.run_to(290)
+  night.report_stuck(1 - order.valve, :open)
+  expect night.instruction == open(order.valve, due: 420)
 }
 
 test "a valve that's shut just after the flow has settled is reopened before any step" {
-  var session = begin(samples.line(3))
-  for now in 30..=90 by 30 { session.report_flow(now, 1150) }
-  session.report_turned(90, 1, :shut)
-  expect session.next(90) == open(1, due: 270)
+  var night = Timeline.new(samples.line(3), leaking_pipe: 2)
+  night.run_to_next_at(60)
+  night.report_turned(1, :shut)
+  expect night.instruction == open(1, due: 240)
 }
 
 test "a stuck valve drops a step if it's freed, but not if it's reported stuck again" {
-  var session = begin(samples.line(3))
-  session.report_stuck(0, 1, :open)
-  expect session.after_steady(0, 1150) == shut(0, due: 300)
-  session.report_turned(200, 0, :shut)
-  session.report_stuck(210, 1, :open)
-  expect session.next(210) == :wait(800)
-  session.report_turned(220, 1, :open)
-  expect session.next(220) == open(0, due: 400)
+  var night = Timeline.new(samples.line(3), leaking_pipe: 2)
+  night.report_stuck(1, :open)
+  night.run_to(130)
+  night.report_stuck(1, :open)
+  night.run_to(140)
+  night.report_turned(1, :open)
+  expect night.told_from(60) == [(60, shut(0, due: 240)), (120, :wait(720)), (140, open(0, 320))]
 }
 
 test "a street isn't shut off a fourth time for a meter that never settles" {
-  var session = begin(samples.line(2))
-  for start in [0, 1000, 2000] {
-    expect session.after_steady(start, 1100) == shut(0, due: start + 300)
-    session.report_turned(start + 200, 0, :shut)
-    expect session.next(start + 800) == open(0, due: start + 980)
-    session.report_turned(start + 900, 0, :open)
+  var night = with_first_ordered(samples.line(2))
+  for start in [60, 900, 1740] {
+    expect night.instruction == shut(0, due: start + 180)
+    night.next_reading = start + 720  // The meter is silent until the valve is open again.
+    night.run_to(start + 661)
+    expect night.instruction == open(0, due: start + 840)
+    night.turn(:open)
+    night.watch(1100, last: start + 840)
   }
 
-  expect session.after_steady(3000, 1100) == :done(:inconclusive)
+  expect night.instruction == :done(:inconclusive)
 }
 
 test "stopping gives the closing plan before it's done" {
-  var session = with_first_shut(samples.line(2))
+  var session = with_first_shut(samples.line(2)).session
   session.stop()
   expect session.closing_plan() == [Turn { valve: 0, position: :open }]
   expect session.next(210) == open(0, due: 390)
@@ -270,16 +289,14 @@ test "stopping gives the closing plan before it's done" {
 test "a valve that was ordered shut and never reported is ordered open in time" {
   var map = samples.line(2)
   map.streets[1].outage_limit = 600
-  var session = begin(map)
-  expect session.after_steady(0, 1100) == shut(0, due: 300)
-  expect session.next(300) == shut(0, due: 480)
-  expect session.next(480) == open(0, due: 660)
+  var session = with_first_ordered(map).session
+  expect session.next(240) == shut(0, due: 420)
+  expect session.next(420) == open(0, due: 600)
   expect session.isolated_pipes() == [] and session.seconds_off() == [0, 360]
 }
 
 test "stopping while the crew is at a valve isn't done until that's known to be open" {
-  var session = begin(samples.line(2))
-  expect session.after_steady(0, 1100) == shut(0, due: 300)
+  var session = with_first_ordered(samples.line(2)).session
   session.stop()
   expect session.closing_plan() == [Turn { valve: 0, position: :open }]
   expect session.next(150) == open(0, due: 330)
@@ -288,7 +305,7 @@ test "stopping while the crew is at a valve isn't done until that's known to be 
 }
 
 test "a street that's left dry by a stuck valve is reported, even after a stop" {
-  var session = with_first_shut(samples.line(2))
+  var session = with_first_shut(samples.line(2)).session
   if each(true, false) { session.stop() }
   session.report_stuck(300, 0, :shut)
   expect session.next(300) == :done(:supply_lost)
@@ -311,12 +328,14 @@ test "an open boundary is shut again, or else ends the test" {
   var map = samples.line(2)
   map.junctions.push(:boundary)
   map.valves.push(Valve { from: 3, to: 4, original: :shut })
-  var session = begin(map)
-  session.report_turned(0, 1, :open)
-  expect session.after_steady(0, 100) == shut(1, due: 300)
-  session.report_stuck(200, 1, :open)
-  expect session.after_steady(200, 100) == :done(:boundary_open)
-  expect session.suspects()[0].pipes == [0, 1]
+  var night = Timeline.new(map, leaking_pipe: 1)
+  night.turn_time = 180
+  night.report_turned(1, :open)
+  night.watch(100)
+  expect night.instruction == shut(1, due: 180)
+  night.report_stuck(1, :open)
+  night.watch(100, last: 300)
+  expect night.instruction == :done(:boundary_open) and night.session.suspects()[0].pipes == [0, 1]
 }
 
 test "a boundary is shut again if a valve inside the district can feed the street instead" {
@@ -331,30 +350,30 @@ test "a boundary is shut again if a valve inside the district can feed the stree
 }
 
 test "a report that's repeated changes nothing" {
-  var session = with_first_shut(samples.line(2))
-  session.report_turned(220, 0, :shut)
-  expect session.next(220) == :wait(800)
+  var session = with_first_shut(samples.line(2)).session
+  session.report_turned(140, 0, :shut)
+  expect session.next(140) == :wait(720)
 }
 
 test "a bad call is refused, and changes nothing" {
-  var session = with_first_shut(samples.line(2))
-  for now in [260, 290] { session.report_flow(now, 50) }
+  var session = with_first_shut(samples.line(2)).session
+  for now in [180, 210] { session.report_flow(now, 50) }
   before = copy session
-  expect session.report_turned(300, each(-1, 1), :shut) fails :unknown_valve
-  expect session.report_flow(300, each(Int.min_value(), max_flow + 1)) fails :flow_out_of_range
+  expect session.report_turned(220, each(-1, 1), :shut) fails :unknown_valve
+  expect session.report_flow(220, each(Int.min_value(), max_flow + 1)) fails :flow_out_of_range
   expect session.next(each(-1, max_seconds + 1)) fails :time_out_of_range
-  expect session.report_stuck(199, 0, :open) fails :clock_went_back
-  expect session.report_part_way(300, each(-1, 1)) fails :unknown_valve
+  expect session.report_stuck(119, 0, :open) fails :clock_went_back
+  expect session.report_part_way(220, each(-1, 1)) fails :unknown_valve
   expect session.report_part_way(max_seconds + 1, 0) fails :time_out_of_range
-  expect session.report_part_way(199, 0) fails :clock_went_back
-  expect session.next(199) fails :clock_went_back
-  expect session.report_flow(199, 50) fails :clock_went_back
+  expect session.report_part_way(119, 0) fails :clock_went_back
+  expect session.next(119) fails :clock_went_back
+  expect session.report_flow(119, 50) fails :clock_went_back
   expect session.site == before.site and session.search == before.search
-  expect session.gauge.disturbed_at == 200
+  expect session.gauge.disturbed_at == 120
 
   // The two readings so far still count.
-  session.report_flow(320, 50)
-  expect session.next(320) == open(0, due: 500)
+  session.report_flow(240, 50)
+  expect session.next(240) == open(0, due: 420)
 }
 
 test "bad settings and bad maps are refused" {
@@ -376,13 +395,16 @@ test "the largest numbers that are accepted don't overflow" {
     telling_drop: max_flow,
   }
 
-  var session = Session.new(map, settings)
-  start = max_seconds - 1000
-  expect session.after_steady(start, max_flow) == shut(0, due: start + 120 + 86_400)
-  session.report_turned(start + 200, 0, :shut)
-  expect session.after_steady(start + 200, -max_flow) is :turn(Order { position: :open, .. })
-  session.report_turned(start + 400, 0, :open)
-  expect session.after_steady(max_seconds - 120, max_flow) is :turn(Order { position: :shut, .. })
+  var night = Timeline.new(map, leaking_pipe: 1, settings: settings)
+  start = max_seconds - 300
+  (night.next_reading, night.instruction) = (start, :wait(start))
+  night.watch(max_flow, last: start + 60)
+  expect night.instruction == shut(0, due: start + 60 + 86_400)
+  night.turn(:shut)
+  night.watch(-max_flow, last: start + 180)
+  night.turn(:open)
+  night.watch(max_flow, last: max_seconds)
+  expect night.instruction == shut(0, due: max_seconds + 86_400)
 }
 
 // A Night's claims would hold of one that excused everything, so this shows what it counts as late.

@@ -6,16 +6,16 @@ import /src/settings { usual_settings }
 import /src/suspects { Area }
 import /steptest { Session }
 import ./answers { open, shut }
+import ./timeline { Timeline }
 
 // The ring runs: inlet, V0, street 0, V1, the clinic, V2, street 2, V3, inlet. V0 has just been
 // ordered shut.
 fn clinic_ring() -> Session {
   var map = samples.behind_valves(3, [(6, 0), (1, 2), (3, 4), (5, 6)])
   map.pipes[1].is_protected = true
-  var session = Session.new(map, usual_settings())
-  for now in [0, 30, 60] { session.report_flow(now, 1150) }
-  expect session.next(60) == shut(0, due: 240)
-  session
+  night = Timeline.starting_at(map, 1150)
+  expect night.instruction == shut(0, due: 240)
+  night.session
 }
 
 test "a valve that's part way passes water, and ends the test for good with the suspects kept" {
@@ -49,8 +49,7 @@ test "an outage ends when a valve jams on its way open" {
 }
 
 test "a test that was already over keeps its outcome once the valve is freed" {
-  var session = Session.new(samples.line(2), usual_settings())
-  for now in [0, 30, 60] { session.report_flow(now, 100) }
+  var session = Timeline.starting_at(samples.line(2), 100).session
   session.report_part_way(100, 0)
   session.report_turned(200, 0, :open)
   expect session.next(200) == :done(:no_leak)

@@ -112,6 +112,12 @@ pub fn Timeline.report_turned(edit self, valve: Int, position: Position) {
   @ask()
 }
 
+pub fn Timeline.report_stuck(edit self, valve: Int, position: Position) {
+  @positions[valve] = position
+  @session.report_stuck(@now, valve, position)
+  @ask()
+}
+
 pub fn Timeline.report_part_way(edit self, valve: Int) {
   @positions[valve] = :open
   @session.report_part_way(@now, valve)
