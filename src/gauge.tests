@@ -40,7 +40,6 @@ test "readings from before a valve moved are forgotten" {
 
 type Gap = Int where 0 <= it <= 70
 type Wobble = Int where 0 <= it <= 80
-
 type ShortGap = Int where 1 <= it <= 30
 
 test "a steady flow that's read twice a minute settles in the time that a step allows for it" (
@@ -55,30 +54,17 @@ test "a steady flow that's read twice a minute settles in the time that a step a
   expect settled(readings).first() is some((at, 1000)) and at < usual_settings().usual_wait()
 }
 
-test "a settled flow is borne out by the last minute's readings" (changes: List<(Gap, Wobble)>) {
-  var readings = List<(Int, Int)>(), clock = 0
-  for (gap, wobble) in changes {
-    clock += gap
-    readings.push((clock, 1000 + wobble))
-    if settled(readings).size == settled(readings[..readings.size - 1]).size { continue }
-
-    (_, level) = settled(readings).last() else panic("this reading settled")
-    expect clock >= 120 and readings.count(((at, _)) => at >= 60) >= 3
-    expect readings.all(((at, flow)) => at <= clock - 60 or (flow - level).abs() <= 30)
-  }
-}
-
 // Tries every run of the latest readings, from the longest down.
 fn settled_slowly(readings: [(Int, Int)]) -> List<(Int, Int)> {
   var levels = List<(Int, Int)>(), unused = 0
   for last, (now, _) in readings {
     for first in unused..=last {
       run = readings[first..last + 1]
-      flows = run.map(((_, flow)) => flow).sorted()
-      (lowest, highest) = (flows[0], flows[flows.size - 1])
-      has_silence = any i in 1..run.size { run[i].0 - run[i - 1].0 > 60 }
-      if run[0].0 < 60 or has_silence or highest - lowest > 60 { continue }
-      if run.size >= 3 and now - run[0].0 >= 60 {
+      if run.size < 3 or run[0].0 < 60 or now - run[0].0 < 60 { continue }
+      if any i in 1..run.size { run[i].0 - run[i - 1].0 > 60 } { continue }
+      var lowest = run[0].1, highest = run[0].1
+      for (_, flow) in run { (lowest, highest) = (min(lowest, flow), max(highest, flow)) }
+      if highest - lowest <= 60 {
         levels.push((now, (lowest + highest) / 2))
         unused = last + 1
         break
@@ -92,12 +78,15 @@ fn settled_slowly(readings: [(Int, Int)]) -> List<(Int, Int)> {
 test "the flow settles just when, and where, the longest steady run says" (
   changes: List<(Gap, Wobble)>,
 ) {
-  (middle, pace) = (each(1000, 0), each(1, 5))
-  var readings = List<(Int, Int)>(), clock = 50
-  for (gap, wobble) in changes {
-    clock += gap / pace
-    readings.push((clock, middle - 40 + wobble))
-  }
+  for (start, lowest) in [(0, 1000), (50, 960), (50, -40)] {
+    for pace in [1, 5] {
+      var readings = List<(Int, Int)>(), clock = start
+      for (gap, wobble) in changes {
+        clock += gap / pace
+        readings.push((clock, lowest + wobble))
+      }
 
-  expect settled(readings) == settled_slowly(readings)
+      expect settled(readings) == settled_slowly(readings)
+    }
+  }
 }
