@@ -76,23 +76,36 @@ fn Mishap.order_given(self) -> List<Int> {
   order
 }
 
-// How far the worst street would pass its limit, if the valves were reopened in this order.
-fn Mishap.overrun(self, order: [Int]) -> Int {
-  var seconds_dry = copy @seconds_dry, worst = 0
+// Who has no water while some valves are still shut.
+data Dry { streets: List<Int>, has_protected: Bool }
+
+// For how many turns a protected customer would be dry, and how far the worst street would pass its
+// limit, if the valves were reopened in this order. `known` saves working out the water again.
+fn Mishap.harm(self, order: [Int], edit known: Map<List<Int>, Dry>) -> (Int, Int) {
+  var seconds_dry = copy @seconds_dry, protected_turns = 0, overrun = 0
   for done in 0..order.size {
-    for s in @dry_streets(order[done..]) {
+    shut = order[done..].sorted()
+    dry = known.get_or_insert_by(shut, () => Dry {
+      streets: @dry_streets(shut).keys(),
+      has_protected: @dry_pipes(shut).any(p => @map.pipes[p].is_protected),
+    })
+
+    if dry.has_protected { protected_turns += 1 }
+    for s in dry.streets {
       seconds_dry[s] += valve_time
-      worst = max(worst, seconds_dry[s] - @map.streets[s].outage_limit)
+      overrun = max(overrun, seconds_dry[s] - @map.streets[s].outage_limit)
     }
   }
 
-  worst
+  (protected_turns, overrun)
 }
 
-fn Mishap.turns_with_protected_off(self, order: [Int]) -> Int {
-  List
-    .filled_by(order.size, done => @dry_pipes(order[done..]))
-    .count(dry => dry.any(p => @map.pipes[p].is_protected))
+// The rule: no order is better for protected customers, or else for the limits.
+fn Mishap.expect_least_harm(self) {
+  var known = Map<List<Int>, Dry>()
+  least = every_order(@shut).map(order => @harm(order, edit known)).min()
+  expect @harm(@order_given(), edit known) == least
+  expect @harm(@session.closing_plan().map(turn => turn.valve), edit known) == least
 }
 
 fn every_order(valves: [Int]) -> List<List<Int>> {
@@ -104,30 +117,6 @@ fn every_order(valves: [Int]) -> List<List<Int>> {
 
 fn branched_map(edit rng: random.Rng) -> PipeMap {
   samples.streets(8, List.filled_by(7, v => (Int(rng.below(v + 1)), v + 1)))
-}
-
-test "on a branched map, no other order would keep the streets nearer to their limits" (seed: u32) {
-  var rng = random.new(seed)
-  mishap = Mishap.new(branched_map(edit rng), edit rng)
-  expect mishap.overrun(mishap.order_given())
-    == every_order(mishap.shut).map(order => mishap.overrun(order)).min()
-}
-
-test "nor get the water back to the protected customers sooner" (seed: u32) {
-  var rng = random.new(seed)
-  var map = branched_map(edit rng)
-  for edit pipe in map.pipes { pipe.is_protected = rng.below(4) == 0 }
-  mishap = Mishap.new(map, edit rng)
-  expect mishap.turns_with_protected_off(mishap.order_given())
-    == every_order(mishap.shut).map(order => mishap.turns_with_protected_off(order)).min()
-}
-
-test "on any map, it does at least as well as reopening the latest first" (seed: u32) {
-  var rng = random.new(seed)
-  var map = samples.random_map(edit rng)
-  for edit pipe in map.pipes { pipe.is_protected = false }
-  mishap = Mishap.new(map, edit rng)
-  expect mishap.overrun(mishap.order_given()) <= mishap.overrun(mishap.shut.reversed())
 }
 
 // Some of its streets have several pipes, and some of its customers are protected.
@@ -145,16 +134,29 @@ fn looped_map(edit rng: random.Rng) -> PipeMap {
   map
 }
 
-fn Mishap.harm(self, order: [Int]) -> (Int, Int) {
-  (@turns_with_protected_off(order), @overrun(order))
+// Each kind of map has a test of its own, since one test would draw far fewer maps of each.
+test "the order is the best on a branched map" (seed: u32) {
+  var rng = random.new(seed)
+  Mishap.new(branched_map(edit rng), edit rng).expect_least_harm()
 }
 
-test "on any map, no order is better for protected customers, or else for the limits" (seed: u32) {
+test "and on one with protected customers" (seed: u32) {
+  var rng = random.new(seed)
+  var map = branched_map(edit rng)
+  for edit pipe in map.pipes { pipe.is_protected = rng.below(4) == 0 }
+  Mishap.new(map, edit rng).expect_least_harm()
+}
+
+test "and on any map without them" (seed: u32) {
+  var rng = random.new(seed)
+  var map = samples.random_map(edit rng)
+  for edit pipe in map.pipes { pipe.is_protected = false }
+  Mishap.new(map, edit rng).expect_least_harm()
+}
+
+test "and with loops, stuck valves and up to six to reopen" (seed: u32) {
   var rng = random.new(seed)
   map = if rng.below(4) == 0 { samples.random_map(edit rng) } else { looped_map(edit rng) }
   stuck = List.filled_by(map.valves.size, v => Int(v)).filter(_ => rng.below(12) == 0)
-  mishap = Mishap.new(map, edit rng, tries: 9, stuck: stuck)
-  least = every_order(mishap.shut).map(order => mishap.harm(order)).min()
-  expect mishap.harm(mishap.order_given()) == least
-  expect mishap.harm(mishap.session.closing_plan().map(turn => turn.valve)) == least
+  Mishap.new(map, edit rng, tries: 9, stuck: stuck).expect_least_harm()
 }
