@@ -352,8 +352,8 @@ pub fn Search.repeat_step(edit self, has_time: Bool) {
   if has_time {
     @phase = :stepping(first.again())
   } else {
-    @misses += 1
-    @phase = if @misses >= max_misses { :over(:inconclusive) } else { :planning }
+    @phase = :planning
+    @count_miss()
   }
 }
 
@@ -362,8 +362,15 @@ pub fn Search.end_step(edit self, take trial: Trial) { @phase = :resting(trial) 
 
 // Gives up on a step that has run out of time.
 pub fn Search.miss_step(edit self) {
+  @interrupt()
+  @count_miss()
+}
+
+// Counts a step that showed nothing, and ends the test if that's one too many. It comes after
+// whatever else follows from the step, since an outcome that the readings give says more.
+fn Search.count_miss(edit self) {
   @misses += 1
-  @phase = if @misses >= max_misses { :over(:inconclusive) } else { :resting(none) }
+  if @misses >= max_misses { @end(:inconclusive) }
 }
 
 // Drops any step that's under way or awaits confirmation, since the valves may not have been as it
@@ -388,14 +395,15 @@ pub fn Search.pause(edit self, map: PipeMap, settings: Settings) {
   }
 }
 
-pub fn Search.stop(edit self) {
-  if @phase is not :over(_) { @phase = :over(:stopped) }
+pub fn Search.stop(edit self) { @end(:stopped) }
+
+// A test that's already over keeps its outcome.
+fn Search.end(edit self, outcome: Outcome) {
+  if @phase is not :over(_) { @phase = :over(outcome) }
 }
 
 // Takes a settled flow with the valves at rest. If that isn't what it was, this waits for it to
-// come back until `has_waited`. Then, unless the margins account for the change, it starts again,
-// since the leaks' sizes no longer add up. But it ends the test rather than give up suspects that a
-// step has confirmed for a district that isn't sure to leak.
+// come back until `has_waited`.
 pub fn Search.rest_at(edit self, map: PipeMap, flow: Int, has_waited: Bool, settings: Settings) {
   proved require map.is_well_formed() and settings.are_valid() and @fits(map, settings)
   proved require @phase is :resting(_) and -max_flow <= flow <= max_flow
@@ -404,55 +412,40 @@ pub fn Search.rest_at(edit self, map: PipeMap, flow: Int, has_waited: Bool, sett
 
   :resting(pending) = @phase else return
   before = @baseline else return @start(map, flow, settings)
-  if (flow - before).abs() >= settings.telling_drop {
-    if has_waited {
-      @misses += 1
-      if @can_go_on_from(map, flow, settings) {
-        @carry_on(map, flow, settings)
-      } else if @last_confirmed.is_empty()
-          or Estimate.of_district(map, flow).is_sure(settings.telling_drop) {
-        @start(map, flow, settings)
-      } else {
-        @phase = :over(:inconclusive)
-      }
-    } else if pending is some(trial) {
-      // A higher flow can hide a drop but can't fake one, so a step that stopped the whole leak
-      // stands. The main that the leak drained is probably refilling.
-      drop = before - trial.flow
-      still_stands = flow > before
-        and suspects.stops_whole_leak(map, @areas, trial.is_fed, drop, settings.telling_drop)
-      if not still_stands { @phase = :resting(Trial { ..trial, is_in_doubt: true }) }
-    }
+  if (flow - before).abs() < settings.telling_drop {
+    trial = pending else return @carry_on(map, flow, settings)
+    @conclude(map, trial, (before + flow) / 2 - trial.flow, flow, settings)
+  } else if has_waited {
+    @accept_change(map, flow, settings)
+  } else if pending is some(trial) {
+    @doubt(map, trial, before, flow, settings)
+  }
+}
 
-    return
+// Puts a trial in doubt, since the flow at rest has gone from `before` to `flow`. A higher flow can
+// hide a drop but can't fake one, so a step that stopped the whole leak stands. The main that the
+// leak drained is probably refilling.
+fn Search.doubt(edit self, map: PipeMap, trial: Trial, before: Int, flow: Int, settings: Settings) {
+  drop = before - trial.flow
+  still_stands = flow > before
+    and suspects.stops_whole_leak(map, @areas, trial.is_fed, drop, settings.telling_drop)
+  if not still_stands { @phase = :resting(Trial { ..trial, is_in_doubt: true }) }
+}
+
+// Goes on from a flow at rest that has changed for good. Unless the margins account for the change,
+// the search starts again, since the leaks' sizes no longer add up. But the test ends rather than
+// give up suspects that a step has confirmed for a district that isn't sure to leak.
+fn Search.accept_change(edit self, map: PipeMap, flow: Int, settings: Settings) {
+  if @can_go_on_from(map, flow, settings) {
+    @carry_on(map, flow, settings)
+  } else if @last_confirmed.is_empty()
+      or Estimate.of_district(map, flow).is_sure(settings.telling_drop) {
+    @start(map, flow, settings)
+  } else {
+    @end(:inconclusive)
   }
 
-  if pending is some(trial) {
-    drop = (before + flow) / 2 - trial.flow
-    verdict = if trial.looks_frozen(map, flow, settings) {
-      Verdict.shows_nothing
-    } else {
-      @judge(map, trial, drop, settings.telling_drop)
-    }
-
-    needs_repeating = settings.repeats_steps
-      and trial.step.first_drop is none
-      and verdict is :divided(_)
-      and not suspects.stops_whole_leak(map, @areas, trial.is_fed, drop, settings.telling_drop)
-    if needs_repeating {
-      first = FirstTake { valves: trial.step.valves, is_fed: trial.is_fed, drop }
-      @carry_on(map, flow, settings)
-      if @phase is :planning { @phase = :repeating(first) }
-      return
-    }
-
-    if verdict is :undecided { @undecided.push(trial.is_fed) }
-    if take verdict is :divided(division) { @narrow(division) } else { @misses += 1 }
-    prove every is_fed in @undecided { is_fed.size == map.pipes.size }
-    prove @lists_no_pipe_twice()
-  }
-
-  @carry_on(map, flow, settings)
+  @count_miss()
 }
 
 // The change is measured from the start, so that several can't add up to more than the margin.
@@ -463,6 +456,57 @@ fn Search.can_go_on_from(self, map: PipeMap, flow: Int, settings: Settings) -> B
     and (flow - first).abs() < loss.margin
 }
 
+// Acts on a trial after which the flow has come back, to `flow`.
+fn Search.conclude(
+  edit self,
+  map: PipeMap,
+  trial: Trial,
+  drop: Int,
+  flow: Int,
+  settings: Settings,
+) {
+  match take @judge(map, trial, drop, flow, settings) {
+    :divided(division) => if @needs_repeating(map, trial, drop, settings) {
+      first = FirstTake { valves: trial.step.valves, is_fed: trial.is_fed, drop }
+      @carry_on(map, flow, settings, next: :repeating(first))
+    } else {
+      @narrow(division)
+      @carry_on(map, flow, settings)
+    }
+    :undecided => {
+      @undecided.push(trial.is_fed)
+      @carry_on(map, flow, settings)
+      @count_miss()
+    }
+    :shows_nothing => {
+      @carry_on(map, flow, settings)
+      @count_miss()
+    }
+  }
+}
+
+// Says what a trial shows. A draw can only hide a drop, so of two takes that each show something,
+// it's the larger drop that's believed.
+fn Search.judge(
+  self,
+  map: PipeMap,
+  trial: Trial,
+  drop: Int,
+  flow_at_rest: Int,
+  settings: Settings,
+) -> Verdict {
+  proved require suspects.can_judge(map, @areas, trial.is_fed, drop, settings.telling_drop)
+  proved require trial.step.fits(map)
+
+  if trial.is_in_doubt or trial.looks_frozen(map, flow_at_rest, settings) { return :shows_nothing }
+  verdict = suspects.divide(map, @areas, trial.is_fed, drop, settings.telling_drop)
+  if verdict is :divided(_) and trial.step.first_drop is some(first_drop) and first_drop > drop {
+    return suspects.divide(map, @areas, trial.is_fed, first_drop, settings.telling_drop)
+  }
+
+  verdict
+}
+
 // Whether the meter didn't move at all when the valves were reopened, though the isolated pipes'
 // use alone should have moved it by more than its noise.
 fn Trial.looks_frozen(self, map: PipeMap, flow_at_rest: Int, settings: Settings) -> Bool {
@@ -471,19 +515,11 @@ fn Trial.looks_frozen(self, map: PipeMap, flow_at_rest: Int, settings: Settings)
   @flow == flow_at_rest and suspects.least_use_cut_off(map, @is_fed) > settings.steady_band
 }
 
-// A draw can only hide a drop, so of two takes that each show something, it's the larger drop
-// that's believed.
-fn Search.judge(self, map: PipeMap, trial: Trial, drop: Int, telling_drop: Int) -> Verdict {
-  proved require suspects.can_judge(map, @areas, trial.is_fed, drop, telling_drop)
-  proved require trial.step.fits(map)
-
-  if trial.is_in_doubt { return :shows_nothing }
-  verdict = suspects.divide(map, @areas, trial.is_fed, drop, telling_drop)
-  if verdict is :divided(_) and trial.step.first_drop is some(first_drop) and first_drop > drop {
-    return suspects.divide(map, @areas, trial.is_fed, first_drop, telling_drop)
-  }
-
-  verdict
+// Whether a take that would divide its area has to be taken again before it's believed.
+fn Search.needs_repeating(self, map: PipeMap, trial: Trial, drop: Int, settings: Settings) -> Bool {
+  settings.repeats_steps
+    and trial.step.first_drop is none
+    and not suspects.stops_whole_leak(map, @areas, trial.is_fed, drop, settings.telling_drop)
 }
 
 fn Search.narrow(edit self, take division: Division) {
@@ -545,7 +581,14 @@ fn Search.start(edit self, map: PipeMap, flow: Int, settings: Settings) {
   @carry_on(map, flow, settings)
 }
 
-fn Search.carry_on(edit self, map: PipeMap, baseline: Int, settings: Settings) {
+// Goes on to the `next` phase from a flow at rest, unless that leaves no loss to find.
+fn Search.carry_on(
+  edit self,
+  map: PipeMap,
+  baseline: Int,
+  settings: Settings,
+  take next: Phase = :planning,
+) {
   // The loss can drift away by amounts that are each too small to tell. The suspects are kept then,
   // since a fall in use could be hiding a real leak.
   loss = Estimate.of_district(map, baseline)
@@ -555,9 +598,9 @@ fn Search.carry_on(edit self, map: PipeMap, baseline: Int, settings: Settings) {
   @baseline = baseline
   @phase = if @areas.is_empty() {
     :over(if @set_aside.is_empty() { :no_leak } else { :within_margin })
-  } else if has_faded or @misses >= max_misses {
+  } else if has_faded {
     :over(:inconclusive)
   } else {
-    :planning
+    next
   }
 }
