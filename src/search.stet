@@ -512,7 +512,7 @@ fn Search.judge(
 fn Trial.looks_frozen(self, map: PipeMap, flow_at_rest: Int, settings: Settings) -> Bool {
   proved require map.is_well_formed() and @is_fed.size == map.pipes.size
 
-  @flow == flow_at_rest and suspects.least_use_cut_off(map, @is_fed) > settings.steady_band
+  @flow == flow_at_rest and suspects.use_cut_off(map, @is_fed).least() > settings.steady_band
 }
 
 // Whether a take that would divide its area has to be taken again before it's believed.
@@ -574,7 +574,7 @@ fn Search.start(edit self, map: PipeMap, flow: Int, settings: Settings) {
   }
 
   if not loss.is_clear(settings.telling_drop) {
-    whole = suspects.whole_district(map, Int(loss.leak), Int(loss.margin))
+    whole = suspects.whole_district(map, Int(loss.flow), Int(loss.margin))
     if loss.is_sure(settings.telling_drop) { @areas = [whole] } else { @set_aside = [whole] }
   }
 

@@ -16,7 +16,7 @@ pub data Area {
   margin: Int = 0,
 }
 
-pub fn Area.loss(self) -> Estimate { Estimate { leak: @leak, margin: @margin } }
+pub fn Area.loss(self) -> Estimate { Estimate { flow: @leak, margin: @margin } }
 
 // What a step leaves.
 pub data Division {
@@ -242,7 +242,7 @@ fn Division.add(edit self, pipes: [Int], loss: Estimate, telling_drop: Int, was_
   }
 
   if loss.is_clear(telling_drop) { return }
-  area = Area { pipes, leak: Int(loss.leak), was_isolated, margin: Int(loss.margin) }
+  area = Area { pipes, leak: Int(loss.flow), was_isolated, margin: Int(loss.margin) }
   if loss.is_sure(telling_drop) { @suspects.push(area) } else { @set_aside.push(area) }
 }
 
@@ -338,40 +338,39 @@ pub fn is_divided(area: Area, is_fed: [Bool]) -> Bool {
   area.pipes.any(p => is_fed[p]) and area.pipes.any(p => not is_fed[p])
 }
 
-// The least that the customers of the isolated pipes would have been drawing.
-pub fn least_use_cut_off(map: PipeMap, is_fed: [Bool]) -> i128 {
+// What the customers of the isolated pipes would have been drawing.
+pub fn use_cut_off(map: PipeMap, is_fed: [Bool]) -> Estimate {
   proved require map.is_well_formed() and is_fed.size == map.pipes.size
-  claim result == night_use_cut_off(map, is_fed) - use_margin_cut_off(map, is_fed)
+  claim result.flow == night_use_cut_off(map, is_fed)
+  claim result.margin == use_margin_cut_off(map, is_fed)
 
-  var least = i128(0)
-  for p, pipe in map.pipes {
-    if not is_fed[p] { least += pipe.night_use - pipe.use_margin }
-  }
-
-  least
-}
-
-fn leak_stopped(map: PipeMap, areas: [Area], is_fed: [Bool], drop: Int) -> Estimate {
-  proved require map.is_well_formed() and is_fed.size == map.pipes.size and are_sound(map, areas, 0)
-  claim result.leak == excess(map, areas, is_fed, drop)
-  claim result.margin == excess_margin(map, areas, is_fed)
-
-  var leak = i128(drop), margin = i128(0)
+  var flow = i128(0), margin = i128(0)
   for p, pipe in map.pipes {
     if not is_fed[p] {
-      leak -= pipe.night_use
+      flow += pipe.night_use
       margin += pipe.use_margin
     }
   }
 
+  Estimate { flow, margin }
+}
+
+// The part of a drop that's left for the isolated side of the divided area.
+fn leak_stopped(map: PipeMap, areas: [Area], is_fed: [Bool], drop: Int) -> Estimate {
+  proved require map.is_well_formed() and is_fed.size == map.pipes.size and are_sound(map, areas, 0)
+  claim result.flow == excess(map, areas, is_fed, drop)
+  claim result.margin == excess_margin(map, areas, is_fed)
+
+  night_use = use_cut_off(map, is_fed)
+  var flow = drop - night_use.flow, margin = night_use.margin
   for area in areas {
     if area.pipes.all(p => not is_fed[p]) {
-      leak -= area.leak
+      flow -= area.leak
       margin += area.margin
     }
   }
 
-  Estimate { leak, margin }
+  Estimate { flow, margin }
 }
 
 // Each suspect's leak is more than its margin. So a drop that adds up can't have taken in so many
