@@ -63,7 +63,7 @@ pub type Session {
   // A pause hides the flow at rest, which would show a draw that had spoiled a step's reading. So
   // the only reading that waits through one is of a kind that no draw could fake.
   claim if @site.outages.now < @paused_until {
-    not @search.has_a_weak_reading(@site.district.map, @site.settings)
+    @search.survives_a_pause(@site.district.map, @site.settings)
   }
 
   // No time passes uncounted, and the map and the settings never change.

@@ -6,7 +6,7 @@
 import ./estimate { Estimate }
 import ./pipe_map { PipeMap, max_flow, max_total_margin }
 import ./settings { Settings }
-import ./suspects { Area, Division, Verdict }
+import ./suspects { Area, Division, Stopped, Verdict }
 
 // The test gives up after this many steps in a row that show nothing, and stops cutting people off.
 const max_misses = 3
@@ -172,26 +172,20 @@ spec fn Search.has_a_loss_to_find(self, map: PipeMap, settings: Settings) -> Boo
 spec fn least_loss(map: PipeMap, flow: Int) -> Int { flow - map.night_use() - map.margin() }
 spec fn most_loss(map: PipeMap, flow: Int) -> Int { flow - map.night_use() + map.margin() }
 
-// Whether there's a reading that awaits the flow's return, and didn't stop its area's whole leak.
-// One that did is sure that the isolated pipes leak, and leaves about nothing for the rest to lose.
-pub spec fn Search.has_a_weak_reading(self, map: PipeMap, settings: Settings) -> Bool {
-  :resting(some(trial)) = @phase else return false
-  before = @baseline else return true
-  stopped = suspects.excess(map, @areas, trial.is_fed, before - trial.flow)
-  margin = suspects.excess_margin(map, @areas, trial.is_fed)
-  stopped - margin < settings.telling_drop or any area in @areas {
-    area.pipes.any(p => trial.is_fed.get(p) == true)
-      and area.pipes.any(p => trial.is_fed.get(p) == false)
-      and (area.leak - stopped).abs() - (area.margin + margin) >= settings.telling_drop
-  }
+// Whether any reading that awaits the flow's return stopped its area's whole leak.
+pub spec fn Search.survives_a_pause(self, map: PipeMap, settings: Settings) -> Bool {
+  :resting(some(trial)) = @phase else return true
+  before = @baseline else return false
+  suspects.stops_whole_leak(map, @areas, trial.is_fed, before - trial.flow, settings.telling_drop)
 }
 
-// Whether such a reading has been dropped, without counting as a miss, and all else has been kept.
+// Whether any other reading has been dropped, without counting as a miss, and all else has been
+// kept.
 pub spec fn Search.has_paused(self, earlier: Search, map: PipeMap, settings: Settings) -> Bool {
-  if earlier.has_a_weak_reading(map, settings) {
-    identical(self, Search { ..earlier, phase: :resting(none) })
-  } else {
+  if earlier.survives_a_pause(map, settings) {
     identical(self, earlier)
+  } else {
+    identical(self, Search { ..earlier, phase: :resting(none) })
   }
 }
 
@@ -381,18 +375,15 @@ pub fn Search.interrupt(edit self) {
 
 // Drops a step whose reading may have been spoiled by the draw that's being paused for. The flow at
 // rest would have shown that draw, but won't be used until it's over. A draw can hide a drop but
-// can't fake one, so a step that stopped the whole leak stands.
+// can't fake one, so a step that stopped the whole leak stands. One that stopped too much doesn't,
+// unlike in `doubt`. That suggests a change in use, which the pause would keep from being seen.
 pub fn Search.pause(edit self, map: PipeMap, settings: Settings) {
   proved require map.is_well_formed() and settings.are_valid() and @fits(map, settings)
   claim @fits(map, settings) and @has_paused(old self, map, settings)
 
   :resting(some(trial)) = @phase else return
   before = @baseline else return @interrupt()
-  drop = before - trial.flow
-  if not suspects.stops_whole_leak(map, @areas, trial.is_fed, drop, settings.telling_drop)
-      or suspects.stops_too_much(map, @areas, trial.is_fed, drop, settings.telling_drop) {
-    @interrupt()
-  }
+  if @stopped_by(map, trial, before - trial.flow, settings) != :whole_leak { @interrupt() }
 }
 
 pub fn Search.stop(edit self) { @end(:stopped) }
@@ -423,12 +414,12 @@ pub fn Search.rest_at(edit self, map: PipeMap, flow: Int, has_waited: Bool, sett
 }
 
 // Puts a trial in doubt, since the flow at rest has gone from `before` to `flow`. A higher flow can
-// hide a drop but can't fake one, so a step that stopped the whole leak stands. The main that the
-// leak drained is probably refilling.
+// hide a drop but can't fake one, so a step that stopped at least the whole leak stands. The main
+// that the leak drained is probably refilling. Even a drop that looks too large may add up, once
+// the flow is back and it's measured from both sides.
 fn Search.doubt(edit self, map: PipeMap, trial: Trial, before: Int, flow: Int, settings: Settings) {
-  drop = before - trial.flow
-  still_stands = flow > before
-    and suspects.stops_whole_leak(map, @areas, trial.is_fed, drop, settings.telling_drop)
+  still_stands =
+    flow > before and @stopped_by(map, trial, before - trial.flow, settings) != :too_little
   if not still_stands { @phase = :resting(Trial { ..trial, is_in_doubt: true }) }
 }
 
@@ -519,7 +510,11 @@ fn Trial.looks_frozen(self, map: PipeMap, flow_at_rest: Int, settings: Settings)
 fn Search.needs_repeating(self, map: PipeMap, trial: Trial, drop: Int, settings: Settings) -> Bool {
   settings.repeats_steps
     and trial.step.first_drop is none
-    and not suspects.stops_whole_leak(map, @areas, trial.is_fed, drop, settings.telling_drop)
+    and @stopped_by(map, trial, drop, settings) != :whole_leak
+}
+
+fn Search.stopped_by(self, map: PipeMap, trial: Trial, drop: Int, settings: Settings) -> Stopped {
+  suspects.how_much_stopped(map, @areas, trial.is_fed, drop, settings.telling_drop)
 }
 
 fn Search.narrow(edit self, take division: Division) {

@@ -33,6 +33,14 @@ pub type Verdict =
   | undecided
   | divided(Division)
 
+// How a step's drop compares with the leak of the area that it divides.
+pub type Stopped =
+  // The isolated part isn't sure to leak, or the rest is sure to as well.
+  | too_little
+  | whole_leak
+  // It's more than the area had to lose.
+  | too_much
+
 pub spec fn is_listed(areas: [Area], pipe: Int) -> Bool {
   any area in areas { area.pipes.has(pipe) }
 }
@@ -90,6 +98,23 @@ spec fn leak_margins_cut_off(areas: [Area], is_fed: [Bool]) -> Int {
 
 pub spec fn excess_margin(map: PipeMap, areas: [Area], is_fed: [Bool]) -> Int {
   use_margin_cut_off(map, is_fed) + leak_margins_cut_off(areas, is_fed)
+}
+
+// Whether a step is sure that the isolated pipes leak, and leaves about nothing for the rest of
+// their area to lose.
+pub spec fn stops_whole_leak(
+  map: PipeMap,
+  areas: [Area],
+  is_fed: [Bool],
+  drop: Int,
+  telling_drop: Int,
+) -> Bool {
+  (stopped, margin) = (excess(map, areas, is_fed, drop), excess_margin(map, areas, is_fed))
+  stopped - margin >= telling_drop and not any area in areas {
+    area.pipes.any(p => is_fed.get(p) == true)
+      and area.pipes.any(p => is_fed.get(p) == false)
+      and (area.leak - stopped).abs() - (area.margin + margin) >= telling_drop
+  }
 }
 
 // Whether a step's drop accounts for each pipe that's no longer suspect. Its part wasn't sure to
@@ -300,36 +325,28 @@ spec fn point_to(areas: [Area], pipe: Int, leak: Int) -> Bool {
   areas is [area] and area.pipes.has(pipe) and (area.leak - leak).abs() <= area.margin
 }
 
-// Whether the part that a step isolated is sure to leak, and the rest of its area isn't.
-pub fn stops_whole_leak(
+pub fn how_much_stopped(
   map: PipeMap,
   areas: [Area],
   is_fed: [Bool],
   drop: Int,
   telling_drop: Int,
-) -> Bool {
+) -> Stopped {
   proved require map.is_well_formed() and is_fed.size == map.pipes.size and are_sound(map, areas, 0)
+  claim (result == :whole_leak) == stops_whole_leak(map, areas, is_fed, drop, telling_drop)
 
   stopped = leak_stopped(map, areas, is_fed, drop)
-  stopped.is_sure(telling_drop) and not areas.any(area => {
-    is_divided(area, is_fed) and area.loss().less(stopped).is_sure(telling_drop)
-  })
-}
+  if not stopped.is_sure(telling_drop) { return :too_little }
 
-// Whether a step took off more than its area had to lose, so that it will show nothing.
-pub fn stops_too_much(
-  map: PipeMap,
-  areas: [Area],
-  is_fed: [Bool],
-  drop: Int,
-  telling_drop: Int,
-) -> Bool {
-  proved require map.is_well_formed() and is_fed.size == map.pipes.size and are_sound(map, areas, 0)
+  var is_too_much = false
+  for area in areas {
+    if not is_divided(area, is_fed) { continue }
+    rest = area.loss().less(stopped)
+    if rest.is_sure(telling_drop) { return :too_little }
+    if rest.is_impossible(telling_drop) { is_too_much = true }
+  }
 
-  stopped = leak_stopped(map, areas, is_fed, drop)
-  areas.any(area => {
-    is_divided(area, is_fed) and area.loss().less(stopped).is_impossible(telling_drop)
-  })
+  if is_too_much { :too_much } else { :whole_leak }
 }
 
 pub fn is_divided(area: Area, is_fed: [Bool]) -> Bool {

@@ -33,6 +33,14 @@ test "a rise, or a drop of more than there is to lose, shows nothing" {
   expect after_drop(each(-99, 1299)) is not none
 }
 
+test "a step stops the whole leak only if it leaves about nothing for the rest to lose" {
+  map = samples.line(4)
+  (drop, stopped) =
+    each((900, Stopped.too_little), (901, :whole_leak), (1299, :whole_leak), (1300, :too_much))
+  expect how_much_stopped(map, [whole_district(map, 1000)], [true, true, false, false], drop, 200)
+    == stopped
+}
+
 test "another area's leak is allowed for when it's isolated too" {
   near = Area { pipes: [0, 1], leak: 900, was_isolated: false }
   far = Area { pipes: [2, 3], leak: 500, was_isolated: true }
