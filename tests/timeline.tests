@@ -152,12 +152,14 @@ pub fn Timeline.true_flow(self) -> Int {
   flow
 }
 
-// Makes the next call, or returns false if there's none before the flow at `limit`.
+// Makes the next call, or returns false if there's none before the flow at `limit`. The expects
+// here and in `ask` fail a library that would otherwise keep the night at one second forever.
 fn Timeline.advance(edit self, limit: Int) -> Bool {
   turn_at = @ordered_at + @turn_time
   if @instruction is :turn(order) and turn_at <= min(limit, @next_reading) {
     @now = turn_at
     @report_turned(order.valve, order.position)
+    expect turn_of(@instruction) != (order.valve, order.position)
   } else if @instruction is :wait(time) and time < min(limit, @next_reading) {
     @now = time
     @ask()
@@ -179,6 +181,7 @@ fn Timeline.report_flow(edit self) {
 
 fn Timeline.ask(edit self) {
   instruction = @session.next(@now)
+  expect if instruction is :wait(time) { time > @now }
   if turn_of(instruction) != turn_of(@instruction) { @ordered_at = @now }
   if not @is_repeat(instruction) { @told.push((@now, instruction)) }
   @instruction = instruction
