@@ -11,7 +11,7 @@ import ./src/gauge { Gauge }
 import ./src/outages
 import ./src/pipe_map { PipeMap, Position, max_flow, max_seconds }
 import ./src/planner
-import ./src/search { FirstTake, Outcome, Search, Trial }
+import ./src/search { Outcome, Search, Trial }
 import ./src/settings { Settings }
 import ./src/site { Order, Site }
 import ./src/supply
@@ -130,7 +130,7 @@ export fn Session.next(edit self, now: Int) -> Instruction fails BadCall {
   // Nobody waits out a pause without water, except for a step that can be finished afterward.
   claim if succeeds and now < @paused_until and result is :wait(_) {
     supply.feeds_all(@site.district.map, @site.valves.positions)
-      or (@search.phase is :stepping(step) and @site.has_time_to_finish(step.valves, @paused_until))
+      or (@search.phase is :stepping(step) and @site.step_keeps_limits(step.valves, @paused_until))
   }
 
   // Once the test is over, the only orders are to put valves back.
@@ -153,7 +153,8 @@ fn Session.plan(edit self) {
   claim identical(self, Session { ..old self, search: @search })
 
   if @search.phase is :repeating(first) {
-    has_time = @has_time_to_repeat(first)
+    needed = @site.settings.step_time(turns: 2 * first.valves.size)
+    has_time = @site.outages.has_time_for(@site.district.map, first.is_fed, needed)
     if not has_time or not @is_paused() { @search.repeat_step(has_time) }
   }
 
@@ -215,7 +216,7 @@ spec fn Session.has_given(self, earlier: Site, instruction: Instruction) -> Bool
 spec fn Session.keeps_to_pause(self, earlier: Session, instruction: Instruction) -> Bool {
   can_hold_step = earlier.search.phase is :stepping(step)
     and earlier.site.unanswered is none
-    and @site.has_time_to_finish(step.valves, @paused_until)
+    and @site.step_keeps_limits(step.valves, @paused_until)
   (if @search.phase is :stepping(_) { @search.phase == earlier.search.phase })
     and (if can_hold_step {
       identical(@search, earlier.search) and instruction is :wait(_)
@@ -580,12 +581,6 @@ fn Session.choose_step(self) -> List<Int>? {
   )
 }
 
-fn Session.has_time_to_repeat(self, first: FirstTake) -> Bool {
-  planner.has_time_for(
-    @site.district.map, @site.outages, first.valves.size, first.is_fed, @site.settings,
-  )
-}
-
 // The next instruction of the step that's under way. If there's no safe one, the step is given up.
 fn Session.continue_step(edit self) -> Instruction? {
   :stepping(step) = @search.phase else return none
@@ -607,7 +602,7 @@ fn Session.continue_step(edit self) -> Instruction? {
 fn Session.hold_step(edit self, valves: [Int]) -> Instruction? {
   proved require every valve in valves { 0 <= valve < @site.valves.positions.size }
 
-  if @site.can_finish(valves, @paused_until) { return :wait(@paused_until) }
+  if @site.has_time_for_step(valves, @paused_until) { return :wait(@paused_until) }
   @search.interrupt()
   none
 }

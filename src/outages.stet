@@ -1,4 +1,6 @@
 // Counts how long each street has been without water.
+//
+// Here and in site.stet, the code asks `has_time_for…`, and the specs say `…keeps_limits`.
 
 import ./pipe_map { PipeMap, Position, max_seconds }
 import ./supply
@@ -44,10 +46,18 @@ pub fn Outages.advance(edit self, map: PipeMap, positions: [Position], now: Int)
 }
 
 // Whether the valves could stay at `positions` until `time` with no street passing its limit.
-pub spec fn Outages.can_last(self, map: PipeMap, positions: [Position], time: Int) -> Bool {
+pub spec fn Outages.keeps_limits(self, map: PipeMap, positions: [Position], time: Int) -> Bool {
   @seconds_off.size == map.streets.size and every s, street in map.streets {
     if is_off(map, positions, s) { @seconds_off[s] + (time - @now) <= street.outage_limit }
   }
+}
+
+// Whether the streets of the pipes that aren't fed could all be off for this much longer.
+pub fn Outages.has_time_for(self, map: PipeMap, is_fed: [Bool], seconds: i128) -> Bool {
+  proved require map.is_well_formed() and is_fed.size == map.pipes.size
+  proved require @seconds_off.size == map.streets.size
+
+  every p, pipe in map.pipes { is_fed[p] or @seconds_left(map, pipe.street) >= seconds }
 }
 
 // When the first street would reach its limit if the valves stayed at `positions`, or none if
@@ -56,7 +66,8 @@ pub fn Outages.deadline(self, map: PipeMap, positions: [Position]) -> Int? {
   proved require map.is_well_formed() and positions.size == map.valves.size
   proved require @seconds_off.size == map.streets.size
   claim match result {
-    some(time) => @can_last(map, positions, time) and not @can_last(map, positions, time + 1)
+    some(time) =>
+      @keeps_limits(map, positions, time) and not @keeps_limits(map, positions, time + 1)
     none => every street in 0..map.streets.size { not is_off(map, positions, street) }
   }
 

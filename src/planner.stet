@@ -65,31 +65,14 @@ pub fn choose_step(
   none
 }
 
-// Whether the limits leave time to shut this many valves, and so isolate the pipes that aren't fed.
-pub fn has_time_for(
-  map: PipeMap,
-  outages: Outages,
-  valve_count: Int,
-  is_fed: [Bool],
-  settings: Settings,
-) -> Bool {
-  needed = outage(settings, valve_count)
-  every p, pipe in map.pipes {
-    is_fed[p] or outages.seconds_left(map, pipe.street) >= needed
-  }
-}
-
 fn allowance(map: PipeMap, outages: Outages, section: Section) -> Int {
   if section.has_inlet or section.pipes.any(p => map.pipes[p].is_protected) { return 0 }
   section.pipes.map(p => outages.seconds_left(map, map.pipes[p].street)).min() else Int.max_value()
 }
 
-// The longest that a step should keep a street off: from the first order to the last reopening.
-fn outage(settings: Settings, valve_count: Int) -> Int {
-  2 * valve_count * settings.valve_time + settings.usual_wait()
+fn Planner.may_go_dry(self, section: Int) -> Bool {
+  @allowances[section] >= @settings.step_time(turns: 2)
 }
-
-fn Planner.may_go_dry(self, section: Int) -> Bool { @allowances[section] >= outage(@settings, 1) }
 
 fn Planner.best_for(self, target: Int) -> Candidate? {
   var seeds = List<Int>()
@@ -120,12 +103,13 @@ fn Planner.best_round_seed(self, seed: Int, target: Int) -> Candidate? {
   for at, section in order {
     if not @may_go_dry(section) { break }
     @grow(edit region, section, target)
-    if region.allowance < outage(@settings, region.valve_count) { continue }
+    outage = @settings.step_time(turns: 2 * region.valve_count)
+    if region.allowance < outage { continue }
     if region.divided_areas != 1 or not 0 < region.suspect_length < target_length { continue }
     if @was_tried(order[..at + 1], region.pipe_count) { continue }
 
     // A step also waits for the flow to recover. Between equals, the one that cuts off less wins.
-    seconds = outage(@settings, region.valve_count) + @settings.usual_wait()
+    seconds = Int(outage) + @settings.usual_wait()
     merit = (information(region.suspect_length, target_length) / F64(seconds), -region.length)
     if merit > best_merit { (best_size, best_merit) = (at + 1, merit) }
   }

@@ -44,13 +44,6 @@ test "a street needs time for every valve to be shut and reopened, and for the r
   expect first_step(line) is none and first_step(ring) is none
 }
 
-test "a second take needs as long, but only of the streets that it cuts off" {
-  var map = samples.ring(2)
-  limit = each(899, 900)
-  (map.streets[0].outage_limit, map.streets[1].outage_limit) = (0, limit)
-  expect has_time_for(map, Outages.new(map), 2, [true, false], usual_settings()) == (limit == 900)
-}
-
 test "the time that a street has already been off counts against it" {
   map = samples.line(2)
   seconds = each(6660, 6661)

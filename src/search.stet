@@ -103,7 +103,9 @@ pub spec fn Search.fits(self, map: PipeMap, settings: Settings) -> Bool {
       :stepping(step) => step.fits(map)
       :resting(none) => true
       :planning => @has_a_loss_to_find(map, settings)
-      :repeating(first) => first.again().fits(map) and @has_a_loss_to_find(map, settings)
+      :repeating(first) => first.is_fed.size == map.pipes.size
+        and first.again().fits(map)
+        and @has_a_loss_to_find(map, settings)
       :over(outcome) => @bears_out(outcome, map, settings)
     }
 }

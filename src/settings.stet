@@ -44,6 +44,9 @@ export fn usual_settings() -> Settings {
 // The time that a step allows for its reading when it's planned.
 pub fn Settings.usual_wait(self) -> Int { @settle_time + 2 * @steady_time }
 
+// The time that a step allows for its reading, and for this many turns of a valve.
+pub fn Settings.step_time(self, turns: Int) -> i128 { @usual_wait() + i128(turns) * @valve_time }
+
 pub fn Settings.are_valid(self) -> Bool {
   1 <= @valve_time <= max_setting_seconds
     and 0 <= @settle_time <= max_setting_seconds

@@ -70,12 +70,6 @@ pub fn Site.worst_case(self) -> Valves {
   valves
 }
 
-// Whether the streets can bear `positions` until `time`, and then while `count` valves are
-// reopened.
-spec fn Site.leaves_time(self, positions: [Position], time: Int, count: Int) -> Bool {
-  @outages.can_last(@district.map, positions, time + count * @settings.valve_time)
-}
-
 // How many of the valves that were reported shut have to be reopened.
 pub spec fn Site.shut_count(self) -> Int {
   range_list(0, @valves.positions.size).count(v => @valves.awaits(@district.map, v, :open))
@@ -83,20 +77,21 @@ pub spec fn Site.shut_count(self) -> Int {
 
 // Whether it's safe to leave the valves as they are until `time`.
 pub spec fn Site.is_safe_wait(self, time: Int) -> Bool {
+  reopened_at = time + @shut_count() * @settings.valve_time
   @unanswered is none
     and time > @outages.now
-    and @leaves_time(@valves.positions, time, @shut_count())
+    and @outages.keeps_limits(@district.map, @valves.positions, reopened_at)
 }
 
 // Whether a step that shuts these valves could go on from `start`, and be over within the limits of
 // all of its streets. A street that still has water loses nothing by waiting until then.
-pub spec fn Site.has_time_to_finish(self, step: [Int], start: Int) -> Bool {
+pub spec fn Site.step_keeps_limits(self, step: [Int], start: Int) -> Bool {
   map = @district.map
   to_shut = step.count(v => @valves.positions.get(v) == :open)
   turns = to_shut + (to_shut + @shut_count())
   needed = @settings.settle_time + 2 * @settings.steady_time + turns * @settings.valve_time
-  @outages.can_last(map, @valves.positions, start + needed)
-    and @outages.can_last(map, @positions_with_shut(step), @outages.now + needed)
+  @outages.keeps_limits(map, @valves.positions, start + needed)
+    and @outages.keeps_limits(map, @positions_with_shut(step), @outages.now + needed)
 }
 
 spec fn Site.positions_with_shut(self, step: [Int]) -> [Position] {
@@ -119,7 +114,7 @@ pub spec fn Site.is_safe_order(self, order: Order) -> Bool {
       and (every pipe in map.pipes {
         if pipe.is_protected { supply.is_fed(map, after, pipe.from) }
       })
-      and @leaves_time(after, order.due, @shut_count() + 1)
+      and @outages.keeps_limits(map, after, order.due + (@shut_count() + 1) * @settings.valve_time)
     (:open, :open) => is_shut or @unanswered == order.valve
     (:shut, :shut) => not is_shut
       and @unanswered is none
@@ -212,14 +207,12 @@ pub fn Site.order_to_shut(self, valve: Int) -> Order? {
   map = @district.map
   if not @valves.can_step(map, valve) or (@unanswered else valve) != valve { return none }
 
-  after = supply.with_shut(@valves.positions, valve)
-  is_fed = supply.fed_pipes(map, after)
+  is_fed = supply.fed_pipes(map, supply.with_shut(@valves.positions, valve))
   if any p, pipe in map.pipes { pipe.is_protected and not is_fed[p] } { return none }
 
   order = @order_for(Turn { valve, position: :shut })
   reopened_at = order.due + @reopening_time() + @settings.valve_time
-  if @outages.deadline(map, after) is some(deadline) and reopened_at > deadline { return none }
-  order
+  if @outages.has_time_for(map, is_fed, reopened_at - @outages.now) { order } else { none }
 }
 
 // How long the valves may stay as they are, up to `wanted`, or none if it's time to reopen.
@@ -243,9 +236,9 @@ pub fn Site.wait_until(self, wanted: Int) -> Int? {
 
 // Whether the limits leave time to leave a step as it is until `start`, and then to shut the rest
 // of its valves, take its reading and reopen them all.
-pub fn Site.can_finish(self, step: [Int], start: Int) -> Bool {
+pub fn Site.has_time_for_step(self, step: [Int], start: Int) -> Bool {
   proved require every valve in step { 0 <= valve < @valves.positions.size }
-  claim result == @has_time_to_finish(step, start)
+  claim result == @step_keeps_limits(step, start)
 
   var all_shut = copy @valves.positions
   for at, valve in step {
@@ -258,16 +251,10 @@ pub fn Site.can_finish(self, step: [Int], start: Int) -> Bool {
 
   prove all_shut == @positions_with_shut(step)
   to_shut = step.count(valve => @valves.positions[valve] == :open)
-  needed = @settings.usual_wait() + 2 * i128(to_shut) * @settings.valve_time + @reopening_time()
-  @can_last(@valves.positions, start + needed) and @can_last(all_shut, @outages.now + needed)
-}
-
-fn Site.can_last(self, positions: [Position], time: i128) -> Bool {
-  proved require positions.size == @valves.positions.size
-  claim result == @outages.can_last(@district.map, positions, time)
-
-  deadline = @outages.deadline(@district.map, positions) else return true
-  time <= deadline
+  map = @district.map
+  needed = @settings.step_time(turns: 2 * to_shut + @valves.to_reopen(map).size)
+  @outages.has_time_for(map, @fed_pipes(), needed + start - @outages.now)
+    and @outages.has_time_for(map, supply.fed_pipes(map, all_shut), needed)
 }
 
 pub fn Site.closing_plan(self) -> List<Turn> {

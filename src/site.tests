@@ -56,5 +56,5 @@ test "to finish a step, a street that's already off needs time for the valves st
   site.record(0, :shut, is_stuck: false)
 
   // The reading and three turns take 720 of street 1's 7,200 seconds.
-  expect site.can_finish([0, 1], 6480) and not site.can_finish([0, 1], 6481)
+  expect site.has_time_for_step([0, 1], 6480) and not site.has_time_for_step([0, 1], 6481)
 }

@@ -3,7 +3,7 @@
 import /src/pipe_map { PipeMap }
 import /src/samples
 import /src/suspects { Area }
-import ./answers { both_streets, far_street, near_street }
+import ./answers { both_streets, far_street, near_street, shut }
 import ./timeline { Timeline }
 
 // The line runs: inlet, street 0, V0, street 1.
@@ -57,6 +57,17 @@ test "a second take needs as much time as any step, and without it nothing is ru
   if limit == 1020 { night.take_step(1050) }
   expect night.instruction == :done(:narrowed)
   expect night.session.suspects() == [if limit == 1020 { near_street } else { both_streets }]
+}
+
+test "one of two valves needs time for both, but only from the streets that it cuts off" {
+  // The first take uses 240 seconds, and a step of two valves is allowed 900.
+  var map = samples.ring(2)
+  limit = each(1139, 1140)
+  (map.streets[0].outage_limit, map.streets[1].outage_limit) = (0, limit)
+  var night = Timeline.new(map, leaking_pipe: 0, repeats_steps: true)
+  night.run_to(541)
+  expect night.session.seconds_off() == [0, 240]
+  expect night.instruction == if limit == 1140 { shut(0, due: 720) } else { :done(:narrowed) }
 }
 
 test "three steps in a row with no time for their second takes end the test" {
