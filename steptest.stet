@@ -16,7 +16,7 @@ import ./src/settings { Settings }
 import ./src/site { Order, Site }
 import ./src/supply
 import ./src/suspects { Area }
-import ./src/valves { Turn }
+import ./src/valves { Report, Turn }
 
 pub type BadStart = bad_settings | bad_map(BadMap)
 
@@ -326,7 +326,7 @@ export fn Session.report_turned(edit self, now: Int, valve: Int, position: Posit
   claim @site.has_counted(old @site) and @search.has_same_findings(old @search)
   claim if succeeds { @has_allowed_for(old self, valve) }
 
-  @report_valve(now, valve, position, is_stuck: false)
+  @report_valve(now, valve, :turned(position))
 }
 
 // Records that a valve won't move, and is fully open or fully shut. One that's stuck `open` counts
@@ -344,7 +344,7 @@ export fn Session.report_stuck(edit self, now: Int, valve: Int, position: Positi
   claim @site.has_counted(old @site) and @search.has_same_findings(old @search)
   claim if succeeds { @has_allowed_for(old self, valve) }
 
-  @report_valve(now, valve, position, is_stuck: true)
+  @report_valve(now, valve, :stuck(position))
 }
 
 // Records that a valve is jammed between open and shut, or lets water by, and ends the test as
@@ -362,9 +362,7 @@ export fn Session.report_part_way(edit self, now: Int, valve: Int) fails BadCall
   claim @site.has_counted(old @site) and @search.has_same_findings(old @search)
   claim if succeeds { @search.phase is :over(_) }
 
-  @report_valve(now, valve, :open, is_stuck: true)
-  @search.stop()
-  @site.mark_part_way(valve)
+  @report_valve(now, valve, :part_way)
 }
 
 spec fn Session.accepts_time(self, now: Int) -> Bool { @site.outages.now <= now <= max_seconds }
@@ -549,16 +547,17 @@ fn Session.check_time(self, now: Int) fails BadCall {
 
 fn Session.is_paused(self) -> Bool { @site.outages.now < @paused_until }
 
-fn Session.report_valve(edit self, now: Int, valve: Int, position: Position, is_stuck: Bool)
-    fails BadCall {
+fn Session.report_valve(edit self, now: Int, valve: Int, report: Report) fails BadCall {
   if not 0 <= valve < @site.valves.positions.size { fail :unknown_valve }
   @advance(now)
 
+  (position, is_stuck) = (report.position(), report.is_stuck())
   has_moved = @site.valves.positions[valve] != position
   is_news = has_moved or @site.valves.is_stuck[valve] != is_stuck
   if has_moved or @site.unanswered == valve { @gauge.disturb(max(now, @paused_until)) }
   if is_news and (is_stuck or not @expects_turn(valve, position)) { @search.interrupt() }
-  @site.record(valve, position, is_stuck)
+  if report is :part_way { @search.stop() }
+  @site.record(valve, report)
 }
 
 // Whether a turn is part of the step that's under way, or of reopening after it.

@@ -134,7 +134,7 @@ test "whichever valves are stuck, a step divides exactly one area, with time for
   var valves = Valves.new(map)
   for v in 0..map.valves.size {
     var changed = copy valves
-    changed.record(v, if rng.below(2) == 0 { :open } else { :shut }, is_stuck: true)
+    changed.record(v, :stuck(if rng.below(2) == 0 { :open } else { :shut }))
     is_testable = not samples.wet_pipes(map, changed.positions).has(false)
       and not samples.mixes_with_neighbor(map, changed.positions)
     if is_testable and rng.below(4) == 0 { valves = changed }

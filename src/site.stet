@@ -7,7 +7,7 @@ import ./pipe_map { Position, max_seconds }
 import ./settings { Settings }
 import ./supply
 import ./urgency
-import ./valves { Turn, Valves }
+import ./valves { Report, Turn, Valves }
 
 // A turn for the crew to make and report by the time `due`.
 pub data Order { valve: Int, position: Position, due: Int }
@@ -66,7 +66,7 @@ pub fn Site.worst_case(self) -> Valves {
   claim result.is_part_way == @valves.is_part_way
 
   var valves = copy @valves
-  if @unanswered is some(valve) { valves.record(valve, :shut, is_stuck: false) }
+  if @unanswered is some(valve) { valves.record(valve, :turned(:shut)) }
   valves
 }
 
@@ -172,22 +172,16 @@ pub fn Site.advance(edit self, now: Int) {
   @outages.advance(@district.map, @worst_case().positions, now)
 }
 
-pub fn Site.record(edit self, valve: Int, position: Position, is_stuck: Bool) {
+pub fn Site.record(edit self, valve: Int, report: Report) {
   proved require 0 <= valve < @valves.positions.size
 
   // Once another valve has been shut, that one may have to be reopened first.
-  is_newly_shut = position == :shut and @valves.positions[valve] == :open
+  is_newly_shut = report.position() == :shut and @valves.positions[valve] == :open
   if is_newly_shut and @reopening() is not none { @standing = none }
 
-  @valves.record(valve, position, is_stuck)
+  @valves.record(valve, report)
   if @unanswered == valve { @unanswered = none }
   if @standing?.valve == valve { @standing = none }
-}
-
-pub fn Site.mark_part_way(edit self, valve: Int) {
-  proved require @valves.is_stuck_open(valve)
-
-  @valves.mark_part_way(valve)
 }
 
 // Notes what the crew has just been told to do, if anything.

@@ -8,6 +8,19 @@ import ./supply
 // A valve, and the position to turn it to.
 pub data Turn { valve: Int, position: Position }
 
+// What the crew says of a valve.
+pub type Report = turned(Position) | stuck(Position) | part_way
+
+// A valve that's part way passes water, so it counts as open.
+pub fn Report.position(self) -> Position {
+  match self {
+    :turned(position) | :stuck(position) => position
+    :part_way => :open
+  }
+}
+
+pub fn Report.is_stuck(self) -> Bool { self is :stuck(_) | :part_way }
+
 pub type Valves {
   pub readonly positions: List<Position>,
   pub readonly is_stuck: List<Bool>,
@@ -35,30 +48,20 @@ pub fn Valves.new(map: PipeMap) -> Valves {
   }
 }
 
-pub fn Valves.record(edit self, valve: Int, position: Position, is_stuck: Bool) {
+pub fn Valves.record(edit self, valve: Int, report: Report) {
   proved require 0 <= valve < @positions.size
-  claim @positions == (old @positions).with_item_at(valve, position)
-  claim @is_stuck == (old @is_stuck).with_item_at(valve, is_stuck)
-  claim @is_part_way == (old @is_part_way).with_item_at(valve, false)
+  claim @positions == (old @positions).with_item_at(valve, report.position())
+  claim @is_stuck == (old @is_stuck).with_item_at(valve, report.is_stuck())
+  claim @is_part_way == (old @is_part_way).with_item_at(valve, report == :part_way)
 
-  if @positions[valve] != position {
+  if @positions[valve] != report.position() {
     @move_count = counter.one_more(@move_count)
     @last_moved[valve] = @move_count
   }
 
-  @positions[valve] = position
-  @is_stuck[valve] = is_stuck
-  @is_part_way[valve] = false
-}
-
-pub fn Valves.mark_part_way(edit self, valve: Int) {
-  proved require @is_stuck_open(valve)
-
-  @is_part_way[valve] = true
-}
-
-pub spec fn Valves.is_stuck_open(self, valve: Int) -> Bool {
-  0 <= valve < @positions.size and @positions[valve] == :open and @is_stuck[valve]
+  @positions[valve] = report.position()
+  @is_stuck[valve] = report.is_stuck()
+  @is_part_way[valve] = report == :part_way
 }
 
 // Whether a valve works, and has to be turned to `position` to be as it was before the test.

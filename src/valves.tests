@@ -10,8 +10,8 @@ test "valves that haven't moved need no plan" {
 test "the valve that was shut last is reopened first, and stuck ones are left" {
   map = samples.ring(4)
   var valves = Valves.new(map)
-  for valve in [1, 3, 0] { valves.record(valve, :shut, is_stuck: false) }
-  valves.record(2, :shut, is_stuck: true)
+  for valve in [1, 3, 0] { valves.record(valve, :turned(:shut)) }
+  valves.record(2, :stuck(:shut))
   expect valves.closing_plan(District.new(map)).map(turn => turn.valve) == [0, 3, 1]
 }
 
@@ -19,12 +19,12 @@ test "a valve that the crew opened is shut again, unless it's a street's last fe
   var map = samples.ring(3)
   map.valves[2].original = :shut
   var valves = Valves.new(map)
-  valves.record(1, :shut, is_stuck: false)
-  valves.record(2, :open, is_stuck: false)
+  valves.record(1, :turned(:shut))
+  valves.record(2, :turned(:open))
   expect valves.closing_plan(District.new(map))
     == [Turn { valve: 1, position: :open }, Turn { valve: 2, position: :shut }]
 
-  valves.record(1, :shut, is_stuck: true)
+  valves.record(1, :stuck(:shut))
   expect valves.closing_plan(District.new(map)) == []
 }
 
@@ -32,16 +32,11 @@ test "an opened valve stays open if it's all that joins a street to one that's p
   var map = samples.line(3)
   map.valves.push(Valve { ..map.valves[1], original: :shut })
   var valves = Valves.new(map)
-  valves.jam(0)
-  valves.record(2, :open, is_stuck: false)
+  valves.record(0, :part_way)
+  valves.record(2, :turned(:open))
   expect valves.closing_plan(District.new(map)) == [Turn { valve: 2, position: :shut }]
-  valves.record(1, :shut, is_stuck: true)
+  valves.record(1, :stuck(:shut))
   expect valves.closing_plan(District.new(map)) == []
-}
-
-fn Valves.jam(edit self, valve: Int) {
-  @record(valve, :open, is_stuck: true)
-  @mark_part_way(valve)
 }
 
 // Whether each pipe would have water, and then whether each would have a full feed.
@@ -57,8 +52,9 @@ test "after any reports, the plan restores the working valves and cuts nobody of
   may_jam = each(false, true)
   for _ in 0..map.valves.size {
     position: Position = if rng.below(2) == 0 { :open } else { :shut }
-    valves.record(rng.below(map.valves.size), position, is_stuck: rng.below(4) == 0)
-    if may_jam and rng.below(3) == 0 { valves.jam(rng.below(map.valves.size)) }
+    valve = rng.below(map.valves.size)
+    valves.record(valve, if rng.below(4) == 0 { :stuck(position) } else { :turned(position) })
+    if may_jam and rng.below(3) == 0 { valves.record(rng.below(map.valves.size), :part_way) }
   }
 
   var positions = copy valves.positions
@@ -91,12 +87,12 @@ test "the plan leaves a boundary open only if no other choice of feeds would do"
   may_jam = each(false, true)
   for v, valve in map.valves {
     if rng.below(3) == 0 {
-      valves.record(v, :shut, is_stuck: true)
+      valves.record(v, :stuck(:shut))
     } else if valve.original == :shut {
-      valves.record(v, :open, is_stuck: false)
+      valves.record(v, :turned(:open))
       opened.push(v)
     } else if may_jam and rng.below(2) == 0 {
-      valves.jam(v)
+      valves.record(v, :part_way)
     }
   }
 
