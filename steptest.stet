@@ -2,8 +2,11 @@
 // keeps the meter link and the clock, and passes on what the crew reports.
 //
 // Each `now` is in seconds, from 0 to `max_seconds`, on a clock that never goes back.
+//
+// This file has just what a program can call, and each call's claims. Their helpers are in
+// src/session.stet, and the terms that the claims use are in src/session_specs.stet.
 
-part whole_night
+part src/session, src/session_specs, whole_night
 
 import ./src/counter
 import ./src/district { BadMap, District }
@@ -147,98 +150,6 @@ export fn Session.next(edit self, now: Int) -> Instruction fails BadCall {
   @instruct()
 }
 
-// Begins any step that's due. A pause puts a step off, but if there's none, it doesn't put off the
-// end.
-fn Session.plan(edit self) {
-  claim identical(self, Session { ..old self, search: @search })
-
-  if @search.phase is :repeating(first) {
-    needed = @site.settings.step_time(turns: 2 * first.valves.size)
-    has_time = @site.outages.has_time_for(@site.district.map, first.is_fed, needed)
-    if not has_time or not @is_paused() { @search.repeat_step(has_time) }
-  }
-
-  if @search.phase is :planning {
-    valves = @choose_step()
-    if valves is none or not @is_paused() { @search.begin_step(valves) }
-  }
-}
-
-// All that `next` does after planning.
-fn Session.instruct(edit self) -> Instruction {
-  claim never panics except [counter.one_more]
-  claim if result is :turn(order) and order.position == :shut { @spares_full_feeds(order.valve) }
-  claim @has_given(old @site, result)
-
-  // There's only a step while no valve is part way, and then every feed is a full one.
-  prove if @search.phase is :stepping(_) {
-    supply.fully_open(@site.valves.positions, @site.valves.is_part_way) == @site.valves.positions
-  }
-
-  instruction = @continue_step() else @rest()
-  @site.give(if instruction is :turn(order) { order } else { none })
-  instruction
-}
-
-spec fn Session.is_safe(self, instruction: Instruction) -> Bool {
-  match instruction {
-    :turn(order) => @site.is_safe_order(order)
-    :wait(time) => @site.is_safe_wait(time)
-    :done(outcome) => @site.is_restored() and @explains(outcome)
-  }
-}
-
-// Whether each protected customer who has a path that avoids every part-way valve would still have
-// one with this valve shut.
-spec fn Session.spares_full_feeds(self, valve: Int) -> Bool {
-  map = @site.district.map
-  full = supply.fully_open(@site.valves.positions, @site.valves.is_part_way)
-  0 <= valve < full.size and every pipe in map.pipes {
-    if pipe.is_protected and supply.is_fed(map, full, pipe.from) {
-      supply.is_fed(map, full.with_item_at(valve, :shut), pipe.from)
-    }
-  }
-}
-
-// Whether an order is remembered until it's answered. One to reopen a valve isn't changed for
-// another.
-spec fn Session.has_given(self, earlier: Site, instruction: Instruction) -> Bool {
-  :turn(order) = instruction else return @site.unanswered == earlier.unanswered
-  is_step = order.position != @site.district.map.valves[order.valve].original
-  @site.unanswered == (if is_step { order.valve } else { earlier.unanswered })
-    and if order.position == :open {
-      @site.reopening() == order.valve and (earlier.reopening() else order.valve) == order.valve
-    }
-}
-
-// Whether no step has begun, and no new order has been given for one. A wait is for the pause's
-// end, and a step that's under way is kept if there's time to finish it.
-spec fn Session.keeps_to_pause(self, earlier: Session, instruction: Instruction) -> Bool {
-  can_hold_step = earlier.search.phase is :stepping(step)
-    and earlier.site.unanswered is none
-    and @site.step_keeps_limits(step.valves, @paused_until)
-  (if @search.phase is :stepping(_) { @search.phase == earlier.search.phase })
-    and (if can_hold_step {
-      identical(@search, earlier.search) and instruction is :wait(_)
-    })
-    and match instruction {
-      :turn(order) => order.position == @site.district.map.valves[order.valve].original
-        or earlier.site.unanswered == order.valve
-      :wait(time) => time == @paused_until
-      :done(_) => true
-    }
-}
-
-// Whether an outcome tells the crew of a dry pipe, or else of an open boundary, or else of a
-// part-way valve, if there's one. Otherwise it says no more about leaks than the readings show.
-spec fn Session.explains(self, outcome: Outcome) -> Bool {
-  (map, positions) = (@site.district.map, @site.valves.positions)
-  if not supply.feeds_all(map, positions) { return outcome == :supply_lost }
-  if supply.is_bypassed(map, positions) { return outcome == :boundary_open }
-  if @site.valves.is_part_way.has(true) { return outcome == :valve_part_way }
-  @search.bears_out(outcome, map, @site.settings)
-}
-
 // Records a reading of the flow into the district, in liters per hour, over all of its inlets.
 export fn Session.report_flow(edit self, now: Int, flow: Int) fails BadCall {
   claim never panics except [counter.one_more]
@@ -277,37 +188,6 @@ export fn Session.report_flow(edit self, now: Int, flow: Int) fails BadCall {
       @search.rest_at(@site.district.map, level, has_waited, @site.settings)
     }
     :planning | :repeating(_) | :over(_) => {}
-  }
-}
-
-spec fn Session.awaits_flow(self) -> Bool {
-  match @search.phase {
-    :stepping(step) => every valve in step.valves { @site.valves.positions.get(valve) == :shut }
-    :resting(_) => @site.is_at_rest()
-    :planning | :repeating(_) | :over(_) => false
-  }
-}
-
-// Whether a settled flow was used for what it can show. It's a step's reading only if all of the
-// step's valves are shut, and it's the flow at rest only if they're all back.
-spec fn Session.has_used(self, earlier: Search, level: Int) -> Bool {
-  (map, positions) = (@site.district.map, @site.valves.positions)
-  match earlier.phase {
-    :stepping(step) => (every valve in step.valves { positions.get(valve) == :shut })
-      and @search.has_same_lists(earlier)
-      and @search.baseline == earlier.baseline
-      and @search.starting_flow == earlier.starting_flow
-      and @search.phase is :resting(some(trial))
-      and trial.step == step
-      and trial.flow == level
-      and every p, pipe in map.pipes {
-        trial.is_fed.get(p) == supply.is_fed(map, positions, pipe.from)
-      }
-    :resting(_) => {
-      has_waited = @site.outages.now - (@gauge.disturbed_at else 0) >= @site.settings.longest_wait
-      @site.is_at_rest() and @search.has_rested_at(earlier, map, level, has_waited, @site.settings)
-    }
-    :planning | :repeating(_) | :over(_) => false
   }
 }
 
@@ -365,52 +245,6 @@ export fn Session.report_part_way(edit self, now: Int, valve: Int) fails BadCall
   @report_valve(now, valve, :part_way)
 }
 
-spec fn Session.accepts_time(self, now: Int) -> Bool { @site.outages.now <= now <= max_seconds }
-
-spec fn Session.accepts_report(self, now: Int, valve: Int) -> Bool {
-  @accepts_time(now) and 0 <= valve < @site.district.map.valves.size
-}
-
-// Whether this one valve has changed as reported, and no other.
-spec fn Session.has_recorded(
-  self,
-  earlier: Session,
-  valve: Int,
-  position: Position,
-  is_stuck: Bool,
-  is_part_way: Bool,
-) -> Bool {
-  was = earlier.site
-  0 <= valve < was.valves.positions.size
-    and @site.valves.positions == was.valves.positions.with_item_at(valve, position)
-    and @site.valves.is_stuck == was.valves.is_stuck.with_item_at(valve, is_stuck)
-    and @site.valves.is_part_way == was.valves.is_part_way.with_item_at(valve, is_part_way)
-    and @site.unanswered == if was.unanswered == valve { none } else { was.unanswered }
-}
-
-// Whether the readings that a valve's report puts in doubt have been dropped.
-spec fn Session.has_allowed_for(self, earlier: Session, valve: Int) -> Bool {
-  (was, is_now) = (earlier.site.valves, @site.valves)
-  has_moved = is_now.positions.get(valve) != was.positions.get(valve)
-  is_found_stuck = is_now.is_stuck.get(valve) == true and was.is_stuck.get(valve) == false
-  was_expected = match earlier.search.phase {
-    :stepping(step) => step.valves.has(valve) and is_now.positions.get(valve) == :shut
-    :resting(_) => is_now.positions.get(valve) == :open
-      and @site.district.map.valves.get(valve)?.original == :open
-    :planning | :repeating(_) | :over(_) => false
-  }
-
-  (if has_moved or earlier.site.unanswered == valve {
-    @gauge.disturbed_at == max(@site.outages.now, @paused_until) and @gauge.readings == []
-  } else {
-    identical(@gauge, earlier.gauge)
-  })
-    and (@search.phase is :over(_)) == (earlier.search.phase is :over(_))
-    and if is_found_stuck or (has_moved and not was_expected) {
-      @search.phase is :resting(none) | :over(_)
-    }
-}
-
 // Pauses the search while the time is before `until`, as for a draw that's known to be coming. No
 // flow is used meanwhile, and no step begins or goes further. Keep calling `next`, since valves may
 // still have to be turned. This replaces any earlier pause, so an `until` of `now` ends one. A step
@@ -433,6 +267,8 @@ export fn Session.pause(edit self, now: Int, until: Int) fails BadCall {
     @search.has_paused(old @search, @site.district.map, @site.settings)
   }
 
+  // This can't use `advance`. A bad `now` is the first reason to refuse, so `until` is checked
+  // after it, and that has to be before the clock moves, since a refused call changes nothing.
   @check_time(now)
   if not now <= until <= max_seconds { fail :time_out_of_range }
   @site.advance(now)
@@ -532,104 +368,3 @@ export fn Session.seconds_off(self) -> List<Int> {
 
   @site.outages.seconds_off
 }
-
-fn Session.advance(edit self, now: Int) fails BadCall {
-  claim never panics except [counter.one_more]
-
-  @check_time(now)
-  @site.advance(now)
-}
-
-fn Session.check_time(self, now: Int) fails BadCall {
-  if not 0 <= now <= max_seconds { fail :time_out_of_range }
-  if now < @site.outages.now { fail :clock_went_back }
-}
-
-fn Session.is_paused(self) -> Bool { @site.outages.now < @paused_until }
-
-fn Session.report_valve(edit self, now: Int, valve: Int, report: Report) fails BadCall {
-  if not 0 <= valve < @site.valves.positions.size { fail :unknown_valve }
-  @advance(now)
-
-  (position, is_stuck) = (report.position(), report.is_stuck())
-  has_moved = @site.valves.positions[valve] != position
-  is_news = has_moved or @site.valves.is_stuck[valve] != is_stuck
-  if has_moved or @site.unanswered == valve { @gauge.disturb(max(now, @paused_until)) }
-  if is_news and (is_stuck or not @expects_turn(valve, position)) { @search.interrupt() }
-  if report is :part_way { @search.stop() }
-  @site.record(valve, report)
-}
-
-// Whether a turn is part of the step that's under way, or of reopening after it.
-fn Session.expects_turn(self, valve: Int, position: Position) -> Bool {
-  proved require 0 <= valve < @site.valves.positions.size
-
-  match @search.phase {
-    :stepping(step) => position == :shut and step.valves.has(valve)
-    :resting(_) => position == :open and @site.valves.awaits(@site.district.map, valve, :open)
-    :planning | :repeating(_) | :over(_) => false
-  }
-}
-
-fn Session.choose_step(self) -> List<Int>? {
-  proved require @site.is_at_rest()
-
-  planner.choose_step(
-    @site.district.map, @site.valves, @site.outages, @search.areas, @site.settings,
-    @search.undecided,
-  )
-}
-
-// The next instruction of the step that's under way. If there's no safe one, the step is given up.
-fn Session.continue_step(edit self) -> Instruction? {
-  :stepping(step) = @search.phase else return none
-
-  // An order that has been given stands, even in a pause.
-  if @is_paused() and @site.unanswered is none { return @hold_step(step.valves) }
-  if @first_open(step.valves) is some(valve) {
-    if @site.order_to_shut(valve) is some(order) { return :turn(order) }
-  } else if @site.wait_until(@give_up_time()) is some(time) {
-    return :wait(time)
-  }
-
-  @search.miss_step()
-  none
-}
-
-// Leaves a step's valves as they are through a pause. If the outage limits wouldn't leave time to
-// finish it afterward, the step is dropped, and doesn't count as one that showed nothing.
-fn Session.hold_step(edit self, valves: [Int]) -> Instruction? {
-  proved require every valve in valves { 0 <= valve < @site.valves.positions.size }
-
-  if @site.has_time_for_step(valves, @paused_until) { return :wait(@paused_until) }
-  @search.interrupt()
-  none
-}
-
-// The next instruction between steps, or after the last.
-fn Session.rest(edit self) -> Instruction {
-  if @site.order_to_restore() is some(order) { return :turn(order) }
-  if @trouble() is some(outcome) {
-    @search.stop()
-    return :done(outcome)
-  }
-
-  if @search.phase is :over(outcome) { return :done(outcome) }
-  :wait(if @is_paused() { @paused_until } else { @site.outages.now + @site.settings.steady_time })
-}
-
-// What rules out any more testing, once the valves are as far back as they'll go.
-fn Session.trouble(self) -> Outcome? {
-  if @site.fed_pipes().has(false) { return :supply_lost }
-  if supply.bypasses_meter(@site.district.map, @site.valves.positions) { return :boundary_open }
-  if @site.valves.is_part_way.has(true) { :valve_part_way } else { none }
-}
-
-fn Session.first_open(self, valves: [Int]) -> Int? {
-  proved require every valve in valves { 0 <= valve < @site.valves.positions.size }
-
-  valves.first_where(valve => @site.valves.positions[valve] == :open)
-}
-
-// When to stop waiting for the reading that should follow the last valve's turn, or a pause.
-fn Session.give_up_time(self) -> Int { (@gauge.disturbed_at else 0) + @site.settings.longest_wait }
