@@ -17,9 +17,8 @@ pub type Outcome =
   | narrowed
   // The district loses less than `telling_drop`, even with its margin added.
   | no_leak
-  // Three steps in a row showed nothing, as the flow didn't settle or add up, the margins were too
-  // wide, or time ran out. Or else the loss faded away during the test, so it may only have been
-  // use, or a fall in use may be hiding it.
+  // The search gave up, with the suspects kept. Either three steps in a row showed nothing, or the
+  // loss became too small to be sure of, as it faded or use fell.
   | inconclusive
   // The meter shows less than night use and its margins allow, so one of them is wrong.
   | flow_too_low

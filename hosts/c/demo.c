@@ -53,7 +53,7 @@ enum { seized_valve = 1, crew_seconds = 120, reading_seconds = 10 };
 static const char *const outcomes[] = {
     [steptest_Outcome_narrowed] = "no safe step would narrow it further",
     [steptest_Outcome_no_leak] = "there's no leak to find",
-    [steptest_Outcome_inconclusive] = "three steps in a row showed nothing, or the loss faded away",
+    [steptest_Outcome_inconclusive] = "three steps in a row showed nothing, the loss faded away, or use fell",
     [steptest_Outcome_flow_too_low] = "the meter shows less than the expected night use",
     [steptest_Outcome_stopped] = "it was stopped",
     [steptest_Outcome_supply_lost] = "A STUCK VALVE HAS LEFT A STREET WITHOUT WATER",
