@@ -60,6 +60,23 @@ pub fn Outages.has_time_for(self, map: PipeMap, is_fed: [Bool], seconds: i128) -
   every p, pipe in map.pipes { is_fed[p] or @seconds_left(map, pipe.street) >= seconds }
 }
 
+// Asking `has_time_for` of the pipes that some valves feed gives just the answer that the spec
+// does.
+pub proof fn has_time_matches_spec(
+  outages: Outages,
+  map: PipeMap,
+  positions: [Position],
+  is_fed: [Bool],
+  seconds: i128,
+) {
+  require map.is_well_formed() and outages.seconds_off.size == map.streets.size
+  require is_fed.size == map.pipes.size
+    and every p, pipe in map.pipes { is_fed[p] == supply.is_fed(map, positions, pipe.from) }
+
+  claim outages.has_time_for(map, is_fed, seconds)
+    == outages.keeps_limits(map, positions, outages.now + seconds)
+}
+
 // When the first street would reach its limit if the valves stayed at `positions`, or none if
 // every street has water.
 pub fn Outages.deadline(self, map: PipeMap, positions: [Position]) -> Int? {

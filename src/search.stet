@@ -210,6 +210,16 @@ pub spec fn Search.has_same_findings(self, earlier: Search) -> Bool {
     })
 }
 
+// What's known whenever a settled flow at rest is taken.
+pub spec fn Search.can_rest_at(self, map: PipeMap, flow: Int, settings: Settings) -> Bool {
+  map.is_well_formed()
+    and map.margin() <= max_total_margin
+    and settings.are_valid()
+    and @fits(map, settings)
+    and @phase is :resting(_)
+    and -max_flow <= flow <= max_flow
+}
+
 // Whether this is what a settled flow at rest allows. Pipes are ruled out or set aside only by a
 // step after which the flow came back, or because the whole district isn't sure to leak before any
 // step has divided an area.
@@ -362,8 +372,9 @@ pub fn Search.miss_step(edit self) {
 }
 
 // Counts a step that showed nothing, and ends the test if that's one too many. It comes after
-// whatever else follows from the step, since an outcome that the readings give says more.
-fn Search.count_miss(edit self) {
+// whatever else follows from the step, since an outcome that the readings give says more. It's
+// inline so that the prover sees, at each call, that the count can't overflow.
+inline fn Search.count_miss(edit self) {
   @misses += 1
   if @misses >= max_misses { @end(:inconclusive) }
 }
@@ -397,9 +408,7 @@ fn Search.end(edit self, outcome: Outcome) {
 // Takes a settled flow with the valves at rest. If that isn't what it was, this waits for it to
 // come back until `has_waited`.
 pub fn Search.rest_at(edit self, map: PipeMap, flow: Int, has_waited: Bool, settings: Settings) {
-  proved require map.is_well_formed() and settings.are_valid() and @fits(map, settings)
-  proved require @phase is :resting(_) and -max_flow <= flow <= max_flow
-  proved require map.margin() <= max_total_margin
+  proved require @can_rest_at(map, flow, settings)
   claim @fits(map, settings) and @has_rested_at(old self, map, flow, has_waited, settings)
 
   :resting(pending) = @phase else return
@@ -419,6 +428,9 @@ pub fn Search.rest_at(edit self, map: PipeMap, flow: Int, has_waited: Bool, sett
 // that the leak drained is probably refilling. Even a drop that looks too large may add up, once
 // the flow is back and it's measured from both sides.
 fn Search.doubt(edit self, map: PipeMap, trial: Trial, before: Int, flow: Int, settings: Settings) {
+  proved require @can_rest_at(map, flow, settings) and @phase == :resting(trial)
+  proved require @baseline == before
+
   still_stands =
     flow > before and @stopped_by(map, trial, before - trial.flow, settings) != :too_little
   if not still_stands { @phase = :resting(Trial { ..trial, is_in_doubt: true }) }
@@ -428,6 +440,8 @@ fn Search.doubt(edit self, map: PipeMap, trial: Trial, before: Int, flow: Int, s
 // the search starts again, since the leaks' sizes no longer add up. But the test ends rather than
 // give up suspects that a step has confirmed for a district that isn't sure to leak.
 fn Search.accept_change(edit self, map: PipeMap, flow: Int, settings: Settings) {
+  proved require @can_rest_at(map, flow, settings)
+
   if @can_go_on_from(map, flow, settings) {
     @carry_on(map, flow, settings)
   } else if @last_confirmed.is_empty()
@@ -457,6 +471,9 @@ fn Search.conclude(
   flow: Int,
   settings: Settings,
 ) {
+  proved require @can_rest_at(map, flow, settings) and @phase == :resting(trial)
+  proved require @baseline is not none and drop.abs() <= 2 * max_flow
+
   match take @judge(map, trial, drop, flow, settings) {
     :divided(division) => if @needs_repeating(map, trial, drop, settings) {
       first = FirstTake { valves: trial.step.valves, is_fed: trial.is_fed, drop }
@@ -509,12 +526,16 @@ fn Trial.looks_frozen(self, map: PipeMap, flow_at_rest: Int, settings: Settings)
 
 // Whether a take that would divide its area has to be taken again before it's believed.
 fn Search.needs_repeating(self, map: PipeMap, trial: Trial, drop: Int, settings: Settings) -> Bool {
+  proved require suspects.can_judge(map, @areas, trial.is_fed, drop, settings.telling_drop)
+
   settings.repeats_steps
     and trial.step.first_drop is none
     and @stopped_by(map, trial, drop, settings) != :whole_leak
 }
 
 fn Search.stopped_by(self, map: PipeMap, trial: Trial, drop: Int, settings: Settings) -> Stopped {
+  proved require suspects.can_judge(map, @areas, trial.is_fed, drop, settings.telling_drop)
+
   suspects.how_much_stopped(map, @areas, trial.is_fed, drop, settings.telling_drop)
 }
 
@@ -555,7 +576,7 @@ fn Search.narrow(edit self, take division: Division) {
 
 fn Search.start(edit self, map: PipeMap, flow: Int, settings: Settings) {
   proved require map.is_well_formed() and settings.are_valid() and flow.abs() <= max_flow
-  proved require @misses >= 0 and (@baseline else 0).abs() <= max_flow
+  proved require 0 <= @misses < max_misses and (@baseline else 0).abs() <= max_flow
   proved require map.margin() <= max_total_margin
   proved require @last_confirmed.is_empty() or least_loss(map, flow) >= settings.telling_drop
   claim @fits(map, settings) and @has_started_at(old self, map, flow, settings)

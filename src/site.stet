@@ -201,12 +201,14 @@ pub fn Site.order_to_shut(self, valve: Int) -> Order? {
   map = @district.map
   if not @valves.can_step(map, valve) or (@unanswered else valve) != valve { return none }
 
-  is_fed = supply.fed_pipes(map, supply.with_shut(@valves.positions, valve))
+  after = supply.with_shut(@valves.positions, valve)
+  is_fed = supply.fed_pipes(map, after)
   if any p, pipe in map.pipes { pipe.is_protected and not is_fed[p] } { return none }
 
   order = @order_for(Turn { valve, position: :shut })
-  reopened_at = order.due + @reopening_time() + @settings.valve_time
-  if @outages.has_time_for(map, is_fed, reopened_at - @outages.now) { order } else { none }
+  needed = order.due - @outages.now + @reopening_time() + @settings.valve_time
+  proof outages.has_time_matches_spec(@outages, map, after, is_fed, needed)
+  if @outages.has_time_for(map, is_fed, needed) { order } else { none }
 }
 
 // How long the valves may stay as they are, up to `wanted`, or none if it's time to reopen.
@@ -247,8 +249,16 @@ pub fn Site.has_time_for_step(self, step: [Int], start: Int) -> Bool {
   to_shut = step.count(valve => @valves.positions[valve] == :open)
   map = @district.map
   needed = @settings.step_time(turns: 2 * to_shut + @valves.to_reopen(map).size)
-  @outages.has_time_for(map, @fed_pipes(), needed + start - @outages.now)
-    and @outages.has_time_for(map, supply.fed_pipes(map, all_shut), needed)
+
+  // Only the streets that are already off need time for the wait as well.
+  with_wait = needed + start - @outages.now
+  fed_now = @fed_pipes()
+  proof outages.has_time_matches_spec(@outages, map, @valves.positions, fed_now, with_wait)
+  if not @outages.has_time_for(map, fed_now, with_wait) { return false }
+
+  fed_then = supply.fed_pipes(map, all_shut)
+  proof outages.has_time_matches_spec(@outages, map, all_shut, fed_then, needed)
+  @outages.has_time_for(map, fed_then, needed)
 }
 
 pub fn Site.closing_plan(self) -> List<Turn> {

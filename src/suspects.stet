@@ -332,7 +332,7 @@ pub fn how_much_stopped(
   drop: Int,
   telling_drop: Int,
 ) -> Stopped {
-  proved require map.is_well_formed() and is_fed.size == map.pipes.size and are_sound(map, areas, 0)
+  proved require can_judge(map, areas, is_fed, drop, telling_drop)
   claim (result == :whole_leak) == stops_whole_leak(map, areas, is_fed, drop, telling_drop)
 
   stopped = leak_stopped(map, areas, is_fed, drop)
